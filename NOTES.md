@@ -1,0 +1,18 @@
+# Notes
+
+## Open questions about the spec
+- **It names two answers, and there are four.** Every pair may be able to meet while the whole set can't, because merging one pair strands another droplet. The command says so when a complete search shows it. That question is PSPACE-complete for automata in general, so if the searches reach their limits first, it says that it's undecided, with an exit code of its own.
+- **Does a sticky patch hold a droplet for good?** Taken as no: it stops a droplet that slides onto it, and the next tilt moves that droplet on.
+- **Can a one-way gap be crossed sideways?** Taken as no: it's a gap in a wall, so a droplet enters and leaves it only along its arrow.
+- **May the "unpruned search" skip boards that are provably useless?** Taken as no: it skips only boards that it has already seen. So a long sequence may be the shortest without being called so.
+
+## Rules that must always hold
+1. A tilt never raises the number of droplets, and never loses one.
+2. Every sequence that's printed leaves exactly one droplet.
+3. If two droplets are said never to meet, no sequence of tilts brings them together. Every placement that they can reach has been checked.
+4. A sequence is called shortest only when an unpruned search has found none shorter.
+5. A tray is never called impossible just because a search gave up.
+6. A tilt of the bitboard moves every droplet just as sliding them one at a time would.
+
+## Other rules
+- The same tray and options give the same answer on every run, with any number of cores.
