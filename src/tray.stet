@@ -1,0 +1,99 @@
+// The tray that a designer draws, and the droplets on it.
+
+pub table Tilt | letter: Str | row_step: Int | column_step: Int {
+  up           | "U"         | -1            | 0
+  down         | "D"         | 1             | 0
+  left         | "L"         | 0             | -1
+  right        | "R"         | 0             | 1
+}
+
+pub type Tile = floor | wall | sticky | gap(Tilt)
+
+// Cells are numbered in reading order, so the one at a row and a column is row * width + column.
+pub type Cell = Size
+
+pub type Tray { pub readonly width: Size, pub readonly tiles: List<Tile> } where width > 0
+
+pub data Puzzle { tray: Tray, droplets: Set<Cell> }
+
+// Rows and columns count from 1 here, as they do in an editor.
+pub type DrawingError =
+  | empty
+  | uneven_row(row: Int, size: Int, width: Int)
+  | unknown_symbol(row: Int, column: Int)
+
+pub DrawingError is Shown {
+  fn text(self) -> LogLine {
+    match self {
+      :empty => "the drawing is empty"
+      :uneven_row(row, size, width) => "row {row} is {size} wide, but the first row is {width} wide"
+      :unknown_symbol(row, column) =>
+        "row {row}, column {column}: expected one of # . o ~ @ ^ v < >"
+    }
+  }
+}
+
+// Gives a symbol's tile, and whether there's a droplet on it.
+table read_symbol(symbol: u8) -> (Tile, Bool)? {
+  '#'  => (:wall, false)
+  '.'  => (:floor, false)
+  'o'  => (:floor, true)
+  '~'  => (:sticky, false)
+  '@'  => (:sticky, true)
+  '^'  => (:gap(:up), false)
+  'v'  => (:gap(:down), false)
+  '<'  => (:gap(:left), false)
+  '>'  => (:gap(:right), false)
+  else => none
+}
+
+// A drawing can't start a droplet in a gap, but one can come to rest there.
+table symbol_of(tile: Tile, has_droplet: Bool) -> Str {
+  :sticky      | true  => "@"
+  _            | true  => "o"
+  :wall        | false => "#"
+  :floor       | false => "."
+  :sticky      | false => "~"
+  :gap(:up)    | false => "^"
+  :gap(:down)  | false => "v"
+  :gap(:left)  | false => "<"
+  :gap(:right) | false => ">"
+}
+
+pub fn Puzzle.parse(drawing: Str) -> Puzzle {
+  lines = drawing.trim_end().lines()
+  first = lines.first() else fail DrawingError.empty
+  width = first.trim_end().size
+
+  var tiles = List<Tile>(), droplets = Set<Cell>()
+  for row, line in lines {
+    symbols = line.trim_end().bytes
+    for column, symbol in symbols {
+      (tile, has_droplet) =
+        read_symbol(symbol) else fail DrawingError.unknown_symbol(row + 1, column + 1)
+      if has_droplet { droplets.add(tiles.size) }
+      tiles.push(tile)
+    }
+
+    if symbols.size != width { fail DrawingError.uneven_row(row + 1, symbols.size, width) }
+  }
+
+  Puzzle { tray: Tray { width, tiles }, droplets }
+}
+
+// Puts a droplet on every floor cell and sticky patch.
+pub fn Puzzle.fill(edit self) {
+  for cell, tile in @tray.tiles {
+    if tile is :floor | :sticky { @droplets.add(cell) }
+  }
+}
+
+pub fn Tray.draw(self, droplets: Set<Cell>) -> Text {
+  var drawing = ""
+  for cell, tile in @tiles {
+    drawing.add(symbol_of(tile, droplets.has(cell)))
+    if (cell + 1) % @width == 0 { drawing.push('\n') }
+  }
+
+  drawing
+}
