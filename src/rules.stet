@@ -1,0 +1,83 @@
+// The rules of the puzzle, one droplet and one cell at a time. The searches are much faster than
+// this, and their answers are checked against it.
+import ./tray { Cell, Puzzle, Tile, Tilt, Tray }
+
+fn allows(tile: Tile, tilt: Tilt) -> Bool {
+  match tile {
+    :floor | :sticky => true
+    :wall => false
+    :gap(arrow) => arrow == tilt
+  }
+}
+
+// Returns the next cell on a droplet's way, or none if a wall, a gap or the rim blocks it.
+pub fn step(tray: Tray, cell: Cell, tilt: Tilt) -> Cell? {
+  claim if result is some(next) { next < tray.tiles.size and tray.tiles[next] != :wall }
+
+  if cell >= tray.tiles.size or not allows(tray.tiles[cell], tilt) { return none }
+  column = cell % tray.width + tilt.column_step
+  next = cell + tilt.row_step * tray.width + tilt.column_step
+  is_inside = 0 <= column < tray.width and 0 <= next < tray.tiles.size
+  if is_inside and allows(tray.tiles[next], tilt) { next } else { none }
+}
+
+// Returns the cell where a droplet comes to rest. Droplets never block each other.
+pub fn slide(tray: Tray, cell: Cell, tilt: Tilt) -> Cell {
+  claim result == cell or (result < tray.tiles.size and tray.tiles[result] != :wall)
+
+  var at = cell
+  for _ in 0..tray.tiles.size {
+    at = step(tray, at, tilt) else break
+    if tray.tiles[at] is :sticky { break }
+  }
+
+  at
+}
+
+// Where a whole sequence of tilts takes a droplet. Two droplets have met if it's the same cell.
+pub spec fn destination(tray: Tray, cell: Cell, tilts: [Tilt]) -> Cell {
+  last = tilts.last() else return cell
+  slide(tray, destination(tray, cell, tilts[..tilts.size - 1]), last)
+}
+
+pub fn after_tilt(tray: Tray, droplets: Set<Cell>, tilt: Tilt) -> Set<Cell> {
+  // The number of droplets never rises, none is lost, and none appears from nowhere.
+  claim result.size <= droplets.size
+  claim every cell in droplets { result.has(slide(tray, cell, tilt)) }
+  claim every landing in result {
+    any cell in droplets { landing == slide(tray, cell, tilt) }
+  }
+
+  var moved = Set<Cell>()
+  for cell in droplets { moved.add(slide(tray, cell, tilt)) }
+  moved
+}
+
+pub fn after_tilts(puzzle: Puzzle, tilts: [Tilt]) -> Set<Cell> {
+  claim result.size <= puzzle.droplets.size
+  claim every cell in puzzle.droplets { result.has(destination(puzzle.tray, cell, tilts)) }
+
+  var droplets = copy puzzle.droplets
+  for done, tilt in tilts {
+    invariant droplets.size <= puzzle.droplets.size
+    invariant every cell in puzzle.droplets {
+      droplets.has(destination(puzzle.tray, cell, tilts[..done]))
+    }
+
+    droplets = after_tilt(puzzle.tray, droplets, tilt)
+  }
+
+  droplets
+}
+
+pub spec fn gathers_at(puzzle: Puzzle, tilts: [Tilt], end: Cell) -> Bool {
+  every cell in puzzle.droplets { destination(puzzle.tray, cell, tilts) == end }
+}
+
+// Returns the cell of the one droplet that the tilts leave, or none if they leave more.
+pub fn gathering_place(puzzle: Puzzle, tilts: [Tilt]) -> Cell? {
+  claim if result is some(end) { gathers_at(puzzle, tilts, end) }
+
+  [end] = after_tilts(puzzle, tilts).keys() else return none
+  end
+}
