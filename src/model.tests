@@ -55,3 +55,33 @@ pub fn played(drawing: Str, letters: Str) -> List<Place> {
 
   droplets
 }
+
+pub data Outcome {
+  shortest: Int?,  // This is none if no sequence gathers the droplets.
+  boards: Int,     // The number of boards that were found on the way, or else that exist.
+}
+
+// Tries every sequence, shortest first.
+pub fn search(drawing: Str, droplets: [Place]) -> Outcome {
+  rows = drawing.lines()
+  var boards: List<List<Place>> = [droplets.sorted()]
+  var seen = Set.of(boards), length = 0
+  while not boards.is_empty() {
+    if boards.any(board => board.size == 1) {
+      return Outcome { shortest: length, boards: seen.size }
+    }
+
+    var next = List<List<Place>>()
+    for board in boards {
+      for arrow in arrows.bytes {
+        child = tilted(rows, board, arrow)
+        if seen.add(child) { next.push(child) }
+      }
+    }
+
+    boards = next
+    length += 1
+  }
+
+  Outcome { shortest: none, boards: seen.size }
+}
