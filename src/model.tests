@@ -85,3 +85,14 @@ pub fn search(drawing: Str, droplets: [Place]) -> Outcome {
 
   Outcome { shortest: none, boards: seen.size }
 }
+
+pub fn first_pair_apart(drawing: Str) -> (Place, Place)? {
+  droplets = droplets_in(drawing)
+  for at, first in droplets {
+    for second in droplets[at + 1..] {
+      if search(drawing, [first, second]).shortest is none { return (first, second) }
+    }
+  }
+
+  none
+}

@@ -1,0 +1,126 @@
+// Works out which pairs of droplets can ever meet, and in how many tilts.
+//
+// The table grows with the square of the cells that it covers, so it only has the stops: the cells
+// where some sequence of one or more tilts leaves a droplet.
+import arrays
+import ./rules { slide }
+import ./tray { Cell, Puzzle, Tilt }
+
+// Stops are numbered in reading order.
+pub type Stop = u32
+
+// The fewest tilts in which two droplets can meet.
+pub type Distance = u16
+
+pub const cannot_meet: Distance = 0xffff
+
+// This stands for any longer distance too, so a distance is never an overestimate.
+const far: Distance = cannot_meet - 1
+
+// What the pairs on a board say about it.
+pub data Spread { droplets: Int, nearest: Distance, farthest: Distance, total: Int }
+
+pub type PairTable {
+  stop_at: List<Stop>,        // This has an item for each cell, but only a stop's means anything.
+  distances: List<Distance>,  // This is the lower triangle of the table, a row at a time.
+}
+
+pub fn PairTable.new(puzzle: Puzzle) -> PairTable {
+  stops = find_stops(puzzle)
+  var stop_at = List.filled(puzzle.tray.tiles.size, Stop.max_value())
+  for stop, cell in stops { stop_at[cell] = Stop(stop) }
+
+  sources = Tilt.all.map(tilt => {
+    var by_landing = List.filled(stops.size, List<Stop>())
+    for stop, cell in stops {
+      by_landing[stop_at[slide(puzzle.tray, cell, tilt)]].push(Stop(stop))
+    }
+
+    by_landing
+  })
+
+  PairTable { stop_at, distances: find_distances(sources, stops.size) }
+}
+
+pub inline fn PairTable.stop(self, cell: Int) -> Stop { @stop_at[cell] }
+
+// Returns the first two of the puzzle's droplets that can never meet.
+pub fn PairTable.first_pair_apart(self, puzzle: Puzzle) -> (Cell, Cell)? {
+  if not @distances.has(cannot_meet) { return none }
+
+  // A droplet needn't start at a stop, so look one tilt ahead.
+  cells = puzzle.droplets.keys().sorted()
+  landings = cells.map(cell => arrays.map(Tilt.all, tilt => @stop(slide(puzzle.tray, cell, tilt))))
+  for a, from_a in landings {
+    for b in a + 1..landings.size {
+      if @are_apart(from_a, landings[b]) { return (cells[a], cells[b]) }
+    }
+  }
+
+  none
+}
+
+fn PairTable.are_apart(self, from_a: [Stop; 4], from_b: [Stop; 4]) -> Bool {
+  every way in 0..4 {
+    @distances[position(from_a[way], from_b[way])] == cannot_meet
+  }
+}
+
+// Looks at every pair of the stops, which have to be in ascending order.
+pub fn PairTable.spread(self, stops: [Stop]) -> Spread {
+  var nearest = cannot_meet, farthest = Distance(0), total = 0
+  for at, stop in stops {
+    row = @distances[row_start(stop)..]
+    for earlier in stops[..at] {
+      distance = row[earlier]
+      nearest = min(nearest, distance)
+      farthest = max(farthest, distance)
+      total += distance
+    }
+  }
+
+  Spread { droplets: stops.size, nearest, farthest, total }
+}
+
+fn find_stops(puzzle: Puzzle) -> List<Cell> {
+  var stops = Set<Cell>(), waiting = puzzle.droplets.keys()
+  while waiting.pop() is some(cell) {
+    for tilt in Tilt.all {
+      landing = slide(puzzle.tray, cell, tilt)
+      if stops.add(landing) { waiting.push(landing) }
+    }
+  }
+
+  stops.into_list().sorted()
+}
+
+// Searches backward from the pairs that have already met, so one search measures every pair.
+// sources[tilt][stop] lists the stops that the tilt takes to that one.
+fn find_distances(sources: [List<List<Stop>>], stop_count: Size) -> List<Distance> {
+  var distances = List.filled(row_start(Stop(stop_count)), cannot_meet)
+  var newest = List.filled_by(stop_count, stop => (Stop(stop), Stop(stop)))
+  for (a, b) in newest { distances[position(a, b)] = 0 }
+
+  var distance = Distance(0)
+  while not newest.is_empty() {
+    distance = min(distance + 1, far)
+    for (a, b) in newest.take() {
+      for by_landing in sources {
+        for from_a in by_landing[a] {
+          for from_b in by_landing[b] {
+            at = position(from_a, from_b)
+            if distances[at] != cannot_meet { continue }
+            distances[at] = distance
+            newest.push((from_a, from_b))
+          }
+        }
+      }
+    }
+  }
+
+  distances
+}
+
+inline fn row_start(stop: Stop) -> Int { Int(u64(stop) * (u64(stop) + 1) / 2) }
+
+inline fn position(a: Stop, b: Stop) -> Int { row_start(max(a, b)) + min(a, b) }
