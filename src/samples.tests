@@ -2,6 +2,27 @@
 import random
 import ./tray { Puzzle, Tilt }
 
+// The shortest sequence has 10 tilts, and there are thousands of boards on the way to it.
+pub const tangle = """
+  ooo@#ooooo
+  @ooooo#oo@
+  oooo#ooo##
+  ovoo@ooooo
+  oooo#oo>o#
+  oo#oo#o#@o
+  o###ooo>oo
+  #o#oooo@oo
+  ooooooooo#
+  """
+
+// Any two of these three droplets can meet, but only by stranding the third.
+pub const dilemma = """
+  ~o.#
+  .v#o
+  o...
+  ~##.
+  """
+
 // The symbols that a tray is drawn from, each as often as it's listed.
 pub table Mix | symbols: Str {
   open        | "............................oo#~"

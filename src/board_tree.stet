@@ -1,0 +1,103 @@
+// Remembers each board that a search has reached, and the tilts that led to it.
+import ./tray { Tilt }
+
+// Boards are numbered as they're added, and board 0 is the start. This is how each was reached.
+pub type Trail { links: List<Int> = [0] }
+
+pub fn Trail.size(self) -> Size { @links.size }
+
+pub fn Trail.add(edit self, parent: Int, tilt: Tilt) { @links.push(parent * 4 + Int(tilt)) }
+
+pub fn Trail.tilts_to(self, board: Int) -> List<Tilt> {
+  var tilts = List<Tilt>(), at = board
+  while at != 0 {
+    tilts.push(Tilt.all[@links[at] % 4])
+    at = @links[at] / 4
+  }
+
+  tilts.reversed()
+}
+
+// A slot holds a board's number plus one, below the top bits of its hash. 0 is an empty slot.
+const number_mask: u64 = (1 << 40) - 1
+
+// A board has a link, and at most four slots, since the table doubles when it's half full.
+const overhead_bytes = 8 + 4 * 8
+
+// An exact set: two boards count as the same only if all their words are, whatever their hashes.
+pub type BoardTree { words: Size, boards: List<u64>, slots: List<u64>, pub readonly trail: Trail }
+
+pub fn BoardTree.new(start: [u64]) -> BoardTree {
+  var tree = BoardTree { words: start.size, boards: start, slots: [], trail: Trail {} }
+  tree.rebuild_slots(16)
+  tree
+}
+
+pub fn BoardTree.size(self) -> Size { @trail.size() }
+
+pub fn BoardTree.bytes(self) -> Int { @size() * (8 * @words + overhead_bytes) }
+
+// Returns the boards in a range of numbers, end to end.
+pub fn BoardTree.range(self, start: Int, end: Int) -> [u64] {
+  @boards[start * @words..end * @words]
+}
+
+pub inline fn BoardTree.prefetch(self, hash: u64) { @slots.prefetch(@home_slot(hash)) }
+
+// Returns true if the board is new. `hash` has to be its `hash_of`.
+pub fn BoardTree.add(edit self, board: [u64], hash: u64, parent: Int, tilt: Tilt) -> Bool {
+  var at = @home_slot(hash)
+  while @slots[at] != 0 {
+    if (@slots[at] ^ hash) & ~number_mask == 0 {
+      number = Int(@slots[at] & number_mask) - 1
+      if @range(number, number + 1) == board { return false }
+    }
+
+    at = @next_slot(at)
+  }
+
+  @slots[at] = slot_for(@size(), hash)
+  @boards.extend(board)
+  @trail.add(parent, tilt)
+  if 2 * @size() > @slots.size { @rebuild_slots(2 * @slots.size) }
+  true
+}
+
+fn BoardTree.rebuild_slots(edit self, slot_count: Size) {
+  require slot_count.is_power_of_two()
+
+  @slots = []  // This frees the old table before the new one is made.
+  @slots = List.filled(slot_count, 0)
+  for number in 0..@size() {
+    hash = hash_of(@range(number, number + 1))
+    var at = @home_slot(hash)
+    while @slots[at] != 0 { at = @next_slot(at) }
+    @slots[at] = slot_for(number, hash)
+  }
+}
+
+inline fn slot_for(number: Size, hash: u64) -> u64 {
+  require number < Int(number_mask)
+
+  (hash & ~number_mask) | u64(number + 1)
+}
+
+inline fn BoardTree.home_slot(self, hash: u64) -> Int { Int(hash & u64(@slots.size - 1)) }
+
+inline fn BoardTree.next_slot(self, at: Int) -> Int { (at + 1) & (@slots.size - 1) }
+
+// Each word is mixed with a salt of its own, so the multiplications don't wait for each other.
+pub inline fn hash_of(board: [u64]) -> u64 {
+  var sum = u64(0), salt = u64(0)
+  for word in board {
+    salt = salt +% 0xd6e8_feb8_6659_fd93
+    sum = sum +% mix(word ^ salt)
+  }
+
+  mix(sum)
+}
+
+inline fn mix(word: u64) -> u64 {
+  factor = u64(0x9e37_79b9_7f4a_7c15)  // This is 2^64 over the golden ratio.
+  (word *% factor) ^ word.mul_high(factor)
+}

@@ -1,0 +1,36 @@
+test "it holds the same boards as the built-in Set" (boards: List<(u8, Bool)>) {
+  start = [u64(0), 0]
+  var tree = BoardTree.new(start), model = Set.of([copy start[..]])
+  for (low, high) in boards {
+    board = [u64(low), u64(Int(high))]
+    expect tree.add(board, hash_of(board), 0, :up) == model.add(board)
+  }
+
+  expect tree.range(0, tree.size()) == model.keys().flat_map(board => board)
+}
+
+test "nothing is forgotten as the table grows" {
+  var tree = BoardTree.new([0])
+  for is_new in [true, false] {
+    for word in 1..1000 {
+      expect tree.add([u64(word)], hash_of([u64(word)]), 0, :up) == is_new
+    }
+  }
+}
+
+test "different boards with the same hash are both kept, even past the last slot" {
+  var tree = BoardTree.new([0])
+  hash = u64.max_value()
+  expect tree.add([1], hash, 0, :up) and tree.add([2], hash, 0, :up)
+  expect not tree.add([each(1, 2)], hash, 0, :up)
+}
+
+test "a trail leads from the start to any board" {
+  var trail = Trail {}
+  trail.add(0, :left)
+  trail.add(0, :down)
+  trail.add(2, :right)
+  expect trail.tilts_to(0).is_empty()
+  expect trail.tilts_to(1) == [:left]
+  expect trail.tilts_to(3) == [:down, :right]
+}
