@@ -1,3 +1,3 @@
 # One Tilt Moves Them All
 
-`tilt` finds one sequence of tilts that gathers every droplet in a maze. So far it only reads the drawing.
+`tilt` finds one sequence of tilts that gathers every droplet in a maze.

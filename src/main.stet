@@ -1,21 +1,36 @@
 // tilt [FILE]
 //
-// Reads the drawing of a tray, and prints it as it was understood.
+// Reads the drawing of a tray, and prints tilts that gather its droplets, or why there are none.
 import cli
 import io
+import ./solver { Answer, Limits }
 import ./tray { Puzzle }
+import ./wording
 
 const exit_bad_input: u8 = 2
+
+table exit_code(answer: Answer) -> u8 {
+  :gathered(_, _, _)   => 0
+  :pair_apart(_, _, _) => 1
+  :no_sequence         => 1
+  :undecided(_)        => 3
+}
+
+// The top of this range is where the count of bytes would no longer fit in an Int.
+type Mebibytes = Int where 1 <= it < 1 << 43
 
 // Finds one sequence of tilts that gathers every droplet in a maze. In the drawing, # is a wall,
 // . is floor, o is a droplet, ~ is a sticky patch, @ is a droplet on one, and ^ v < > are one-way
 // gaps.
 data Options {
-  file: cli.FileOrDash?,  // the drawing, which is otherwise read from standard input
-  fill: Bool,             // start with a droplet on every floor cell and sticky patch
+  file: cli.FileOrDash?,    // the drawing, which is otherwise read from standard input
+  fill: Bool,               // start with a droplet on every floor cell and sticky patch
+  memory: Mebibytes = 512,  // the MiB of boards that a search may keep
+  show: Bool,               // draw the tray after each tilt
+  stats: Bool,              // say how many boards were stepped, on standard error
 }
 
-Options is cli.Cli { file as "FILE" }
+Options is cli.Cli { file as "FILE", memory as "--memory MIB" }
 
 fn read_puzzle(options: Options) -> Puzzle {
   drawing = io.reader_or_stdin(options.file?.path()).read_all()
@@ -31,6 +46,15 @@ fn main() -> u8 {
     return io.report(exit_bad_input, "tilt: there are no droplets: draw some as o, or use --fill")
   }
 
-  Console.print(puzzle.tray.draw(puzzle.droplets).trim_end())
-  0
+  outcome = solver.solve(puzzle, Limits { max_bytes: options.memory << 20 })
+  Console.print(wording.describe(puzzle, outcome.answer))
+  if options.show and outcome.answer is :gathered(tilts, _, _) {
+    wording.each_frame(puzzle, tilts, frame => Console.print(frame))
+  }
+
+  if options.stats {
+    io.print_error("{outcome.boards_stepped.with_commas()} boards were stepped.")
+  }
+
+  exit_code(outcome.answer)
 }

@@ -1,5 +1,6 @@
 // These tests run the real main on a simulated machine.
 import server/scenarios { CommandResult, run_command }
+import ./samples
 
 fn with_tool(scene: fn()) {
   scenarios.run(main, autostart: false, files: [("corners", "o.\n.o\n")], scene)
@@ -9,16 +10,83 @@ fn refusal(message: Str) -> CommandResult {
   CommandResult { exit_code: 2, stderr: "tilt: {message}\n" }
 }
 
+const corners_answer = """
+  Gathered 2 droplets at row 1, column 1 in 2 tilts:
+  LU
+  This is a shortest sequence, as an unpruned search confirmed.
+
+  """
+
 test "the tray comes from a file or from standard input" with scenarios {
   with_tool(() => {
-    expected = CommandResult { stdout: "o.\n.o\n" }
+    expected = CommandResult { stdout: corners_answer }
     expect run_command("corners") == expected
     expect run_command(each("", "-"), input: "o.\n.o\n") == expected
   })
 }
 
+test "one droplet needs no tilts" with scenarios {
+  with_tool(() => {
+    lines = run_command("", input: ".o").stdout.lines().map(line => "{line}")
+    expect lines[..2] == ["Gathered 1 droplet at row 1, column 2 in 0 tilts:", ""]
+  })
+}
+
+test "--fill starts with a droplet everywhere" with scenarios {
+  with_tool(() => {
+    expect run_command("--fill", input: "..\n..").stdout
+      == corners_answer.replace("2 droplets", "4 droplets")
+  })
+}
+
+test "--show draws each tilt, and --stats counts the boards" with scenarios {
+  frames = """
+
+    Start: 2 droplets
+    o.
+    .o
+
+    Tilt 1, left: 2 droplets
+    o.
+    o.
+
+    Tilt 2, up: 1 droplet
+    o.
+    ..
+
+    """
+  with_tool(() => {
+    expect run_command("corners --show").stdout == corners_answer + frames
+    expect run_command("corners --stats").stderr == "20 boards were stepped.\n"
+  })
+}
+
+test "a pair that can never meet is named" with scenarios {
+  stdout = """
+    The droplets at row 1, column 1 and row 2, column 3 can never meet.
+    Checked every placement that they can reach (2 in all).
+
+    """
+  with_tool(() => {
+    expect run_command("", input: "o#.\n.#o").stdout == stdout.replace("2 in", "3 in")
+    expect run_command("", input: "o##\n.#o") == CommandResult { exit_code: 1, stdout }
+  })
+}
+
+test "a tray can be impossible although every pair can meet" with scenarios {
+  stdout = """
+    The droplets can't all be gathered, although any two of them can meet.
+    A complete search found that every sequence leaves two or more.
+
+    """
+  with_tool(() => {
+    expect run_command("", input: samples.dilemma) == CommandResult { exit_code: 1, stdout }
+  })
+}
+
 test "bad input is refused" with scenarios {
   with_tool(() => {
+    expect run_command("corners --memory 0").exit_code == 2
     expect run_command("x") == refusal("\"x\": no such file or folder")
     expect run_command("", input: "") == refusal("the drawing is empty")
     expect run_command("", input: "o.\n.")

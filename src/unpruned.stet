@@ -33,6 +33,7 @@ pub simd fn search(stepper: Stepper, start: [u64], shorter_than: Size?, max_byte
       var found: List<Tilt>? = none
       stepper.each_tilted_batch(parents, edit scratch, (first, tilt, batch) => {
         boards_stepped += batch.size / stepper.words
+        if found is not none { return }
         if find_gathered(batch, stepper.words) is some(at) {
           found = tree.trail.tilts_to(offset + first + at) + [tilt]
         } else if not is_last_level {

@@ -19,9 +19,12 @@ expect_text() {
 }
 
 printf 'o.\n.o\n' > in
-printf 'o.\n.o\n' > expected
 expect_exit 0 "$PROGRAM" in
-diff expected out
+expect_text out 'Gathered 2 droplets at row 1, column 1 in 2 tilts'
+
+printf 'o#o\n' > in
+expect_exit 1 "$PROGRAM" in
+expect_text out 'can never meet'
 
 expect_exit 2 "$PROGRAM" missing
 expect_text err 'no such file or folder'

@@ -1,0 +1,59 @@
+// Runs the searches in turn. The fast code only proposes: a sequence or a pair becomes an answer
+// once the plain rules have confirmed it.
+import ./apart { never_meet }
+import ./bitboard { Stepper }
+import ./pairs { PairTable }
+import ./rules { gathers_at }
+import ./tray { Cell, Puzzle, Tilt }
+import ./unpruned
+
+pub data Limits {
+  max_bytes: Int,  // This is for the boards of any one search.
+}
+
+// What the unpruned search says about a sequence.
+pub type Standing =
+  | shortest
+  | unconfirmed(ruled_out: Size)  // It only knows that no sequence of up to this many tilts works.
+
+pub type Answer =
+  | gathered(tilts: List<Tilt>, end: Cell, standing: Standing)
+  | pair_apart(first: Cell, second: Cell, placements: Size)
+  | no_sequence  // Any two droplets can meet, but a complete search shows that all of them can't.
+  | undecided(ruled_out: Size)
+
+pub data Outcome { answer: Answer, boards_stepped: Int }
+
+pub fn solve(puzzle: Puzzle, limits: Limits) -> Outcome {
+  require not puzzle.droplets.is_empty()
+
+  claim if result.answer is :gathered(tilts, end, _) { gathers_at(puzzle, tilts, end) }
+  claim if result.answer is :pair_apart(first, second, _) {
+    puzzle.droplets.has(first)
+      and puzzle.droplets.has(second)
+      and never_meet(puzzle.tray, first, second)
+  }
+
+  pairs = PairTable.new(puzzle)
+  if pairs.first_pair_apart(puzzle) is some((first, second)) {
+    placements = apart.placements_apart(puzzle.tray, first, second)
+      else panic("the table of pairs is wrong: these droplets can meet")
+    return Outcome { answer: :pair_apart(first, second, placements), boards_stepped: 0 }
+  }
+
+  stepper = Stepper.new(puzzle.tray)
+  start = stepper.board_of(puzzle.droplets)
+  report = unpruned.search(stepper, start, none, limits.max_bytes)
+  answer: Answer = match report.finding {
+    :shortest(tilts) => checked_sequence(puzzle, tilts, :shortest)
+    :nothing => :no_sequence
+    :out_of_memory(ruled_out) => :undecided(ruled_out)
+  }
+
+  Outcome { answer, boards_stepped: report.boards_stepped }
+}
+
+fn checked_sequence(puzzle: Puzzle, tilts: [Tilt], standing: Standing) -> Answer {
+  end = rules.gathering_place(puzzle, tilts) else panic("a search's sequence doesn't gather")
+  :gathered(tilts, end, standing)
+}

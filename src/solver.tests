@@ -1,0 +1,50 @@
+import ./model
+import ./samples { Mix }
+
+const roomy = Limits { max_bytes: 1 << 30 }
+
+fn answer_for(drawing: Str, limits: Limits) -> Answer {
+  solve(Puzzle.parse(drawing), limits).answer
+}
+
+// Checks all that an answer says against the model.
+fn check_truth(drawing: Str, answer: Answer) {
+  width = drawing.lines()[0].size
+  shortest = model.search(drawing, model.droplets_in(drawing)).shortest
+  match answer {
+    :gathered(tilts, end, standing) => {
+      letters = tilts.map(tilt => tilt.letter).join("")
+      expect model.played(drawing, letters) == [(end / width, end % width)]
+      match standing {
+        :shortest => expect shortest == tilts.size
+        :unconfirmed(ruled_out) => expect shortest is some(length) and ruled_out < length
+      }
+    }
+    :pair_apart(a, b, _) =>
+      expect model.first_pair_apart(drawing) == ((a / width, a % width), (b / width, b % width))
+    :no_sequence => expect shortest is none and model.first_pair_apart(drawing) is none
+    :undecided(ruled_out) => {
+      expect model.first_pair_apart(drawing) is none
+      if shortest is some(length) { expect ruled_out < length }
+    }
+  }
+}
+
+test "with room to search, a small tray gets a full answer, and it's true" (mix: Mix, seed: u64) {
+  samples.each_small_drawing(mix, seed, drawing => {
+    answer = answer_for(drawing, roomy)
+    check_truth(drawing, answer)
+    expect answer is :gathered(_, _, :shortest) | :pair_apart(_, _, _) | :no_sequence
+  })
+}
+
+test "however tight the limits, an answer is true" (mix: Mix, seed: u64, room: u8) {
+  samples.each_small_drawing(mix, seed, drawing => {
+    check_truth(drawing, answer_for(drawing, Limits { max_bytes: 8 * Int(room) }))
+  })
+}
+
+test "a search that gives up doesn't call the tray impossible" {
+  expect answer_for(samples.dilemma, roomy) == :no_sequence
+  expect answer_for(samples.dilemma, Limits { max_bytes: 0 }) == :undecided(0)
+}

@@ -1,0 +1,61 @@
+// Puts an answer into words.
+import ./rules
+import ./solver { Answer, Standing }
+import ./tray { Cell, Puzzle, Tilt, Tray }
+
+// A sequence always has the second line to itself, so that a script can pick it out.
+pub fn describe(puzzle: Puzzle, answer: Answer) -> Text {
+  droplets = count_droplets(puzzle.droplets.size)
+  match answer {
+    :gathered(tilts, end, standing) => """
+      Gathered {droplets} at {place(puzzle.tray, end)} in {count_tilts(tilts.size)}:
+      {tilts.map(tilt => tilt.letter).join("")}
+      {describe_standing(standing)}
+      """
+    :pair_apart(first, second, placements) => """
+      The droplets at {place(puzzle.tray, first)} and {place(puzzle.tray, second)} can never meet.
+      Checked every placement that they can reach ({placements.with_commas()} in all).
+      """
+    :no_sequence => """
+      The droplets can't all be gathered, although any two of them can meet.
+      A complete search found that every sequence leaves two or more.
+      """
+    :undecided(ruled_out) => """
+      Undecided: any two droplets can meet, but no sequence was found that gathers them all.
+      {describe_bound(ruled_out)}
+      """
+  }
+}
+
+fn describe_standing(standing: Standing) -> Text {
+  match standing {
+    :shortest => "This is a shortest sequence, as an unpruned search confirmed."
+    :unconfirmed(ruled_out) => "A shorter one may exist. {describe_bound(ruled_out)}"
+  }
+}
+
+fn describe_bound(ruled_out: Size) -> Text {
+  "An unpruned search ruled out up to {count_tilts(ruled_out)} before it reached --memory."
+}
+
+// Draws the tray at the start, and after each tilt.
+pub fn each_frame(puzzle: Puzzle, tilts: [Tilt], show: fn(Str)) {
+  var droplets = copy puzzle.droplets
+  show(frame("Start", puzzle.tray, droplets))
+  for done, tilt in tilts {
+    droplets = rules.after_tilt(puzzle.tray, droplets, tilt)
+    show(frame("Tilt {done + 1}, {tilt.name}", puzzle.tray, droplets))
+  }
+}
+
+fn frame(title: Str, tray: Tray, droplets: Set<Cell>) -> Text {
+  "\n{title}: {count_droplets(droplets.size)}\n{tray.draw(droplets).trim_end()}"
+}
+
+fn count_droplets(count: Size) -> Text { count.with_noun("droplet", "droplets") }
+
+fn count_tilts(count: Size) -> Text { count.with_noun("tilt", "tilts") }
+
+fn place(tray: Tray, cell: Cell) -> Text {
+  "row {cell / tray.width + 1}, column {cell % tray.width + 1}"
+}
