@@ -2,26 +2,29 @@
 import server/scenarios { CommandResult, run_command }
 import ./samples
 
+// This tray has just one shortest sequence, so the answer doesn't depend on how ties are broken.
+const chute = "o.\n#v\n#o\n"
+
 fn with_tool(scene: fn()) {
-  scenarios.run(main, autostart: false, files: [("corners", "o.\n.o\n")], scene)
+  scenarios.run(main, autostart: false, files: [("chute", chute)], scene)
 }
 
 fn refusal(message: Str) -> CommandResult {
   CommandResult { exit_code: 2, stderr: "tilt: {message}\n" }
 }
 
-const corners_answer = """
-  Gathered 2 droplets at row 1, column 1 in 2 tilts:
-  LU
+const chute_answer = """
+  Gathered 2 droplets at row 3, column 2 in 2 tilts:
+  RD
   This is a shortest sequence, as an unpruned search confirmed.
 
   """
 
 test "the tray comes from a file or from standard input" with scenarios {
   with_tool(() => {
-    expected = CommandResult { stdout: corners_answer }
-    expect run_command("corners") == expected
-    expect run_command(each("", "-"), input: "o.\n.o\n") == expected
+    expected = CommandResult { stdout: chute_answer }
+    expect run_command("chute") == expected
+    expect run_command(each("", "-"), input: chute) == expected
   })
 }
 
@@ -34,8 +37,8 @@ test "one droplet needs no tilts" with scenarios {
 
 test "--fill starts with a droplet everywhere" with scenarios {
   with_tool(() => {
-    expect run_command("--fill", input: "..\n..").stdout
-      == corners_answer.replace("2 droplets", "4 droplets")
+    expect run_command("--fill", input: "..\n#v\n#.").stdout
+      == chute_answer.replace("2 droplets", "3 droplets")
   })
 }
 
@@ -44,20 +47,23 @@ test "--show draws each tilt, and --stats counts the boards" with scenarios {
 
     Start: 2 droplets
     o.
+    #v
+    #o
+
+    Tilt 1, right: 2 droplets
     .o
+    #v
+    #o
 
-    Tilt 1, left: 2 droplets
-    o.
-    o.
-
-    Tilt 2, up: 1 droplet
-    o.
+    Tilt 2, down: 1 droplet
     ..
+    #v
+    #o
 
     """
   with_tool(() => {
-    expect run_command("corners --show").stdout == corners_answer + frames
-    expect run_command("corners --stats").stderr == "20 boards were stepped.\n"
+    expect run_command("chute --show").stdout == chute_answer + frames
+    expect run_command("chute --stats").stderr == "12 boards were stepped.\n"
   })
 }
 
@@ -86,7 +92,7 @@ test "a tray can be impossible although every pair can meet" with scenarios {
 
 test "bad input is refused" with scenarios {
   with_tool(() => {
-    expect run_command("corners --memory 0").exit_code == 2
+    expect run_command("chute --memory 0").exit_code == 2
     expect run_command("x") == refusal("\"x\": no such file or folder")
     expect run_command("", input: "") == refusal("the drawing is empty")
     expect run_command("", input: "o.\n.")

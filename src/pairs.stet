@@ -3,6 +3,7 @@
 // The table grows with the square of the cells that it covers, so it only has the stops: the cells
 // where some sequence of one or more tilts leaves a droplet.
 import arrays
+import ./bitboard
 import ./rules { slide }
 import ./tray { Cell, Puzzle, Tilt }
 
@@ -12,13 +13,15 @@ pub type Stop = u32
 // The fewest tilts in which two droplets can meet.
 pub type Distance = u16
 
-pub const cannot_meet: Distance = 0xffff
+const cannot_meet: Distance = 0xffff
 
 // This stands for any longer distance too, so a distance is never an overestimate.
 const far: Distance = cannot_meet - 1
 
 // What the pairs on a board say about it.
 pub data Spread { droplets: Int, nearest: Distance, farthest: Distance, total: Int }
+
+pub fn Spread.is_hopeless(self) -> Bool { @farthest == cannot_meet }
 
 pub type PairTable {
   stop_at: List<Stop>,        // This has an item for each cell, but only a stop's means anything.
@@ -42,7 +45,7 @@ pub fn PairTable.new(puzzle: Puzzle) -> PairTable {
   PairTable { stop_at, distances: find_distances(sources, stops.size) }
 }
 
-pub inline fn PairTable.stop(self, cell: Int) -> Stop { @stop_at[cell] }
+inline fn PairTable.stop(self, cell: Int) -> Stop { @stop_at[cell] }
 
 // Returns the first two of the puzzle's droplets that can never meet.
 pub fn PairTable.first_pair_apart(self, puzzle: Puzzle) -> (Cell, Cell)? {
@@ -66,8 +69,11 @@ fn PairTable.are_apart(self, from_a: [Stop; 4], from_b: [Stop; 4]) -> Bool {
   }
 }
 
-// Looks at every pair of the stops, which have to be in ascending order.
-pub fn PairTable.spread(self, stops: [Stop]) -> Spread {
+// Looks at every pair on a board that has been tilted at least once. `stops` is scratch space.
+pub simd fn PairTable.spread(self, board: [u64], edit stops: List<Stop>) -> Spread {
+  stops.clear()
+  bitboard.each_droplet(board, cell => stops.push(@stop(cell)))
+
   var nearest = cannot_meet, farthest = Distance(0), total = 0
   for at, stop in stops {
     row = @distances[row_start(stop)..]

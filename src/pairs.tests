@@ -14,7 +14,9 @@ test "it names the first pair that can't meet" {
 
 test "a spread sums up every pair" {
   table = PairTable.new(Puzzle.parse("o~."))
-  expect table.spread([0, 1, 2]) == Spread { droplets: 3, nearest: 1, farthest: 2, total: 4 }
+  var stops = List<Stop>()
+  expect table.spread([0b111], edit stops)
+    == Spread { droplets: 3, nearest: 1, farthest: 2, total: 4 }
 }
 
 test "the distance between two stops is the model's" (mix: Mix, seed: u64, picks: (u8, u8)) {

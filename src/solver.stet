@@ -2,6 +2,7 @@
 // once the plain rules have confirmed it.
 import ./apart { never_meet }
 import ./bitboard { Stepper }
+import ./greedy
 import ./pairs { PairTable }
 import ./rules { gathers_at }
 import ./tray { Cell, Puzzle, Tilt }
@@ -43,14 +44,26 @@ pub fn solve(puzzle: Puzzle, limits: Limits) -> Outcome {
 
   stepper = Stepper.new(puzzle.tray)
   start = stepper.board_of(puzzle.droplets)
-  report = unpruned.search(stepper, start, none, limits.max_bytes)
-  answer: Answer = match report.finding {
-    :shortest(tilts) => checked_sequence(puzzle, tilts, :shortest)
-    :nothing => :no_sequence
-    :out_of_memory(ruled_out) => :undecided(ruled_out)
+  first_try = greedy.search(stepper, pairs, start, limits.max_bytes)
+  best: List<Tilt>? = match first_try.finding {
+    :sequence(tilts) => tilts
+    :out_of_memory => none
+    :no_sequence => return Outcome {
+      answer: :no_sequence,
+      boards_stepped: first_try.boards_stepped,
+    }
   }
 
-  Outcome { answer, boards_stepped: report.boards_stepped }
+  report = unpruned.search(stepper, start, best?.size, limits.max_bytes)
+  answer: Answer = match (report.finding, best) {
+    (:shortest(tilts), _) | (:nothing, some(tilts)) => checked_sequence(puzzle, tilts, :shortest)
+    (:nothing, none) => :no_sequence
+    (:out_of_memory(ruled_out), some(tilts)) =>
+      checked_sequence(puzzle, tilts, :unconfirmed(ruled_out))
+    (:out_of_memory(ruled_out), none) => :undecided(ruled_out)
+  }
+
+  Outcome { answer, boards_stepped: first_try.boards_stepped + report.boards_stepped }
 }
 
 fn checked_sequence(puzzle: Puzzle, tilts: [Tilt], standing: Standing) -> Answer {

@@ -48,3 +48,9 @@ test "a search that gives up doesn't call the tray impossible" {
   expect answer_for(samples.dilemma, roomy) == :no_sequence
   expect answer_for(samples.dilemma, Limits { max_bytes: 0 }) == :undecided(0)
 }
+
+test "a sequence isn't called shortest if the unpruned search didn't finish" {
+  answer = answer_for(samples.tangle, Limits { max_bytes: 20_000 })
+  expect answer is :gathered(_, _, :unconfirmed(_))
+  expect answer_for(samples.tangle, roomy) is :gathered(tilts, _, :shortest) and tilts.size == 10
+}

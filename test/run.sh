@@ -18,9 +18,9 @@ expect_text() {
   grep -qF -- "$2" "$1" || { echo "expected '$2' in $1, but got: $(cat "$1")"; exit 1; }
 }
 
-printf 'o.\n.o\n' > in
+printf 'o.\n#v\n#o\n' > in
 expect_exit 0 "$PROGRAM" in
-expect_text out 'Gathered 2 droplets at row 1, column 1 in 2 tilts'
+expect_text out 'Gathered 2 droplets at row 3, column 2 in 2 tilts'
 
 printf 'o#o\n' > in
 expect_exit 1 "$PROGRAM" in
