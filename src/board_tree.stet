@@ -2,7 +2,9 @@
 import ./tray { Tilt }
 
 // Boards are numbered as they're added, and board 0 is the start. This is how each was reached.
-pub type Trail { links: List<Int> = [0] }
+pub type Trail { links: List<Int> }
+
+pub fn Trail.new() -> Trail { Trail { links: [0] } }
 
 pub fn Trail.size(self) -> Size { @links.size }
 
@@ -28,7 +30,7 @@ const overhead_bytes = 8 + 4 * 8
 pub type BoardTree { words: Size, boards: List<u64>, slots: List<u64>, pub readonly trail: Trail }
 
 pub fn BoardTree.new(start: [u64]) -> BoardTree {
-  var tree = BoardTree { words: start.size, boards: start, slots: [], trail: Trail {} }
+  var tree = BoardTree { words: start.size, boards: start, slots: [], trail: Trail.new() }
   tree.rebuild_slots(16)
   tree
 }

@@ -26,7 +26,7 @@ test "different boards with the same hash are both kept, even past the last slot
 }
 
 test "a trail leads from the start to any board" {
-  var trail = Trail {}
+  var trail = Trail.new()
   trail.add(0, :left)
   trail.add(0, :down)
   trail.add(2, :right)

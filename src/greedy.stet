@@ -12,19 +12,20 @@ pub type Finding = sequence(List<Tilt>) | no_sequence | out_of_memory
 
 pub data Report { finding: Finding, boards_stepped: Int }
 
-type Untried { droplets: Int, nearest: Int, total: Int, number: Int }
+type Untried { droplets: Int, nearest: Int, sum_of_squares: Int, number: Int }
 
 const untried_bytes = 4 * 8
 
 fn is_better(a: Untried, b: Untried) -> Bool {
-  (a.droplets, a.nearest, a.total, a.number) < (b.droplets, b.nearest, b.total, b.number)
+  (a.droplets, a.nearest, a.sum_of_squares, a.number)
+    < (b.droplets, b.nearest, b.sum_of_squares, b.number)
 }
 
 pub fn search(stepper: Stepper, pairs: PairTable, start: [u64], max_bytes: Int) -> Report {
   var tree = BoardTree.new(start), untried = Heap<Untried>(), boards_stepped = 0
   var scratch = stepper.scratch(), stops = List<Stop>()
   untried.push(
-    Untried { droplets: bitboard.count_droplets(start), nearest: 0, total: 0, number: 0 },
+    Untried { droplets: bitboard.count_droplets(start), nearest: 0, sum_of_squares: 0, number: 0 },
     is_better,
   )
 
@@ -45,7 +46,12 @@ pub fn search(stepper: Stepper, pairs: PairTable, start: [u64], max_bytes: Int) 
       spread = pairs.spread(board, edit stops)
       if spread.is_hopeless() { return }
       untried.push(
-        Untried { droplets: spread.droplets, nearest: spread.nearest, total: spread.total, number },
+        Untried {
+          droplets: spread.droplets,
+          nearest: spread.nearest,
+          sum_of_squares: spread.sum_of_squares,
+          number,
+        },
         is_better,
       )
     })

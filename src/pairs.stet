@@ -19,7 +19,7 @@ const cannot_meet: Distance = 0xffff
 const far: Distance = cannot_meet - 1
 
 // What the pairs on a board say about it.
-pub data Spread { droplets: Int, nearest: Distance, farthest: Distance, total: Int }
+pub data Spread { droplets: Int, nearest: Distance, farthest: Distance, sum_of_squares: Int }
 
 pub fn Spread.is_hopeless(self) -> Bool { @farthest == cannot_meet }
 
@@ -74,18 +74,18 @@ pub simd fn PairTable.spread(self, board: [u64], edit stops: List<Stop>) -> Spre
   stops.clear()
   bitboard.each_droplet(board, cell => stops.push(@stop(cell)))
 
-  var nearest = cannot_meet, farthest = Distance(0), total = 0
+  var nearest = cannot_meet, farthest = Distance(0), sum_of_squares = 0
   for at, stop in stops {
     row = @distances[row_start(stop)..]
     for earlier in stops[..at] {
       distance = row[earlier]
       nearest = min(nearest, distance)
       farthest = max(farthest, distance)
-      total += distance
+      sum_of_squares += Int(distance) * distance
     }
   }
 
-  Spread { droplets: stops.size, nearest, farthest, total }
+  Spread { droplets: stops.size, nearest, farthest, sum_of_squares }
 }
 
 fn find_stops(puzzle: Puzzle) -> List<Cell> {

@@ -16,7 +16,7 @@ test "a spread sums up every pair" {
   table = PairTable.new(Puzzle.parse("o~."))
   var stops = List<Stop>()
   expect table.spread([0b111], edit stops)
-    == Spread { droplets: 3, nearest: 1, farthest: 2, total: 4 }
+    == Spread { droplets: 3, nearest: 1, farthest: 2, sum_of_squares: 6 }
 }
 
 test "the distance between two stops is the model's" (mix: Mix, seed: u64, picks: (u8, u8)) {

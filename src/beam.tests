@@ -1,0 +1,45 @@
+import ./model
+import ./rules
+import ./samples { Mix }
+import ./tray { Puzzle }
+
+const roomy = Limits { width: 100_000, shorter_than: none, max_work: 1 << 50, max_bytes: 1 << 30 }
+
+// Whatever a search finds has to gather the droplets.
+fn checked_report(drawing: Str, limits: Limits) -> Report {
+  puzzle = Puzzle.parse(drawing)
+  stepper = Stepper.new(puzzle.tray)
+  report = search(stepper, PairTable.new(puzzle), stepper.board_of(puzzle.droplets), limits)
+  if report.tilts is some(tilts) { expect rules.gathering_place(puzzle, tilts) is not none }
+  report
+}
+
+test "a beam that's never full finds the model's length, and nothing shorter" (
+  mix: Mix,
+  seed: u64,
+) {
+  samples.each_small_drawing(mix, seed, drawing => {
+    shortest = model.search(drawing, model.droplets_in(drawing)).shortest
+    if shortest == 0 { return }
+    report = checked_report(drawing, roomy)
+    expect report.tilts?.size == shortest and not report.was_full
+
+    length = shortest else return
+    expect checked_report(drawing, Limits { ..roomy, shorter_than: length + 1 }).tilts?.size
+      == length
+    expect checked_report(drawing, Limits { ..roomy, shorter_than: length }).tilts is none
+  })
+}
+
+test "a narrow beam steps few boards, and still finds the way through the tangle" {
+  width = each(20, 100, 300)
+  report = checked_report(samples.tangle, Limits { ..roomy, width })
+  expect report.tilts?.size == 10 and report.was_full
+  expect report.boards_stepped <= 4 * width * 10
+}
+
+test "it stops at its limits" {
+  limits = each(Limits { ..roomy, max_work: 10_000 }, Limits { ..roomy, max_bytes: 10_000 })
+  report = checked_report(samples.tangle, limits)
+  expect report.tilts is none and report.boards_stepped < 200
+}
