@@ -16,8 +16,11 @@ table exit_code(answer: Answer) -> u8 {
   :undecided(_)        => 3
 }
 
-// The top of this range is where the count of bytes would no longer fit in an Int.
-type Mebibytes = Int where 1 <= it < 1 << 43
+// These ranges only keep the counts of work and bytes inside an Int.
+type Effort = Int where 0 <= it <= 1_000_000_000
+type Mebibytes = Int where 1 <= it <= 1_000_000_000
+
+const work_per_effort = 500_000_000
 
 // Finds one sequence of tilts that gathers every droplet in a maze. In the drawing, # is a wall,
 // . is floor, o is a droplet, ~ is a sticky patch, @ is a droplet on one, and ^ v < > are one-way
@@ -25,6 +28,7 @@ type Mebibytes = Int where 1 <= it < 1 << 43
 data Options {
   file: cli.FileOrDash?,    // the drawing, which is otherwise read from standard input
   fill: Bool,               // start with a droplet on every floor cell and sticky patch
+  effort: Effort = 10,      // how hard the beam search tries; its time grows in proportion
   memory: Mebibytes = 512,  // the MiB of boards that a search may keep
   show: Bool,               // draw the tray after each tilt
   stats: Bool,              // say how many boards were stepped, on standard error
@@ -46,7 +50,8 @@ fn main() -> u8 {
     return io.report(exit_bad_input, "tilt: there are no droplets: draw some as o, or use --fill")
   }
 
-  outcome = solver.solve(puzzle, Limits { max_bytes: options.memory << 20 })
+  limits = Limits { max_work: options.effort * work_per_effort, max_bytes: options.memory << 20 }
+  outcome = solver.solve(puzzle, limits)
   Console.print(wording.describe(puzzle, outcome.answer))
   if options.show and outcome.answer is :gathered(tilts, _, _) {
     wording.each_frame(puzzle, tilts, frame => Console.print(frame))

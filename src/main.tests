@@ -63,7 +63,7 @@ test "--show draws each tilt, and --stats counts the boards" with scenarios {
     """
   with_tool(() => {
     expect run_command("chute --show").stdout == chute_answer + frames
-    expect run_command("chute --stats").stderr == "12 boards were stepped.\n"
+    expect run_command("chute --stats").stderr == "16 boards were stepped.\n"
   })
 }
 

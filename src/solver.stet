@@ -7,8 +7,10 @@ import ./pairs { PairTable }
 import ./rules { gathers_at }
 import ./tray { Cell, Puzzle, Tilt }
 import ./unpruned
+import ./widening
 
 pub data Limits {
+  max_work: Int,   // This is for all the beams together.
   max_bytes: Int,  // This is for the boards of any one search.
 }
 
@@ -45,7 +47,7 @@ pub fn solve(puzzle: Puzzle, limits: Limits) -> Outcome {
   stepper = Stepper.new(puzzle.tray)
   start = stepper.board_of(puzzle.droplets)
   first_try = greedy.search(stepper, pairs, start, limits.max_bytes)
-  best: List<Tilt>? = match first_try.finding {
+  known: List<Tilt>? = match first_try.finding {
     :sequence(tilts) => tilts
     :out_of_memory => none
     :no_sequence => return Outcome {
@@ -54,6 +56,8 @@ pub fn solve(puzzle: Puzzle, limits: Limits) -> Outcome {
     }
   }
 
+  beams = widening.improve(stepper, pairs, start, known, limits.max_work, limits.max_bytes)
+  best = beams.best
   report = unpruned.search(stepper, start, best?.size, limits.max_bytes)
   answer: Answer = match (report.finding, best) {
     (:shortest(tilts), _) | (:nothing, some(tilts)) => checked_sequence(puzzle, tilts, :shortest)
@@ -63,7 +67,10 @@ pub fn solve(puzzle: Puzzle, limits: Limits) -> Outcome {
     (:out_of_memory(ruled_out), none) => :undecided(ruled_out)
   }
 
-  Outcome { answer, boards_stepped: first_try.boards_stepped + report.boards_stepped }
+  Outcome {
+    answer,
+    boards_stepped: first_try.boards_stepped + beams.boards_stepped + report.boards_stepped,
+  }
 }
 
 fn checked_sequence(puzzle: Puzzle, tilts: [Tilt], standing: Standing) -> Answer {

@@ -1,7 +1,7 @@
 import ./model
 import ./samples { Mix }
 
-const roomy = Limits { max_bytes: 1 << 30 }
+const roomy = Limits { max_work: 1_000_000, max_bytes: 1 << 30 }
 
 fn answer_for(drawing: Str, limits: Limits) -> Answer {
   solve(Puzzle.parse(drawing), limits).answer
@@ -38,19 +38,34 @@ test "with room to search, a small tray gets a full answer, and it's true" (mix:
   })
 }
 
-test "however tight the limits, an answer is true" (mix: Mix, seed: u64, room: u8) {
+test "however tight the limits, an answer is true" (mix: Mix, seed: u64, work: u8, room: u8) {
   samples.each_small_drawing(mix, seed, drawing => {
-    check_truth(drawing, answer_for(drawing, Limits { max_bytes: 8 * Int(room) }))
+    check_truth(drawing, answer_for(drawing, Limits {
+      max_work: 100 * Int(work),
+      max_bytes: 8 * Int(room),
+    }))
   })
 }
 
 test "a search that gives up doesn't call the tray impossible" {
   expect answer_for(samples.dilemma, roomy) == :no_sequence
-  expect answer_for(samples.dilemma, Limits { max_bytes: 0 }) == :undecided(0)
+  expect answer_for(samples.dilemma, Limits { ..roomy, max_bytes: 0 }) == :undecided(0)
 }
 
 test "a sequence isn't called shortest if the unpruned search didn't finish" {
-  answer = answer_for(samples.tangle, Limits { max_bytes: 20_000 })
+  answer = answer_for(samples.tangle, Limits { ..roomy, max_bytes: 20_000 })
   expect answer is :gathered(_, _, :unconfirmed(_))
   expect answer_for(samples.tangle, roomy) is :gathered(tilts, _, :shortest) and tilts.size == 10
+}
+
+test "the beam shortens the first sequence, and the unpruned search can do so without it" {
+  tight = Limits { max_work: 0, max_bytes: 50_000 }
+  expect answer_for(samples.tangle, tight) is :gathered(first, _, :unconfirmed(_))
+    and first.size > 10
+  expect answer_for(samples.tangle, Limits { ..tight, max_work: 1_000_000 })
+      is :gathered(shorter, _, :unconfirmed(_))
+    and shorter.size == 10
+  expect answer_for(samples.tangle, Limits { ..roomy, max_work: 0 })
+      is :gathered(best, _, :shortest)
+    and best.size == 10
 }
