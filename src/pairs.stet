@@ -3,9 +3,13 @@
 // The table grows with the square of the cells that it covers, so it only has the stops: the cells
 // where some sequence of one or more tilts leaves a droplet.
 import arrays
+import parallel
 import ./bitboard
 import ./rules { slide }
 import ./tray { Cell, Puzzle, Tilt }
+
+const pairs_per_job = 4096
+const prefetch_distance = 16
 
 // Stops are numbered in reading order.
 pub type Stop = u32
@@ -110,21 +114,43 @@ fn find_distances(sources: [List<List<Stop>>], stop_count: Size) -> List<Distanc
   var distance = Distance(0)
   while not newest.is_empty() {
     distance = min(distance + 1, far)
-    for (a, b) in newest.take() {
-      for by_landing in sources {
-        for from_a in by_landing[a] {
-          for from_b in by_landing[b] {
-            at = position(from_a, from_b)
-            if distances[at] != cannot_meet { continue }
-            distances[at] = distance
-            newest.push((from_a, from_b))
-          }
-        }
+
+    // All cores look for the next pairs, and then one writes them down and drops the repeats.
+    jobs = newest.chunks(pairs_per_job).list()
+    found = parallel.map(jobs, pairs => unmeasured_sources(sources, distances, pairs))
+    newest.clear()
+    for pairs in found {
+      for at, (a, b) in pairs {
+        if pairs.get(at + prefetch_distance) is some((c, d)) { distances.prefetch(position(c, d)) }
+        if distances[position(a, b)] != cannot_meet { continue }
+        distances[position(a, b)] = distance
+        newest.push((a, b))
       }
     }
   }
 
   distances
+}
+
+// Lists the pairs that one tilt takes to any of these, and that have no distance yet.
+fn unmeasured_sources(
+  sources: [List<List<Stop>>],
+  distances: [Distance],
+  pairs: [(Stop, Stop)],
+) -> List<(Stop, Stop)> {
+  var found = List<(Stop, Stop)>()
+  for (a, b) in pairs {
+    for by_landing in sources {
+      if by_landing[b].is_empty() { continue }
+      for from_a in by_landing[a] {
+        for from_b in by_landing[b] {
+          if distances[position(from_a, from_b)] == cannot_meet { found.push((from_a, from_b)) }
+        }
+      }
+    }
+  }
+
+  found
 }
 
 inline fn row_start(stop: Stop) -> Int { Int(u64(stop) * (u64(stop) + 1) / 2) }

@@ -50,3 +50,26 @@ test "a distance too long to store doesn't wrap around, or pass for a pair that 
   expect distances.max() == far
   expect distances.count(distance => distance == 0) == size
 }
+
+test "in a table that takes many jobs, each pair is one tilt further than its best next pair" {
+  set_time_limit(120s)
+  puzzle = Puzzle.parse(samples.random_drawing(:sticky, 32, 32, 1))
+  table = PairTable.new(puzzle)
+  expect any level in 1..40 {
+    table.distances.count(distance => distance == level) > pairs_per_job
+  }
+
+  stops = find_stops(puzzle)
+  landings = stops.map(cell => Tilt.all.map(tilt => table.stop(slide(puzzle.tray, cell, tilt))))
+  for a in 0..stops.size {
+    for b in 0..a {
+      var best = cannot_meet
+      for way in 0..4 {
+        best = min(best, table.distances[position(landings[a][way], landings[b][way])])
+      }
+
+      expect table.distances[position(Stop(a), Stop(b))]
+        == if best == cannot_meet { best } else { best + 1 }
+    }
+  }
+}
