@@ -1,7 +1,7 @@
 // Looks for a short sequence by tilting many boards in step, and keeping only the most promising
 // after each tilt. It can miss a sequence, so nothing is concluded from its finding none.
 import ./bitboard { Scratch, Stepper }
-import ./board_tree { Trail, hash_of }
+import ./board_tree { BoardTree, hash_of }
 import ./pairs { PairTable, Spread, Stop }
 import ./tray { Tilt }
 
@@ -14,6 +14,8 @@ const work_per_word = 4
 const max_workers = 32
 const min_parents_per_worker = 8
 
+const prefetch_distance = 16
+
 pub data Limits { width: Size, shorter_than: Size?, max_work: Int, max_bytes: Int }
 
 pub data Report {
@@ -24,24 +26,23 @@ pub data Report {
 }
 
 // A child that's worth ranking. Its board is number `position` in its worker's `boards`.
-type Candidate { score: Int, hash: u64, parent: Int, position: u32, worker: u8, tilt: Tilt }
+type Candidate { score: Int, fingerprint: u64, parent: Int, position: u32, worker: u8, tilt: Tilt }
 
 // Tilts and scores a share of each level.
 type Worker {
   number: u8,
   scratch: Scratch,
   stops: List<Stop> = [],
+  fingerprints: List<u64> = [],
+  hashes: List<u64> = [],
   candidates: List<Candidate> = [],
   boards: List<u64> = [],
   work: Int = 0,
 }
 
-type Beam {
-  words: Size,
-  level: List<u64>,  // These are the newest boards of the trail, end to end.
-  trail: Trail,
-  seen: Set<u64>,  // Hashes are enough here, since a collision only loses a candidate.
-}
+// The tree has a one-word fingerprint in place of each board that was ever kept. That's enough
+// here, since a collision only loses a candidate. The level has the newest of them in full.
+type Beam { words: Size, level: List<u64>, tree: BoardTree }
 
 // Squares make the beam work on distant pairs before they're all that's left. Without the division,
 // it would rush to merge whatever is nearest. Only a single droplet scores 0.
@@ -50,19 +51,13 @@ fn score(spread: Spread) -> Int {
 }
 
 // Returns about how much memory a beam needs for each unit of its width, after so many tilts. A
-// board is held beside its four children and their ranks, and leaves a link and a hash behind.
+// board is held beside its four children and their ranks, and leaves its fingerprint in the tree.
 pub fn bytes_per_width(words: Size, length: Size) -> Int { 5 * 8 * words + 4 * 96 + 48 * length }
 
 pub fn search(stepper: Stepper, pairs: PairTable, start: [u64], limits: Limits) -> Report {
   require limits.width > 0, bitboard.count_droplets(start) > 1
 
-  var beam = Beam {
-    words: stepper.words,
-    level: start,
-    trail: Trail.new(),
-    seen: Set.of([hash_of(start)]),
-  }
-
+  var beam = Beam { words: stepper.words, level: start, tree: BoardTree.new([hash_of(start)]) }
   var workers = List.filled_by(
     min(max_workers, limits.width.ceil_div(min_parents_per_worker)),
     number => Worker { number: u8(number), scratch: stepper.scratch() },
@@ -87,7 +82,7 @@ pub fn search(stepper: Stepper, pairs: PairTable, start: [u64], limits: Limits) 
     for worker in busy { ranked.extend(worker.candidates) }
     ranked.sort_by_int(candidate => candidate.score)
     if ranked.first() is some(best) and best.score == 0 {
-      report.tilts = beam.trail.tilts_to(best.parent) + [best.tilt]
+      report.tilts = beam.tree.tilts_to(best.parent) + [best.tilt]
       break
     }
 
@@ -102,12 +97,17 @@ fn Beam.size(self) -> Size { @level.size / @words }
 
 fn Beam.keep_best(edit self, ranked: [Candidate], workers: [Worker], width: Size) {
   @level.clear()
-  for candidate in ranked {
+  for rank, candidate in ranked {
+    if ranked.get(rank + prefetch_distance) is some(later) {
+      @tree.prefetch(hash_of([later.fingerprint]))
+      workers[later.worker].boards.prefetch(later.position * @words)
+    }
+
     if @level.size == width * @words { break }
-    if not @seen.add(candidate.hash) { continue }
+    key = [candidate.fingerprint]
+    if not @tree.add(key, hash_of(key), candidate.parent, candidate.tilt) { continue }
     start = candidate.position * @words
     @level.extend(workers[candidate.worker].boards[start..start + @words])
-    @trail.add(candidate.parent, candidate.tilt)
   }
 }
 
@@ -126,28 +126,27 @@ simd fn Worker.expand(
   @boards.clear()
   words = stepper.words
   @work = 4 * (end - first) * (work_per_board + work_per_word * words)
-  first_parent = beam.trail.size() - beam.size() + first
-  stepper.each_tilted_batch(
-    beam.level[first * words..end * words],
-    edit @scratch,
-    (offset, tilt, batch) => {
-      for at in 0..batch.size / words {
-        board = batch[at * words..(at + 1) * words]
-        hash = hash_of(board)
-        if beam.seen.has(hash) { continue }
-        spread = pairs.spread(board, edit @stops)
-        @work += spread.droplets * spread.droplets / 2
-        if spread.is_hopeless() or spread.farthest > tilts_left { continue }
-        @boards.extend(board)
-        @candidates.push(Candidate {
-          score: score(spread),
-          hash,
-          parent: first_parent + offset + at,
-          position: u32(@candidates.size),
-          worker: @number,
-          tilt,
-        })
-      }
-    },
-  )
+  first_parent = beam.tree.size() - beam.size() + first
+  parents = beam.level[first * words..end * words]
+  stepper.each_tilted_batch(parents, edit @scratch, (offset, tilt, batch) => {
+    @fingerprints.clear()
+    for board in batch.chunks(words) { @fingerprints.push(hash_of(board)) }
+    beam.tree.prepare(@fingerprints, edit @hashes)
+    for at, fingerprint in @fingerprints {
+      if beam.tree.has([fingerprint], @hashes[at]) { continue }
+      board = batch[at * words..(at + 1) * words]
+      spread = pairs.spread(board, edit @stops)
+      @work += spread.droplets * spread.droplets / 2
+      if spread.is_hopeless() or spread.farthest > tilts_left { continue }
+      @boards.extend(board)
+      @candidates.push(Candidate {
+        score: score(spread),
+        fingerprint,
+        parent: first_parent + offset + at,
+        position: u32(@candidates.size),
+        worker: @number,
+        tilt,
+      })
+    }
+  })
 }

@@ -3,6 +3,7 @@ test "it holds the same boards as the built-in Set" (boards: List<(u8, Bool)>) {
   var tree = BoardTree.new(start), model = Set.of([copy start[..]])
   for (low, high) in boards {
     board = [u64(low), u64(Int(high))]
+    expect tree.has(board, hash_of(board)) == model.has(board)
     expect tree.add(board, hash_of(board), 0, :up) == model.add(board)
   }
 
@@ -25,12 +26,12 @@ test "different boards with the same hash are both kept, even past the last slot
   expect not tree.add([each(1, 2)], hash, 0, :up)
 }
 
-test "a trail leads from the start to any board" {
-  var trail = Trail.new()
-  trail.add(0, :left)
-  trail.add(0, :down)
-  trail.add(2, :right)
-  expect trail.tilts_to(0).is_empty()
-  expect trail.tilts_to(1) == [:left]
-  expect trail.tilts_to(3) == [:down, :right]
+test "it knows the tilts from the start to any board" {
+  var tree = BoardTree.new([0])
+  expect tree.add([1], hash_of([1]), 0, :left)
+  expect tree.add([2], hash_of([2]), 0, :down)
+  expect tree.add([3], hash_of([3]), 2, :right)
+  expect tree.tilts_to(0).is_empty()
+  expect tree.tilts_to(1) == [:left]
+  expect tree.tilts_to(3) == [:down, :right]
 }

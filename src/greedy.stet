@@ -31,7 +31,7 @@ pub fn search(stepper: Stepper, pairs: PairTable, start: [u64], max_bytes: Int) 
 
   while untried.pop(is_better) is some(best) {
     if best.droplets == 1 {
-      return Report { finding: :sequence(tree.trail.tilts_to(best.number)), boards_stepped }
+      return Report { finding: :sequence(tree.tilts_to(best.number)), boards_stepped }
     }
 
     if tree.bytes() + untried.size * untried_bytes > max_bytes {

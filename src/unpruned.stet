@@ -1,7 +1,7 @@
 // A breadth-first search that skips nothing but the boards that it has already seen. It doesn't use
 // the table of pairs or any other estimate, and it's the only judge of what's shortest.
 import ./bitboard { Stepper, count_droplets }
-import ./board_tree { BoardTree, hash_of }
+import ./board_tree { BoardTree }
 import ./tray { Tilt }
 
 pub type Finding =
@@ -18,6 +18,7 @@ const parents_per_copy = 256
 pub simd fn search(stepper: Stepper, start: [u64], shorter_than: Size?, max_bytes: Int) -> Report {
   if count_droplets(start) == 1 { return Report { finding: :shortest([]), boards_stepped: 0 } }
 
+  words = stepper.words
   var tree = BoardTree.new(start), scratch = stepper.scratch(), hashes = List<u64>()
   var level_start = 0, length = 1, boards_stepped = 0
   while level_start < tree.size() and length < (shorter_than else Int.max_value()) {
@@ -32,12 +33,15 @@ pub simd fn search(stepper: Stepper, start: [u64], shorter_than: Size?, max_byte
       parents = copy tree.range(offset, min(offset + parents_per_copy, level_end))
       var found: List<Tilt>? = none
       stepper.each_tilted_batch(parents, edit scratch, (first, tilt, batch) => {
-        boards_stepped += batch.size / stepper.words
+        boards_stepped += batch.size / words
         if found is not none { return }
-        if find_gathered(batch, stepper.words) is some(at) {
-          found = tree.trail.tilts_to(offset + first + at) + [tilt]
+        if find_gathered(batch, words) is some(at) {
+          found = tree.tilts_to(offset + first + at) + [tilt]
         } else if not is_last_level {
-          add_batch(edit tree, batch, stepper.words, offset + first, tilt, edit hashes)
+          tree.prepare(batch, edit hashes)
+          for at, hash in hashes {
+            _ = tree.add(batch[at * words..(at + 1) * words], hash, offset + first + at, tilt)
+          }
         }
       })
 
@@ -57,25 +61,4 @@ inline fn find_gathered(batch: [u64], words: Size) -> Int? {
   }
 
   none
-}
-
-// The table is far larger than the cache, so all of a batch's slots are fetched before any is used.
-fn add_batch(
-  edit tree: BoardTree,
-  batch: [u64],
-  words: Size,
-  first_parent: Int,
-  tilt: Tilt,
-  edit hashes: List<u64>,
-) {
-  hashes.clear()
-  for board in batch.chunks(words) {
-    hash = hash_of(board)
-    tree.prefetch(hash)
-    hashes.push(hash)
-  }
-
-  for at, hash in hashes {
-    _ = tree.add(batch[at * words..(at + 1) * words], hash, first_parent + at, tilt)
-  }
 }
