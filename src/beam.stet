@@ -135,9 +135,10 @@ simd fn Worker.expand(
     for at, fingerprint in @fingerprints {
       if beam.tree.has([fingerprint], @hashes[at]) { continue }
       board = batch[at * words..(at + 1) * words]
-      spread = pairs.spread(board, edit @stops)
-      @work += spread.droplets * spread.droplets / 2
-      if spread.is_hopeless() or spread.farthest > tilts_left { continue }
+      measured = pairs.spread(board, edit @stops)
+      @work += @stops.size * @stops.size / 2
+      spread = measured else continue
+      if spread.farthest > tilts_left { continue }
       @boards.extend(board)
       @candidates.push(Candidate {
         score: score(spread),

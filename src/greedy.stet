@@ -43,8 +43,7 @@ pub fn search(stepper: Stepper, pairs: PairTable, start: [u64], max_bytes: Int) 
       boards_stepped += 1
       number = tree.size()
       if not tree.add(board, hash_of(board), best.number, tilt) { return }
-      spread = pairs.spread(board, edit stops)
-      if spread.is_hopeless() { return }
+      spread = pairs.spread(board, edit stops) else return
       untried.push(
         Untried {
           droplets: spread.droplets,

@@ -25,8 +25,6 @@ const far: Distance = cannot_meet - 1
 // What the pairs on a board say about it.
 pub data Spread { droplets: Int, nearest: Distance, farthest: Distance, sum_of_squares: Int }
 
-pub fn Spread.is_hopeless(self) -> Bool { @farthest == cannot_meet }
-
 pub type PairTable {
   stop_at: List<Stop>,        // This has an item for each cell, but only a stop's means anything.
   distances: List<Distance>,  // This is the lower triangle of the table, a row at a time.
@@ -73,8 +71,9 @@ fn PairTable.are_apart(self, from_a: [Stop; 4], from_b: [Stop; 4]) -> Bool {
   }
 }
 
-// Looks at every pair on a board that has been tilted at least once. `stops` is scratch space.
-pub simd fn PairTable.spread(self, board: [u64], edit stops: List<Stop>) -> Spread {
+// Looks at the pairs on a board that has been tilted at least once, and returns none if one of them
+// can never meet. It leaves the droplets' stops in `stops`.
+pub simd fn PairTable.spread(self, board: [u64], edit stops: List<Stop>) -> Spread? {
   stops.clear()
   bitboard.each_droplet(board, cell => stops.push(@stop(cell)))
 
@@ -87,6 +86,8 @@ pub simd fn PairTable.spread(self, board: [u64], edit stops: List<Stop>) -> Spre
       farthest = max(farthest, distance)
       sum_of_squares += Int(distance) * distance
     }
+
+    if farthest == cannot_meet { return none }
   }
 
   Spread { droplets: stops.size, nearest, farthest, sum_of_squares }

@@ -19,6 +19,11 @@ test "a spread sums up every pair" {
     == Spread { droplets: 3, nearest: 1, farthest: 2, sum_of_squares: 6 }
 }
 
+test "a board with a pair that can't meet has no spread" {
+  var stops = List<Stop>()
+  expect PairTable.new(Puzzle.parse("oo#o")).spread([0b1011], edit stops) is none
+}
+
 test "the distance between two stops is the model's" (mix: Mix, seed: u64, picks: (u8, u8)) {
   samples.each_small_drawing(mix, seed, drawing => {
     puzzle = Puzzle.parse(drawing)
