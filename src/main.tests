@@ -90,6 +90,25 @@ test "a tray can be impossible although every pair can meet" with scenarios {
   })
 }
 
+// A row of patches takes a tilt for each cell, and a mebibyte doesn't hold all the boards on the
+// way.
+test "it says when a search reached its limit" with scenarios {
+  set_time_limit(120s)
+  long_row = "o{"~".repeat(2500)}o"
+  with_tool(() => {
+    undecided = run_command("--memory 1 --effort 0", input: long_row)
+    expect undecided.exit_code == 3
+    expect undecided.stdout.starts_with("Undecided: any two droplets can meet, but no sequence was")
+
+    // The beam keeps far less of each board, so it gets there.
+    gathered = run_command("--memory 1 --effort 1", input: long_row)
+    expect gathered.exit_code == 0
+    expect gathered.stdout.lines()[1].size == 2501
+    expect gathered.stdout.lines()[2]
+      .starts_with("A shorter one may exist. An unpruned search ruled")
+  })
+}
+
 test "bad input is refused" with scenarios {
   with_tool(() => {
     expect run_command("chute --memory 0").exit_code == 2

@@ -37,6 +37,21 @@ pub fn solve(puzzle: Puzzle, limits: Limits) -> Outcome {
       and never_meet(puzzle.tray, first, second)
   }
 
+  // Only the unpruned search can make a sequence the shortest, by finding it or nothing shorter.
+  claim if result.answer is :gathered(tilts, _, :shortest) {
+    any unpruned.search(_, _, bound, _) returned run {
+      run.finding == :shortest(tilts) or (run.finding is :nothing and bound == tilts.size)
+    }
+  }
+
+  // A search that gave up never makes a tray impossible.
+  claim if result.answer is :no_sequence {
+    (any greedy.search(_, _, _, _) returned run { run.finding is :no_sequence })
+      or (any unpruned.search(_, _, bound, _) returned run {
+        run.finding is :nothing and bound is none
+      })
+  }
+
   pairs = PairTable.new(puzzle)
   if pairs.first_pair_apart(puzzle) is some((first, second)) {
     placements = apart.placements_apart(puzzle.tray, first, second)
