@@ -1,0 +1,108 @@
+#!/usr/bin/env python3
+"""Runs the built program on large trays, and replays its answers by a separate copy of the rules."""
+import os
+import random
+import re
+import subprocess
+
+MOVES = {"U": ("^", -1, 0), "D": ("v", 1, 0), "L": ("<", 0, -1), "R": (">", 0, 1)}
+
+
+def run(rows, *options, **settings):
+    return subprocess.run(
+        [os.environ["PROGRAM"], *options],
+        input="\n".join(rows), capture_output=True, text=True, **settings,
+    )
+
+
+def replay(rows, letters):
+    tiles = {(y, x): symbol for y, row in enumerate(rows, 1) for x, symbol in enumerate(row, 1)}
+
+    def roll(here, letter):
+        arrow, down, right = MOVES[letter]
+        while True:
+            ahead = (here[0] + down, here[1] + right)
+            if any(tiles.get(place, "#") not in ".o~@" + arrow for place in (here, ahead)):
+                return here
+            here = ahead
+            if tiles[here] in "~@":
+                return here
+
+    droplets = {place for place, symbol in tiles.items() if symbol in "o@"}
+    for letter in letters:
+        droplets = {roll(place, letter) for place in droplets}
+    return droplets
+
+
+def gathering_length(rows, result):
+    assert result.returncode == 0, result
+    heading, letters, _ = result.stdout.splitlines()
+    _, row, column, length = re.findall(r"\d+", heading.replace(",", ""))
+    assert replay(rows, letters) == {(int(row), int(column))}, heading
+    assert len(letters) == int(length), heading
+    return len(letters)
+
+
+def maze(side):
+    """Draws a maze with no loops, a droplet on every cell, and a patch at every junction."""
+    rng = random.Random(side)
+    cells, path = {(0, 0)}, [(0, 0)]
+    steps = [move[1:] for move in MOVES.values()]
+    while path:
+        y, x = path[-1]
+        ways = [
+            (a, b) for a, b in steps
+            if 0 <= y + 2 * a < side and 0 <= x + 2 * b < side and (y + 2 * a, x + 2 * b) not in cells
+        ]
+        if not ways:
+            path.pop()
+            continue
+        a, b = rng.choice(ways)
+        path.append((y + 2 * a, x + 2 * b))
+        cells |= {(y + a, x + b), path[-1]}
+
+    def symbol(y, x):
+        if (y, x) not in cells:
+            return "#"
+        return "@" if sum((y + a, x + b) in cells for a, b in steps) > 2 else "o"
+
+    return ["".join(symbol(y, x) for x in range(side)) for y in range(side)]
+
+
+def the_beam_steps_millions_of_boards_and_shortens_the_sequence():
+    rows = maze(31)
+    first = run(rows, "--effort", "0", "--memory", "1")
+    best = run(rows, "--stats", "--memory", "128")
+    assert gathering_length(rows, best) < 0.8 * gathering_length(rows, first)
+    assert int(best.stderr.split()[0].replace(",", "")) > 2_000_000, best.stderr
+    assert "shortest" not in best.stdout, best.stdout
+
+
+def one_core_gives_the_same_answer():
+    if not hasattr(os, "sched_setaffinity"):
+        return
+    rows, options = maze(41), ["--effort", "1", "--memory", "32", "--stats"]
+    core = min(os.sched_getaffinity(0))
+    alone = run(rows, *options, preexec_fn=lambda: os.sched_setaffinity(0, {core}))
+    together = run(rows, *options)
+    gathering_length(rows, together)
+    assert (alone.stdout, alone.stderr) == (together.stdout, together.stderr)
+
+
+def thousands_of_droplets_are_gathered():
+    rows = maze(127)
+    gathering_length(rows, run(rows, "--effort", "2", "--memory", "128"))
+
+
+def a_pair_is_checked_over_millions_of_placements():
+    rows = maze(127)
+    result = run([left + "#" + right for left, right in zip(rows, reversed(rows))])
+    assert result.returncode == 1, result
+    *pair, placements = map(int, re.findall(r"\d+", result.stdout.replace(",", "")))
+    assert pair == [1, 1, 1, 129] and placements > 1_000_000, result
+
+
+the_beam_steps_millions_of_boards_and_shortens_the_sequence()
+one_core_gives_the_same_answer()
+thousands_of_droplets_are_gathered()
+a_pair_is_checked_over_millions_of_placements()
