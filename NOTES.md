@@ -16,3 +16,10 @@
 
 ## Other rules
 - The same tray and options give the same answer on every run, with any number of cores.
+- A tray with no droplets is bad input. One with a single droplet is gathered in 0 tilts, and its sequence is an empty line.
+- A sequence is always the second line of the output, with nothing else on it.
+- Rows and columns count from 1, and include any border that was drawn.
+- Blanks at the end of a row or of the drawing are ignored. Any other space, an unknown symbol or a row of another width is refused.
+- If several pairs can never meet, the first in reading order is named.
+- A droplet can come to rest in a gap whose far side is blocked, and then never leaves it. `--show` draws it as `o`.
+- `--effort 0` skips the beam search. More effort usually gives a shorter sequence, but not always.

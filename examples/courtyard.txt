@@ -1,0 +1,7 @@
+###########
+#o.~.#...o#
+#.#..~.#..#
+#.~o.#.~o.#
+##v###.<..#
+#o..~...#o#
+###########

@@ -1,0 +1,4 @@
+~o.#
+.v#o
+o...
+~##.
