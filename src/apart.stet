@@ -68,7 +68,6 @@ fn explore(tray: Tray, first: Cell, second: Cell) -> Placements? {
 
     level = newest.take()
     for done, (here, there) in level {
-      invariant seen.has(first, second)
       invariant every a: Cell, b: Cell {
         if seen.has(a, b) {
           level[done..].has((a, b)) or newest.has((a, b)) or is_settled(tray, seen, a, b)

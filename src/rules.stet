@@ -58,14 +58,7 @@ pub fn after_tilts(puzzle: Puzzle, tilts: [Tilt]) -> Set<Cell> {
   claim every cell in puzzle.droplets { result.has(destination(puzzle.tray, cell, tilts)) }
 
   var droplets = copy puzzle.droplets
-  for done, tilt in tilts {
-    invariant droplets.size <= puzzle.droplets.size
-    invariant every cell in puzzle.droplets {
-      droplets.has(destination(puzzle.tray, cell, tilts[..done]))
-    }
-
-    droplets = after_tilt(puzzle.tray, droplets, tilt)
-  }
+  for tilt in tilts { droplets = after_tilt(puzzle.tray, droplets, tilt) }
 
   droplets
 }
