@@ -2,7 +2,6 @@
 //
 // The table grows with the square of the cells that it covers, so it only has the stops: the cells
 // where some sequence of one or more tilts leaves a droplet.
-import arrays
 import parallel
 import ./bitboard
 import ./rules { slide }
@@ -55,7 +54,7 @@ pub fn PairTable.first_pair_apart(self, puzzle: Puzzle) -> (Cell, Cell)? {
 
   // A droplet needn't start at a stop, so look one tilt ahead.
   cells = puzzle.droplets.keys().sorted()
-  landings = cells.map(cell => arrays.map(Tilt.all, tilt => @stop(slide(puzzle.tray, cell, tilt))))
+  landings = cells.map(cell => Tilt.all.map(tilt => @stop(slide(puzzle.tray, cell, tilt))))
   for a, from_a in landings {
     for b in a + 1..landings.size {
       if @are_apart(from_a, landings[b]) { return (cells[a], cells[b]) }
@@ -65,8 +64,8 @@ pub fn PairTable.first_pair_apart(self, puzzle: Puzzle) -> (Cell, Cell)? {
   none
 }
 
-fn PairTable.are_apart(self, from_a: [Stop; 4], from_b: [Stop; 4]) -> Bool {
-  every way in 0..4 {
+fn PairTable.are_apart(self, from_a: [Stop], from_b: [Stop]) -> Bool {
+  every way in 0..Tilt.all.size {
     @distances[position(from_a[way], from_b[way])] == cannot_meet
   }
 }
