@@ -44,6 +44,40 @@ pub fn random_drawing(mix: Mix, width: Int, height: Int, seed: u64) -> Text {
   drawing
 }
 
+// A maze with no loops, a droplet on every cell and a patch at every junction. Its side is odd.
+pub fn maze(side: Int, seed: u64) -> Text {
+  var rng = random.new(seed), cells = Set.of([(0, 0)]), path: List<(Int, Int)> = [(0, 0)]
+  while path.last() is some(last) {
+    (y, x) = last
+    ways = Tilt.all.filter(tilt => {
+      (row, column) = (y + 2 * tilt.row_step, x + 2 * tilt.column_step)
+      0 <= row < side and 0 <= column < side and not cells.has((row, column))
+    })
+
+    if rng.choice(ways) is some(way) {
+      for far in 1..=2 {
+        cells.add((y + far * way.row_step, x + far * way.column_step))
+      }
+
+      path.push((y + 2 * way.row_step, x + 2 * way.column_step))
+    } else {
+      path.pop()
+    }
+  }
+
+  var drawing = ""
+  for y in 0..side {
+    for x in 0..side {
+      exits = Tilt.all.count(tilt => cells.has((y + tilt.row_step, x + tilt.column_step)))
+      drawing.push(if not cells.has((y, x)) { '#' } else if exits > 2 { '@' } else { 'o' })
+    }
+
+    drawing.push('\n')
+  }
+
+  drawing
+}
+
 // Visits trays that are small enough to search in full, in every shape from 1 by 1 to 6 by 6.
 pub fn each_small_drawing<E>(mix: Mix, seed: u64, visit: fn(Str) fails E) {
   for shape in 0..36 {

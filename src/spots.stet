@@ -1,0 +1,190 @@
+// Numbers the cells that a droplet can be on, and tabulates where each tilt takes it.
+import ./rules { step }
+import ./tray { Cell, Puzzle, Tilt, Tray }
+
+// A cell that isn't a wall. The first spots are the stops: those where some sequence of one or more
+// tilts leaves a droplet. Stops that are a tilt apart mostly have close numbers, which only matters
+// for speed.
+pub type Spot = u32
+
+// Each tilt's landing, in the order of Tilt.all.
+pub type Landings = [Spot; 4]
+
+pub type Spots {
+  pub readonly cells: List<Cell>,
+  pub readonly landings: List<Landings>,
+  pub readonly start: List<Spot>,  // These are the puzzle's droplets, in reading order.
+
+  // Twins are stops that no other stop leads to, and that each tilt either leaves alone or takes to
+  // the same cell, as in the middle of a corridor. This says if each is a twin of the one before
+  // it.
+  pub readonly is_twin: List<Bool>,
+
+  // About the most tilts that one droplet needs to get somewhere.
+  pub readonly journey: Size,
+}
+
+pub fn Spots.stop_count(self) -> Size { @is_twin.size }
+
+pub fn Spots.new(puzzle: Puzzle) -> Spots {
+  tray = puzzle.tray
+  ends = slide_ends(tray)
+  var droplets = puzzle.droplets.keys()
+  droplets.sort_by_int(cell => cell)
+  is_stop = find_stops(ends, droplets)
+
+  var cells = List<Cell>(), has_source = List.filled(ends.size, false)
+  for cell, to in ends {
+    if not is_stop[cell] { continue }
+    cells.push(cell)
+    for end in to { has_source[end] |= end != cell }
+  }
+
+  eldest = find_twins(ends, cells, has_source)
+  forest = Forest.new(ends, cells, has_source)
+  places = if is_winding(forest.depth, cells.size) {
+    forest.places(ends, cells, has_source)
+  } else {
+    curve_places(tray, cells)
+  }
+
+  // The sorts are stable, so each eldest twin comes just before the others.
+  cells.sort_by_int(cell => eldest[cell])
+  cells.sort_by_int(cell => places[eldest[cell]])
+  is_twin = cells.map(cell => eldest[cell] != cell)
+  for cell, tile in tray.tiles {
+    if tile != :wall and not is_stop[cell] { cells.push(cell) }
+  }
+
+  var spot_at = List.filled(ends.size, Spot.max_value())
+  for spot, cell in cells { spot_at[cell] = Spot(spot) }
+  landings = cells.map(cell => renumbered(ends[cell], spot_at))
+  start = droplets.map(cell => spot_at[cell])
+  Spots { cells, landings, start, is_twin, journey: forest.depth }
+}
+
+pub fn renumbered(landings: Landings, numbers: [u32]) -> Landings {
+  [numbers[landings[0]], numbers[landings[1]], numbers[landings[2]], numbers[landings[3]]]
+}
+
+// A journey across an open tray takes fewer tilts than the tray has stops along a side.
+pub fn is_winding(journey: Size, stop_count: Size) -> Bool { journey > (2 * stop_count).isqrt() }
+
+// Works back from the far side of the tray, so that each slide is a step and then a known slide.
+fn slide_ends(tray: Tray) -> List<Landings> {
+  size = tray.tiles.size
+  var ends = List.filled(size, [u32(0); 4])
+  for way, tilt in Tilt.all {
+    for done in 0..size {
+      cell = if tilt is :up | :left { done } else { size - 1 - done }
+      ends[cell][way] = match step(tray, cell, tilt) {
+        some(next) => if tray.tiles[next] is :sticky { u32(next) } else { ends[next][way] }
+        none => u32(cell)
+      }
+    }
+  }
+
+  ends
+}
+
+fn find_stops(ends: [Landings], take droplets: List<Cell>) -> List<Bool> {
+  var is_stop = List.filled(ends.size, false), waiting = droplets
+  while waiting.pop() is some(cell) {
+    for end in ends[cell] {
+      if not replace(edit is_stop[end], true) { waiting.push(end) }
+    }
+  }
+
+  is_stop
+}
+
+// Gives each stop's first twin in reading order, which may be itself.
+fn find_twins(ends: [Landings], stops: [Cell], has_source: [Bool]) -> List<u32> {
+  var eldest = List.filled_by(ends.size, cell => u32(cell)), firsts = Map<Landings, u32>()
+  for cell in stops {
+    if has_source[cell] { continue }
+    var moves = ends[cell]
+    for edit end in moves {
+      if end == cell { end = u32.max_value() }
+    }
+
+    eldest[cell] = firsts.get_or_insert(moves, u32(cell))
+  }
+
+  eldest
+}
+
+// Gives each stop's place along a Hilbert curve, whose every stretch is a compact patch of the
+// tray.
+fn curve_places(tray: Tray, stops: [Cell]) -> List<Int> {
+  bits = (max(tray.width, tray.tiles.size / tray.width) - 1).bit_width()
+  var places = List.filled(tray.tiles.size, 0)
+  for cell in stops {
+    var x: Int = cell % tray.width, y: Int = cell / tray.width
+    for bit in reverse 0..bits {
+      (right, down) = ((x >> bit) & 1, (y >> bit) & 1)
+      places[cell] = 4 * places[cell] + ((3 * right) ^ down)
+      if down == 0 {
+        (x, y) = if right == 0 { (y, x) } else { (~y, ~x) }
+      }
+    }
+  }
+
+  places
+}
+
+// The trees of a breadth-first search over the stops that others lead to. Each cell comes after its
+// parent, and the roots' parent is one past the last cell.
+type Forest { cells: List<Cell>, parents: List<Cell?>, depth: Size }
+
+fn Forest.new(ends: [Landings], stops: [Cell], has_source: [Bool]) -> Forest {
+  var cells = List<Cell>(), parents = List<Cell?>.filled(ends.size, none), depth: Size = 0
+  for root in stops {
+    if not has_source[root] or parents[root] is not none { continue }
+    parents[root] = ends.size
+    cells.push(root)
+    var level_start = cells.size - 1, levels: Size = 0
+    while level_start < cells.size {
+      level = copy cells[replace(edit level_start, cells.size)..]
+      for cell in level {
+        for end in ends[cell] {
+          if parents[end] is not none { continue }
+          parents[end] = cell
+          cells.push(end)
+        }
+      }
+
+      levels += 1
+    }
+
+    depth = max(depth, levels)
+  }
+
+  Forest { cells, parents, depth }
+}
+
+// Gives each stop's place in a walk that follows the corridors, and does each small side branch as
+// it passes. A stop outside the forest goes beside one of its landings.
+fn Forest.places(self, ends: [Landings], stops: [Cell], has_source: [Bool]) -> List<Int> {
+  top = ends.size
+  var sizes = List.filled(top + 1, 1), room_ends = List.filled(top + 1, 0)
+  for cell in reverse @cells { sizes[@parents[cell] else top] += sizes[cell] }
+
+  // Each branch takes the end of the room that its parent has left, the largest first.
+  var places = List.filled(top, 0), by_size = copy @cells
+  by_size.sort_by_int(cell => -sizes[cell])
+  room_ends[top] = sizes[top]
+  for cell in by_size {
+    parent = @parents[cell] else top
+    room_ends[cell] = room_ends[parent]
+    room_ends[parent] -= sizes[cell]
+    places[cell] = room_ends[parent]
+  }
+
+  for cell in stops {
+    if has_source[cell] { continue }
+    for end in ends[cell] { places[cell] = max(places[cell], places[end]) }
+  }
+
+  places
+}
