@@ -2,7 +2,8 @@
 // after each tilt. It can miss a sequence, so nothing is concluded from its finding none.
 import ./bitboard { Scratch, Stepper }
 import ./board_tree { BoardTree, hash_of }
-import ./pairs { PairTable, Spread, Stop }
+import ./pairs { PairTable, Gauge, Spread }
+import ./spots { Spot }
 import ./tray { Tilt }
 
 // Work is counted and not timed, so that the answer is the same on every machine. A unit is about
@@ -32,7 +33,8 @@ type Candidate { score: Int, fingerprint: u64, parent: Int, position: u32, worke
 type Worker {
   number: u8,
   scratch: Scratch,
-  stops: List<Stop> = [],
+  gauge: Gauge = Gauge.new(),
+  stops: List<Spot> = [],
   fingerprints: List<u64> = [],
   hashes: List<u64> = [],
   candidates: List<Candidate> = [],
@@ -46,8 +48,8 @@ type Beam { words: Size, level: List<u64>, tree: BoardTree }
 
 // Squares make the beam work on distant pairs before they're all that's left. Without the division,
 // it would rush to merge whatever is nearest. Only a single droplet scores 0.
-fn score(spread: Spread) -> Int {
-  if spread.droplets == 1 { 0 } else { spread.sum_of_squares / (spread.droplets - 1) }
+fn score(spread: Spread, droplets: Size) -> Int {
+  if droplets == 1 { 0 } else { spread.sum_of_squares / (droplets - 1) }
 }
 
 // Returns about how much memory a beam needs for each unit of its width, after so many tilts. A
@@ -135,13 +137,13 @@ simd fn Worker.expand(
     for at, fingerprint in @fingerprints {
       if beam.tree.has([fingerprint], @hashes[at]) { continue }
       board = batch[at * words..(at + 1) * words]
-      measured = pairs.spread(board, edit @stops)
+      measured = pairs.spread_of_board(board, edit @stops, edit @gauge)
       @work += @stops.size * @stops.size / 2
       spread = measured else continue
       if spread.farthest > tilts_left { continue }
       @boards.extend(board)
       @candidates.push(Candidate {
-        score: score(spread),
+        score: score(spread, @stops.size),
         fingerprint,
         parent: first_parent + offset + at,
         position: u32(@candidates.size),

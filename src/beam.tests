@@ -1,6 +1,7 @@
 import ./model
 import ./rules
 import ./samples { Mix }
+import ./spots { Spots }
 import ./tray { Puzzle }
 
 const roomy = Limits { width: 100_000, shorter_than: none, max_work: 1 << 50, max_bytes: 1 << 30 }
@@ -9,7 +10,8 @@ const roomy = Limits { width: 100_000, shorter_than: none, max_work: 1 << 50, ma
 fn checked_report(drawing: Str, limits: Limits) -> Report {
   puzzle = Puzzle.parse(drawing)
   stepper = Stepper.new(puzzle.tray)
-  report = search(stepper, PairTable.new(puzzle), stepper.board_of(puzzle.droplets), limits)
+  report =
+    search(stepper, PairTable.new(Spots.new(puzzle)), stepper.board_of(puzzle.droplets), limits)
   if report.tilts is some(tilts) { expect rules.gathering_place(puzzle, tilts) is not none }
   report
 }

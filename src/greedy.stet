@@ -5,7 +5,8 @@
 // with a pair that can't meet, so if it runs out of boards, there's no sequence.
 import ./bitboard { Stepper }
 import ./board_tree { BoardTree, hash_of }
-import ./pairs { PairTable, Stop }
+import ./pairs { PairTable, Gauge }
+import ./spots { Spot }
 import ./tray { Tilt }
 
 pub type Finding = sequence(List<Tilt>) | no_sequence | out_of_memory
@@ -23,7 +24,7 @@ fn is_better(a: Untried, b: Untried) -> Bool {
 
 pub fn search(stepper: Stepper, pairs: PairTable, start: [u64], max_bytes: Int) -> Report {
   var tree = BoardTree.new(start), untried = Heap<Untried>(), boards_stepped = 0
-  var scratch = stepper.scratch(), stops = List<Stop>()
+  var scratch = stepper.scratch(), stops = List<Spot>(), gauge = Gauge.new()
   untried.push(
     Untried { droplets: bitboard.count_droplets(start), nearest: 0, sum_of_squares: 0, number: 0 },
     is_better,
@@ -43,10 +44,10 @@ pub fn search(stepper: Stepper, pairs: PairTable, start: [u64], max_bytes: Int) 
       boards_stepped += 1
       number = tree.size()
       if not tree.add(board, hash_of(board), best.number, tilt) { return }
-      spread = pairs.spread(board, edit stops) else return
+      spread = pairs.spread_of_board(board, edit stops, edit gauge) else return
       untried.push(
         Untried {
-          droplets: spread.droplets,
+          droplets: stops.size,
           nearest: spread.nearest,
           sum_of_squares: spread.sum_of_squares,
           number,

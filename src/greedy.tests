@@ -1,12 +1,13 @@
 import ./model
 import ./rules
 import ./samples { Mix }
+import ./spots { Spots }
 import ./tray { Puzzle }
 
 fn report_for(drawing: Str, max_bytes: Int = 1 << 30) -> Report {
   puzzle = Puzzle.parse(drawing)
   stepper = Stepper.new(puzzle.tray)
-  search(stepper, PairTable.new(puzzle), stepper.board_of(puzzle.droplets), max_bytes)
+  search(stepper, PairTable.new(Spots.new(puzzle)), stepper.board_of(puzzle.droplets), max_bytes)
 }
 
 test "it finds a sequence just when the model does" (mix: Mix, seed: u64) {

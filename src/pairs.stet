@@ -1,158 +1,227 @@
 // Works out which pairs of droplets can ever meet, and in how many tilts.
 //
-// The table grows with the square of the cells that it covers, so it only has the stops: the cells
-// where some sequence of one or more tilts leaves a droplet.
-import parallel
+// The table grows with the square of the cells that it covers, so it only has the stops, and twins
+// share a row. A row's distance from itself is then that between two of its twins.
 import ./bitboard
-import ./rules { slide }
-import ./tray { Cell, Puzzle, Tilt }
+import ./spots { Landings, Spot, Spots, is_winding, renumbered }
+import ./triangle { Entry, Triangle }
 
-const pairs_per_job = 4096
-const prefetch_distance = 16
+// The table has a byte for each distance if they all fit. That isn't worth trying if one droplet
+// can need this many tilts to get somewhere.
+const long_journey = 200
 
-// Stops are numbered in reading order.
-pub type Stop = u32
+// A round of the table's search takes in this many tilts. A block spans more of them in a maze.
+const open_reach = 2
+const winding_reach = 16
 
-// The fewest tilts in which two droplets can meet.
+// Entries are collected about this many at a time, and then added up in vectors.
+const buffer_size = 2048
+const lanes = 32
+
+// The fewest tilts in which two droplets can meet. The largest but one stands for any longer
+// distance too, so a distance is never an overestimate.
 pub type Distance = u16
 
-const cannot_meet: Distance = 0xffff
+pub const cannot_meet: Distance = 0xffff
 
-// This stands for any longer distance too, so a distance is never an overestimate.
-const far: Distance = cannot_meet - 1
+// What some pairs say about a board. If one of them can't meet, the rest means nothing.
+pub data Spread { nearest: Distance = cannot_meet, farthest: Distance = 0, sum_of_squares: Int = 0 }
 
-// What the pairs on a board say about it.
-pub data Spread { droplets: Int, nearest: Distance, farthest: Distance, sum_of_squares: Int }
+pub fn Spread.add(edit self, other: Spread) {
+  @nearest = min(@nearest, other.nearest)
+  @farthest = max(@farthest, other.farthest)
+  if @farthest != cannot_meet { @sum_of_squares += other.sum_of_squares }
+}
+
+type Table = narrow(Triangle<u8>) | wide(Triangle<u16>)
 
 pub type PairTable {
-  stop_at: List<Stop>,        // This has an item for each cell, but only a stop's means anything.
-  distances: List<Distance>,  // This is the lower triangle of the table, a row at a time.
+  row_of: List<u32>,  // This has an item for each stop, and they never fall.
+  stop_at: List<Spot>,
+  table: Table,
+  pub readonly all_meet: Bool,
 }
 
-pub fn PairTable.new(puzzle: Puzzle) -> PairTable {
-  stops = find_stops(puzzle)
-  var stop_at = List.filled(puzzle.tray.tiles.size, Stop.max_value())
-  for stop, cell in stops { stop_at[cell] = Stop(stop) }
+// Working space for measuring boards.
+pub type Gauge { rows: List<u32>, narrow: List<u8>, wide: List<u16> }
 
-  sources = Tilt.all.map(tilt => {
-    var by_landing = List.filled(stops.size, List<Stop>())
-    for stop, cell in stops {
-      by_landing[stop_at[slide(puzzle.tray, cell, tilt)]].push(Stop(stop))
+pub fn Gauge.new() -> Gauge { Gauge { rows: [], narrow: [], wide: [] } }
+
+pub fn PairTable.new(spots: Spots, tries_bytes: Bool? = none) -> PairTable {
+  var row_of = List<u32>(), eldest = List<Int>(), shared_rows = List<u32>()
+  for stop, is_twin in spots.is_twin {
+    if is_twin { shared_rows.push(row_of[stop - 1]) } else { eldest.push(stop) }
+    row_of.push(u32(eldest.size - 1))
+  }
+
+  var stop_at = List.filled((spots.cells.max() else 0) + 1, Spot(0))
+  for spot, cell in spots.cells { stop_at[cell] = Spot(spot) }
+  landings = eldest.map(stop => renumbered(spots.landings[stop], row_of))
+  reach = if is_winding(spots.journey, spots.stop_count()) { winding_reach } else { open_reach }
+  if tries_bytes else (spots.journey < long_journey) {
+    narrow = with_twins(triangle.measure<u8, 64>(landings, reach), landings, shared_rows)
+    if not narrow.is_saturated {
+      return PairTable { row_of, stop_at, all_meet: narrow.all_meet, table: :narrow(narrow) }
     }
+  }
 
-    by_landing
-  })
-
-  PairTable { stop_at, distances: find_distances(sources, stops.size) }
+  wide = with_twins(triangle.measure<u16, 32>(landings, reach), landings, shared_rows)
+  PairTable { row_of, stop_at, all_meet: wide.all_meet, table: :wide(wide) }
 }
 
-inline fn PairTable.stop(self, cell: Int) -> Stop { @stop_at[cell] }
+fn with_twins<T: Entry + Plain>(
+  take measured: Triangle<T>,
+  landings: [Landings],
+  shared_rows: [u32],
+) -> Triangle<T> {
+  var table = measured
+  for row in shared_rows {
+    // Twins meet at the first tilt that moves them.
+    can_move = landings[row].any(landing => landing != row)
+    table.entries[table.row_starts[row] + row] =
+      T.of_number(if can_move { T.most() - 1 } else { 0 })
+    if not can_move { table.all_meet = false }
+  }
+
+  table
+}
+
+pub fn PairTable.distance(self, a: Spot, b: Spot) -> Distance {
+  if a == b { return 0 }
+  (row, column) = (@row_of[max(a, b)], @row_of[min(a, b)])
+  match @table {
+    :narrow(table) => distance_of<u8>(table.entries[table.row_starts[row] + column].number())
+    :wide(table) => distance_of<u16>(table.entries[table.row_starts[row] + column].number())
+  }
+}
+
+inline fn distance_of<T: Entry>(entry: u16) -> Distance {
+  if entry == 0 { cannot_meet } else { T.most() - entry }
+}
 
 // Returns the first two of the puzzle's droplets that can never meet.
-pub fn PairTable.first_pair_apart(self, puzzle: Puzzle) -> (Cell, Cell)? {
-  if not @distances.has(cannot_meet) { return none }
+pub fn PairTable.first_pair_apart(self, spots: Spots) -> (Spot, Spot)? {
+  if @all_meet { return none }
 
   // A droplet needn't start at a stop, so look one tilt ahead.
-  cells = puzzle.droplets.keys().sorted()
-  landings = cells.map(cell => Tilt.all.map(tilt => @stop(slide(puzzle.tray, cell, tilt))))
-  for a, from_a in landings {
-    for b in a + 1..landings.size {
-      if @are_apart(from_a, landings[b]) { return (cells[a], cells[b]) }
+  for at, a in spots.start {
+    for b in spots.start[at + 1..] {
+      (from_a, from_b) = (spots.landings[a], spots.landings[b])
+      if every way in 0..4 { @distance(from_a[way], from_b[way]) == cannot_meet } { return (a, b) }
     }
   }
 
   none
 }
 
-fn PairTable.are_apart(self, from_a: [Stop], from_b: [Stop]) -> Bool {
-  every way in 0..Tilt.all.size {
-    @distances[position(from_a[way], from_b[way])] == cannot_meet
-  }
-}
-
 // Looks at the pairs on a board that has been tilted at least once, and returns none if one of them
 // can never meet. It leaves the droplets' stops in `stops`.
-pub simd fn PairTable.spread(self, board: [u64], edit stops: List<Stop>) -> Spread? {
+pub fn PairTable.spread_of_board(
+  self,
+  board: [u64],
+  edit stops: List<Spot>,
+  edit gauge: Gauge,
+) -> Spread? {
   stops.clear()
-  bitboard.each_droplet(board, cell => stops.push(@stop(cell)))
-
-  var nearest = cannot_meet, farthest = Distance(0), sum_of_squares = 0
-  for at, stop in stops {
-    row = @distances[row_start(stop)..]
-    for earlier in stops[..at] {
-      distance = row[earlier]
-      nearest = min(nearest, distance)
-      farthest = max(farthest, distance)
-      sum_of_squares += Int(distance) * distance
-    }
-
-    if farthest == cannot_meet { return none }
-  }
-
-  Spread { droplets: stops.size, nearest, farthest, sum_of_squares }
+  bitboard.each_droplet(board, cell => stops.push(@stop_at[cell]))
+  stops.sort()
+  spread = @spread(stops, edit gauge)
+  if spread.farthest == cannot_meet { none } else { spread }
 }
 
-fn find_stops(puzzle: Puzzle) -> List<Cell> {
-  var stops = Set<Cell>(), waiting = puzzle.droplets.keys()
-  while waiting.pop() is some(cell) {
-    for tilt in Tilt.all {
-      landing = slide(puzzle.tray, cell, tilt)
-      if stops.add(landing) { waiting.push(landing) }
-    }
+// Looks at every pair of some stops, which are in ascending order.
+pub inline fn PairTable.spread(self, stops: [Spot], edit gauge: Gauge) -> Spread {
+  gauge.rows.grow_to(stops.size, 0)
+  edit rows = gauge.rows[..stops.size]
+  for at, stop in stops { rows[at] = @row_of[stop] }
+  match @table {
+    :narrow(table) => spread_from(table, rows, 0, edit gauge.narrow)
+    :wide(table) => spread_from(table, rows, 0, edit gauge.wide)
   }
-
-  stops.into_list().sorted()
 }
 
-// Searches backward from the pairs that have already met, so one search measures every pair.
-// sources[tilt][stop] lists the stops that the tilt takes to that one.
-fn find_distances(sources: [List<List<Stop>>], stop_count: Size) -> List<Distance> {
-  var distances = List.filled(row_start(Stop(stop_count)), cannot_meet)
-  var newest = List.filled_by(stop_count, stop => (Stop(stop), Stop(stop)))
-  for (a, b) in newest { distances[position(a, b)] = 0 }
-
-  var distance = Distance(0)
-  while not newest.is_empty() {
-    distance = min(distance + 1, far)
-
-    // All cores look for the next pairs, and then one writes them down and drops the repeats.
-    jobs = newest.chunks(pairs_per_job).list()
-    found = parallel.map(jobs, pairs => unmeasured_sources(sources, distances, pairs))
-    newest.clear()
-    for pairs in found {
-      for at, (a, b) in pairs {
-        if pairs.get(at + prefetch_distance) is some((c, d)) { distances.prefetch(position(c, d)) }
-        if distances[position(a, b)] != cannot_meet { continue }
-        distances[position(a, b)] = distance
-        newest.push((a, b))
-      }
+// Looks at the pairs of rows whose later one is at `first` or after it.
+simd fn spread_from<T: Entry + Plain>(
+  table: Triangle<T>,
+  rows: [u32],
+  first: Size,
+  edit buffer: List<T>,
+) -> Spread {
+  buffer.grow_to(buffer_size + 4 * rows.size + 2 * lanes, T.of_number(0))
+  var spread = Spread {}, count = 0
+  odd_end = first + (rows.size - first) % 4
+  for at in first..odd_end {
+    entries = table.entries[table.row_starts[rows[at]]..]
+    for column in rows[..at] {
+      buffer[count] = entries[column]
+      count += 1
     }
   }
 
-  distances
+  for at in odd_end..rows.size by 4 {
+    if count > buffer_size {
+      spread.add(add_up(edit buffer, count))
+      if spread.farthest == cannot_meet { return spread }
+      count = 0
+    }
+
+    collect_four(table, rows[..at + 4], edit buffer[count..count + 4 * at + 6])
+    count += 4 * at + 6
+  }
+
+  spread.add(add_up(edit buffer, count))
+  spread
 }
 
-// Lists the pairs that one tilt takes to any of these, and that have no distance yet.
-fn unmeasured_sources(
-  sources: [List<List<Stop>>],
-  distances: [Distance],
-  pairs: [(Stop, Stop)],
-) -> List<(Stop, Stop)> {
-  var found = List<(Stop, Stop)>()
-  for (a, b) in pairs {
-    for by_landing in sources {
-      if by_landing[b].is_empty() { continue }
-      for from_a in by_landing[a] {
-        for from_b in by_landing[b] {
-          if distances[position(from_a, from_b)] == cannot_meet { found.push((from_a, from_b)) }
-        }
-      }
+// Copies out the entries that pair each of the last four rows with all the rows before it.
+inline fn collect_four<T: Plain>(table: Triangle<T>, rows: [u32], edit out: [T]) {
+  at = rows.size - 4
+
+  // The slices have one size, so a column needs just one test of its range.
+  size = Int(rows[at + 3]) + 1
+  a = table.entries[table.row_starts[rows[at]]..][..size]
+  b = table.entries[table.row_starts[rows[at + 1]]..][..size]
+  c = table.entries[table.row_starts[rows[at + 2]]..][..size]
+  d = table.entries[table.row_starts[rows[at + 3]]..][..size]
+  edit corner = out[4 * at..][..6]
+  (corner[0], corner[1], corner[2]) = (b[rows[at]], c[rows[at]], d[rows[at]])
+  (corner[3], corner[4], corner[5]) = (c[rows[at + 1]], d[rows[at + 1]], d[rows[at + 2]])
+
+  edit rest = out[..4 * at]
+  for i, column in rows[..at] {
+    rest[4 * i] = a[column]
+    rest[4 * i + 1] = b[column]
+    rest[4 * i + 2] = c[column]
+    rest[4 * i + 3] = d[column]
+  }
+}
+
+inline fn add_up<T: Entry + Plain>(edit buffer: [T], count: Size) -> Spread {
+  // The padding has a distance of 0, which wraps around to lose the contest for the nearest.
+  edit padding = buffer[count..][..lanes]
+  for k in 0..lanes { padding[k] = T.of_number(T.most()) }
+
+  // No buffer has 2^32 entries, so the sums can't wrap.
+  var below_nearest = [u16.max_value(); lanes], farthest = [u16(0); lanes], sums = [u64(0); 8]
+  for start in 0..count by lanes {
+    entries = buffer[start..][..lanes]
+    var distances = [u16(0); lanes], squares = [u32(0); lanes]
+    for k in 0..lanes { distances[k] = T.most() - entries[k].number() }
+    for k in 0..lanes { below_nearest[k] = min(below_nearest[k], distances[k] -% 1) }
+    for k in 0..lanes { farthest[k] = max(farthest[k], distances[k]) }
+    for k in 0..lanes { squares[k] = u32(distances[k]) * u32(distances[k]) }
+    for part in 0..4 {
+      for k in 0..8 { sums[k] = sums[k] +% u64(squares[8 * part + k]) }
     }
   }
 
-  found
+  var least = u16.max_value(), most = u16(0), sum = u64(0)
+  for k in 0..lanes { least = min(least, below_nearest[k]) }
+  for k in 0..lanes { most = max(most, farthest[k]) }
+  for k in 0..8 { sum = sum +% sums[k] }
+  Spread {
+    nearest: if least >= T.most() - 1 { cannot_meet } else { least + 1 },
+    farthest: if most == T.most() { cannot_meet } else { most },
+    sum_of_squares: Int(sum),
+  }
 }
-
-inline fn row_start(stop: Stop) -> Int { Int(u64(stop) * (u64(stop) + 1) / 2) }
-
-inline fn position(a: Stop, b: Stop) -> Int { row_start(max(a, b)) + min(a, b) }

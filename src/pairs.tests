@@ -1,37 +1,43 @@
+import random
 import ./model
 import ./samples { Mix }
+import ./tray { Cell, Puzzle }
+
+fn spots_of(drawing: Str) -> Spots { Spots.new(Puzzle.parse(drawing)) }
 
 fn pair_apart(drawing: Str) -> (Cell, Cell)? {
-  puzzle = Puzzle.parse(drawing)
-  PairTable.new(puzzle).first_pair_apart(puzzle)
+  spots = spots_of(drawing)
+  PairTable.new(spots).first_pair_apart(spots).map(((a, b)) => (spots.cells[a], spots.cells[b]))
+}
+
+fn spread_of_all_stops(drawing: Str) -> Spread {
+  spots = spots_of(drawing)
+  var gauge = Gauge.new()
+  PairTable.new(spots).spread(List.filled_by(spots.stop_count(), stop => Spot(stop)), edit gauge)
 }
 
 test "it names the first pair that can't meet" {
   expect pair_apart("oo#o") == (0, 3)
   expect pair_apart(".o.>.o.") is none
   expect pair_apart("o.<o>.o") == (0, 6)
+  expect pair_apart("o#o#o") == (0, 2)
 }
 
 test "a spread sums up every pair" {
-  table = PairTable.new(Puzzle.parse("o~."))
-  var stops = List<Stop>()
-  expect table.spread([0b111], edit stops)
-    == Spread { droplets: 3, nearest: 1, farthest: 2, sum_of_squares: 6 }
+  expect spread_of_all_stops("o~.") == Spread { nearest: 1, farthest: 2, sum_of_squares: 6 }
 }
 
-test "a board with a pair that can't meet has no spread" {
-  var stops = List<Stop>()
-  expect PairTable.new(Puzzle.parse("oo#o")).spread([0b1011], edit stops) is none
+test "a spread says if a pair can't meet" {
+  expect spread_of_all_stops("oo#o").farthest == cannot_meet
 }
 
 test "the distance between two stops is the model's" (mix: Mix, seed: u64, picks: (u8, u8)) {
   samples.each_small_drawing(mix, seed, drawing => {
-    puzzle = Puzzle.parse(drawing)
-    table = PairTable.new(puzzle)
-    stops = find_stops(puzzle)
-    (a, b) = (stops[picks.0 % stops.size], stops[picks.1 % stops.size])
-    places = Set.of([a, b]).map(cell => (cell / puzzle.tray.width, cell % puzzle.tray.width))
-    expect table.distances[position(table.stop(a), table.stop(b))]
+    spots = spots_of(drawing)
+    width = drawing.lines()[0].size
+    (a, b) = (Spot(picks.0 % spots.stop_count()), Spot(picks.1 % spots.stop_count()))
+    places = Set.of([a, b]).map(stop => (spots.cells[stop] / width, spots.cells[stop] % width))
+    expect PairTable.new(spots).distance(a, b)
       == (model.search(drawing, places).shortest else cannot_meet)
   })
 }
@@ -42,39 +48,61 @@ test "the pair that's apart is the model's" (mix: Mix, seed: u64) {
   expect pair_apart(drawing).map(((a, b)) => ((a / 5, a % 5), (b / 5, b % 5))) == expected
 }
 
-// This is not a tray, but a small machine whose pairs are known to take very long to meet: a ring
-// that turns, and a second move that merges 0 into 1.
-test "a distance too long to store doesn't wrap around, or pass for a pair that can't meet" {
-  set_time_limit(120s)
-  size = 400
-  turn = List.filled_by(size, stop => List.filled(1, Stop((stop + size - 1) % size)))
-  var merge = List.filled_by(size, stop => List.filled(1, Stop(stop)))
-  merge[0].clear()
-  merge[1].push(0)
-  distances = find_distances([turn, merge], size)
-  expect distances.max() == far
-  expect distances.count(distance => distance == 0) == size
+// Only the true distances have this property.
+fn check_every_pair(spots: Spots, table: PairTable) {
+  var all_meet = true
+  for a in 0..spots.stop_count() {
+    for b in 0..a {
+      var best = cannot_meet
+      for way in 0..4 {
+        best = min(best, table.distance(spots.landings[a][way], spots.landings[b][way]))
+      }
+
+      expect table.distance(Spot(a), Spot(b)) == if best == cannot_meet { best } else { best + 1 }
+      all_meet &= best != cannot_meet
+    }
+  }
+
+  expect table.all_meet == all_meet
+}
+
+fn check_spreads(spots: Spots, table: PairTable) {
+  var rng = random.new(1), gauge = Gauge.new()
+  for size in [0, 1, 2, 3, 4, 5, 6, 7, 8, 9, 33, 150] {
+    stops = Set.of(List.filled_by(size, _ => Spot(rng.below(spots.stop_count())))).keys().sorted()
+    var plain = Spread {}
+    for at, a in stops {
+      for b in stops[..at] {
+        distance = table.distance(a, b)
+        plain.nearest = min(plain.nearest, distance)
+        plain.farthest = max(plain.farthest, distance)
+        plain.sum_of_squares += Int(distance) * distance
+      }
+    }
+
+    spread = table.spread(stops, edit gauge)
+    expect spread == plain or spread.farthest == plain.farthest == cannot_meet
+  }
 }
 
 test "in a table that takes many jobs, each pair is one tilt further than its best next pair" {
   set_time_limit(120s)
-  puzzle = Puzzle.parse(samples.random_drawing(:sticky, 32, 32, 1))
-  table = PairTable.new(puzzle)
-  expect any level in 1..40 {
-    table.distances.count(distance => distance == level) > pairs_per_job
-  }
+  spots = spots_of(match each(0..4) {
+    0 => samples.random_drawing(:sticky, 32, 32, 1)
+    1 => samples.random_drawing(:gapped, 28, 28, 2)
+    2 => samples.random_drawing(:open, 45, 45, 3)
+    else => samples.maze(35, 4)
+  })
 
-  stops = find_stops(puzzle)
-  landings = stops.map(cell => Tilt.all.map(tilt => table.stop(slide(puzzle.tray, cell, tilt))))
-  for a in 0..stops.size {
-    for b in 0..a {
-      var best = cannot_meet
-      for way in 0..4 {
-        best = min(best, table.distances[position(landings[a][way], landings[b][way])])
-      }
+  table = PairTable.new(spots)
+  check_every_pair(spots, table)
+  check_spreads(spots, table)
+}
 
-      expect table.distances[position(Stop(a), Stop(b))]
-        == if best == cannot_meet { best } else { best + 1 }
-    }
-  }
+test "distances that turn out not to fit in a byte are measured again" {
+  set_time_limit(120s)
+  spots = spots_of("o{"~".repeat(each(252, 253, 254, 255, 300))}o")
+  table = PairTable.new(spots, tries_bytes: each(true, false))
+  check_every_pair(spots, table)
+  check_spreads(spots, table)
 }

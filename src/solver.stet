@@ -5,6 +5,7 @@ import ./bitboard { Stepper }
 import ./greedy
 import ./pairs { PairTable }
 import ./rules { gathers_at }
+import ./spots { Spots }
 import ./tray { Cell, Puzzle, Tilt }
 import ./unpruned
 import ./widening
@@ -31,7 +32,7 @@ pub fn solve(puzzle: Puzzle, limits: Limits) -> Outcome {
   require not puzzle.droplets.is_empty()
 
   claim if result.answer is :gathered(tilts, end, _) { gathers_at(puzzle, tilts, end) }
-  claim if result.answer is :pair_apart(first, second, _) {
+  tested claim if result.answer is :pair_apart(first, second, _) {
     puzzle.droplets.has(first)
       and puzzle.droplets.has(second)
       and never_meet(puzzle.tray, first, second)
@@ -52,8 +53,10 @@ pub fn solve(puzzle: Puzzle, limits: Limits) -> Outcome {
       })
   }
 
-  pairs = PairTable.new(puzzle)
-  if pairs.first_pair_apart(puzzle) is some((first, second)) {
+  spots = Spots.new(puzzle)
+  pairs = PairTable.new(spots)
+  if pairs.first_pair_apart(spots) is some((a, b)) {
+    (first, second) = (spots.cells[a], spots.cells[b])
     placements = apart.placements_apart(puzzle.tray, first, second)
       else panic("the table of pairs is wrong: these droplets can meet")
     return Outcome { answer: :pair_apart(first, second, placements), boards_stepped: 0 }

@@ -1,12 +1,13 @@
 import ./rules
 import ./samples
+import ./spots { Spots }
 import ./tray { Puzzle }
 
 fn improved(drawing: Str, take known: List<Tilt>?, max_work: Int) -> Report {
   puzzle = Puzzle.parse(drawing)
   stepper = Stepper.new(puzzle.tray)
   start = stepper.board_of(puzzle.droplets)
-  report = improve(stepper, PairTable.new(puzzle), start, known, max_work, 1 << 30)
+  report = improve(stepper, PairTable.new(Spots.new(puzzle)), start, known, max_work, 1 << 30)
   if report.best is some(tilts) { expect rules.gathering_place(puzzle, tilts) is not none }
   report
 }
