@@ -3,6 +3,7 @@
 import ./apart { never_meet }
 import ./bitboard { Stepper }
 import ./greedy
+import ./herding
 import ./pairs { PairTable }
 import ./rules { gathers_at }
 import ./spots { Spots }
@@ -54,12 +55,13 @@ pub fn solve(puzzle: Puzzle, limits: Limits) -> Outcome {
   }
 
   spots = Spots.new(puzzle)
+  if herding.first_pair_apart(spots, herding.moves_worth_trying(spots)) is some((a, b)) {
+    return checked_pair(puzzle, spots.cells[a], spots.cells[b])
+  }
+
   pairs = PairTable.new(spots)
   if pairs.first_pair_apart(spots) is some((a, b)) {
-    (first, second) = (spots.cells[a], spots.cells[b])
-    placements = apart.placements_apart(puzzle.tray, first, second)
-      else panic("the table of pairs is wrong: these droplets can meet")
-    return Outcome { answer: :pair_apart(first, second, placements), boards_stepped: 0 }
+    return checked_pair(puzzle, spots.cells[a], spots.cells[b])
   }
 
   stepper = Stepper.new(puzzle.tray)
@@ -94,4 +96,14 @@ pub fn solve(puzzle: Puzzle, limits: Limits) -> Outcome {
 fn checked_sequence(puzzle: Puzzle, tilts: [Tilt], standing: Standing) -> Answer {
   end = rules.gathering_place(puzzle, tilts) else panic("a search's sequence doesn't gather")
   :gathered(tilts, end, standing)
+}
+
+fn checked_pair(puzzle: Puzzle, first: Cell, second: Cell) -> Outcome {
+  if not puzzle.droplets.has(first) or not puzzle.droplets.has(second) {
+    panic("a search named a cell that has no droplet")
+  }
+
+  placements = apart.placements_apart(puzzle.tray, first, second)
+    else panic("a search is wrong: these droplets can meet")
+  Outcome { answer: :pair_apart(first, second, placements), boards_stepped: 0 }
 }
