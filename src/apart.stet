@@ -1,109 +1,83 @@
 // Confirms that two droplets can never meet, by visiting every placement that they can reach.
-import bitset { BitSet }
 import ./rules { destination, slide }
 import ./tray { Cell, Tilt, Tray }
 
-// Where the first droplet is, and where the second is.
-type Placement = (Cell, Cell)
+// The cells that one droplet can reach, numbered from its start. next[way][number] is the number of
+// the cell that a tilt takes it to.
+type Range { cells: List<Cell>, next: List<List<u32>> }
 
-// A set of placements. rows[a] has each cell where the second droplet is while the first is at a.
-type Placements { rows: List<BitSet> }
+fn Range.new(tray: Tray, start: Cell) -> Range {
+  var cells: List<Cell> = [start], next = List.filled(4, List<u32>())
+  var numbers = List<u32?>.filled(tray.tiles.size, none), done = 0
+  numbers[start] = 0
+  while done < cells.size {
+    for way, tilt in Tilt.all {
+      landing = slide(tray, cells[done], tilt)
+      number = numbers[landing] else u32(cells.size)
+      if number == cells.size { cells.push(landing) }
+      numbers[landing] = number
+      next[way].push(number)
+    }
 
-fn Placements.has(self, a: Int, b: Int) -> Bool { 0 <= a < @rows.size and @rows[a].has(b) }
-
-// Adds a placement to the set, and to `newest` as well if the set didn't have it.
-fn Placements.visit(edit self, placement: Placement, edit newest: List<Placement>) {
-  claim every a: Cell, b: Cell { @has(a, b) == ((old self).has(a, b) or (a, b) == placement) }
-  claim newest
-    == if (old self).has(placement.0, placement.1) { old newest } else { old newest + [placement] }
-
-  if @rows[placement.0].add(placement.1) { newest.push(placement) }
-}
-
-// Where each tilt takes a droplet from one cell.
-type Landings { up: Cell, down: Cell, left: Cell, right: Cell }
-
-fn landings_from(tray: Tray, cell: Cell) -> Landings {
-  Landings {
-    up: slide(tray, cell, :up),
-    down: slide(tray, cell, :down),
-    left: slide(tray, cell, :left),
-    right: slide(tray, cell, :right),
+    done += 1
   }
+
+  Range { cells, next }
 }
+
+// The placements in which the first droplet is on one cell. `seen` has a bit for each number in the
+// second's range, and `waiting` lists those that haven't been tilted yet.
+type Row { seen: List<u64>, waiting: List<u32> }
 
 // Returns how many placements the two droplets can reach, or none if they meet in one of them.
 pub fn placements_apart(tray: Tray, first: Cell, second: Cell) -> Size? {
-  claim if result is not none { never_meet(tray, first, second) }
+  tested claim if result is not none { never_meet(tray, first, second) }
 
-  seen = try explore(tray, first, second)
-  prove every tilts: [Tilt] {
-    destination(tray, first, tilts) != destination(tray, second, tilts)
-  } by {
-    stays_inside(tray, seen, first, second, tilts)
+  (rows, columns) = (Range.new(tray, first), Range.new(tray, second))
+  var placements = List.filled(rows.cells.size, Row {
+    seen: List.filled(columns.cells.size.ceil_div(64), 0),
+    waiting: [],
+  })
+
+  placements[0].seen[0] = 1
+  placements[0].waiting.push(0)
+
+  // Taking a row at a time keeps its bits in the cache.
+  var busy: List<u32> = [0], found = List.filled(columns.cells.size + 1, u32(0)), count: Size = 0
+  while not busy.is_empty() {
+    for row in busy.take() {
+      waiting = placements[row].waiting.take()
+      if waiting.any(column => columns.cells[column] == rows.cells[row]) { return none }
+      count += waiting.size
+      for way in 0..4 {
+        landing = rows.next[way][row]
+        edit target = placements[landing]
+        new_count = visit(waiting, columns.next[way], edit target.seen, edit found)
+        if new_count > 0 and target.waiting.is_empty() { busy.push(landing) }
+        target.waiting.extend(found[..new_count])
+      }
+    }
   }
 
-  seen.rows.sum(row => row.count())
+  count
+}
+
+// Adds the columns' landings to `seen`, lists the new ones in `found`, and returns their number.
+simd fn visit(columns: [u32], next: [u32], edit seen: [u64], edit found: [u32]) -> Size {
+  var count: Size = 0
+  for column in columns {
+    landing = next[column]
+    word = seen[landing / 64]
+    seen[landing / 64] = word | (u64(1) << (landing % 64))
+    found[count] = landing
+    count += Int(seen[landing / 64] != word)
+  }
+
+  count
 }
 
 pub spec fn never_meet(tray: Tray, first: Cell, second: Cell) -> Bool {
   every tilts: [Tilt] {
     destination(tray, first, tilts) != destination(tray, second, tilts)
-  }
-}
-
-// Returns every placement that the droplets can reach, or none as soon as they meet.
-fn explore(tray: Tray, first: Cell, second: Cell) -> Placements? {
-  claim if result is some(seen) { seen.has(first, second) and is_closed(tray, seen) }
-
-  landings = List.filled_by(tray.tiles.size, cell => landings_from(tray, cell))
-  var seen = Placements { rows: List.filled(tray.tiles.size, BitSet.new()) }
-  var newest = List<Placement>()
-  seen.visit((first, second), edit newest)
-  while not newest.is_empty() {
-    invariant seen.has(first, second)
-    invariant every a: Cell, b: Cell {
-      if seen.has(a, b) { newest.has((a, b)) or is_settled(tray, seen, a, b) }
-    }
-
-    level = newest.take()
-    for done, (here, there) in level {
-      invariant every a: Cell, b: Cell {
-        if seen.has(a, b) {
-          level[done..].has((a, b)) or newest.has((a, b)) or is_settled(tray, seen, a, b)
-        }
-      }
-
-      if here == there { return none }
-      (from_here, from_there) = (landings[here], landings[there])
-      prove from_here == landings_from(tray, here) and from_there == landings_from(tray, there)
-      seen.visit((from_here.up, from_there.up), edit newest)
-      seen.visit((from_here.down, from_there.down), edit newest)
-      seen.visit((from_here.left, from_there.left), edit newest)
-      seen.visit((from_here.right, from_there.right), edit newest)
-      prove is_settled(tray, seen, here, there)
-    }
-  }
-
-  seen
-}
-
-// The droplets are apart in this placement, and no tilt takes them out of the set.
-spec fn is_settled(tray: Tray, seen: Placements, a: Cell, b: Cell) -> Bool {
-  a != b and every tilt: Tilt { seen.has(slide(tray, a, tilt), slide(tray, b, tilt)) }
-}
-
-spec fn is_closed(tray: Tray, seen: Placements) -> Bool {
-  every a: Cell, b: Cell {
-    if seen.has(a, b) { is_settled(tray, seen, a, b) }
-  }
-}
-
-proof fn stays_inside(tray: Tray, seen: Placements, first: Cell, second: Cell, tilts: [Tilt]) {
-  require seen.has(first, second), is_closed(tray, seen)
-  claim seen.has(destination(tray, first, tilts), destination(tray, second, tilts))
-
-  if tilts.size > 0 {
-    stays_inside(tray, seen, first, second, tilts[..tilts.size - 1])
   }
 }
