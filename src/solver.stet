@@ -2,8 +2,10 @@
 // once the plain rules have confirmed it.
 import ./apart { never_meet }
 import ./bitboard { Stepper }
+import ./boards
 import ./greedy
 import ./herding
+import ./measures { Measures }
 import ./pairs { PairTable }
 import ./rules { gathers_at }
 import ./spots { Spots }
@@ -41,7 +43,7 @@ pub fn solve(puzzle: Puzzle, limits: Limits) -> Outcome {
 
   // Only the unpruned search can make a sequence the shortest, by finding it or nothing shorter.
   claim if result.answer is :gathered(tilts, _, :shortest) {
-    any unpruned.search(_, _, bound, _) returned run {
+    any unpruned.search(_, _, _, bound, _) returned run {
       run.finding == :shortest(tilts) or (run.finding is :nothing and bound == tilts.size)
     }
   }
@@ -49,7 +51,7 @@ pub fn solve(puzzle: Puzzle, limits: Limits) -> Outcome {
   // A search that gave up never makes a tray impossible.
   claim if result.answer is :no_sequence {
     (any greedy.search(_, _, _, _) returned run { run.finding is :no_sequence })
-      or (any unpruned.search(_, _, bound, _) returned run {
+      or (any unpruned.search(_, _, _, bound, _) returned run {
         run.finding is :nothing and bound is none
       })
   }
@@ -78,7 +80,13 @@ pub fn solve(puzzle: Puzzle, limits: Limits) -> Outcome {
 
   beams = widening.improve(stepper, pairs, start, known, limits.max_work, limits.max_bytes)
   best = beams.best
-  report = unpruned.search(stepper, start, best?.size, limits.max_bytes)
+  report = unpruned.search(
+    boards.Stepper.new(puzzle.tray, spots),
+    Measures.new(puzzle.tray),
+    spots.start,
+    best?.size,
+    limits.max_bytes,
+  )
   answer: Answer = match (report.finding, best) {
     (:shortest(tilts), _) | (:nothing, some(tilts)) => checked_sequence(puzzle, tilts, :shortest)
     (:nothing, none) => :no_sequence

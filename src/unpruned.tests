@@ -1,12 +1,20 @@
 import ./model
+import ./plain
 import ./rules
 import ./samples { Mix }
+import ./spots { Spots }
 import ./tray { Puzzle }
 
 fn finding(drawing: Str, shorter_than: Size? = none, max_bytes: Int = 1 << 30) -> Finding {
   puzzle = Puzzle.parse(drawing)
-  stepper = Stepper.new(puzzle.tray)
-  search(stepper, stepper.board_of(puzzle.droplets), shorter_than, max_bytes).finding
+  spots = Spots.new(puzzle)
+  search(
+    Stepper.new(puzzle.tray, spots),
+    Measures.new(puzzle.tray),
+    spots.start,
+    shorter_than,
+    max_bytes,
+  ).finding
 }
 
 fn check_against_model(drawing: Str) {
@@ -45,4 +53,58 @@ test "when memory runs out, it rules out only the lengths that it finished" {
 
   expect finding(samples.tangle, max_bytes: 0) == :out_of_memory(0)
   expect finding("o~~~~~o", max_bytes: 100) == :out_of_memory(1)
+}
+
+fn attempt(drawing: Str, limits: Limits, hash_mask: u64 = u64.max_value()) -> Report? {
+  puzzle = Puzzle.parse(drawing)
+  spots = Spots.new(puzzle)
+  stepper = Stepper.new(puzzle.tray, spots)
+  var rng = random.new(1)
+  hasher = Hasher { ..Hasher.new(stepper, edit rng), mask: hash_mask }
+  try_search(stepper, Measures.new(puzzle.tray), hasher, spots.start, limits)
+}
+
+fn check_against_plain(drawing: Str, limits: Limits) {
+  puzzle = Puzzle.parse(drawing)
+  if puzzle.droplets.size == 1 { return }
+  expect attempt(drawing, limits)
+    == plain.unpruned_search(puzzle, limits.shorter_than, limits.max_bytes)
+}
+
+test "its report is the plain search's" (mix: Mix, seed: u64, bound: u8?, room: u16, kept: u8) {
+  limits = Limits {
+    shorter_than: bound.map(length => length % 12),
+    max_bytes: room,
+    words_kept_freely: kept % 20,
+  }
+
+  samples.each_small_drawing(mix, seed, drawing => check_against_plain(drawing, limits))
+}
+
+test "its report is the plain search's when a level takes several waves" {
+  set_time_limit(120s)
+  (drawing, max_bytes) = each(
+    (samples.tangle, 1 << 30),
+    (samples.tangle, 200_000),
+    (samples.random_drawing(:open, 70, 5, 1), 300_000),
+  )
+  check_against_plain(drawing, Limits { shorter_than: none, max_bytes, words_kept_freely: 100 })
+}
+
+test "two boards with the same fingerprint never lead to a wrong finding" (
+  mix: Mix,
+  seed: u64,
+  mask: u8,
+) {
+  samples.each_small_drawing(mix, seed, drawing => {
+    if model.droplets_in(drawing).size == 1 { return }
+    report = attempt(drawing, Limits { shorter_than: none, max_bytes: 1 << 30 }, u64(mask) << 56)
+      else return
+    expect report.finding == finding(drawing)
+  })
+}
+
+test "it notices when two boards have the same fingerprint" {
+  limits = Limits { shorter_than: none, max_bytes: 1 << 30 }
+  expect attempt(samples.tangle, limits, each(u64(0), u64(0xffff) << 48)) is none
 }

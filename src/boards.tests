@@ -1,0 +1,60 @@
+import random
+import ./rules
+import ./samples { Mix }
+import ./tray { Puzzle }
+
+fn cells_of(stepper: Stepper, spots: Spots, take boards: List<Lanes>, lane: Size) -> List<Cell> {
+  var group = boards, occupied = List.filled(stepper.words.ceil_div(64), [u64(0); group_size])
+  var queue = List.filled(spots.cells.size + 1, u32(0)), droplets = copy queue
+  find_occupied(group, edit occupied)
+  count = stepper.take_droplets(edit group, occupied, lane, edit queue, edit droplets)
+  expect group.all(word => word[lane] == 0)
+  droplets[..count].map(spot => spots.cells[spot]).sorted()
+}
+
+// Scatters droplets on a group of boards, and compares all their tilts with the plain rules.
+fn check_against_rules(drawing: Str, seed: u64) {
+  puzzle = Puzzle.parse(drawing)
+  spots = Spots.new(puzzle)
+  stepper = Stepper.new(puzzle.tray, spots)
+  var rng = random.new(seed), group = stepper.empty_group(), layouts = List<Set<Cell>>()
+  for lane in 0..group_size {
+    droplets = List.filled_by(rng.below(40), _ => Spot(rng.below(spots.cells.size)))
+    stepper.put(droplets, edit group, lane)
+    layouts.push(Set.of(droplets.map(spot => spots.cells[spot])))
+  }
+
+  for way, tilt in Tilt.all {
+    var tilted = copy group, blended = copy group
+    chosen = u8(rng.below(256))
+    stepper.tilt(group, way, edit tilted)
+    stepper.tilt_some(group, way, chosen, edit blended)
+    for lane, layout in layouts {
+      expected = rules.after_tilt(puzzle.tray, layout, tilt).keys().sorted()
+      expect cells_of(stepper, spots, tilted, lane) == expected
+      expect cells_of(stepper, spots, blended, lane)
+        == if (chosen >> lane) & 1 == 0 { layout.keys().sorted() } else { expected }
+    }
+  }
+}
+
+type Side = Int where 1 <= it <= 20
+
+test "a board moves as its droplets do" (mix: Mix, width: Side, height: Side, seed: u64) {
+  check_against_rules(samples.random_drawing(mix, width, height, seed), seed)
+}
+
+test "rows that are about a word long, or half of one, or several" {
+  width = each(31, 32, 33, 63, 64, 65, 128, 200)
+  check_against_rules(samples.random_drawing(each(Mix.all), width, 5, 1), 1)
+}
+
+test "slides that cross many words" {
+  (width, height) = each((300, 1), (1, 300), (2, 100), (16, 16), (64, 33), (129, 3))
+  check_against_rules("{".".repeat(width)}\n".repeat(height), 2)
+}
+
+test "boards don't leak into their neighbors, however many words they have" {
+  (width, height) = each((8, 8), (13, 11), (130, 130))
+  check_against_rules(samples.random_drawing(:open, width, height, 3), 3)
+}

@@ -1,0 +1,28 @@
+// What the searches count, and the order in which they take boards. Both decide which answer is
+// printed, so they go by the tray's size alone, and not by how a board is really kept or tilted.
+import ./tray { Tray }
+
+const batch_words = 256
+
+// A board is remembered by a link and up to four slots of a hash table.
+const overhead_bytes = 8 + 4 * 8
+
+pub type Measures {
+  pub readonly words: Size,  // A board counts as this many words, with a bit for each cell.
+  batch_size: Size,
+}
+
+pub fn Measures.new(tray: Tray) -> Measures {
+  words = tray.tiles.size.ceil_div(64)
+  Measures { words, batch_size: batch_words.ceil_div(words) }
+}
+
+// The memory that a search is charged for each board that it has reached.
+pub fn Measures.board_bytes(self) -> Size { 8 * @words + overhead_bytes }
+
+// The children of `count` parents are taken a batch of parents at a time, and a tilt at a time
+// within that. This returns the position of one.
+pub inline fn Measures.position(self, parent: Size, way: Size, count: Size) -> Size {
+  first = parent - parent % @batch_size
+  4 * first + way * min(@batch_size, count - first) + parent - first
+}
