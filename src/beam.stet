@@ -1,13 +1,19 @@
 // Looks for a short sequence by tilting many boards in step, and keeping only the most promising
 // after each tilt. It can miss a sequence, so nothing is concluded from its finding none.
-import ./bitboard { Scratch, Stepper }
-import ./board_tree { BoardTree, hash_of }
-import ./pairs { PairTable, Gauge, Spread }
-import ./spots { Spot }
-import ./tray { Tilt }
+//
+// Each board is tilted as a bitboard, and its children's droplets are listed to be scored. Most
+// children are then dropped, so one that's kept is only noted as its parent's droplets and a tilt,
+// and is drawn again from those when its turn comes.
+import random
+import ./boards { Bit, Lane, Lanes, Lister, Stepper, group_size }
+import ./fingerprints { Fingerprints, fingerprint_of }
+import ./measures { Measures }
+import ./pairs { Gauge, PairKey, PairTable, Spread, cannot_meet }
+import ./spots { Spot, Spots, renumbered }
+import ./tray { Tilt, Tray }
 
-// Work is counted and not timed, so that the answer is the same on every machine. A unit is about
-// the cost of looking up one pair.
+// Work is counted and not timed, so that the answer is the same on every machine. It's counted in
+// pairs, and a board costs this many more.
 const work_per_board = 200
 const work_per_word = 4
 
@@ -15,7 +21,13 @@ const work_per_word = 4
 const max_workers = 32
 const min_parents_per_worker = 8
 
-const prefetch_distance = 16
+// The score that a child needs is first guessed from about this many.
+const sample_size = 1024
+
+const children_per_group = 4 * group_size
+
+// This is the score of a child that has been seen before, or can't be gathered in time.
+const useless = Int.max_value()
 
 pub data Limits { width: Size, shorter_than: Size?, max_work: Int, max_bytes: Int }
 
@@ -26,130 +38,328 @@ pub data Report {
   work: Int = 0,
 }
 
-// A child that's worth ranking. Its board is number `position` in its worker's `boards`.
-type Candidate { score: Int, fingerprint: u64, parent: Int, position: u32, worker: u8, tilt: Tilt }
+// What all the beams on one tray share. The last three lists have an item for each bit of a board.
+pub type Field {
+  pub readonly measures: Measures,
+  stepper: Stepper,
+  pairs: read PairTable,
+  start: List<Bit>,
+  keys: List<u64>,  // A board's fingerprint is the sum of its droplets' keys.
+  pair_keys: List<PairKey>,
+  landings: List<[Bit; 4]>,
+}
+
+// A board, as a run of one worker's droplets and a tilt to give them. `link` is 4 times that run's
+// position in its level, plus the tilt.
+type Origin { start: Size = 0, size: u32 = 0, link: u32 = 0 }
+
+type Child { score: Int = useless, fingerprint: u64 = 0, origin: Origin = Origin {} }
+
+// A child whose droplets are being listed, with the sum of their keys.
+type Draft { start: Size = 0, end: Size = 0, sum: u64 = 0 }
 
 // Tilts and scores a share of each level.
 type Worker {
-  number: u8,
-  scratch: Scratch,
+  group: List<Lanes>,
+  lister: Lister,
   gauge: Gauge = Gauge.new(),
-  stops: List<Spot> = [],
-  fingerprints: List<u64> = [],
-  hashes: List<u64> = [],
-  candidates: List<Candidate> = [],
-  boards: List<u64> = [],
+  droplets: List<Bit> = [],  // The first `used` are the droplets of this share's boards.
+  used: Size = 0,
+  listed: List<Bit> = [],                // These are the droplets of one group's children.
+  children: List<Child> = [],            // These are in the search's order.
+  crowded: List<(Int, List<Bit>)> = [],  // These children have yet to be scored.
+  chosen: List<Child> = [],
   work: Int = 0,
 }
 
-// The tree has a one-word fingerprint in place of each board that was ever kept. That's enough
-// here, since a collision only loses a candidate. The level has the newest of them in full.
-type Beam { words: Size, level: List<u64>, tree: BoardTree }
+// `seen` has a fingerprint in place of each board that was ever kept. That's enough here, since a
+// collision only loses a candidate.
+type Beam {
+  level: List<Origin>,
+  droplets: List<List<Bit>>,  // Each worker has left its droplets of the level before,
+  last_share: Size,           // which it had this many boards of.
+  links: List<List<u32>>,     // Each level after the start has a list.
+  seen: Fingerprints<1>,
+}
+
+pub fn Field.new(tray: Tray, spots: Spots, pairs: PairTable) -> Field {
+  var rng = random.new(0)
+  stepper = Stepper.new(tray, spots)
+  Field {
+    measures: Measures.new(tray),
+    pairs,
+    start: spots.start.map(spot => stepper.bit_of[spot]),
+    keys: stepper.spot_at.map(_ => rng.next()),
+    pair_keys: stepper.spot_at.map(spot => pairs.key_of(spot)),
+    landings: stepper.spot_at.map(spot => {
+      if spot == Spot.max_value() {
+        [0; 4]
+      } else {
+        renumbered(spots.landings[spot], stepper.bit_of)
+      }
+    }),
+    stepper,
+  }
+}
 
 // Squares make the beam work on distant pairs before they're all that's left. Without the division,
-// it would rush to merge whatever is nearest. Only a single droplet scores 0.
-fn score(spread: Spread, droplets: Size) -> Int {
+// it would rush to merge whatever is nearest. Only a single droplet scores 0. A child is no use if
+// some pair on it needs more than `tilts_left` to meet.
+inline fn score(spread: Spread, droplets: Size, tilts_left: Int) -> Int {
+  if spread.farthest == cannot_meet or spread.farthest > tilts_left { return useless }
   if droplets == 1 { 0 } else { spread.sum_of_squares / (droplets - 1) }
 }
 
-// Returns about how much memory a beam needs for each unit of its width, after so many tilts. A
-// board is held beside its four children and their ranks, and leaves its fingerprint in the tree.
+// Returns the memory that a beam is charged for each unit of its width, after so many tilts. That's
+// for a board, its four children and their ranks, and the fingerprints that it leaves behind.
 pub fn bytes_per_width(words: Size, length: Size) -> Int { 5 * 8 * words + 4 * 96 + 48 * length }
 
-pub fn search(stepper: Stepper, pairs: PairTable, start: [u64], limits: Limits) -> Report {
-  require limits.width > 0, bitboard.count_droplets(start) > 1
+pub fn search(field: Field, limits: Limits) -> Report {
+  require limits.width > 0, field.start.size > 1
 
-  var beam = Beam { words: stepper.words, level: start, tree: BoardTree.new([hash_of(start)]) }
-  var workers = List.filled_by(
-    min(max_workers, limits.width.ceil_div(min_parents_per_worker)),
-    number => Worker { number: u8(number), scratch: stepper.scratch() },
-  )
-  var ranked = List<Candidate>(), report = Report {}
+  worker_count = min(max_workers, limits.width.ceil_div(min_parents_per_worker))
+  var workers = List.filled_by(worker_count, _ => {
+    Worker { group: field.stepper.empty_group(), lister: field.stepper.lister() }
+  })
+
+  var beam = Beam.new(field, worker_count), report = Report {}
   too_long = limits.shorter_than else Int.max_value()
   for length in 1..too_long {
-    count = beam.size()
+    count = beam.level.size
     if count == 0 or report.work >= limits.max_work { break }
-    if count * bytes_per_width(stepper.words, length) > limits.max_bytes { break }
+    if count * bytes_per_width(field.measures.words, length) > limits.max_bytes { break }
 
     share = max(min_parents_per_worker, count.ceil_div(workers.size))
+    tilts_left = too_long - 1 - length
     edit busy = workers[..count.ceil_div(share)]
-    busy.parallel_each((number, edit worker) => {
-      (first, end) = (number * share, min((number + 1) * share, count))
-      worker.expand(stepper, pairs, beam, first, end, too_long - 1 - length)
-    })
-
+    busy.parallel_each(
+      (number, edit worker) => worker.expand(field, beam, number, share, tilts_left)
+    )
+    score_crowded(field, edit busy, tilts_left)
     report.boards_stepped += 4 * count
     report.work += busy.sum(worker => worker.work)
-    ranked.clear()
-    for worker in busy { ranked.extend(worker.candidates) }
-    ranked.sort_by_int(candidate => candidate.score)
-    if ranked.first() is some(best) and best.score == 0 {
-      report.tilts = beam.tree.tilts_to(best.parent) + [best.tilt]
+    if beam.keep_best(edit busy, limits.width) {
+      report.tilts = beam.tilts_to_best()
       break
     }
 
-    beam.keep_best(ranked, busy, limits.width)
-    if beam.size() == limits.width { report.was_full = true }
+    for number, edit worker in busy { swap(edit worker.droplets, edit beam.droplets[number]) }
+    beam.last_share = share
+    if beam.level.size == limits.width { report.was_full = true }
   }
 
   report
 }
 
-fn Beam.size(self) -> Size { @level.size / @words }
+fn Beam.new(field: Field, workers: Size) -> Beam {
+  var droplets = List.filled(workers, List<Bit>()), seen = Fingerprints.new<1>(0), sum = u64(0)
+  droplets[0].extend(field.start)
+  for bit in field.start { sum = sum +% field.keys[bit] }
+  seen.add_all([[fingerprint_of(sum)]], _ => {})
+  Beam { level: [Origin { size: u32(field.start.size) }], droplets, last_share: 1, links: [], seen }
+}
 
-fn Beam.keep_best(edit self, ranked: [Candidate], workers: [Worker], width: Size) {
+fn Beam.tilts_to_best(self) -> List<Tilt> {
+  var tilts = List<Tilt>(), at = 0
+  for links in reverse @links {
+    tilts.push(Tilt.all[links[at] % 4])
+    at = links[at] / 4
+  }
+
+  tilts.reversed()
+}
+
+inline fn Beam.droplets_of(self, origin: Origin) -> [Bit] {
+  @droplets[Int(origin.link / 4) / @last_share][origin.start..origin.start + origin.size]
+}
+
+// Makes the next level of the best different children. Returns true if the first is one droplet.
+fn Beam.keep_best(edit self, edit workers: [Worker], width: Size) -> Bool {
+  var is_new = List<Bool>()
   @level.clear()
-  for rank, candidate in ranked {
-    if ranked.get(rank + prefetch_distance) is some(later) {
-      @tree.prefetch(hash_of([later.fingerprint]))
-      workers[later.worker].boards.prefetch(later.position * @words)
+
+  // Most children are too poor to be worth sorting, unless the guess turns out to be too low.
+  cutoff = guess_cutoff(workers, width)
+  for (low, high) in [(0, cutoff), (cutoff, useless)] {
+    if @level.size == width or low == high { break }
+    ranked = rank(edit workers, low, high)
+    if ranked.first() is some(best) and best.score == 0 {
+      @links.push([best.origin.link])
+      return true
     }
 
-    if @level.size == width * @words { break }
-    key = [candidate.fingerprint]
-    if not @tree.add(key, hash_of(key), candidate.parent, candidate.tilt) { continue }
-    start = candidate.position * @words
-    @level.extend(workers[candidate.worker].boards[start..start + @words])
+    var done = 0
+    while done < ranked.size and @level.size < width {
+      next = ranked[done..].first_items(width - @level.size)
+      done += next.size
+      is_new.clear()
+      is_new.grow_to(next.size, true)
+      @seen.add_all(next.map(child => [child.fingerprint]), repeat => {
+        is_new[repeat.position] = false
+      })
+
+      for at, child in next {
+        if is_new[at] { @level.push(child.origin) }
+      }
+    }
+  }
+
+  @links.push(@level.map(origin => origin.link))
+  false
+}
+
+// Returns a score that somewhat more than `width` children are probably below.
+fn guess_cutoff(workers: [Worker], width: Size) -> Int {
+  total = workers.sum(worker => worker.children.size)
+  if total < 2 * sample_size { return useless }
+
+  // The step is odd, so that it doesn't keep to one tilt.
+  step = (total / sample_size) | 1
+  var scores = List<Int>()
+  for worker in workers {
+    for at in 0..worker.children.size by step { scores.push(worker.children[at].score) }
+  }
+
+  scores.sort_by_int(score => score)
+  scores.get((width + width / 4) * scores.size / total) else useless
+}
+
+// Sorts the children whose scores are from `low` up to `high`. Ties stay in the search's order.
+fn rank(edit workers: [Worker], low: Int, high: Int) -> List<Child> {
+  workers.parallel_each((_, edit worker) => {
+    var count = 0
+    worker.chosen.grow_to(worker.children.size, Child {})
+    for child in worker.children {
+      worker.chosen[count] = child
+      count += Int((low <= child.score) & (child.score < high))
+    }
+
+    worker.chosen.truncate(count)
+  })
+
+  var ranked = List<Child>()
+  ranked.reserve(workers.sum(worker => worker.chosen.size))
+  for worker in workers { ranked.extend(worker.chosen) }
+  ranked.sort_by_int(child => child.score)
+  ranked
+}
+
+fn score_crowded(field: Field, edit workers: [Worker], tilts_left: Int) {
+  var lists = List<[Bit]>()
+  for worker in workers {
+    for (_, droplets) in worker.crowded { lists.push(droplets) }
+  }
+
+  if lists.is_empty() { return }
+  spreads = field.pairs.spreads(lists, field.stepper.spot_at)
+  var done = 0
+  for edit worker in workers {
+    for (position, droplets) in worker.crowded {
+      worker.children[position].score = score(spreads[done], droplets.size, tilts_left)
+      done += 1
+    }
   }
 }
 
-// Makes candidates of the children of the level's boards from `first` up to `end`. A child is no
-// use if some pair on it needs more than `tilts_left` to meet.
+// Makes the children of one share of the level.
 simd fn Worker.expand(
   edit self,
-  stepper: Stepper,
-  pairs: PairTable,
+  field: Field,
   beam: Beam,
-  first: Int,
-  end: Int,
+  number: Int,
+  share: Size,
   tilts_left: Int,
 ) {
-  @candidates.clear()
-  @boards.clear()
-  words = stepper.words
-  @work = 4 * (end - first) * (work_per_board + work_per_word * words)
-  first_parent = beam.tree.size() - beam.size() + first
-  parents = beam.level[first * words..end * words]
-  stepper.each_tilted_batch(parents, edit @scratch, (offset, tilt, batch) => {
-    @fingerprints.clear()
-    for board in batch.chunks(words) { @fingerprints.push(hash_of(board)) }
-    beam.tree.prepare(@fingerprints, edit @hashes)
-    for at, fingerprint in @fingerprints {
-      if beam.tree.has([fingerprint], @hashes[at]) { continue }
-      board = batch[at * words..(at + 1) * words]
-      measured = pairs.spread_of_board(board, edit @stops, edit @gauge)
-      @work += @stops.size * @stops.size / 2
-      spread = measured else continue
-      if spread.farthest > tilts_left { continue }
-      @boards.extend(board)
-      @candidates.push(Candidate {
-        score: score(spread, @stops.size),
-        fingerprint,
-        parent: first_parent + offset + at,
-        position: u32(@candidates.size),
-        worker: @number,
-        tilt,
-      })
+  parents = beam.level.chunk_up_to(number, share)
+  @work = 4 * parents.size * (work_per_board + work_per_word * field.measures.words)
+  @children.clear()
+  @children.grow_to(4 * parents.size, Child {})
+  @crowded.clear()
+  @used = 0
+  @droplets.grow_to(parents.sum(origin => Int(origin.size)), 0)
+  for first in 0..parents.size by group_size {
+    group = parents[first..].first_items(group_size)
+    for origin in parents[first + group.size..].first_items(group_size) {
+      droplets = beam.droplets_of(origin)
+      droplets.prefetch(0)
+      droplets.prefetch(droplets.size - 1)
     }
-  })
+
+    var runs = [Origin {}; group_size], drafts = [Draft {}; children_per_group]
+    @group.fill([0; group_size])
+    for lane, origin in group { runs[lane] = @draw(field, beam, origin, lane) }
+
+    // All the children are listed before any is looked up, which gives its slot time to arrive.
+    @list_children(field, beam, runs, edit drafts)
+    var fresh = [u8(0); children_per_group], count = 0
+    for way in 0..4 {
+      for at in way * group_size..way * group_size + group.size {
+        fresh[count] = u8(at)
+        count += Int(not beam.seen.has(fingerprint_of(drafts[at].sum)))
+      }
+    }
+
+    for at in fresh[..count] {
+      (way, lane, draft) = (Int(at) / group_size, Int(at) % group_size, drafts[at])
+      position = field.measures.position(first + lane, way, parents.size)
+      droplets = @listed[draft.start..draft.end]
+      @work += droplets.size * droplets.size / 2
+      edit child = @children[position]
+      child.fingerprint = fingerprint_of(draft.sum)
+      child.origin = Origin { ..runs[lane], link: u32(4 * (number * share + first + lane) + way) }
+      if droplets.size > field.pairs.most_few {
+        @crowded.push((position, droplets))
+      } else {
+        spread = field.pairs.spread_of_few(droplets, field.pair_keys, edit @gauge)
+        child.score = score(spread, droplets.size, tilts_left)
+      }
+    }
+  }
+}
+
+// Draws a board in one lane of the group. Adds its droplets to the worker's, and returns their run.
+inline fn Worker.draw(edit self, field: Field, beam: Beam, origin: Origin, lane: Lane) -> Origin {
+  (is_start, way) = (beam.links.is_empty(), origin.link % 4)
+  landings = field.landings[..]
+  edit group = @group[..]
+  edit droplets = @droplets[@used..]
+  var count: Size = 0
+  for from in beam.droplets_of(origin) {
+    bit = if is_start { from } else { landings[from][way] }
+    droplets[count] = bit
+    count += Int(boards.put(bit, edit group, lane))
+  }
+
+  @used += count
+  Origin { start: @used - count, size: u32(count) }
+}
+
+inline fn Worker.list_children(
+  edit self,
+  field: Field,
+  beam: Beam,
+  runs: [Origin; group_size],
+  edit drafts: [Draft; children_per_group],
+) {
+  // A child has no more droplets than its parent.
+  var room: Size = 0
+  for at, edit draft in drafts[..] {
+    (draft.start, draft.end) = (room, room)
+    room += runs[at % group_size].size
+  }
+
+  @listed.grow_to(room, 0)
+  edit listed = @listed[..]
+  keys = field.keys[..]
+  for way in 0..4 {
+    edit own = drafts[way * group_size..][..group_size]
+    field.stepper.each_tilted_droplet(@group, way, edit @lister, (lane, bit) => {
+      edit draft = own[lane]
+      listed[draft.end] = bit
+      draft.end += 1
+      draft.sum = draft.sum +% keys[bit]
+    })
+
+    for draft in own { beam.seen.prefetch(fingerprint_of(draft.sum)) }
+  }
 }

@@ -12,6 +12,11 @@ import ./tray { Cell, Tilt, Tray }
 
 pub const group_size = 8
 
+pub type Lane = Int where 0 <= it < group_size
+
+// The position of a cell's bit on a board.
+pub type Bit = u32
+
 // The same word of each board in a group.
 pub type Lanes = [u64; group_size]
 
@@ -30,9 +35,9 @@ type Sweep {
 }
 
 pub type Stepper {
-  pub readonly words: Size,  // This is the size of one board.
-  bit_of: List<u32>,         // This has an item for each spot.
-  spot_at: List<Spot>,       // This has an item for each bit.
+  pub readonly words: Size,          // This is the size of one board.
+  pub readonly bit_of: List<Bit>,    // This has an item for each spot.
+  pub readonly spot_at: List<Spot>,  // This has an item for each bit.
   sweeps: List<Sweep>,
 }
 
@@ -109,14 +114,16 @@ fn Sweep.new(
 
 pub fn Stepper.empty_group(self) -> List<Lanes> { List.filled(@words, [u64(0); group_size]) }
 
-pub inline fn Stepper.put(self, droplets: [Spot], edit group: [Lanes], lane: Size) {
-  for spot in droplets {
-    group[@bit_of[spot] / 64][lane] |= u64(1) << (@bit_of[spot] % 64)
-  }
+// Puts a droplet on one board of a group, and returns false if it was there already.
+pub inline fn put(bit: Bit, edit group: [Lanes], lane: Lane) -> ignorable Bool {
+  edit word = group[bit / 64][lane]
+  before = word
+  word |= u64(1) << (bit % 64)
+  word != before
 }
 
 // Gives `visit` each word of the tilted group, and its position.
-pub inline fn Stepper.each_tilted_word(self, group: [Lanes], way: Size, visit: fn(Int, Lanes)) {
+inline fn Stepper.each_tilted_word(self, group: [Lanes], way: Size, visit: fn(Int, Lanes)) {
   sweep = @sweeps[way]
   match sweep.hops {
     0 => sweep.run<0>(group, visit)
@@ -182,50 +189,73 @@ pub simd fn Stepper.tilt_some(self, group: [Lanes], way: Size, lanes: u8, edit t
   })
 }
 
-// Sets a bit for each word that has a droplet. Word i's is bit i % 64 of occupied[i / 64].
-pub simd fn find_occupied(group: [Lanes], edit occupied: [Lanes]) {
-  for part, edit out in occupied {
-    var bits = [u64(0); group_size]
-    for word in reverse group.chunk_up_to(part, 64) {
-      for k in 0..group_size { bits[k] = (bits[k] <<% 1) | min(word[k], 1) }
-    }
+// Working space for listing a tilted group's droplets.
+pub type Lister {
+  tilted: List<Lanes>,
+  occupied: List<u8>,  // For each word, this has a bit for each board that has droplets there.
+  queue: List<u32>,    // Each is 8 times a word's position, plus a lane.
+}
 
-    out = bits
+pub fn Stepper.lister(self) -> Lister {
+  Lister {
+    tilted: @empty_group(),
+    occupied: List.filled(@words.round_up(8), 0),
+    queue: List.filled(@words * group_size, 0),
   }
 }
 
-// Moves one board's droplets into `spots`, in no particular order, and returns their number. Both
-// it and `queue` need room for one more than that.
-pub inline fn Stepper.take_droplets(
+simd fn Stepper.tilt_and_mark(
   self,
-  edit group: [Lanes],
-  occupied: [Lanes],
-  lane: Size,
-  edit queue: [u32],
-  edit spots: [Spot],
-) -> Size {
+  group: [Lanes],
+  way: Size,
+  edit tilted: [Lanes],
+  edit occupied: [u8],
+) {
+  require tilted.size == group.size, occupied.size == group.size
+
+  @each_tilted_word(group, way, (at, word) => {
+    var lanes = u8(0)
+    for k in 0..group_size {
+      lanes |= if word[k] != 0 { u8(1) << k } else { 0 }
+    }
+
+    tilted[at] = word
+    occupied[at] = lanes
+  })
+}
+
+// Tilts a group, and gives `visit` each droplet's lane and bit, in no particular order.
+pub inline fn Stepper.each_tilted_droplet(
+  self,
+  group: [Lanes],
+  way: Size,
+  edit lister: Lister,
+  visit: fn(Lane, Bit),
+) {
+  edit tilted = lister.tilted[..]
+  edit queue = lister.queue[..]
+  @tilt_and_mark(group, way, edit tilted, edit lister.occupied[..group.size])
   var count: Size = 0
-  for part, bits in occupied {
-    var left = bits[lane]
+  for first in 0..lister.occupied.size by 8 {
+    var left = lister.occupied.load_le64(first)
     while left != 0 {
-      queue[count] = u32(64 * part + left.trailing_zeros())
+      queue[count] = u32(8 * first + left.trailing_zeros())
       count += 1
       left &= left - 1
     }
   }
 
-  // A word with more droplets goes to the back of the queue, which saves a branch for each word.
-  var done = 0
-  while done < count {
-    at = queue[done]
-    word = group[at][lane]
-    spots[done] = @spot_at[64 * Int(at) + word.trailing_zeros()]
-    rest = word & (word - 1)
-    group[at][lane] = rest
-    queue[count] = at
-    count += Int(rest != 0)
-    done += 1
+  // Each pass takes one droplet from each word that has any left, which saves a branch for each.
+  while count > 0 {
+    edit waiting = queue[..count]
+    count = 0
+    for done in 0..waiting.size {
+      entry = waiting[done]
+      edit word = tilted[entry / 8][entry % 8]
+      visit(Int(entry % 8), Bit(8 * Int(entry & ~7) + word.trailing_zeros()))
+      word &= word -% 1
+      waiting[count] = entry
+      count += Int(word != 0)
+    }
   }
-
-  count
 }

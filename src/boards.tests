@@ -3,13 +3,15 @@ import ./rules
 import ./samples { Mix }
 import ./tray { Puzzle }
 
-fn cells_of(stepper: Stepper, spots: Spots, take boards: List<Lanes>, lane: Size) -> List<Cell> {
-  var group = boards, occupied = List.filled(stepper.words.ceil_div(64), [u64(0); group_size])
-  var queue = List.filled(spots.cells.size + 1, u32(0)), droplets = copy queue
-  find_occupied(group, edit occupied)
-  count = stepper.take_droplets(edit group, occupied, lane, edit queue, edit droplets)
-  expect group.all(word => word[lane] == 0)
-  droplets[..count].map(spot => spots.cells[spot]).sorted()
+fn cells_of(stepper: Stepper, spots: Spots, group: [Lanes], lane: Size) -> List<Cell> {
+  var cells = List<Cell>()
+  for at, word in group {
+    for bit in 0..64 {
+      if (word[lane] >> bit) & 1 == 1 { cells.push(spots.cells[stepper.spot_at[64 * at + bit]]) }
+    }
+  }
+
+  cells
 }
 
 // Scatters droplets on a group of boards, and compares all their tilts with the plain rules.
@@ -20,7 +22,7 @@ fn check_against_rules(drawing: Str, seed: u64) {
   var rng = random.new(seed), group = stepper.empty_group(), layouts = List<Set<Cell>>()
   for lane in 0..group_size {
     droplets = List.filled_by(rng.below(40), _ => Spot(rng.below(spots.cells.size)))
-    stepper.put(droplets, edit group, lane)
+    for spot in droplets { put(stepper.bit_of[spot], edit group, lane) }
     layouts.push(Set.of(droplets.map(spot => spots.cells[spot])))
   }
 
@@ -29,8 +31,14 @@ fn check_against_rules(drawing: Str, seed: u64) {
     chosen = u8(rng.below(256))
     stepper.tilt(group, way, edit tilted)
     stepper.tilt_some(group, way, chosen, edit blended)
+    var lister = stepper.lister(), listed = List.filled(group_size, List<Cell>())
+    stepper.each_tilted_droplet(group, way, edit lister, (lane, bit) => {
+      listed[lane].push(spots.cells[stepper.spot_at[bit]])
+    })
+
     for lane, layout in layouts {
       expected = rules.after_tilt(puzzle.tray, layout, tilt).keys().sorted()
+      expect listed[lane].sorted() == expected
       expect cells_of(stepper, spots, tilted, lane) == expected
       expect cells_of(stepper, spots, blended, lane)
         == if (chosen >> lane) & 1 == 0 { layout.keys().sorted() } else { expected }

@@ -5,27 +5,26 @@ const shard_count = 4
 const min_parallel_count = 2048
 
 const prefetch_distance = 16
-const min_slots = 16
 
-// A slot is a fingerprint and then n - 1 words that go with it. It's empty if they start with 0.
+// A bucket fills one line of the cache with slots. A slot is an item of n words: a fingerprint, and
+// if n is 2, a note that goes with it. An empty slot starts with 0.
+type Bucket = [u64; 8]
+
 type Shard<n> {
-  slots: List<[u64; n]>,
+  buckets: List<Bucket> = [[0; 8]],
   size: Size = 0,
   positions: List<u32> = [],
-  repeats: List<Repeat<n>> = [],
+  repeats: List<Repeat> = [],
 }
 
-// An item that wasn't added, and the earlier one that has its fingerprint.
-pub data Repeat<n> { position: Int, earlier: [u64; n] }
+// An item that wasn't added, and the last word of the earlier one that has its fingerprint.
+pub data Repeat { position: Int, note: u64 }
 
 pub type Fingerprints<n> { shards: List<Shard<n>>, expected: Size }
 
 // The set can grow past the `expected` size, but doesn't reserve room beyond it before it has to.
 pub fn Fingerprints.new<n>(expected: Size) -> Fingerprints<n> {
-  Fingerprints {
-    shards: List.filled(shard_count, Shard<n> { slots: List.filled(min_slots, [u64(0); n]) }),
-    expected,
-  }
+  Fingerprints { shards: List.filled(shard_count, Shard<n> {}), expected }
 }
 
 // Makes a fingerprint from a hash. It's never 0.
@@ -33,33 +32,41 @@ pub inline fn fingerprint_of(hash: u64) -> u64 { max(hash, 1) }
 
 inline fn shard_of(fingerprint: u64) -> Int { Int(fingerprint % shard_count) }
 
-inline fn home_of(fingerprint: u64, slot_count: Size) -> Int {
-  Int(fingerprint.mul_high(u64(slot_count)))
+inline fn home_of(fingerprint: u64, bucket_count: Size) -> Int {
+  Int(fingerprint.mul_high(u64(bucket_count)))
 }
 
-// Returns the slot that has the fingerprint, or else the empty one where it belongs.
-inline fn find_slot<n>(slots: [[u64; n]], fingerprint: u64) -> Int {
-  var at = home_of(fingerprint, slots.size)
-  while slots[at][0] != 0 and slots[at][0] != fingerprint {
-    at = if at + 1 == slots.size { 0 } else { at + 1 }
-  }
+// Returns the bucket and the word in it that has the fingerprint, or else the empty one where it
+// belongs.
+inline fn find_slot<n>(buckets: [Bucket], fingerprint: u64) -> (Int, Int) {
+  var at = home_of(fingerprint, buckets.size)
+  loop {
+    bucket = buckets[at]
+    var ends = u8(0)
+    for k in 0..8 {
+      ends |= if (bucket[k] == fingerprint) | (bucket[k] == 0) { u8(1) << k } else { 0 }
+    }
 
-  at
+    ends &= if n == 1 { 0xff } else { 0x55 }
+    if ends != 0 { return (at, ends.trailing_zeros()) }
+    at = if at + 1 == buckets.size { 0 } else { at + 1 }
+  }
 }
 
 pub inline fn Fingerprints.prefetch(self, fingerprint: u64) {
-  slots = @shards[shard_of(fingerprint)].slots
-  slots.prefetch(home_of(fingerprint, slots.size))
+  buckets = @shards[shard_of(fingerprint)].buckets
+  buckets.prefetch(home_of(fingerprint, buckets.size))
 }
 
 pub inline fn Fingerprints.has(self, fingerprint: u64) -> Bool {
-  slots = @shards[shard_of(fingerprint)].slots
-  slots[find_slot<n>(slots, fingerprint)][0] != 0
+  buckets = @shards[shard_of(fingerprint)].buckets
+  (at, word) = find_slot<n>(buckets, fingerprint)
+  buckets[at][word] != 0
 }
 
 // Adds the items as if in order. `repeated` gets those whose fingerprint was already there, in no
 // particular order.
-pub inline fn Fingerprints.add_all(edit self, items: [[u64; n]], repeated: fn(Repeat<n>)) {
+pub inline fn Fingerprints.add_all(edit self, items: [[u64; n]], repeated: fn(Repeat)) {
   expected = @expected / shard_count
   if items.size < min_parallel_count {
     for number, edit shard in @shards { shard.add_own(number, items, expected) }
@@ -72,7 +79,7 @@ pub inline fn Fingerprints.add_all(edit self, items: [[u64; n]], repeated: fn(Re
   }
 }
 
-fn Shard.add_own(edit self, number: Int, items: [[u64; n]], expected: Size) {
+simd fn Shard.add_own(edit self, number: Int, items: [[u64; n]], expected: Size) {
   @positions.grow_to(items.size, 0)
   var count = 0
   for position, item in items {
@@ -83,17 +90,18 @@ fn Shard.add_own(edit self, number: Int, items: [[u64; n]], expected: Size) {
   @make_room(@size + count, expected)
   @repeats.clear()
   positions = @positions[..count]
-  edit slots = @slots[..]
+  edit buckets = @buckets[..]
   for done, position in positions {
     if positions.get(done + prefetch_distance) is some(later) {
-      slots.prefetch(home_of(items[later][0], slots.size))
+      buckets.prefetch(home_of(items[later][0], buckets.size))
     }
 
-    edit slot = slots[find_slot<n>(slots, items[position][0])]
-    if slot[0] == 0 {
-      slot = items[position]
+    (at, word) = find_slot<n>(buckets, items[position][0])
+    edit bucket = buckets[at]
+    if bucket[word] == 0 {
+      for k in 0..n { bucket[word + k] = items[position][k] }
     } else {
-      @repeats.push(Repeat { position, earlier: slot })
+      @repeats.push(Repeat { position, note: bucket[word + n - 1] })
     }
   }
 
@@ -101,8 +109,8 @@ fn Shard.add_own(edit self, number: Int, items: [[u64; n]], expected: Size) {
 }
 
 // Keeps the slots at most three quarters full.
-fn Shard.make_room(edit self, size: Size, expected: Size) {
-  if 4 * size <= 3 * @slots.size { return }
+simd fn Shard.make_room(edit self, size: Size, expected: Size) {
+  if 4 * size <= 3 * @buckets.size * (8 / n) { return }
 
   // The sizes double up to the expected one, but skip the last before it, which would add most to
   // the peak of memory. A shard may get a little more than its share.
@@ -116,13 +124,17 @@ fn Shard.make_room(edit self, size: Size, expected: Size) {
     (full >> halvings) + 1
   }
 
-  var slots = List.filled(wanted, [u64(0); n])
+  var buckets = List.filled((wanted * n).ceil_div(8), [u64(0); 8])
 
   // A page that's read before it's written is mapped twice.
-  for at in 0..slots.size by 256 { slots[at][0] = 0 }
-  for slot in @slots {
-    if slot[0] != 0 { slots[find_slot<n>(slots, slot[0])] = slot }
+  for at in 0..buckets.size by 64 { buckets[at][0] = 0 }
+  for bucket in @buckets {
+    for first in 0..8 by n {
+      if bucket[first] == 0 { break }
+      (at, word) = find_slot<n>(buckets, bucket[first])
+      for k in 0..n { buckets[at][word + k] = bucket[first + k] }
+    }
   }
 
-  @slots = slots
+  @buckets = buckets
 }

@@ -16,7 +16,7 @@ test "it holds what a Map does, as it grows to its expected size and beyond" {
       }
     }
 
-    set.add_all(items, repeat => repeats.push((repeat.position, repeat.earlier[1])))
+    set.add_all(items, repeat => repeats.push((repeat.position, repeat.note)))
     expect repeats.sorted() == expected
     for fingerprint in pool { expect set.has(fingerprint) == model.has(fingerprint) }
   }

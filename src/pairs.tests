@@ -66,10 +66,18 @@ fn check_every_pair(spots: Spots, table: PairTable) {
   expect table.all_meet == all_meet
 }
 
+fn expect_same(spread: Spread, plain: Spread) {
+  expect spread == plain or spread.farthest == plain.farthest == cannot_meet
+}
+
 fn check_spreads(spots: Spots, table: PairTable) {
   var rng = random.new(1), gauge = Gauge.new()
-  for size in [0, 1, 2, 3, 4, 5, 6, 7, 8, 9, 33, 150] {
-    stops = Set.of(List.filled_by(size, _ => Spot(rng.below(spots.stop_count())))).keys().sorted()
+  var boards = List<List<Spot>>(), expected = List<Spread>()
+  all_stops = List.filled_by(spots.stop_count(), stop => Spot(stop))
+  keys = all_stops.map(stop => table.key_of(stop))
+  for size in [0, 1, 2, 3, 4, 5, 6, 7, 8, 9, 16, 17, 33, 64, 150, 900] {
+    var stops =
+      Set.of(List.filled_by(size, _ => Spot(rng.below(spots.stop_count())))).keys().sorted()
     var plain = Spread {}
     for at, a in stops {
       for b in stops[..at] {
@@ -80,8 +88,19 @@ fn check_spreads(spots: Spots, table: PairTable) {
       }
     }
 
-    spread = table.spread(stops, edit gauge)
-    expect spread == plain or spread.farthest == plain.farthest == cannot_meet
+    expect_same(table.spread(stops, edit gauge), plain)
+    rng.shuffle(edit stops)
+    if stops.size <= table.most_few {
+      few = table.spread_of_few(stops, keys, edit gauge)
+      expect_same(Spread { ..few, nearest: plain.nearest }, plain)
+    }
+
+    boards.push(stops)
+    expected.push(plain)
+  }
+
+  for at, spread in table.spreads(boards.map(stops => stops[..]), all_stops) {
+    expect_same(spread, expected[at])
   }
 }
 

@@ -1,6 +1,9 @@
 // What the searches do, written plainly: a board is a sorted list of cells, and slides by the
 // rules. The real searches have to give the same reports, down to ties and the count of boards.
+import ./beam
+import ./pairs { PairTable, cannot_meet }
 import ./rules
+import ./spots { Spot, Spots }
 import ./tray { Cell, Puzzle, Tilt }
 import ./unpruned
 
@@ -56,4 +59,60 @@ pub fn unpruned_search(puzzle: Puzzle, shorter_than: Size?, max_bytes: Int) -> u
   }
 
   unpruned.Report { finding: :nothing, boards_stepped }
+}
+
+// The distances come from the real table, which has its own tests.
+type Ruler { table: PairTable, spot_at: Map<Cell, Spot> }
+
+fn Ruler.new(puzzle: Puzzle) -> Ruler {
+  spots = Spots.new(puzzle)
+  var spot_at = Map<Cell, Spot>()
+  for spot, cell in spots.cells { spot_at[cell] = Spot(spot) }
+  Ruler { table: PairTable.new(spots), spot_at }
+}
+
+// Returns the distance of each pair, or none if one can't meet.
+fn Ruler.distances(self, board: [Cell]) -> List<Int>? {
+  stops = board.map(cell => @spot_at.get(cell) else panic("a droplet is in a wall"))
+  var distances = List<Int>()
+  for at, a in stops {
+    for b in stops[..at] { distances.push(@table.distance(a, b)) }
+  }
+
+  if distances.has(cannot_meet) { none } else { distances }
+}
+
+pub fn beam_search(puzzle: Puzzle, limits: beam.Limits) -> beam.Report {
+  (ruler, words) = (Ruler.new(puzzle), words_of(puzzle))
+  var level: List<Node> = [start_of(puzzle)], report = beam.Report {}
+  var seen = Set.of([start_of(puzzle).board])
+  too_long = limits.shorter_than else Int.max_value()
+  for length in 1..too_long {
+    if level.is_empty() or report.work >= limits.max_work { break }
+    if level.size * (40 * words + 384 + 48 * length) > limits.max_bytes { break }
+
+    var ranked = List<(Int, Node)>()
+    share = max(8, level.size.ceil_div(min(32, limits.width.ceil_div(8))))
+    for child in level.chunks(share).list().flat_map(parents => children_of(puzzle, parents)) {
+      report.boards_stepped += 1
+      report.work += 200 + 4 * words
+      if seen.has(child.board) { continue }
+      report.work += child.board.size * child.board.size / 2
+      distances = ruler.distances(child.board) else continue
+      if distances.any(distance => length + distance >= too_long) { continue }
+      ranked.push(
+        (distances.sum(distance => distance * distance) / max(child.board.size - 1, 1), child)
+      )
+    }
+
+    level.clear()
+    for (_, child) in ranked.sorted_by(item => item.0) {
+      if child.board.size == 1 { return beam.Report { ..report, tilts: child.tilts } }
+      if level.size < limits.width and seen.add(child.board) { level.push(child) }
+    }
+
+    if level.size == limits.width { report.was_full = true }
+  }
+
+  report
 }

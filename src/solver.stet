@@ -1,6 +1,7 @@
 // Runs the searches in turn. The fast code only proposes: a sequence or a pair becomes an answer
 // once the plain rules have confirmed it.
 import ./apart { never_meet }
+import ./beam { Field }
 import ./bitboard { Stepper }
 import ./boards
 import ./greedy
@@ -78,7 +79,8 @@ pub fn solve(puzzle: Puzzle, limits: Limits) -> Outcome {
     }
   }
 
-  beams = widening.improve(stepper, pairs, start, known, limits.max_work, limits.max_bytes)
+  beams =
+    widening.improve(Field.new(puzzle.tray, spots, pairs), known, limits.max_work, limits.max_bytes)
   best = beams.best
   report = unpruned.search(
     boards.Stepper.new(puzzle.tray, spots),

@@ -79,7 +79,7 @@ fn try_search(
   limits: Limits,
 ) -> Report? {
   var group = stepper.empty_group()
-  stepper.put(start, edit group, 0)
+  for spot in start { boards.put(stepper.bit_of[spot], edit group, 0) }
   var tree = Tree { stepper, links: [0], boards: group.map(word => word[0]) }
   max_boards = limits.max_bytes / measures.board_bytes()
   var seen = Fingerprints.new<2>(max_boards)
@@ -130,7 +130,7 @@ fn try_search(
       is_new.grow_to(wave.size, true)
       seen.add_all(wave, repeat => {
         is_new[repeat.position] = false
-        repeats.push((wave[repeat.position][1], repeat.earlier[1]))
+        repeats.push((wave[repeat.position][1], repeat.note))
       })
 
       tree.add_links(wave, is_new)

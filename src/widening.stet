@@ -1,8 +1,6 @@
 // Spends an allowance of work on wider and wider beams. Each has to beat the best sequence so far,
 // and what it cost says how wide the next can afford to be.
-import ./beam
-import ./bitboard { Stepper }
-import ./pairs { PairTable }
+import ./beam { Field }
 import ./tray { Tilt }
 
 const growth = 8
@@ -12,19 +10,12 @@ const parts_while_lost = 6
 
 pub data Report { best: List<Tilt>?, boards_stepped: Int }
 
-pub fn improve(
-  stepper: Stepper,
-  pairs: PairTable,
-  start: [u64],
-  take known: List<Tilt>?,
-  max_work: Int,
-  max_bytes: Int,
-) -> Report {
+pub fn improve(field: Field, take known: List<Tilt>?, max_work: Int, max_bytes: Int) -> Report {
   var best = known, boards_stepped = 0, work_left = max_work, width: Size = 1
   while best?.size != 0 {
     allowance = if best is none { min(work_left, max_work / parts_while_lost) } else { work_left }
     limits = beam.Limits { width, shorter_than: best?.size, max_work: allowance, max_bytes }
-    run = beam.search(stepper, pairs, start, limits)
+    run = beam.search(field, limits)
     boards_stepped += run.boards_stepped
     work_left -= run.work
     if run.tilts is some(tilts) { best = tilts }
@@ -33,7 +24,7 @@ pub fn improve(
     width = match best {
       some(tilts) => {
         affordable = work_left / run.work.ceil_div(width)
-        fitting = max_bytes / beam.bytes_per_width(stepper.words, tilts.size)
+        fitting = max_bytes / beam.bytes_per_width(field.measures.words, tilts.size)
         next_width(width, min(affordable, fitting)) else break
       }
       none => width * growth

@@ -1,3 +1,4 @@
+import ./pairs { PairTable }
 import ./rules
 import ./samples
 import ./spots { Spots }
@@ -5,9 +6,9 @@ import ./tray { Puzzle }
 
 fn improved(drawing: Str, take known: List<Tilt>?, max_work: Int) -> Report {
   puzzle = Puzzle.parse(drawing)
-  stepper = Stepper.new(puzzle.tray)
-  start = stepper.board_of(puzzle.droplets)
-  report = improve(stepper, PairTable.new(Spots.new(puzzle)), start, known, max_work, 1 << 30)
+  spots = Spots.new(puzzle)
+  pairs = PairTable.new(spots)
+  report = improve(Field.new(puzzle.tray, spots, pairs), known, max_work, 1 << 30)
   if report.best is some(tilts) { expect rules.gathering_place(puzzle, tilts) is not none }
   report
 }
