@@ -4,60 +4,33 @@ import ./tray { Tilt }
 // A slot holds a board's number plus one, below the top bits of its hash. 0 is an empty slot.
 const number_mask: u64 = (1 << 40) - 1
 
-// A board has a link, and at most four slots, since the table doubles when it's half full.
-const overhead_bytes = 8 + 4 * 8
-
-const boards_per_prefetch = 64
-
 // An exact set: two boards count as the same only if all their words are, whatever their hashes.
 // Boards are numbered as they're added, and board 0 is the start.
 pub type BoardTree {
-  words: Size,
   boards: List<u64>,
+  starts: List<Int>,  // Board n is from starts[n] up to starts[n + 1].
   slots: List<u64>,
   links: List<Int>,  // Each is 4 times the parent's number, plus the tilt.
 }
 
 pub fn BoardTree.new(start: [u64]) -> BoardTree {
-  var tree = BoardTree { words: start.size, boards: start, slots: [], links: [0] }
+  var tree = BoardTree { boards: start, starts: [0, start.size], slots: [], links: [0] }
   tree.rebuild_slots(16)
   tree
 }
 
 pub fn BoardTree.size(self) -> Size { @links.size }
 
-pub fn BoardTree.bytes(self) -> Int { @size() * (8 * @words + overhead_bytes) }
+pub fn BoardTree.board(self, number: Int) -> [u64] { @boards[@starts[number]..@starts[number + 1]] }
 
-// Returns the boards in a range of numbers, end to end.
-pub fn BoardTree.range(self, start: Int, end: Int) -> [u64] {
-  @boards[start * @words..end * @words]
-}
-
-// Hashes some boards that are about to be looked up. The table is far larger than the cache, so
-// this also starts fetching all their slots at once.
-pub fn BoardTree.prepare(self, boards: [u64], edit hashes: List<u64>) {
-  hashes.clear()
-  for board in boards.chunks(@words) {
-    hash = hash_of(board)
-    @prefetch(hash)
-    hashes.push(hash)
-  }
-}
-
-pub inline fn BoardTree.prefetch(self, hash: u64) { @slots.prefetch(@home_slot(hash)) }
-
-// Here and in `add`, `hash` has to be the board's `hash_of`.
-pub inline fn BoardTree.has(self, board: [u64], hash: u64) -> Bool {
-  @slots[@find_slot(board, hash)] != 0
-}
-
-// Returns true if the board is new.
+// Returns true if the board is new. `hash` has to be its `hash_of`.
 pub fn BoardTree.add(edit self, board: [u64], hash: u64, parent: Int, tilt: Tilt) -> Bool {
   at = @find_slot(board, hash)
   if @slots[at] != 0 { return false }
 
   @slots[at] = slot_for(@size(), hash)
   @boards.extend(board)
+  @starts.push(@boards.size)
   @links.push(parent * 4 + Int(tilt))
   if 2 * @size() > @slots.size { @rebuild_slots(2 * @slots.size) }
   true
@@ -79,7 +52,7 @@ inline fn BoardTree.find_slot(self, board: [u64], hash: u64) -> Int {
   while @slots[at] != 0 {
     if (@slots[at] ^ hash) & ~number_mask == 0 {
       number = Int(@slots[at] & number_mask) - 1
-      if @range(number, number + 1) == board { break }
+      if @board(number) == board { break }
     }
 
     at = @next_slot(at)
@@ -93,14 +66,11 @@ fn BoardTree.rebuild_slots(edit self, slot_count: Size) {
 
   @slots = []  // This frees the old table before the new one is made.
   @slots = List.filled(slot_count, 0)
-  var hashes = List<u64>()
-  for first in 0..@size() by boards_per_prefetch {
-    @prepare(@range(first, min(first + boards_per_prefetch, @size())), edit hashes)
-    for offset, hash in hashes {
-      var at = @home_slot(hash)
-      while @slots[at] != 0 { at = @next_slot(at) }
-      @slots[at] = slot_for(first + offset, hash)
-    }
+  for number in 0..@size() {
+    hash = hash_of(@board(number))
+    var at = @home_slot(hash)
+    while @slots[at] != 0 { at = @next_slot(at) }
+    @slots[at] = slot_for(number, hash)
   }
 }
 

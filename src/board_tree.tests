@@ -2,12 +2,11 @@ test "it holds the same boards as the built-in Set" (boards: List<(u8, Bool)>) {
   start = [u64(0), 0]
   var tree = BoardTree.new(start), model = Set.of([copy start[..]])
   for (low, high) in boards {
-    board = [u64(low), u64(Int(high))]
-    expect tree.has(board, hash_of(board)) == model.has(board)
+    board: List<u64> = if high { [u64(low)] } else { [u64(low), 0] }
     expect tree.add(board, hash_of(board), 0, :up) == model.add(board)
   }
 
-  expect tree.range(0, tree.size()) == model.keys().flat_map(board => board)
+  expect List.filled_by(tree.size(), number => copy tree.board(number)) == model.keys()
 }
 
 test "nothing is forgotten as the table grows" {

@@ -1,13 +1,13 @@
 import ./model
+import ./plain
 import ./rules
 import ./samples { Mix }
-import ./spots { Spots }
 import ./tray { Puzzle }
 
 fn report_for(drawing: Str, max_bytes: Int = 1 << 30) -> Report {
   puzzle = Puzzle.parse(drawing)
-  stepper = Stepper.new(puzzle.tray)
-  search(stepper, PairTable.new(Spots.new(puzzle)), stepper.board_of(puzzle.droplets), max_bytes)
+  spots = Spots.new(puzzle)
+  search(spots, PairTable.new(spots), Measures.new(puzzle.tray), max_bytes)
 }
 
 test "it finds a sequence just when the model does" (mix: Mix, seed: u64) {
@@ -30,4 +30,23 @@ test "it tells running out of boards from running out of memory" {
 test "it goes straight there when every pair can meet" {
   report = report_for("o".repeat(2) + "@".repeat(100))
   expect report.finding is :sequence(tilts) and report.boards_stepped == 4 * tilts.size
+}
+
+fn check_against_plain(drawing: Str, max_bytes: Int) {
+  expect report_for(drawing, max_bytes) == plain.greedy_search(Puzzle.parse(drawing), max_bytes)
+}
+
+test "its report is the plain search's" (mix: Mix, seed: u64, room: u8) {
+  samples.each_small_drawing(mix, seed, drawing => check_against_plain(drawing, 16 * Int(room)))
+}
+
+test "its report is the plain search's when boards are packed as lists" {
+  set_time_limit(120s)
+  drawing = match each(0..8) {
+    0 => samples.maze(25, 1)
+    1 => samples.tangle
+    seed => samples.random_drawing(:open, 20, 20, u64(seed))
+  }
+
+  check_against_plain(drawing, each(10_000, 200_000))
 }

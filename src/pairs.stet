@@ -4,7 +4,6 @@
 // share a row. A row's distance from itself is then that between two of its twins.
 import parallel
 import sorted/numbers { sort_u32s }
-import ./bitboard
 import ./spots { Landings, Spot, Spots, is_winding, renumbered }
 import ./triangle { Entry, Triangle }
 
@@ -48,7 +47,6 @@ type Table = narrow(Triangle<u8>) | wide(Triangle<u16>)
 
 pub type PairTable {
   row_of: List<u32>,  // This has an item for each stop, and they never fall.
-  stop_at: List<Spot>,
   table: Table,
   pub readonly all_meet: Bool,
   pub readonly most_few: Size,  // This is 0 if the table is too large for a PairKey.
@@ -86,8 +84,6 @@ pub fn PairTable.new(spots: Spots, tries_bytes: Bool? = none) -> PairTable {
     row_of.push(u32(eldest.size - 1))
   }
 
-  var stop_at = List.filled((spots.cells.max() else 0) + 1, Spot(0))
-  for spot, cell in spots.cells { stop_at[cell] = Spot(spot) }
   landings = eldest.map(stop => renumbered(spots.landings[stop], row_of))
   reach = if is_winding(spots.journey, spots.stop_count()) { winding_reach } else { open_reach }
   if tries_bytes else (spots.journey < long_journey) {
@@ -95,7 +91,6 @@ pub fn PairTable.new(spots: Spots, tries_bytes: Bool? = none) -> PairTable {
     if not narrow.is_saturated {
       return PairTable {
         row_of,
-        stop_at,
         all_meet: narrow.all_meet,
         most_few: most_few(narrow.entries.size),
         table: :narrow(narrow),
@@ -106,7 +101,6 @@ pub fn PairTable.new(spots: Spots, tries_bytes: Bool? = none) -> PairTable {
   wide = with_twins(triangle.measure<u16, 32>(landings, reach), landings, shared_rows)
   PairTable {
     row_of,
-    stop_at,
     all_meet: wide.all_meet,
     most_few: most_few(wide.entries.size),
     table: :wide(wide),
@@ -162,29 +156,16 @@ pub fn PairTable.first_pair_apart(self, spots: Spots) -> (Spot, Spot)? {
   none
 }
 
-// Looks at the pairs on a board that has been tilted at least once, and returns none if one of them
-// can never meet. It leaves the droplets' stops in `stops`.
-pub fn PairTable.spread_of_board(
-  self,
-  board: [u64],
-  edit stops: List<Spot>,
-  edit gauge: Gauge,
-) -> Spread? {
-  stops.clear()
-  bitboard.each_droplet(board, cell => stops.push(@stop_at[cell]))
-  stops.sort()
-  spread = @spread(stops, edit gauge)
-  if spread.farthest == cannot_meet { none } else { spread }
-}
-
 // Looks at every pair of some stops, which are in ascending order.
-pub inline fn PairTable.spread(self, stops: [Spot], edit gauge: Gauge) -> Spread {
-  gauge.rows.grow_to(stops.size, 0)
-  edit rows = gauge.rows[..stops.size]
-  for at, stop in stops { rows[at] = @row_of[stop] }
+pub fn PairTable.spread(self, stops: [Spot], edit gauge: Gauge) -> Spread {
+  gauge.rows.clear()
+  for stop in stops { gauge.rows.push(@row_of[stop]) }
+  is_large = stops.size * stops.size / 2 >= 2 * min_pairs_per_job
   match @table {
-    :narrow(table) => spread_from(table, rows, 0, edit gauge.narrow)
-    :wide(table) => spread_from(table, rows, 0, edit gauge.wide)
+    :narrow(table) if is_large => spreads_in(table, [gauge.rows])[0]
+    :wide(table) if is_large => spreads_in(table, [gauge.rows])[0]
+    :narrow(table) => spread_from(table, gauge.rows, 0, edit gauge.narrow)
+    :wide(table) => spread_from(table, gauge.rows, 0, edit gauge.wide)
   }
 }
 

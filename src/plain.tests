@@ -1,6 +1,7 @@
 // What the searches do, written plainly: a board is a sorted list of cells, and slides by the
 // rules. The real searches have to give the same reports, down to ties and the count of boards.
 import ./beam
+import ./greedy
 import ./pairs { PairTable, cannot_meet }
 import ./rules
 import ./spots { Spot, Spots }
@@ -115,4 +116,30 @@ pub fn beam_search(puzzle: Puzzle, limits: beam.Limits) -> beam.Report {
   }
 
   report
+}
+
+pub fn greedy_search(puzzle: Puzzle, max_bytes: Int) -> greedy.Report {
+  ruler = Ruler.new(puzzle)
+  var seen = Set.of([start_of(puzzle).board]), boards_stepped = 0
+  var untried: List<((Int, Int, Int), Node)> = [((0, 0, 0), start_of(puzzle))]
+  while untried.find_min_by(item => item.0) is some(best) {
+    (_, parent) = untried.remove(best)
+    if parent.board.size == 1 {
+      return greedy.Report { finding: :sequence(parent.tilts), boards_stepped }
+    }
+
+    if seen.size * board_bytes(puzzle) + 32 * untried.size > max_bytes {
+      return greedy.Report { finding: :out_of_memory, boards_stepped }
+    }
+
+    for child in children_of(puzzle, [parent]) {
+      boards_stepped += 1
+      if not seen.add(child.board) { continue }
+      distances = ruler.distances(child.board) else continue
+      squares = distances.sum(distance => distance * distance)
+      untried.push(((child.board.size, distances.min() else 0, squares), child))
+    }
+  }
+
+  greedy.Report { finding: :no_sequence, boards_stepped }
 }

@@ -2,8 +2,7 @@
 // once the plain rules have confirmed it.
 import ./apart { never_meet }
 import ./beam { Field }
-import ./bitboard { Stepper }
-import ./boards
+import ./boards { Stepper }
 import ./greedy
 import ./herding
 import ./measures { Measures }
@@ -67,9 +66,8 @@ pub fn solve(puzzle: Puzzle, limits: Limits) -> Outcome {
     return checked_pair(puzzle, spots.cells[a], spots.cells[b])
   }
 
-  stepper = Stepper.new(puzzle.tray)
-  start = stepper.board_of(puzzle.droplets)
-  first_try = greedy.search(stepper, pairs, start, limits.max_bytes)
+  measures = Measures.new(puzzle.tray)
+  first_try = greedy.search(spots, pairs, measures, limits.max_bytes)
   known: List<Tilt>? = match first_try.finding {
     :sequence(tilts) => tilts
     :out_of_memory => none
@@ -82,13 +80,8 @@ pub fn solve(puzzle: Puzzle, limits: Limits) -> Outcome {
   beams =
     widening.improve(Field.new(puzzle.tray, spots, pairs), known, limits.max_work, limits.max_bytes)
   best = beams.best
-  report = unpruned.search(
-    boards.Stepper.new(puzzle.tray, spots),
-    Measures.new(puzzle.tray),
-    spots.start,
-    best?.size,
-    limits.max_bytes,
-  )
+  stepper = Stepper.new(puzzle.tray, spots)
+  report = unpruned.search(stepper, measures, spots.start, best?.size, limits.max_bytes)
   answer: Answer = match (report.finding, best) {
     (:shortest(tilts), _) | (:nothing, some(tilts)) => checked_sequence(puzzle, tilts, :shortest)
     (:nothing, none) => :no_sequence
