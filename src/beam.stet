@@ -4,6 +4,7 @@
 // Each board is tilted as a bitboard, and its children's droplets are listed to be scored. Most
 // children are then dropped, so one that's kept is only noted as its parent's droplets and a tilt,
 // and is drawn again from those when its turn comes.
+import parallel
 import random
 import ./boards { Bit, Lane, Lanes, Lister, Stepper, group_size }
 import ./fingerprints { Fingerprints, fingerprint_of }
@@ -60,7 +61,6 @@ type Draft { start: Size = 0, end: Size = 0, sum: u64 = 0 }
 
 // Tilts and scores a share of each level.
 type Worker {
-  group: List<Lanes>,
   lister: Lister,
   gauge: Gauge = Gauge.new(),
   droplets: List<Bit> = [],  // The first `used` are the droplets of this share's boards.
@@ -68,7 +68,6 @@ type Worker {
   listed: List<Bit> = [],                // These are the droplets of one group's children.
   children: List<Child> = [],            // These are in the search's order.
   crowded: List<(Int, List<Bit>)> = [],  // These children have yet to be scored.
-  chosen: List<Child> = [],
   work: Int = 0,
 }
 
@@ -118,9 +117,7 @@ pub fn search(field: Field, limits: Limits) -> Report {
   require limits.width > 0, field.start.size > 1
 
   worker_count = min(max_workers, limits.width.ceil_div(min_parents_per_worker))
-  var workers = List.filled_by(worker_count, _ => {
-    Worker { group: field.stepper.empty_group(), lister: field.stepper.lister() }
-  })
+  var workers = List.filled_by(worker_count, _ => { Worker { lister: field.stepper.lister() } })
 
   var beam = Beam.new(field, worker_count), report = Report {}
   too_long = limits.shorter_than else Int.max_value()
@@ -138,7 +135,7 @@ pub fn search(field: Field, limits: Limits) -> Report {
     score_crowded(field, edit busy, tilts_left)
     report.boards_stepped += 4 * count
     report.work += busy.sum(worker => worker.work)
-    if beam.keep_best(edit busy, limits.width) {
+    if beam.keep_best(busy, limits.width) {
       report.tilts = beam.tilts_to_best()
       break
     }
@@ -174,7 +171,7 @@ inline fn Beam.droplets_of(self, origin: Origin) -> [Bit] {
 }
 
 // Makes the next level of the best different children. Returns true if the first is one droplet.
-fn Beam.keep_best(edit self, edit workers: [Worker], width: Size) -> Bool {
+fn Beam.keep_best(edit self, workers: [Worker], width: Size) -> Bool {
   var is_new = List<Bool>()
   @level.clear()
 
@@ -182,7 +179,7 @@ fn Beam.keep_best(edit self, edit workers: [Worker], width: Size) -> Bool {
   cutoff = guess_cutoff(workers, width)
   for (low, high) in [(0, cutoff), (cutoff, useless)] {
     if @level.size == width or low == high { break }
-    ranked = rank(edit workers, low, high)
+    ranked = rank(workers, low, high)
     if ranked.first() is some(best) and best.score == 0 {
       @links.push([best.origin.link])
       return true
@@ -225,23 +222,34 @@ fn guess_cutoff(workers: [Worker], width: Size) -> Int {
 }
 
 // Sorts the children whose scores are from `low` up to `high`. Ties stay in the search's order.
-fn rank(edit workers: [Worker], low: Int, high: Int) -> List<Child> {
-  workers.parallel_each((_, edit worker) => {
-    var count = 0
-    worker.chosen.grow_to(worker.children.size, Child {})
-    for child in worker.children {
-      worker.chosen[count] = child
-      count += Int((low <= child.score) & (child.score < high))
-    }
-
-    worker.chosen.truncate(count)
-  })
-
+fn rank(workers: [Worker], low: Int, high: Int) -> List<Child> {
   var ranked = List<Child>()
-  ranked.reserve(workers.sum(worker => worker.chosen.size))
-  for worker in workers { ranked.extend(worker.chosen) }
+  if workers.sum(worker => worker.children.size) < 2 * sample_size {
+    for worker in workers { choose(worker.children, low, high, edit ranked) }
+  } else {
+    chosen = parallel.map(workers, worker => {
+      var own = List<Child>()
+      choose(worker.children, low, high, edit own)
+      own
+    })
+
+    ranked.reserve(chosen.sum(own => own.size))
+    for own in chosen { ranked.extend(own) }
+  }
+
   ranked.sort_by_int(child => child.score)
   ranked
+}
+
+fn choose(children: [Child], low: Int, high: Int, edit chosen: List<Child>) {
+  var count = chosen.size
+  chosen.grow_by(children.count(child => (low <= child.score) & (child.score < high)) + 1, Child {})
+  for child in children {
+    chosen[count] = child
+    count += Int((low <= child.score) & (child.score < high))
+  }
+
+  chosen.truncate(count)
 }
 
 fn score_crowded(field: Field, edit workers: [Worker], tilts_left: Int) {
@@ -286,8 +294,15 @@ simd fn Worker.expand(
     }
 
     var runs = [Origin {}; group_size], drafts = [Draft {}; children_per_group]
-    @group.fill([0; group_size])
-    for lane, origin in group { runs[lane] = @draw(field, beam, origin, lane) }
+    @lister.redraw((edit bits) => {
+      for lane, origin in group {
+        size = draw(field, beam, origin, edit bits, lane, edit @droplets[@used..])
+        runs[lane] = Origin { start: @used, size: u32(size) }
+        @used += size
+      }
+    })
+
+    @lister.survey(@droplets[runs[0].start..@used])
 
     // All the children are listed before any is looked up, which gives its slot time to arrive.
     @list_children(field, beam, runs, edit drafts)
@@ -317,12 +332,17 @@ simd fn Worker.expand(
   }
 }
 
-// Draws a board in one lane of the group. Adds its droplets to the worker's, and returns their run.
-inline fn Worker.draw(edit self, field: Field, beam: Beam, origin: Origin, lane: Lane) -> Origin {
+// Draws a board in one lane of a group. Lists its droplets too, and returns their number.
+inline fn draw(
+  field: Field,
+  beam: Beam,
+  origin: Origin,
+  edit group: [Lanes],
+  lane: Lane,
+  edit droplets: [Bit],
+) -> Size {
   (is_start, way) = (beam.links.is_empty(), origin.link % 4)
   landings = field.landings[..]
-  edit group = @group[..]
-  edit droplets = @droplets[@used..]
   var count: Size = 0
   for from in beam.droplets_of(origin) {
     bit = if is_start { from } else { landings[from][way] }
@@ -330,8 +350,7 @@ inline fn Worker.draw(edit self, field: Field, beam: Beam, origin: Origin, lane:
     count += Int(boards.put(bit, edit group, lane))
   }
 
-  @used += count
-  Origin { start: @used - count, size: u32(count) }
+  count
 }
 
 inline fn Worker.list_children(
@@ -353,7 +372,7 @@ inline fn Worker.list_children(
   keys = field.keys[..]
   for way in 0..4 {
     edit own = drafts[way * group_size..][..group_size]
-    field.stepper.each_tilted_droplet(@group, way, edit @lister, (lane, bit) => {
+    field.stepper.each_tilted_droplet(way, edit @lister, (lane, bit) => {
       edit draft = own[lane]
       listed[draft.end] = bit
       draft.end += 1

@@ -12,6 +12,10 @@ import ./tray { Cell, Tilt, Tray }
 
 pub const group_size = 8
 
+// Below this many words for each droplet, it's quicker to tilt every word than to skip the empty
+// ones.
+const words_per_sparse_droplet = 3
+
 pub type Lane = Int where 0 <= it < group_size
 
 // The position of a cell's bit on a board.
@@ -29,7 +33,7 @@ type Sweep {
   edge: u64,      // These bits' next cell is in the next word.
   hops: Size,
 
-  // Each word has 2 + hops masks, in the order of the sweep. They're the cells that a droplet can
+  // Each word has 2 + hops masks. They're the cells that a droplet can
   // leave, those that it slides through, and for each hop those where it has that far to go.
   masks: List<u64>,
 }
@@ -101,12 +105,9 @@ fn Sweep.new(
     masks: [],
   }
 
-  for start in sweep.line_starts {
-    for done in 0..line_size {
-      word = start + done * sweep.word_step
-      sweep.masks.extend([can_leave[word], slides_on[word]])
-      for masks in runs { sweep.masks.push(masks[word]) }
-    }
+  for word in 0..words {
+    sweep.masks.extend([can_leave[word], slides_on[word]])
+    for masks in runs { sweep.masks.push(masks[word]) }
   }
 
   sweep
@@ -122,54 +123,93 @@ pub inline fn put(bit: Bit, edit group: [Lanes], lane: Lane) -> ignorable Bool {
   word != before
 }
 
-// Gives `visit` each word of the tilted group, and its position.
-inline fn Stepper.each_tilted_word(self, group: [Lanes], way: Size, visit: fn(Int, Lanes)) {
+// Gives `visit` each word of the tilted group, and its position. With `only`, it tilts just the
+// droplets in those words, and gives only the words that they reach, perhaps in several parts.
+inline fn Stepper.each_tilted_word(
+  self,
+  group: [Lanes],
+  way: Size,
+  only: [u32]?,
+  visit: fn(Int, Lanes),
+) {
   sweep = @sweeps[way]
   match sweep.hops {
-    0 => sweep.run<0>(group, visit)
-    1 => sweep.run<1>(group, visit)
-    2 => sweep.run<2>(group, visit)
-    3 => sweep.run<3>(group, visit)
-    4 => sweep.run<4>(group, visit)
-    5 => sweep.run<5>(group, visit)
-    else => sweep.run<6>(group, visit)
+    0 => sweep.run<0>(group, only, visit)
+    1 => sweep.run<1>(group, only, visit)
+    2 => sweep.run<2>(group, only, visit)
+    3 => sweep.run<3>(group, only, visit)
+    4 => sweep.run<4>(group, only, visit)
+    5 => sweep.run<5>(group, only, visit)
+    else => sweep.run<6>(group, only, visit)
   }
 }
 
-inline fn Sweep.run<hops>(self, group: [Lanes], visit: fn(Int, Lanes)) {
+inline fn Sweep.run<hops>(self, group: [Lanes], only: [u32]?, visit: fn(Int, Lanes)) {
   (rotation, edge, word_step) = (@rotation & 63, @edge, @word_step)
-  var rest = @masks[..]
+  masks = @masks[..group.size * (2 + hops)]
+  if only is some(starts) {
+    for start in starts {
+      var carry = [u64(0); group_size], here = group[start], at = Int(start)
+      loop {
+        visit(at, tilt_word<hops>(here, edit carry, masks.chunk(at, 2 + hops), rotation, edge))
+        if lanes_with_droplets(carry) == 0 { break }
+        (here, at) = ([0; group_size], at + word_step)
+      }
+    }
+
+    return
+  }
+
   for start in @line_starts {
     var carry = [u64(0); group_size], at = start
     for _ in 0..@line_size {
-      masks = rest[..2 + hops]
-      rest = rest[2 + hops..]
       here = group[at]
-      var leaving = [u64(0); group_size], passed = [u64(0); group_size], out = [u64(0); group_size]
-      for k in 0..group_size { leaving[k] = here[k] & masks[0] }
-      for k in 0..group_size {
-        passed[k] = (leaving[k] & ~edge).rotate_left(rotation) | carry[k]
-      }
-
-      for hop in 0..hops {
-        for k in 0..group_size {
-          passed[k] |= (passed[k] & masks[2 + hop]).rotate_left((rotation << hop) & 63)
-        }
-      }
-
-      for k in 0..group_size {
-        carry[k] = ((leaving[k] | (passed[k] & masks[1])) & edge).rotate_left(rotation)
-      }
-
-      for k in 0..group_size { out[k] = (here[k] ^ leaving[k]) | (passed[k] & ~masks[1]) }
-      visit(at, out)
+      visit(at, tilt_word<hops>(here, edit carry, masks.chunk(at, 2 + hops), rotation, edge))
       at += word_step
     }
   }
 }
 
+// Returns the droplets that stop in a word. `carry` has those that slide in, and then those that
+// slide out.
+inline fn tilt_word<hops>(
+  here: Lanes,
+  edit carry: Lanes,
+  masks: [u64],
+  rotation: Int,
+  edge: u64,
+) -> Lanes {
+  var leaving = [u64(0); group_size], passed = [u64(0); group_size], out = [u64(0); group_size]
+  for k in 0..group_size { leaving[k] = here[k] & masks[0] }
+  for k in 0..group_size {
+    passed[k] = (leaving[k] & ~edge).rotate_left(rotation) | carry[k]
+  }
+
+  for hop in 0..hops {
+    for k in 0..group_size {
+      passed[k] |= (passed[k] & masks[2 + hop]).rotate_left((rotation << hop) & 63)
+    }
+  }
+
+  for k in 0..group_size {
+    carry[k] = ((leaving[k] | (passed[k] & masks[1])) & edge).rotate_left(rotation)
+  }
+
+  for k in 0..group_size { out[k] = (here[k] ^ leaving[k]) | (passed[k] & ~masks[1]) }
+  out
+}
+
+inline fn lanes_with_droplets(word: Lanes) -> u8 {
+  var lanes = u8(0)
+  for k in 0..group_size {
+    lanes |= if word[k] != 0 { u8(1) << k } else { 0 }
+  }
+
+  lanes
+}
+
 pub simd fn Stepper.tilt(self, group: [Lanes], way: Size, edit tilted: [Lanes]) {
-  @each_tilted_word(group, way, (at, word) => { tilted[at] = word })
+  @each_tilted_word(group, way, none, (at, word) => { tilted[at] = word })
 }
 
 // Tilts only the boards that have a bit in `lanes`, and leaves the rest of `tilted` alone.
@@ -179,7 +219,7 @@ pub simd fn Stepper.tilt_some(self, group: [Lanes], way: Size, lanes: u8, edit t
     chosen[k] = if (lanes >> k) & 1 == 1 { u64.max_value() } else { 0 }
   }
 
-  @each_tilted_word(group, way, (at, word) => {
+  @each_tilted_word(group, way, none, (at, word) => {
     var blended = tilted[at]
     for k in 0..group_size {
       blended[k] = (blended[k] & ~chosen[k]) | (word[k] & chosen[k])
@@ -189,52 +229,71 @@ pub simd fn Stepper.tilt_some(self, group: [Lanes], way: Size, lanes: u8, edit t
   })
 }
 
-// Working space for listing a tilted group's droplets.
+// A group of boards, and the space for listing their children's droplets.
 pub type Lister {
-  tilted: List<Lanes>,
-  occupied: List<u8>,  // For each word, this has a bit for each board that has droplets there.
-  queue: List<u32>,    // Each is 8 times a word's position, plus a lane.
+  group: List<Lanes>,
+  held: List<u32> = [],  // If few of the group's words have droplets, these are they.
+  tilted: List<Lanes>,   // This is all zeros between calls.
+  occupied: List<u8>,    // For each word, this has a bit for each board that has droplets there.
+  queue: List<u32>,      // Each is 8 times a word's position, plus a lane.
 }
 
 pub fn Stepper.lister(self) -> Lister {
   Lister {
+    group: @empty_group(),
     tilted: @empty_group(),
     occupied: List.filled(@words.round_up(8), 0),
     queue: List.filled(@words * group_size, 0),
   }
 }
 
-simd fn Stepper.tilt_and_mark(
-  self,
-  group: [Lanes],
-  way: Size,
-  edit tilted: [Lanes],
-  edit occupied: [u8],
-) {
-  require tilted.size == group.size, occupied.size == group.size
-
-  @each_tilted_word(group, way, (at, word) => {
-    var lanes = u8(0)
-    for k in 0..group_size {
-      lanes |= if word[k] != 0 { u8(1) << k } else { 0 }
-    }
-
-    tilted[at] = word
-    occupied[at] = lanes
-  })
+// Empties the group, and has `draw` put droplets on it.
+pub inline fn Lister.redraw(edit self, draw: fn(edit [Lanes])) {
+  if @held.is_empty() { @group.fill([0; group_size]) }
+  for at in @held { @group[at] = [0; group_size] }
+  @held.clear()
+  draw(edit @group)
 }
 
-// Tilts a group, and gives `visit` each droplet's lane and bit, in no particular order.
+// Takes note of where all the group's droplets are, so that a tilt can skip the empty words.
+pub fn Lister.survey(edit self, droplets: [Bit]) {
+  if droplets.size * words_per_sparse_droplet > @group.size { return }
+  @occupied.fill(0)
+  for bit in droplets {
+    if replace(edit @occupied[bit / 64], 1) == 0 { @held.push(bit / 64) }
+  }
+}
+
+simd fn Stepper.tilt_and_mark(self, way: Size, edit lister: Lister) {
+  group = lister.group[..]
+  edit tilted = lister.tilted[..group.size]
+  edit occupied = lister.occupied[..group.size]
+  if lister.held.is_empty() {
+    @each_tilted_word(group, way, none, (at, word) => {
+      tilted[at] = word
+      occupied[at] = lanes_with_droplets(word)
+    })
+  } else {
+    occupied.fill(0)
+    @each_tilted_word(group, way, lister.held, (at, word) => {
+      var merged = tilted[at]
+      for k in 0..group_size { merged[k] |= word[k] }
+      tilted[at] = merged
+      occupied[at] = lanes_with_droplets(merged)
+    })
+  }
+}
+
+// Tilts the lister's group, and gives `visit` each droplet's lane and bit, in no particular order.
 pub inline fn Stepper.each_tilted_droplet(
   self,
-  group: [Lanes],
   way: Size,
   edit lister: Lister,
   visit: fn(Lane, Bit),
 ) {
+  @tilt_and_mark(way, edit lister)
   edit tilted = lister.tilted[..]
   edit queue = lister.queue[..]
-  @tilt_and_mark(group, way, edit tilted, edit lister.occupied[..group.size])
   var count: Size = 0
   for first in 0..lister.occupied.size by 8 {
     var left = lister.occupied.load_le64(first)

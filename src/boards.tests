@@ -15,24 +15,33 @@ fn cells_of(stepper: Stepper, spots: Spots, group: [Lanes], lane: Size) -> List<
 }
 
 // Scatters droplets on a group of boards, and compares all their tilts with the plain rules.
-fn check_against_rules(drawing: Str, seed: u64) {
+fn check_against_rules(drawing: Str, seed: u64, most: Int = 40) {
   puzzle = Puzzle.parse(drawing)
   spots = Spots.new(puzzle)
   stepper = Stepper.new(puzzle.tray, spots)
   var rng = random.new(seed), group = stepper.empty_group(), layouts = List<Set<Cell>>()
+  var all_bits = List<Bit>()
   for lane in 0..group_size {
-    droplets = List.filled_by(rng.below(40), _ => Spot(rng.below(spots.cells.size)))
+    droplets = List.filled_by(rng.below(most), _ => Spot(rng.below(spots.cells.size)))
     for spot in droplets { put(stepper.bit_of[spot], edit group, lane) }
+    all_bits.extend(droplets.map(spot => stepper.bit_of[spot]))
     layouts.push(Set.of(droplets.map(spot => spots.cells[spot])))
   }
 
+  var lister = stepper.lister()
   for way, tilt in Tilt.all {
+    lister.redraw((edit bits) => {
+      expect bits.all(word => word == [0; group_size])
+      bits.copy_from(group)
+    })
+
+    lister.survey(all_bits)
     var tilted = copy group, blended = copy group
     chosen = u8(rng.below(256))
     stepper.tilt(group, way, edit tilted)
     stepper.tilt_some(group, way, chosen, edit blended)
-    var lister = stepper.lister(), listed = List.filled(group_size, List<Cell>())
-    stepper.each_tilted_droplet(group, way, edit lister, (lane, bit) => {
+    var listed = List.filled(group_size, List<Cell>())
+    stepper.each_tilted_droplet(way, edit lister, (lane, bit) => {
       listed[lane].push(spots.cells[stepper.spot_at[bit]])
     })
 
@@ -65,4 +74,9 @@ test "slides that cross many words" {
 test "boards don't leak into their neighbors, however many words they have" {
   (width, height) = each((8, 8), (13, 11), (130, 130))
   check_against_rules(samples.random_drawing(:open, width, height, 3), 3)
+}
+
+test "a few droplets on a large tray move the same, although the empty words are skipped" {
+  (width, height) = each((130, 70), (20, 400), (9000, 1))
+  check_against_rules(samples.random_drawing(each(Mix.all), width, height, 4), 4, most: 6)
 }

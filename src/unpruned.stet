@@ -33,6 +33,7 @@ const max_jobs_per_wave = 128
 const max_repeats_per_job = 2048
 
 const levels_not_kept = 2
+const words_per_copy = 1 << 18
 
 // A link is 1 + 4 times a parent's number + a tilt. The start's link is 0.
 type Link = u64
@@ -178,20 +179,31 @@ fn Tree.bench(self) -> Bench {
 fn Tree.kept(self) -> Size { @boards.size / @stepper.words }
 
 fn Tree.keep_up_to(edit self, end: Int) {
-  (first, words) = (@kept(), @stepper.words)
-  if end <= first { return }
-  var boards = List.filled((end - first) * words, u64(0))
-  boards.parallel_chunks(parents_per_job * words, (start, edit part) => {
-    var bench = @bench()
-    for recipes in @recipes_from(first + start / words, part.size / words).chunks(group_size) {
-      @load(recipes, edit bench)
-      for lane, recipe in recipes {
-        for at, edit word in part.chunk(recipe.position, words) { word = bench.group[at][lane] }
-      }
-    }
-  })
+  while @kept() < end {
+    @boards.append(
+      @make_boards(@kept(), min(end - @kept(), max(words_per_copy / @stepper.words, 1)))
+    )
+  }
+}
 
-  @boards.append(boards)
+// Returns a run of boards, end to end.
+fn Tree.make_boards(self, first: Int, count: Size) -> List<u64> {
+  words = @stepper.words
+  var boards = List.filled(count * words, u64(0))
+  boards.parallel_chunks(
+    count.ceil_div(16).clamp(group_size, parents_per_job) * words,
+    (start, edit part) => {
+      var bench = @bench()
+      for recipes in @recipes_from(first + start / words, part.size / words).chunks(group_size) {
+        @load(recipes, edit bench)
+        for lane, recipe in recipes {
+          for at, edit word in part.chunk(recipe.position, words) { word = bench.group[at][lane] }
+        }
+      }
+    },
+  )
+
+  boards
 }
 
 inline fn Tree.recipe(self, last: Link, kept: Size, position: Size) -> Recipe {
@@ -202,6 +214,7 @@ inline fn Tree.recipe(self, last: Link, kept: Size, position: Size) -> Recipe {
     link = @links[recipe.source]
   }
 
+  @boards.prefetch(recipe.source * @stepper.words)
   recipe
 }
 
