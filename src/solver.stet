@@ -35,7 +35,7 @@ pub fn solve(puzzle: Puzzle, limits: Limits) -> Outcome {
   require not puzzle.droplets.is_empty()
 
   claim if result.answer is :gathered(tilts, end, _) { gathers_at(puzzle, tilts, end) }
-  tested claim if result.answer is :pair_apart(first, second, _) {
+  claim if result.answer is :pair_apart(first, second, _) {
     puzzle.droplets.has(first)
       and puzzle.droplets.has(second)
       and never_meet(puzzle.tray, first, second)
