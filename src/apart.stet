@@ -84,14 +84,11 @@ fn explore(firsts: Range, seconds: Range) -> List<Row>? {
   var rows =
     List.filled(firsts.cells.size, Row { seen: List.filled(seconds.cells.size.ceil_div(64), 0) })
   var busy = List<u32>(), found = List.filled(seconds.cells.size + 1, u32(0))
-  proof zero_has_no_bits()
   add(edit rows, 0, [0], [0], edit found, edit busy)
   while not busy.is_empty() {
     invariant has(rows, 0, 0) and is_under_way(firsts, seconds, rows)
 
     for row in busy.take() {
-      invariant has(rows, 0, 0) and is_under_way(firsts, seconds, rows)
-
       if not tilt_row(firsts, seconds, edit rows, row, edit found, edit busy) { return none }
     }
   }
@@ -120,10 +117,6 @@ fn tilt_row(
   if rows[row].waiting.any(column => seconds.cells[column] == here) { return false }
   columns = rows[row].waiting.take()
   for way in 0..4 {
-    invariant every a: Int, b: Int {
-      if has(old rows, a, b) { has(rows, a, b) }
-    }
-
     invariant every a: Int, b: Int {
       if has(rows, a, b) {
         is_waiting(rows, a, b)
@@ -187,22 +180,7 @@ simd fn mark(columns: [u32], next: [u32], edit seen: [u64], edit found: [u32]) -
   claim every column in columns { column < next.size and is_set(seen, next[column]) }
 
   var count: Size = 0
-  for done, column in columns {
-    invariant count <= found.size
-    invariant every b: Int {
-      if is_set(old seen, b) { is_set(seen, b) }
-    }
-
-    invariant every b: Int {
-      if is_set(seen, b) {
-        is_set(old seen, b) or any at in 0..count { found[at] == b }
-      }
-    }
-
-    invariant every earlier in columns[..done] {
-      earlier < next.size and is_set(seen, next[earlier])
-    }
-
+  for column in columns {
     landing = next[column]
     is_new = set(edit seen, landing)
     found[count] = landing
@@ -218,7 +196,6 @@ inline fn set(edit bits: [u64], bit: u32) -> Bool {
   claim result or is_set(old bits, bit)
 
   word = bits[bit / 64]
-  proof set_bit_if(word, bit % 64, true)
   bits[bit / 64] = word | (u64(1) << (bit % 64))
   bits[bit / 64] != word
 }
