@@ -55,6 +55,8 @@ test "when memory runs out, it rules out only the lengths that it finished" {
   expect finding("o~~~~~o", max_bytes: 100) == :out_of_memory(1)
 }
 
+const ample = Budget { free_words: 1 << 30, dense_words: 1 << 30 }
+
 fn attempt(drawing: Str, limits: Limits, hash_mask: u64 = u64.max_value()) -> Report? {
   puzzle = Puzzle.parse(drawing)
   spots = Spots.new(puzzle)
@@ -75,20 +77,21 @@ test "its report is the plain search's" (mix: Mix, seed: u64, bound: u8?, room: 
   limits = Limits {
     shorter_than: bound.map(length => length % 12),
     max_bytes: room,
-    words_kept_freely: kept % 20,
+    budget: Budget { free_words: kept % 8, dense_words: kept / 8 },
   }
 
   samples.each_small_drawing(mix, seed, drawing => check_against_plain(drawing, limits))
 }
 
-test "its report is the plain search's when a level takes several waves" {
+test "its report is the plain search's when a level takes several jobs" {
   set_time_limit(120s)
+  budget = Budget { free_words: 100, dense_words: each(300, 1 << 30) }
   (drawing, max_bytes) = each(
     (samples.tangle, 1 << 30),
     (samples.tangle, 200_000),
     (samples.random_drawing(:open, 70, 5, 1), 300_000),
   )
-  check_against_plain(drawing, Limits { shorter_than: none, max_bytes, words_kept_freely: 100 })
+  check_against_plain(drawing, Limits { shorter_than: none, max_bytes, budget })
 }
 
 test "two boards with the same fingerprint never lead to a wrong finding" (
@@ -98,13 +101,22 @@ test "two boards with the same fingerprint never lead to a wrong finding" (
 ) {
   samples.each_small_drawing(mix, seed, drawing => {
     if model.droplets_in(drawing).size == 1 { return }
-    report = attempt(drawing, Limits { shorter_than: none, max_bytes: 1 << 30 }, u64(mask) << 56)
-      else return
+    report = attempt(
+      drawing,
+      Limits { shorter_than: none, max_bytes: 1 << 30, budget: ample },
+      u64(mask) << 56,
+    ) else return
     expect report.finding == finding(drawing)
   })
 }
 
 test "it notices when two boards have the same fingerprint" {
-  limits = Limits { shorter_than: none, max_bytes: 1 << 30 }
+  limits = Limits { shorter_than: none, max_bytes: 1 << 30, budget: ample }
   expect attempt(samples.tangle, limits, each(u64(0), u64(0xffff) << 48)) is none
+}
+
+test "its report is the plain search's when only a few of many levels are kept" {
+  budget = Budget { free_words: 0, dense_words: each(0, 30) }
+  drawing = "o{"~".repeat(20)}o{"~".repeat(9)}o"
+  check_against_plain(drawing, Limits { shorter_than: none, max_bytes: 1 << 30, budget })
 }
