@@ -9,8 +9,9 @@ import random
 import ./boards { Bit, Lane, Lanes, Lister, Stepper, group_size }
 import ./fingerprints { Fingerprints, fingerprint_of }
 import ./measures { Measures }
-import ./pairs { Gauge, PairKey, PairTable, Spread, cannot_meet }
+import ./pairs { Gauge, PairTable }
 import ./spots { Spot, Spots, renumbered }
+import ./spreads { PairKey, Spread, cannot_meet }
 import ./tray { Tilt, Tray }
 
 // Work is counted and not timed, so that the answer is the same on every machine. It's counted in
@@ -259,11 +260,11 @@ fn score_crowded(field: Field, edit workers: [Worker], tilts_left: Int) {
   }
 
   if lists.is_empty() { return }
-  spreads = field.pairs.spreads(lists, field.stepper.spot_at)
+  measured = field.pairs.spread_of_each(lists, field.stepper.spot_at)
   var done = 0
   for edit worker in workers {
     for (position, droplets) in worker.crowded {
-      worker.children[position].score = score(spreads[done], droplets.size, tilts_left)
+      worker.children[position].score = score(measured[done], droplets.size, tilts_left)
       done += 1
     }
   }

@@ -7,8 +7,9 @@
 // It takes one board at a time, and most have few droplets, so it moves them one by one.
 import ./board_tree { BoardTree, hash_of }
 import ./measures { Measures }
-import ./pairs { Distance, Gauge, PairTable, cannot_meet }
+import ./pairs { Gauge, PairTable }
 import ./spots { Spot, Spots }
+import ./spreads { Distance, cannot_meet }
 import ./tray { Tilt }
 
 pub type Finding = sequence(List<Tilt>) | no_sequence | out_of_memory

@@ -99,7 +99,7 @@ fn check_spreads(spots: Spots, table: PairTable) {
     expected.push(plain)
   }
 
-  for at, spread in table.spreads(boards.map(stops => stops[..]), all_stops) {
+  for at, spread in table.spread_of_each(boards.map(stops => stops[..]), all_stops) {
     expect_same(spread, expected[at])
   }
 }

@@ -2,9 +2,10 @@
 // rules. The real searches have to give the same reports, down to ties and the count of boards.
 import ./beam
 import ./greedy
-import ./pairs { PairTable, cannot_meet }
+import ./pairs { PairTable }
 import ./rules
 import ./spots { Spot, Spots }
+import ./spreads { cannot_meet }
 import ./tray { Cell, Puzzle, Tilt }
 import ./unpruned
 

@@ -134,7 +134,7 @@ fn curve_places(tray: Tray, stops: [Cell]) -> List<Int> {
 }
 
 // The trees of a breadth-first search over the stops that others lead to. Each cell comes after its
-// parent, and the roots' parent is one past the last cell.
+// parent, and the roots' parent is one past the tray's last cell.
 type Forest { cells: List<Cell>, parents: List<Cell?>, depth: Size }
 
 fn Forest.new(ends: [Landings], stops: [Cell], has_source: [Bool]) -> Forest {

@@ -23,7 +23,7 @@ pub trait Entry {
   of_number(number: u16) -> Self
   number(self) -> u16
   farther(self) -> Self  // This is the entry of a pair that's one tilt further.
-  place(self) -> Int     // This reads a number that's below the entries in a vector as an index.
+  place(self) -> Int     // This reads an entry as the number of a lane in a vector of them.
 }
 
 // Bytes lose the distances that don't fit, so a table of them is only right if no entry is 1.
@@ -108,64 +108,27 @@ type Job<T> {
   next_routes: List<Route> = [],
 }
 
+// The table, a block at a time, and the blocks that have news.
+type Search<T, n> {
+  tiles: List<Tile<T, n>>,
+  entries: List<T>,
+  news: List<News>,
+  awake: List<Block>,
+  jobs: List<Job<T>>,
+}
+
 // A row of a block has n entries. A round visits the blocks whose news is within `reach` tilts of
 // the best.
 pub fn measure<T: Entry + Plain + Ordered, n>(landings: [Landings], reach: Int) -> Triangle<T> {
-  tiles = make_tiles<T, n>(landings)
-  block_count = block_of(tiles.size, 0).number()
-  var entries = List.filled(block_count * n * n, T.of_number(0))
-
-  // A page that's read before it's written is mapped twice.
-  entries.parallel_chunks(1 << 21, (_, edit part) => {
-    for at in 0..part.size by n * n { part[at] = T.of_number(0) }
-  })
-
-  var news = List.filled(block_count, News {}), jobs = List.filled(max_jobs, Job<T> {})
-  var awake = List.filled_by(tiles.size, tile => block_of(tile, tile))
-  for block in awake { news[block.number()].best = T.most() }
-  band_tiles = (tiles.size / (4 * max_jobs)).clamp(1, max_band_tiles)
-  while awake.map(block => news[block.number()].best).max() is some(best) {
-    var due = awake.filter(block => news[block.number()].best > Int(best) - reach)
-    awake.retain(block => news[block.number()].best <= Int(best) - reach)
-    due.sort_by_int(block => {
-      (Int(block.rows) / band_tiles * tiles.size + block.columns) * band_tiles
-        + Int(block.rows) % band_tiles
-    })
-
-    shares = share_out(due, band_tiles)
-    var bounds = shares.map(
-      share => block_of(Int(share[0].rows) / band_tiles * band_tiles, 0).number() * n * n
-    )
-    bounds.push(entries.size)
-    edit busy = jobs[..shares.size]
-    batches = due.size.ceil_div(shares.size * blocks_per_job)
-    for batch in 0..batches {
-      for at, share in shares {
-        busy[at].visits.clear()
-        for block in share[share.size * batch / batches..share.size * (batch + 1) / batches] {
-          busy[at].visits.push((block, replace(edit news[block.number()], News {}).routes))
-        }
-      }
-
-      busy.parallel_each((_, edit job) => job.run<n>(tiles, entries))
-      parallel.parts(edit entries, bounds, (at, edit part) => {
-        for done, block in busy[at].changed {
-          start = block.number() * n * n - bounds[at]
-          part[start..start + n * n].copy_from(busy[at].entries.chunk(done, n * n))
-        }
-      })
-
-      for job in busy {
-        for (block, latest) in job.woken {
-          edit known = news[block.number()]
-          if known.best == 0 { awake.push(block) }
-          known = News { best: max(known.best, latest.best), routes: known.routes | latest.routes }
-        }
-      }
-    }
+  var search = new_search<T, n>(landings)
+  while search.awake.map(block => search.news[block.number()].best).max() is some(best) {
+    due = search.awake.filter(block => search.news[block.number()].best > Int(best) - reach)
+    search.awake.retain(block => search.news[block.number()].best <= Int(best) - reach)
+    visit_round<T, n>(edit search, due)
   }
 
-  bounds = List.filled_by(tiles.size + 1, tile => block_of(tile, 0).number() * n * n)
+  var entries = take search.entries
+  bounds = List.filled_by(search.tiles.size + 1, tile => block_of(tile, 0).number() * n * n)
   extremes = parallel.map_parts(edit entries, bounds, (tile, edit part) => {
     lay_out_rows<T, n>(edit part, tile * n, landings.size)
   })
@@ -176,6 +139,72 @@ pub fn measure<T: Entry + Plain + Ordered, n>(landings: [Landings], reach: Int) 
     all_meet: not extremes.any(found => found.0),
     is_saturated: extremes.any(found => found.1),
   }
+}
+
+fn new_search<T: Entry + Plain, n>(landings: [Landings]) -> Search<T, n> {
+  tiles = make_tiles<T, n>(landings)
+  block_count = block_of(tiles.size, 0).number()
+  var entries = List.filled(block_count * n * n, T.of_number(0))
+
+  // A page that's read before it's written is mapped twice.
+  entries.parallel_chunks(1 << 21, (_, edit part) => {
+    for at in 0..part.size by n * n { part[at] = T.of_number(0) }
+  })
+
+  var news = List.filled(block_count, News {})
+  awake = List.filled_by(tiles.size, tile => block_of(tile, tile))
+  for block in awake { news[block.number()].best = T.most() }
+  Search { tiles, entries, news, awake, jobs: List.filled(max_jobs, Job<T> {}) }
+}
+
+fn visit_round<T: Entry + Plain + Ordered, n>(edit search: Search<T, n>, take blocks: List<Block>) {
+  tile_count = search.tiles.size
+  band_tiles = (tile_count / (4 * max_jobs)).clamp(1, max_band_tiles)
+  var due = blocks
+  due.sort_by_int(block => {
+    (Int(block.rows) / band_tiles * tile_count + block.columns) * band_tiles
+      + Int(block.rows) % band_tiles
+  })
+
+  shares = share_out(due, band_tiles)
+  var bounds =
+    shares.map(share => block_of(Int(share[0].rows) / band_tiles * band_tiles, 0).number() * n * n)
+  bounds.push(search.entries.size)
+  batches = due.size.ceil_div(shares.size * blocks_per_job)
+  for batch in 0..batches {
+    for at, share in shares {
+      edit visits = search.jobs[at].visits
+      visits.clear()
+      for block in share[share.size * batch / batches..share.size * (batch + 1) / batches] {
+        visits.push((block, replace(edit search.news[block.number()], News {}).routes))
+      }
+    }
+
+    run_batch<T, n>(search.tiles, edit search.entries, bounds, edit search.jobs[..shares.size])
+    for job in search.jobs[..shares.size] {
+      for (block, latest) in job.woken {
+        edit known = search.news[block.number()]
+        if known.best == 0 { search.awake.push(block) }
+        known = News { best: max(known.best, latest.best), routes: known.routes | latest.routes }
+      }
+    }
+  }
+}
+
+// Each job reads the whole table, and then writes to its own part, between two of the bounds.
+fn run_batch<T: Entry + Plain + Ordered, n>(
+  tiles: [Tile<T, n>],
+  edit entries: [T],
+  bounds: [Int],
+  edit jobs: [Job<T>],
+) {
+  jobs.parallel_each((_, edit job) => job.run<n>(tiles, entries))
+  parallel.parts(edit entries, bounds, (at, edit part) => {
+    for done, block in jobs[at].changed {
+      start = block.number() * n * n - bounds[at]
+      part[start..start + n * n].copy_from(jobs[at].entries.chunk(done, n * n))
+    }
+  })
 }
 
 // Cuts sorted blocks into about equal shares, each of whole bands.
