@@ -9,6 +9,7 @@ batch.expected has a digest of all that the first, untuned version printed for e
 import hashlib
 import pathlib
 import random
+import shutil
 import subprocess
 import sys
 import tempfile
@@ -113,14 +114,18 @@ def draw(name):
 
 
 def measure(program, name):
-    """Returns a digest of the output, the seconds that it took, and the most megabytes in use."""
+    """Returns a digest of the output, the seconds that it took, and the most megabytes in use.
+
+    The last is 0 if GNU time isn't installed.
+    """
     with tempfile.NamedTemporaryFile("r") as peak:
-        command = ["/usr/bin/time", "-f", "%M", "-o", peak.name, program, "--stats"]
+        timer = shutil.which("time")
+        command = ([timer, "-f", "%M", "-o", peak.name] if timer else []) + [program, "--stats"]
         drawing, start = draw(name), time.monotonic()
         run = subprocess.run(command, input=drawing, capture_output=True, text=True)
         seconds = time.monotonic() - start
         digest = hashlib.sha256(f"{run.returncode}{run.stdout}{run.stderr}".encode()).hexdigest()
-        return digest[:16], seconds, int(peak.read().split()[-1]) // 1000
+        return digest[:16], seconds, int((peak.read() or "0").split()[-1]) // 1000
 
 
 def main(program, word=""):
