@@ -23,3 +23,4 @@
 - If several pairs can never meet, the first in reading order is named.
 - A droplet can come to rest in a gap whose far side is blocked, and then never leaves it. `--show` draws it as `o`.
 - `--effort 0` skips the beam search. More effort usually gives a shorter sequence, but not always.
+- `--memory` and `--effort` are counted by the tray's size and the boards reached (src/measures.stet), and not by the memory or time that's really used. So making a search leaner doesn't change its answer.

@@ -44,31 +44,35 @@ A tilt is `U`, `D`, `L` or `R`. Each droplet slides that way until something sto
 |-|-|
 | `--fill` | Starts with a droplet on every floor cell and patch |
 | `--show` | Draws the tray after each tilt |
-| `--effort N` | Sets how hard the beam search tries. The default, 10, takes about two seconds |
-| `--memory MIB` | Sets roughly how much memory a search may fill with boards (512). More can confirm a longer sequence as the shortest |
+| `--effort N` | Sets how hard the beam search tries. The default, 10, takes under a second |
+| `--memory MIB` | Limits how many boards a search may reach, to about those that would fill this much memory (512). On a large tray it usually needs far less. More can confirm a longer sequence as the shortest |
 | `--stats` | Says how many boards were stepped, on standard error |
 
 It exits with 0 for a sequence, 1 if there can be none, and 2 for bad input. It exits with 3 if it's undecided, which means that every pair can meet, but the searches reached their limits without a sequence. Try more `--memory` and `--effort` then.
 
 ## How it works
 
-src/solver.stet runs these in turn. The last three step whole-tray bitboards (src/bitboard.stet), where a tilt is a few masked shifts however many droplets there are.
+src/solver.stet runs these in turn. The last two step whole-tray bitboards (src/boards.stet), eight at a time, where a tilt is a few masked shifts however many droplets there are.
 
-1. **src/pairs.stet** works out how many tilts each pair of resting places needs to meet. If two droplets never can, src/apart.stet confirms it from the plain rules in src/rules.stet, and that's the answer.
-2. **src/greedy.stet** finds a first sequence by merging the nearest pair, and backs up when that strands a droplet. If it runs out of boards, there's no sequence.
-3. **src/beam.stet** looks for a shorter one on all cores, keeping the boards whose droplets are closest to meeting. src/widening.stet runs wider beams until the effort is spent.
-4. **src/unpruned.stet** tries every shorter sequence, as far as memory allows.
+1. **src/herding.stet** looks for two droplets that have no cell in common to get to, and shows that the pairs before them can meet. That settles most hopeless trays at once.
+2. **src/pairs.stet** otherwise works out how many tilts each pair of resting places needs to meet (src/triangle.stet). If either step finds two droplets that never can, src/apart.stet confirms it from the plain rules in src/rules.stet, and that's the answer.
+3. **src/greedy.stet** finds a first sequence by merging the nearest pair, and backs up when that strands a droplet. If it runs out of boards, there's no sequence.
+4. **src/beam.stet** looks for a shorter one, keeping the boards whose droplets are closest to meeting. src/widening.stet runs wider beams until the effort is spent.
+5. **src/unpruned.stet** tries every shorter sequence, as far as `--memory` allows.
 
-These are random trays with a droplet on every open cell, at the default settings on four cores.
+These trays have a droplet on every open cell. They were run at the default settings on four shared cores with AVX-512, where times vary by a third from run to run. With only AVX2, the largest take up to twice as long.
 
 | Tray | Droplets | Tilts | Boards stepped | Time | Memory |
 |-|-:|-:|-:|-:|-:|
-| 32 by 32 | 812 | 32 | 11.7 million | 2.6 s | 0.5 GB |
-| 64 by 64 | 3,237 | 82 | 3.0 million | 2.9 s | 0.5 GB |
-| 128 by 128 | 13,008 | 229 | 440,000 | 4.6 s | 0.5 GB |
-| 256 by 256 | 52,167 | 790 | 89,000 | 37 s | 1.3 GB |
+| Open, 32 by 32 | 853 | 23 | 8.8 million | 0.9 s | 190 MB |
+| Open, 64 by 64 | 3,415 | 63 | 2.9 million | 0.9 s | 95 MB |
+| Open, 128 by 128 | 13,555 | 183 | 430,000 | 0.7 s | 60 MB |
+| Open, 256 by 256 | 54,574 | 555 | 86,000 | 2.8 s | 470 MB |
+| Maze, 256 by 256 | 32,767 | 10,755 | 160,000 | 2.1 s | 530 MB |
 
-The table of pairs comes on top of `--memory`. If droplets can rest on n cells it takes n² bytes, and more while it's built, so a tray with 100,000 such cells is too much for most machines.
+`slow/batch.py tmp/main` times these and 30 more, and checks that no answer has changed.
+
+The table of pairs comes on top of `--memory`. If droplets can rest on n cells it takes up to n² bytes, or about half that for an open tray, so a tray with 200,000 such cells is too much for most machines.
 
 ## What's proved, and what's tested
 
@@ -78,4 +82,4 @@ The proofs are about the plain rules, which slide one droplet at a time. That a 
 - **Checked on every run:** a sequence is replayed by the plain rules before it's printed. It's proved that the solver returns no sequence without that, and that one which passes brings every droplet to the cell that it names.
 - **Checked on every run:** a pair is only declared apart after a visit to every placement that it can reach. It's proved that no sequence of any length brings such a pair together. The printed count of placements is only tested.
 - **Proved:** the solver calls a sequence shortest only if the unpruned search reported it, or reported nothing shorter. It says that no sequence exists for a tray whose pairs can all meet only if a search reported that it ran out of boards. That those reports are right is only tested.
-- **Only tested:** the bitboards, the table of pairs and the three searches, which are compared with plain versions on generated trays; reading the drawing; and the wording of the answer. test/large_trays.py replays the built program's answers on mazes of up to 127 by 127.
+- **Only tested:** the bitboards, the table of pairs and the three searches, which are compared with plain versions on generated trays; that the pair which is named is the first; reading the drawing; and the wording of the answer. test/large_trays.py replays the built program's answers on mazes of up to 127 by 127, and test/same_answers.sh compares them with those of the first, untuned version.
