@@ -1,5 +1,6 @@
 // The rules of the puzzle, one droplet and one cell at a time. The searches are much faster than
 // this, and their answers are checked against it.
+import ./geometry { can_move_on, is_slide, place_of, stops_after, tile_at }
 import ./tray { Cell, Puzzle, Tile, Tilt, Tray }
 
 fn allows(tile: Tile, tilt: Tilt) -> Bool {
@@ -13,6 +14,11 @@ fn allows(tile: Tile, tilt: Tilt) -> Bool {
 // Returns the next cell on a droplet's way, or none if a wall, a gap or the rim blocks it.
 pub fn step(tray: Tray, cell: Cell, tilt: Tilt) -> Cell? {
   claim if result is some(next) { next < tray.tiles.size and tray.tiles[next] != :wall }
+  claim (result is not none) == can_move_on(tray, place_of(tray, cell), tilt)
+  claim if result is some(next) { place_of(tray, next) == place_of(tray, cell).ahead(tilt, 1) }
+  claim if result is some(next) {
+    0 <= cells_ahead(tray, next, tilt) < cells_ahead(tray, cell, tilt) < tray.tiles.size
+  }
 
   if cell >= tray.tiles.size or not allows(tray.tiles[cell], tilt) { return none }
   column = cell % tray.width + tilt.column_step
@@ -21,12 +27,23 @@ pub fn step(tray: Tray, cell: Cell, tilt: Tilt) -> Cell? {
   if is_inside and allows(tray.tiles[next], tilt) { next } else { none }
 }
 
+// Counts the cells after this one in reading order, or before it if the tilt goes that way.
+pub spec fn cells_ahead(tray: Tray, cell: Int, tilt: Tilt) -> Int {
+  if tilt is :up | :left { cell } else { tray.tiles.size - 1 - cell }
+}
+
 // Returns the cell where a droplet comes to rest. Droplets never block each other.
 pub fn slide(tray: Tray, cell: Cell, tilt: Tilt) -> Cell {
   claim result == cell or (result < tray.tiles.size and tray.tiles[result] != :wall)
+  claim is_slide(tray, place_of(tray, cell), tilt, place_of(tray, result))
 
   var at = cell
-  for _ in 0..tray.tiles.size {
+  for _done in 0..tray.tiles.size {
+    invariant place_of(tray, at) == place_of(tray, cell).ahead(tilt, _done)
+    invariant every nearer in 0.._done { not stops_after(tray, place_of(tray, cell), tilt, nearer) }
+    invariant _done == 0 or tile_at(tray, place_of(tray, at)) != :sticky
+    invariant _done == 0 or 0 <= cells_ahead(tray, at, tilt) < tray.tiles.size - _done
+
     at = step(tray, at, tilt) else break
     if tray.tiles[at] is :sticky { break }
   }

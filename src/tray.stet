@@ -12,7 +12,8 @@ pub type Tile = floor | wall | sticky | gap(Tilt)
 // Cells are numbered in reading order, so the one at a row and a column is row * width + column.
 pub type Cell = Size
 
-pub type Tray { pub readonly width: Size, pub readonly tiles: List<Tile> } where width > 0
+pub type Tray { pub readonly width: Size, pub readonly tiles: List<Tile> }
+  where width > 0 and tiles.size % width == 0
 
 pub data Puzzle { tray: Tray, droplets: Set<Cell> }
 
