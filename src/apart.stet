@@ -1,4 +1,5 @@
 // Confirms that two droplets can never meet, by visiting every placement that they can reach.
+import ./bit_sets { is_set, set }
 import ./rules { destination, slide }
 import ./tray { Cell, Tilt, Tray }
 
@@ -188,20 +189,6 @@ simd fn mark(columns: [u32], next: [u32], edit seen: [u64], edit found: [u32]) -
   }
 
   count
-}
-
-// Returns true if the bit wasn't set before.
-inline fn set(edit bits: [u64], bit: u32) -> Bool {
-  claim every b: Int { is_set(bits, b) == (is_set(old bits, b) or b == bit) }
-  claim result or is_set(old bits, bit)
-
-  word = bits[bit / 64]
-  bits[bit / 64] = word | (u64(1) << (bit % 64))
-  bits[bit / 64] != word
-}
-
-spec fn is_set(bits: [u64], bit: Int) -> Bool {
-  0 <= bit < 64 * bits.size and has_bit(bits[bit / 64], bit % 64)
 }
 
 spec fn has(rows: [Row], a: Int, b: Int) -> Bool { 0 <= a < rows.size and is_set(rows[a].seen, b) }

@@ -6,8 +6,9 @@
 // and is drawn again from those when its turn comes.
 import parallel
 import random
-import ./boards { Bit, Lane, Lanes, Lister, Stepper, group_size }
+import ./boards { Lane, Lanes, Lister, Stepper, group_size }
 import ./fingerprints { Fingerprints, fingerprint_of }
+import ./layout { Bit }
 import ./measures { Measures }
 import ./pairs { Gauge, PairTable }
 import ./spots { Spot, Spots, renumbered }
@@ -40,12 +41,13 @@ pub data Report {
   work: Int = 0,
 }
 
-// What all the beams on one tray share. The last three lists have an item for each bit of a board.
+// What all the beams on one tray share. The last four lists have an item for each bit of a board.
 pub type Field {
   pub readonly measures: Measures,
   stepper: Stepper,
   pairs: read PairTable,
   start: List<Bit>,
+  spot_at: List<Spot>,
   keys: List<u64>,  // A board's fingerprint is the sum of its droplets' keys.
   pair_keys: List<PairKey>,
   landings: List<[Bit; 4]>,
@@ -84,20 +86,20 @@ type Beam {
 
 pub fn Field.new(tray: Tray, spots: Spots, pairs: PairTable) -> Field {
   var rng = random.new(0)
-  stepper = Stepper.new(tray, spots)
+  stepper = Stepper.new(tray)
+  bit_of = spots.cells.map(cell => stepper.layout.bit_of(cell))
+  var spot_at = List.filled(64 * stepper.layout.words, Spot.max_value())
+  for spot, bit in bit_of { spot_at[bit] = Spot(spot) }
   Field {
     measures: Measures.new(tray),
     pairs,
-    start: spots.start.map(spot => stepper.bit_of[spot]),
-    keys: stepper.spot_at.map(_ => rng.next()),
-    pair_keys: stepper.spot_at.map(spot => pairs.key_of(spot)),
-    landings: stepper.spot_at.map(spot => {
-      if spot == Spot.max_value() {
-        [0; 4]
-      } else {
-        renumbered(spots.landings[spot], stepper.bit_of)
-      }
+    start: spots.start.map(spot => bit_of[spot]),
+    keys: spot_at.map(_ => rng.next()),
+    pair_keys: spot_at.map(spot => pairs.key_of(spot)),
+    landings: spot_at.map(spot => {
+      if spot == Spot.max_value() { [0; 4] } else { renumbered(spots.landings[spot], bit_of) }
     }),
+    spot_at,
     stepper,
   }
 }
@@ -260,7 +262,7 @@ fn score_crowded(field: Field, edit workers: [Worker], tilts_left: Int) {
   }
 
   if lists.is_empty() { return }
-  measured = field.pairs.spread_of_each(lists, field.stepper.spot_at)
+  measured = field.pairs.spread_of_each(lists, field.spot_at)
   var done = 0
   for edit worker in workers {
     for (position, droplets) in worker.crowded {

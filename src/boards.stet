@@ -1,14 +1,14 @@
-// Tilts every droplet at once. A board is a row of 64-bit words, with one bit for each cell. A word
-// has a whole number of the tray's rows, or else a row has a whole number of words.
+// Tilts every droplet at once, on a board that has a bit for each cell (src/layout.stet).
 //
 // A tilt first shifts all the droplets that can move by one cell, which takes them off their sticky
 // patches. Then it shifts those that are still sliding by 1, 2, 4 and more cells, under masks, and
 // carries those that leave a word into the next. So it costs the same however many droplets move.
 //
 // Boards are tilted in groups of eight, each in its own lane of a vector.
+import ./bit_sets
+import ./layout { Bit, Layout }
 import ./rules { step }
-import ./spots { Spot, Spots }
-import ./tray { Cell, Tilt, Tray }
+import ./tray { Tilt, Tray }
 
 pub const group_size = 8
 
@@ -17,9 +17,6 @@ pub const group_size = 8
 const words_per_sparse_droplet = 3
 
 pub type Lane = Int where 0 <= it < group_size
-
-// The position of a cell's bit on a board.
-pub type Bit = u32
 
 // The same word of each board in a group.
 pub type Lanes = [u64; group_size]
@@ -38,37 +35,21 @@ type Sweep {
   masks: List<u64>,
 }
 
-pub type Stepper {
-  pub readonly words: Size,          // This is the size of one board.
-  pub readonly bit_of: List<Bit>,    // This has an item for each spot.
-  pub readonly spot_at: List<Spot>,  // This has an item for each bit.
-  sweeps: List<Sweep>,
+pub type Stepper { pub readonly layout: Layout, sweeps: List<Sweep> }
+
+pub fn Stepper.new(tray: Tray) -> Stepper {
+  layout = Layout.new(tray)
+  Stepper { layout, sweeps: Tilt.all.map(tilt => Sweep.new(tray, tilt, layout)) }
 }
 
-pub fn Stepper.new(tray: Tray, spots: Spots) -> Stepper {
-  stride = if tray.width > 64 { tray.width.round_up(64) } else { 1 << (tray.width - 1).bit_width() }
-  words = (tray.tiles.size / tray.width * stride).ceil_div(64)
-  bit_of = spots.cells.map(cell => u32(cell / tray.width * stride + cell % tray.width))
-  var spot_at = List.filled(64 * words, Spot.max_value())
-  for spot, bit in bit_of { spot_at[bit] = Spot(spot) }
-  sweeps = Tilt.all.map(tilt => Sweep.new(tray, tilt, spots.cells, bit_of, stride, words))
-  Stepper { words, bit_of, spot_at, sweeps }
-}
-
-fn Sweep.new(
-  tray: Tray,
-  tilt: Tilt,
-  cells: [Cell],
-  bit_of: [u32],
-  stride: Int,
-  words: Size,
-) -> Sweep {
-  var can_leave = List.filled(words, u64(0)), slides_on = List.filled(words, u64(0))
-  for spot, cell in cells {
+fn Sweep.new(tray: Tray, tilt: Tilt, layout: Layout) -> Sweep {
+  (stride, words) = (layout.stride, layout.words)
+  var can_leave = bit_sets.empty(words), slides_on = bit_sets.empty(words)
+  for cell, tile in tray.tiles {
     if step(tray, cell, tilt) is none { continue }
-    (word, bit) = (bit_of[spot] / 64, u64(1) << (bit_of[spot] % 64))
-    can_leave[word] |= bit
-    if tray.tiles[cell] != :sticky { slides_on[word] |= bit }
+    bit = layout.bit_of(cell)
+    bit_sets.set(edit can_leave, bit)
+    if tile != :sticky { bit_sets.set(edit slides_on, bit) }
   }
 
   (is_vertical, is_forward) = (tilt.row_step != 0, tilt.row_step + tilt.column_step > 0)
@@ -113,7 +94,7 @@ fn Sweep.new(
   sweep
 }
 
-pub fn Stepper.empty_group(self) -> List<Lanes> { List.filled(@words, [u64(0); group_size]) }
+pub fn Stepper.empty_group(self) -> List<Lanes> { List.filled(@layout.words, [u64(0); group_size]) }
 
 // Puts a droplet on one board of a group, and returns false if it was there already.
 pub inline fn put(bit: Bit, edit group: [Lanes], lane: Lane) -> ignorable Bool {
@@ -242,8 +223,8 @@ pub fn Stepper.lister(self) -> Lister {
   Lister {
     group: @empty_group(),
     tilted: @empty_group(),
-    occupied: List.filled(@words.round_up(8), 0),
-    queue: List.filled(@words * group_size, 0),
+    occupied: List.filled(@layout.words.round_up(8), 0),
+    queue: List.filled(@layout.words * group_size, 0),
   }
 }
 

@@ -1,13 +1,18 @@
 import random
 import ./rules
 import ./samples { Mix }
-import ./tray { Puzzle }
+import ./tray { Cell, Puzzle }
 
-fn cells_of(stepper: Stepper, spots: Spots, group: [Lanes], lane: Size) -> List<Cell> {
+fn cell_at(layout: Layout, bit: Int) -> Cell {
+  expect bit % layout.stride < layout.width
+  bit / layout.stride * layout.width + bit % layout.stride
+}
+
+fn cells_of(stepper: Stepper, group: [Lanes], lane: Size) -> List<Cell> {
   var cells = List<Cell>()
   for at, word in group {
     for bit in 0..64 {
-      if (word[lane] >> bit) & 1 == 1 { cells.push(spots.cells[stepper.spot_at[64 * at + bit]]) }
+      if (word[lane] >> bit) & 1 == 1 { cells.push(cell_at(stepper.layout, 64 * at + bit)) }
     }
   }
 
@@ -17,15 +22,18 @@ fn cells_of(stepper: Stepper, spots: Spots, group: [Lanes], lane: Size) -> List<
 // Scatters droplets on a group of boards, and compares all their tilts with the plain rules.
 fn check_against_rules(drawing: Str, seed: u64, most: Int = 40) {
   puzzle = Puzzle.parse(drawing)
-  spots = Spots.new(puzzle)
-  stepper = Stepper.new(puzzle.tray, spots)
+  cells = List
+    .filled_by(puzzle.tray.tiles.size, cell => Cell(cell))
+    .filter(cell => puzzle.tray.tiles[cell] != :wall)
+  stepper = Stepper.new(puzzle.tray)
   var rng = random.new(seed), group = stepper.empty_group(), layouts = List<Set<Cell>>()
   var all_bits = List<Bit>()
   for lane in 0..group_size {
-    droplets = List.filled_by(rng.below(most), _ => Spot(rng.below(spots.cells.size)))
-    for spot in droplets { put(stepper.bit_of[spot], edit group, lane) }
-    all_bits.extend(droplets.map(spot => stepper.bit_of[spot]))
-    layouts.push(Set.of(droplets.map(spot => spots.cells[spot])))
+    droplets = List.filled_by(rng.below(most), _ => cells[rng.below(cells.size)])
+    bits = droplets.map(cell => stepper.layout.bit_of(cell))
+    for bit in bits { put(bit, edit group, lane) }
+    all_bits.extend(bits)
+    layouts.push(Set.of(droplets))
   }
 
   var lister = stepper.lister()
@@ -42,14 +50,14 @@ fn check_against_rules(drawing: Str, seed: u64, most: Int = 40) {
     stepper.tilt_some(group, way, chosen, edit blended)
     var listed = List.filled(group_size, List<Cell>())
     stepper.each_tilted_droplet(way, edit lister, (lane, bit) => {
-      listed[lane].push(spots.cells[stepper.spot_at[bit]])
+      listed[lane].push(cell_at(stepper.layout, bit))
     })
 
     for lane, layout in layouts {
       expected = rules.after_tilt(puzzle.tray, layout, tilt).keys().sorted()
       expect listed[lane].sorted() == expected
-      expect cells_of(stepper, spots, tilted, lane) == expected
-      expect cells_of(stepper, spots, blended, lane)
+      expect cells_of(stepper, tilted, lane) == expected
+      expect cells_of(stepper, blended, lane)
         == if (chosen >> lane) & 1 == 0 { layout.keys().sorted() } else { expected }
     }
   }

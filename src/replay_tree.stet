@@ -4,7 +4,6 @@
 // all of them, are only a parent and a tilt, and are made again when they're needed.
 import parallel
 import ./boards { Lanes, Stepper, group_size }
-import ./spots { Spot }
 import ./tray { Tilt }
 
 const levels_not_kept = 2
@@ -46,11 +45,11 @@ type Recipe { source: Int, path: u32, offset: u32 }
 // Two groups of boards, to tilt from one to the other.
 pub data Bench { group: List<Lanes>, spare: List<Lanes> }
 
-pub fn Tree.new(stepper: Stepper, start: [Spot], budget: Budget) -> Tree {
-  var group = stepper.empty_group()
-  for spot in start { boards.put(stepper.bit_of[spot], edit group, 0) }
-  Tree { stepper, budget, links: [0], boards: group.map(word => word[0]) }
+pub fn Tree.new(stepper: Stepper, start: [u64], budget: Budget) -> Tree {
+  Tree { stepper, budget, links: [0], boards: start }
 }
+
+inline fn Tree.words(self) -> Size { @stepper.layout.words }
 
 pub fn Tree.size(self) -> Size { @links.size }
 
@@ -90,10 +89,10 @@ fn Tree.bench(self) -> Bench {
 pub fn Tree.close_level(edit self) -> (Int, Int) {
   @level_starts.push(@size())
   levels = @level_starts.size - 1
-  is_small = @size() * @stepper.words <= @budget.free_words
+  is_small = @size() * @words() <= @budget.free_words
   while @levels_settled < levels - (if is_small { 0 } else { levels_not_kept }) {
     (first, end) = (@level_starts[@levels_settled], @level_starts[@levels_settled + 1])
-    position = @boards.size / @stepper.words
+    position = @boards.size / @words()
     if first == @dense_end and @boards.size < @budget.dense_words {
       @keep(first, end)
       @dense_end = end
@@ -109,13 +108,13 @@ pub fn Tree.close_level(edit self) -> (Int, Int) {
 }
 
 fn Tree.keep(edit self, first: Int, end: Int) {
-  step = max(words_per_copy / @stepper.words, 1)
+  step = max(words_per_copy / @words(), 1)
   for start in first..end by step { @boards.append(@make_boards(start, min(step, end - start))) }
 }
 
 // Returns a run of boards, end to end.
 fn Tree.make_boards(self, first: Int, count: Size) -> List<u64> {
-  words = @stepper.words
+  words = @words()
   var boards = List.filled(count * words, u64(0))
   share = count.ceil_div(max_jobs).clamp(4 * group_size, max_boards_per_job)
   boards.parallel_chunks(share * words, (start, edit part) => {
@@ -161,7 +160,7 @@ inline fn Tree.recipe(self, last: Link) -> Recipe {
     link = @links[parent_of(link)]
   }
 
-  @boards.prefetch(recipe.source * @stepper.words)
+  @boards.prefetch(recipe.source * @words())
   recipe
 }
 
@@ -175,7 +174,7 @@ inline fn Tree.position_of(self, number: Int) -> Int? {
 fn Tree.load(self, recipes: [Recipe], edit bench: Bench) {
   var paths = [u32(1); group_size]
   for lane, recipe in recipes {
-    copy_to_lane(@boards.chunk(recipe.source, @stepper.words), edit bench.group, lane)
+    copy_to_lane(@boards.chunk(recipe.source, @words()), edit bench.group, lane)
     paths[lane] = recipe.path
   }
 

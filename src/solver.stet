@@ -2,7 +2,6 @@
 // once the plain rules have confirmed it.
 import ./apart { never_meet }
 import ./beam { Field }
-import ./boards { Stepper }
 import ./greedy
 import ./herding
 import ./measures { Measures }
@@ -43,7 +42,7 @@ pub fn solve(puzzle: Puzzle, limits: Limits) -> Outcome {
 
   // Only the unpruned search can make a sequence the shortest, by finding it or nothing shorter.
   claim if result.answer is :gathered(tilts, _, :shortest) {
-    any unpruned.search(_, _, _, bound, _) returned run {
+    any unpruned.search(_, bound, _) returned run {
       run.finding == :shortest(tilts) or (run.finding is :nothing and bound == tilts.size)
     }
   }
@@ -51,7 +50,7 @@ pub fn solve(puzzle: Puzzle, limits: Limits) -> Outcome {
   // A search that gave up never makes a tray impossible.
   claim if result.answer is :no_sequence {
     (any greedy.search(_, _, _, _) returned run { run.finding is :no_sequence })
-      or (any unpruned.search(_, _, _, bound, _) returned run {
+      or (any unpruned.search(_, bound, _) returned run {
         run.finding is :nothing and bound is none
       })
   }
@@ -80,8 +79,7 @@ pub fn solve(puzzle: Puzzle, limits: Limits) -> Outcome {
   beams =
     widening.improve(Field.new(puzzle.tray, spots, pairs), known, limits.max_work, limits.max_bytes)
   best = beams.best
-  stepper = Stepper.new(puzzle.tray, spots)
-  report = unpruned.search(stepper, measures, spots.start, best?.size, limits.max_bytes)
+  report = unpruned.search(puzzle, best?.size, limits.max_bytes)
   answer: Answer = match (report.finding, best) {
     (:shortest(tilts), _) | (:nothing, some(tilts)) => checked_sequence(puzzle, tilts, :shortest)
     (:nothing, none) => :no_sequence

@@ -10,8 +10,7 @@ import ./boards { Lanes, Stepper, group_size }
 import ./fingerprints { Fingerprints, fingerprint_of }
 import ./measures { Measures }
 import ./replay_tree { Budget, Link, Tree, link_of }
-import ./spots { Spot }
-import ./tray { Tilt }
+import ./tray { Puzzle, Tilt }
 
 pub type Finding =
   | shortest(List<Tilt>)
@@ -32,14 +31,11 @@ const free_bytes = 8 << 20
 type Hasher { factors: List<(u64, u64)>, mask: u64 }
 
 // Looks for the shortest sequence. With `shorter_than`, it stops before sequences of that length.
-pub fn search(
-  stepper: Stepper,
-  measures: Measures,
-  start: [Spot],
-  shorter_than: Size?,
-  max_bytes: Int,
-) -> Report {
-  if start.size == 1 { return Report { finding: :shortest([]), boards_stepped: 0 } }
+pub fn search(puzzle: Puzzle, shorter_than: Size?, max_bytes: Int) -> Report {
+  if puzzle.droplets.size == 1 { return Report { finding: :shortest([]), boards_stepped: 0 } }
+
+  (stepper, measures) = (Stepper.new(puzzle.tray), Measures.new(puzzle.tray))
+  start = stepper.layout.draw(puzzle.droplets)
 
   // A board can take twice the words that it's charged for, so the tree has to hold back in time.
   budget = Budget { free_words: min(free_bytes, max_bytes / 2) / 8, dense_words: max_bytes / 2 / 8 }
@@ -56,7 +52,7 @@ fn try_search(
   stepper: Stepper,
   measures: Measures,
   hasher: Hasher,
-  start: [Spot],
+  start: [u64],
   limits: Limits,
 ) -> Report? {
   var tree = Tree.new(stepper, start, limits.budget), boards_stepped = 0
@@ -182,7 +178,7 @@ simd fn find_singles(group: [Lanes]) -> u8 {
 
 fn Hasher.new(stepper: Stepper, edit rng: random.Rng) -> Hasher {
   Hasher {
-    factors: List.filled_by(stepper.words, _ => (rng.next() | 1, rng.next() | 1)),
+    factors: List.filled_by(stepper.layout.words, _ => (rng.next() | 1, rng.next() | 1)),
     mask: u64.max_value(),
   }
 }

@@ -2,19 +2,9 @@ import ./model
 import ./plain
 import ./rules
 import ./samples { Mix }
-import ./spots { Spots }
-import ./tray { Puzzle }
 
 fn finding(drawing: Str, shorter_than: Size? = none, max_bytes: Int = 1 << 30) -> Finding {
-  puzzle = Puzzle.parse(drawing)
-  spots = Spots.new(puzzle)
-  search(
-    Stepper.new(puzzle.tray, spots),
-    Measures.new(puzzle.tray),
-    spots.start,
-    shorter_than,
-    max_bytes,
-  ).finding
+  search(Puzzle.parse(drawing), shorter_than, max_bytes).finding
 }
 
 fn check_against_model(drawing: Str) {
@@ -59,11 +49,16 @@ const ample = Budget { free_words: 1 << 30, dense_words: 1 << 30 }
 
 fn attempt(drawing: Str, limits: Limits, hash_mask: u64 = u64.max_value()) -> Report? {
   puzzle = Puzzle.parse(drawing)
-  spots = Spots.new(puzzle)
-  stepper = Stepper.new(puzzle.tray, spots)
+  stepper = Stepper.new(puzzle.tray)
   var rng = random.new(1)
   hasher = Hasher { ..Hasher.new(stepper, edit rng), mask: hash_mask }
-  try_search(stepper, Measures.new(puzzle.tray), hasher, spots.start, limits)
+  try_search(
+    stepper,
+    Measures.new(puzzle.tray),
+    hasher,
+    stepper.layout.draw(puzzle.droplets),
+    limits,
+  )
 }
 
 fn check_against_plain(drawing: Str, limits: Limits) {
