@@ -5,9 +5,8 @@
 // carries those that leave a word into the next. So it costs the same however many droplets move.
 //
 // Boards are tilted in groups of eight, each in its own lane of a vector.
-import ./bit_sets
 import ./layout { Bit, Layout }
-import ./rules { step }
+import ./motion { Motion }
 import ./tray { Tilt, Tray }
 
 pub const group_size = 8
@@ -39,32 +38,22 @@ pub type Stepper { pub readonly layout: Layout, sweeps: List<Sweep> }
 
 pub fn Stepper.new(tray: Tray) -> Stepper {
   layout = Layout.new(tray)
-  Stepper { layout, sweeps: Tilt.all.map(tilt => Sweep.new(tray, tilt, layout)) }
+  Stepper {
+    layout,
+    sweeps: Tilt.all.map(tilt => Sweep.new(Motion.new(tray, layout, tilt), layout, tilt)),
+  }
 }
 
-fn Sweep.new(tray: Tray, tilt: Tilt, layout: Layout) -> Sweep {
-  (stride, words) = (layout.stride, layout.words)
-  var can_leave = bit_sets.empty(words), slides_on = bit_sets.empty(words)
-  for cell, tile in tray.tiles {
-    if step(tray, cell, tilt) is none { continue }
-    bit = layout.bit_of(cell)
-    bit_sets.set(edit can_leave, bit)
-    if tile != :sticky { bit_sets.set(edit slides_on, bit) }
-  }
-
-  (is_vertical, is_forward) = (tilt.row_step != 0, tilt.row_step + tilt.column_step > 0)
-  row_words = stride.ceil_div(64)
-  (lines, line_step, word_step) = if is_vertical {
-    (row_words, 1, row_words)
+fn Sweep.new(motion: Motion, layout: Layout, tilt: Tilt) -> Sweep {
+  Motion { can_leave, slides_on, word_step, rotation, edge } = motion
+  (words, row_words) = (layout.words, layout.row_words())
+  (lines, line_step) = if tilt.row_step != 0 {
+    (row_words, 1)
   } else {
-    (words / row_words, row_words, 1)
+    (words / row_words, row_words)
   }
 
   line_size = words / lines
-  shift = if is_vertical { min(stride, 64) } else { 1 }
-  low_bits = u64.max_value() >> (64 - shift)
-  edge = if is_forward { low_bits.rotate_right(shift % 64) } else { low_bits }
-  rotation = (if is_forward { shift } else { 64 - shift }) % 64
 
   // A droplet has twice as far to go if it has that far from here, and from where that takes it.
   var runs = List<List<u64>>(), run = slides_on.map(word => word & ~edge)
@@ -76,10 +65,10 @@ fn Sweep.new(tray: Tray, tilt: Tilt, layout: Layout) -> Sweep {
 
   var sweep = Sweep {
     line_starts: List.filled_by(lines, line => {
-      line * line_step + if is_forward { 0 } else { (line_size - 1) * word_step }
+      line * line_step - if word_step > 0 { 0 } else { (line_size - 1) * word_step }
     }),
     line_size,
-    word_step: if is_forward { word_step } else { -word_step },
+    word_step,
     rotation,
     edge,
     hops: runs.size,

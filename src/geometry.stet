@@ -36,11 +36,32 @@ pub spec fn stops_after(tray: Tray, start: Place, tilt: Tilt, distance: Int) -> 
   not can_move_on(tray, place, tilt) or (distance > 0 and tile_at(tray, place) is :sticky)
 }
 
+spec fn Place.distance_to(self, other: Place) -> Int {
+  max(other.row - @row, @row - other.row) + max(other.column - @column, @column - other.column)
+}
+
 // A slide goes straight ahead, to the first place where the droplet stops.
 pub spec fn is_slide(tray: Tray, start: Place, tilt: Tilt, end: Place) -> Bool {
-  distance = max(end.row - start.row, start.row - end.row)
-    + max(end.column - start.column, start.column - end.column)
+  distance = start.distance_to(end)
   end == start.ahead(tilt, distance)
     and stops_after(tray, start, tilt, distance)
     and every nearer in 0..distance { not stops_after(tray, start, tilt, nearer) }
+}
+
+// Compares the slide from a place with the slide from the next one.
+pub proof fn goes_on(tray: Tray, start: Place, tilt: Tilt, end: Place, next_end: Place) {
+  spec next = start.ahead(tilt, 1)
+
+  require can_move_on(tray, start, tilt)
+  require is_slide(tray, start, tilt, end), is_slide(tray, next, tilt, next_end)
+
+  claim end == if tile_at(tray, next) is :sticky { next } else { next_end }
+
+  (whole, rest) = (start.distance_to(end), next.distance_to(next_end))
+  if tile_at(tray, next) is :sticky {
+    prove stops_after(tray, start, tilt, 1)
+  } else {
+    prove stops_after(tray, start, tilt, rest + 1)
+    prove stops_after(tray, next, tilt, whole - 1)
+  }
 }

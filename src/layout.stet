@@ -1,7 +1,8 @@
 // Says where each cell is on a board. A board is a row of 64-bit words, with one bit for each cell.
 // A word has a whole number of the tray's rows, or else a row has a whole number of words.
 import ./bit_sets { is_set }
-import ./tray { Cell, Tray }
+import ./rules { step }
+import ./tray { Cell, Tilt, Tray }
 
 // The position of a cell's bit on a board.
 pub type Bit = u32
@@ -39,31 +40,55 @@ pub inline fn Layout.bit_of(self, cell: Cell) -> Bit {
   Bit(cell / @width * @stride + cell % @width)
 }
 
-// Each of the tray's cells has a bit of its own.
-pub proof fn has_own_bits(layout: Layout, tray: Tray) {
-  require layout.fits(tray)
-  claim every cell in 0..tray.tiles.size { 0 <= layout.position(cell) < 64 * layout.words } by {
-    splits(layout, cell)
-  }
+pub spec fn Layout.cell_at(self, bit: Int) -> Int {
+  opaque
 
-  claim every a in 0..tray.tiles.size, b in 0..tray.tiles.size {
-    if layout.position(a) == layout.position(b) { a == b }
+  bit / @stride * @width + bit % @stride
+}
+
+// The words from one row to the next, or 1 if a word has several rows.
+pub fn Layout.row_words(self) -> Size { @stride.ceil_div(64) }
+
+// A board has no bits but those of cells.
+pub spec fn Layout.is_board(self, board: [u64]) -> Bool {
+  board.size == @words and every bit: Int {
+    if is_set(board, bit) {
+      any cell in 0..@height * @width { @position(cell) == bit }
+    }
+  }
+}
+
+// Each of the tray's cells has a bit of its own.
+pub proof fn Layout.has_own_bits(self, tray: Tray) {
+  require @fits(tray)
+  claim every cell in 0..tray.tiles.size {
+    0 <= @position(cell) < 64 * @words and @cell_at(@position(cell)) == cell
   } by {
-    splits(layout, a)
-    splits(layout, b)
+    @splits(cell)
+    unfold @cell_at(@position(cell))
   }
 }
 
 // A bit has its cell's row and column.
-pub proof fn splits(layout: Layout, cell: Int) {
-  require 0 <= cell < layout.height * layout.width
-  claim 0 <= layout.position(cell) < layout.height * layout.stride
-  claim layout.position(cell) / layout.stride == cell / layout.width
-  claim layout.position(cell) % layout.stride == cell % layout.width
+pub proof fn Layout.splits(self, cell: Int) {
+  require 0 <= cell < @height * @width
+  claim 0 <= @position(cell) < @height * @stride
+  claim @position(cell) / @stride == cell / @width and @position(cell) % @stride == cell % @width
 
-  unfold layout.position(cell)
-  quotient_bound(cell, layout.width, layout.height)
-  index_splits(cell / layout.width, cell % layout.width, layout.stride)
+  unfold @position(cell)
+  quotient_bound(cell, @width, @height)
+  index_splits(cell / @width, cell % @width, @stride)
+}
+
+// A step moves every cell's bit by the same amount.
+pub proof fn Layout.steps_evenly(self, tray: Tray, cell: Cell, tilt: Tilt) {
+  require @fits(tray)
+  claim if step(tray, cell, tilt) is some(next) {
+    @position(next) == @position(cell) + tilt.row_step * @stride + tilt.column_step
+  }
+
+  unfold @position(cell)
+  if step(tray, cell, tilt) is some(next) { unfold @position(next) }
 }
 
 // Returns the board that has just these droplets.

@@ -51,6 +51,22 @@ pub fn slide(tray: Tray, cell: Cell, tilt: Tilt) -> Cell {
   at
 }
 
+// A slide is a step, and then a slide from there unless that's a patch.
+pub proof fn slide_by_steps(tray: Tray, cell: Cell, tilt: Tilt) {
+  claim slide(tray, cell, tilt) == match step(tray, cell, tilt) {
+    some(next) => if tray.tiles[next] is :sticky { next } else { slide(tray, next, tilt) }
+    none => cell
+  }
+
+  start = place_of(tray, cell)
+  prove stops_after(tray, start, tilt, 0) == (step(tray, cell, tilt) is none)
+  if step(tray, cell, tilt) is some(next) {
+    end = place_of(tray, slide(tray, cell, tilt))
+    prove tile_at(tray, place_of(tray, next)) == tray.tiles[next]
+    geometry.goes_on(tray, start, tilt, end, place_of(tray, slide(tray, next, tilt)))
+  }
+}
+
 // Where a whole sequence of tilts takes a droplet. Two droplets have met if it's the same cell.
 pub spec fn destination(tray: Tray, cell: Cell, tilts: [Tilt]) -> Cell {
   last = tilts.last() else return cell
