@@ -91,6 +91,26 @@ pub proof fn Layout.steps_evenly(self, tray: Tray, cell: Cell, tilt: Tilt) {
   if step(tray, cell, tilt) is some(next) { unfold @position(next) }
 }
 
+pub proof fn Layout.starts_a_row(self, word: Int) {
+  require word >= 0, word % @row_words() == 0
+  claim 64 * word % @stride == 0
+
+  if @stride % 64 == 0 {
+    prove @stride == 64 * @row_words()
+    division_is_unique(64 * word, @stride, word / @row_words(), 0)
+  }
+}
+
+// A sideways step doesn't cross the start of a row of bits.
+pub proof fn Layout.stays_in_its_row(self, tray: Tray, cell: Cell, tilt: Tilt) {
+  require @fits(tray), tilt.row_step == 0, step(tray, cell, tilt) is not none
+  claim (@position(cell) + Int(tilt is :right)) % @stride != 0
+
+  @steps_evenly(tray, cell, tilt)
+  @splits(cell)
+  if step(tray, cell, tilt) is some(next) { @splits(next) }
+}
+
 // Returns the board that has just these droplets.
 pub fn Layout.draw(self, droplets: Set<Cell>) -> List<u64> {
   claim result.size == @words

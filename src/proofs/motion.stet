@@ -285,3 +285,63 @@ proof fn has_source(
     if step(tray, behind, tilt) is some(next) { rules.slide_by_steps(tray, next, tilt) }
   }
 }
+
+// No droplet leaves this word for the next.
+pub spec fn Motion.is_dead_end(self, at: Int) -> Bool {
+  opaque
+
+  (word_of(@can_leave, at) | word_of(@slides_on, at)) & @edge == 0
+}
+
+pub proof fn Motion.carries_nothing(self, board: [u64], at: Int) {
+  require @is_dead_end(at - @word_step)
+  claim @carry_into(board, at) == 0
+
+  last = at - @word_step
+  unfold @is_dead_end(last)
+  unfold @carry_into(board, at)
+  unfold @carry_into(board, last)
+  unfold @left(board, last)
+  masks_miss(
+    word_of(board, last),
+    word_of(@can_leave, last),
+    @entered(board, last, @carry_into(board, last)),
+    word_of(@slides_on, last),
+    @edge,
+  )
+  prove @left(board, last) & @edge == 0
+}
+
+proof fn masks_miss(a: u64, mask_a: u64, b: u64, mask_b: u64, edge: u64) {
+  claim if (mask_a | mask_b) & edge == 0 { ((a & mask_a) | (b & mask_b)) & edge == 0 } by bits
+}
+
+// A sideways tilt carries nothing out of the word that has the end of a row.
+pub proof fn Motion.stops_at_the_rim(self, tray: Tray, layout: Layout, tilt: Tilt, at: Int) {
+  spec beyond = if tilt is :right { at + 1 } else { at }
+
+  require @follows(tray, layout, tilt), tilt.row_step == 0, beyond % layout.row_words() == 0
+
+  claim @is_dead_end(at)
+
+  unfold @follows(tray, layout, tilt)
+  unfold @is_dead_end(at)
+  if at < 0 or at >= layout.words { return }
+  bit = if tilt is :right { 64 * at + 63 } else { 64 * at }
+  if is_set(@can_leave, bit) {
+    layout.has_own_bits(tray)
+    cell = layout.cell_at(bit)
+    layout.starts_a_row(beyond)
+    layout.stays_in_its_row(tray, cell, tilt)
+    prove false
+  }
+
+  prove not is_set(@slides_on, bit)
+  prove @edge == if tilt is :right { 1 << 63 } else { 1 }
+  ends_miss(@can_leave[at], @slides_on[at])
+}
+
+proof fn ends_miss(a: u64, b: u64) {
+  claim has_bit(a, 0) or has_bit(b, 0) or (a | b) & 1 == 0 by bits
+  claim has_bit(a, 63) or has_bit(b, 63) or (a | b) & (1 << 63) == 0 by bits
+}
