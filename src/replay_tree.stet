@@ -2,8 +2,10 @@
 //
 // Tilting a board is cheaper than fetching it from memory. So the newest boards, which are nearly
 // all of them, are only a parent and a tilt, and are made again when they're needed.
+part proofs/replay_tree
+
 import parallel
-import ./boards { Lanes, Stepper, group_size }
+import ./boards { Lanes, Stepper, board_in, group_size }
 import ./tray { Tilt }
 
 const levels_not_kept = 2
@@ -31,38 +33,95 @@ pub type Tree {
   pub readonly stepper: Stepper,
   budget: Budget,
   links: List<Link>,
-  level_starts: List<Int> = [0],
+  pub readonly level_starts: List<Int> = [0],
   boards: List<u64>,
   dense_end: Size = 1,
   runs: List<Run> = [],
   levels_settled: Size = 1,  // It's been decided whether to keep these.
+  pub readonly reached: ProofOnly<List<Node>>,
+}
+  claim @reached.size == @links.size and are_linked(@stepper, @reached, @links)
+  claim @stepper.layout.words > 0 and @boards.size % @stepper.layout.words == 0
+  claim @dense_end > 0 and has_run(@boards, @stepper.layout.words, @reached, 0, @dense_end, 0)
+  claim every run in @runs {
+    has_run(@boards, @stepper.layout.words, @reached, run.first, run.end, run.position)
+  }
+
+// What the tree stands for: a board, and the number of tilts that led to it.
+pub spec data Node { board: List<u64>, depth: Int }
+
+pub spec fn node_at(reached: [Node], number: Int) -> Node {
+  if 0 <= number < reached.size { reached[number] } else { Node { board: [], depth: 0 } }
+}
+
+// The node that a link leads to.
+pub spec fn linked(stepper: Stepper, reached: [Node], link: Int) -> Node {
+  opaque
+
+  if link <= 0 { return node_at(reached, 0) }
+  parent = node_at(reached, (link - 1) / 4)
+  Node { board: stepper.tilted(parent.board, (link - 1) % 4), depth: parent.depth + 1 }
 }
 
 // How to make a board from the one that's kept at `source`. The path has two bits for each tilt,
 // the first tilt's lowest, under a bit that marks their end. The offset is the board's in its job.
-type Recipe { source: Int, path: u32, offset: u32 }
+pub type Recipe { source: Int, path: u32, pub readonly offset: u32 } where path > 0
 
 // Two groups of boards, to tilt from one to the other.
 pub data Bench { group: List<Lanes>, spare: List<Lanes> }
 
 pub fn Tree.new(stepper: Stepper, start: [u64], budget: Budget) -> Tree {
-  Tree { stepper, budget, links: [0], boards: start }
+  require start.size == stepper.layout.words, start.size > 0
+  claim identical(result.stepper, stepper) and result.level_starts == [0]
+  claim result.reached == [Node { board: start, depth: 0 }]
+
+  Tree {
+    stepper,
+    budget,
+    links: [0],
+    boards: start,
+    reached: proof_only([Node { board: start, depth: 0 }]),
+  }
 }
 
 inline fn Tree.words(self) -> Size { @stepper.layout.words }
 
 pub fn Tree.size(self) -> Size { @links.size }
 
-// Each child's second word is its link.
-pub fn Tree.add_links(edit self, children: [[u64; 2]], is_new: [Bool]) {
-  var size = @links.size
-  @links.grow_by(children.size, 0)
-  for at, child in children {
-    @links[size] = child[1]
-    size += Int(is_new[at])
+// Each child's second word is its link. `is_new` has an item for each link from `first_link` on.
+pub fn Tree.add_links(edit self, children: [[u64; 2]], is_new: [Bool], first_link: Link) {
+  require every child in children { 0 < child[1] <= 4 * @size() }
+  claim identical(@stepper, old @stepper) and @level_starts == old @level_starts
+  claim (old @reached).is_prefix_of(@reached)
+  claim every child in children {
+    if is_new.get(child[1] - first_link) == true {
+      @reached.has(linked(@stepper, old @reached, child[1]))
+    }
   }
 
-  @links.truncate(size)
+  claim every number in old @reached.size..@reached.size {
+    any child in children { @reached[number] == linked(@stepper, old @reached, child[1]) }
+  }
+
+  push_new(edit @links, children, is_new, first_link)
+  @reached = proof_only(grown(@stepper, @reached, @links))
+  proof stays_linked(@stepper, old @reached, old @links, @links)
+  proof keeps_runs(@boards, @boards, @stepper.layout.words, old @reached, @reached)
+}
+
+inline fn push_new(edit links: List<Link>, children: [[u64; 2]], is_new: [Bool], first_link: Link) {
+  claim has_pushed(old links, links, links.size, children, children.size, is_new, first_link)
+
+  var size = links.size
+  links.grow_by(children.size, 0)
+  for _done, child in children {
+    invariant has_pushed(old links, links, size, children, _done, is_new, first_link)
+
+    links[size] = child[1]
+    size += Int(is_new[child[1] - first_link])
+  }
+
+  links.truncate(size)
 }
 
 pub inline fn link_of(parent: Int, way: Int) -> Link { Link(1 + 4 * parent + way) }
@@ -72,8 +131,15 @@ inline fn parent_of(link: Link) -> Int { Int((link - 1) / 4) }
 inline fn way_of(link: Link) -> Int { Int((link - 1) % 4) }
 
 pub fn Tree.tilts_to(self, last: Link) -> List<Tilt> {
+  claim result.size == linked(@stepper, @reached, last).depth
+
   var tilts = List<Tilt>(), link = last
+  proof follows_link(self, link)
   while link != 0 {
+    invariant tilts.size + linked(@stepper, @reached, link).depth
+      == linked(@stepper, @reached, last).depth
+
+    proof follows_link(self, link)
     tilts.push(Tilt.all[way_of(link)])
     link = @links[parent_of(link)]
   }
@@ -81,21 +147,26 @@ pub fn Tree.tilts_to(self, last: Link) -> List<Tilt> {
   tilts.reversed()
 }
 
-fn Tree.bench(self) -> Bench {
+pub fn Tree.bench(self) -> Bench {
   Bench { group: @stepper.empty_group(), spare: @stepper.empty_group() }
 }
 
 // Ends the newest level, and returns the range of its numbers.
 pub fn Tree.close_level(edit self) -> (Int, Int) {
+  claim identical(@stepper, old @stepper) and @reached == old @reached
+  claim (old @level_starts).last() == result.0
+  claim @level_starts.last() == result.1 and result.1 == @reached.size
+
   @level_starts.push(@size())
   levels = @level_starts.size - 1
   is_small = @size() * @words() <= @budget.free_words
   while @levels_settled < levels - (if is_small { 0 } else { levels_not_kept }) {
     (first, end) = (@level_starts[@levels_settled], @level_starts[@levels_settled + 1])
     position = @boards.size / @words()
-    if first == @dense_end and @boards.size < @budget.dense_words {
+    if first == @dense_end == position and @boards.size < @budget.dense_words {
       @keep(first, end)
-      @dense_end = end
+      proof joins_runs(@boards, @stepper.layout.words, @reached, 0, first, end, 0)
+      @dense_end += Size(end - first)
     } else if @levels_settled % sparse_level_step == 0 {
       @keep(first, end)
       @runs.push(Run { first, end, position })
@@ -108,126 +179,334 @@ pub fn Tree.close_level(edit self) -> (Int, Int) {
 }
 
 fn Tree.keep(edit self, first: Int, end: Int) {
-  step = max(words_per_copy / @words(), 1)
-  for start in first..end by step { @boards.append(@make_boards(start, min(step, end - start))) }
+  claim identical(self, Tree { ..old self, boards: @boards })
+  claim has_run(@boards, @words(), @reached, first, end, old @boards.size / @words())
+
+  words = @words()
+  spec position = @boards.size / words
+  var start = first
+  while start < end {
+    invariant first <= start and @boards.size == (position + start - first) * words
+    invariant start <= max(first, end) and has_run(@boards, words, @reached, first, start, position)
+
+    count = min(max(words_per_copy / words, 1), end - start)
+    made = @make_boards(start, count)
+    proof appends_run(@boards, made, words, @reached, first, start, start + count, position)
+    proof keeps_runs(@boards, @boards + made, words, @reached, @reached)
+    @boards.append(made)
+    start += count
+  }
 }
 
 // Returns a run of boards, end to end.
 fn Tree.make_boards(self, first: Int, count: Size) -> List<u64> {
+  claim result.size == count * @words()
+    and has_run(result, @words(), @reached, first, first + count, 0)
+
   words = @words()
   var boards = List.filled(count * words, u64(0))
   share = count.ceil_div(max_jobs).clamp(4 * group_size, max_boards_per_job)
-  boards.parallel_chunks(share * words, (start, edit part) => {
-    @each_group(first + start / words, part.size / words, (edit bench, offsets) => {
-      for lane, offset in offsets {
-        for at, edit word in part.chunk(offset, words) { word = bench.group[at][lane] }
-      }
-    })
+  parallel.each_index(count.ceil_div(share), job => {
+    invariant has_run(boards, words, @reached, first, first + min(job * share, count), 0)
+
+    spec before = boards
+    @write_boards(
+      first + job * share,
+      min(share, count - job * share),
+      edit boards.chunk_up_to(job, share * words),
+    )
+    proof writes_run(before, boards, words, @reached, first, count, job, share)
   })
 
   boards
 }
 
-// Makes a run of boards, a group at a time. `visit` gets each lane's offset from `first`.
-pub inline fn Tree.each_group(self, first: Int, count: Size, visit: fn(edit Bench, [u32])) {
-  var recipes = List.filled_by(count, offset => {
-    if first + offset < @dense_end {
-      Recipe { source: first + offset, path: 1, offset: u32(offset) }
-    } else {
-      Recipe { ..@recipe(@links[first + offset]), offset: u32(offset) }
+fn Tree.write_boards(self, first: Int, count: Size, edit boards: [u64]) {
+  claim has_run(boards, @words(), @reached, first, first + count, 0)
+
+  recipes = @recipes(first, count)
+  var bench = @bench()
+  for done, recipe in recipes {
+    spec lane = done % group_size
+
+    invariant lane == 0 or @has_loaded(bench, recipes, done - lane)
+    invariant every earlier in 0..done {
+      offset = recipes[earlier].offset
+      has_board(boards, @words(), offset, node_at(@reached, first + offset).board)
     }
-  })
+
+    if done % group_size == 0 { @load(recipes, done, edit bench) }
+    prove board_in(bench.group, done % group_size) == node_at(@reached, first + recipe.offset).board
+    spec before = boards
+    copy_from_lane(bench.group, done % group_size, edit boards.chunk(recipe.offset, @words()))
+    proof writes_board(
+      before,
+      boards,
+      @words(),
+      recipe.offset,
+      node_at(@reached, first + recipe.offset).board,
+    )
+  }
+
+  proof unfold has_run(boards, @words(), @reached, first, first + count, 0)
+}
+
+// Says how to make a run of boards, in the order that's quickest. Each offset is from `first`.
+pub fn Tree.recipes(self, first: Int, count: Size) -> List<Recipe> {
+  require 0 <= first, first + count <= @size()
+  claim result.size == count
+  claim every recipe in result {
+    recipe.offset < count and @made(recipe) == node_at(@reached, first + recipe.offset).board
+  }
+
+  claim every offset in 0..count {
+    any recipe in result { recipe.offset == offset }
+  }
+
+  var recipes = List.filled_by(count, offset => @recipe_for(first + offset, u32(offset)))
+  prove every offset in 0..count {
+    recipes[offset].offset == offset
+      and @made(recipes[offset]) == node_at(@reached, first + offset).board
+  }
+
+  spec unsorted = recipes
 
   // A group is quickest to make if its boards have the same path.
   if first + count > @dense_end { recipes.sort_by_int(recipe => Int(recipe.path)) }
-  var bench = @bench(), offsets = [u32(0); group_size]
-  for group in recipes.chunks(group_size) {
-    @load(group, edit bench)
-    for lane, recipe in group { offsets[lane] = recipe.offset }
-    visit(edit bench, offsets[..group.size])
+  prove every offset in 0..count {
+    any recipe in recipes { recipe.offset == offset }
+  } by {
+    prove recipes.has(unsorted[offset])
   }
+
+  recipes
+}
+
+inline fn Tree.recipe_for(self, number: Size, offset: u32) -> Recipe {
+  claim result.offset == offset and @made(result) == node_at(@reached, number).board
+
+  if number < @dense_end {
+    proof finds_board(self, number, 0, @dense_end, 0)
+    return Recipe { source: number, path: 1, offset }
+  }
+
+  proof unfold are_linked(@stepper, @reached, @links)
+  Recipe { ..@recipe(@links[number]), offset }
 }
 
 inline fn Tree.recipe(self, last: Link) -> Recipe {
-  var recipe = Recipe { source: 0, path: 1, offset: 0 }, link = last
+  claim @made(result) == linked(@stepper, @reached, last).board
+
+  var source = 0, path = u32(1), link = last
+  proof starts_first(self)
   while link != 0 {
-    recipe.path = 4 * recipe.path + u32(way_of(link))
+    invariant path > 0 and source == 0
+    invariant followed(@stepper, linked(@stepper, @reached, link).board, path)
+      == linked(@stepper, @reached, last).board
+
+    proof follows_link(self, link)
+    path = 4 * path + u32(way_of(link))
+    proof unfold followed(@stepper, node_at(@reached, parent_of(link)).board, path)
     if @position_of(parent_of(link)) is some(position) {
-      recipe.source = position
+      source = position
       break
     }
 
     link = @links[parent_of(link)]
   }
 
-  @boards.prefetch(recipe.source * @words())
-  recipe
+  @boards.prefetch(source * @words())
+  Recipe { source, path, offset: 0 }
 }
 
 inline fn Tree.position_of(self, number: Int) -> Int? {
+  proved require number >= 0
+  claim if result is some(position) {
+    stored(@boards, @words(), position) == node_at(@reached, number).board
+  }
+
+  proof finds_board(self, number, 0, @dense_end, 0)
   if number < @dense_end { return number }
   run = try @runs.get(@runs.partition_point(run => run.end <= number))
-  if run.first <= number { run.position + number - run.first } else { none }
+  proof finds_board(self, number, run.first, run.end, run.position)
+  if run.first <= number < run.end { run.position + number - run.first } else { none }
 }
 
-// Makes up to a group of boards, in the first lanes of the bench's group.
-fn Tree.load(self, recipes: [Recipe], edit bench: Bench) {
+// Makes up to a group of boards, from the recipe at `first` on, in the bench's first lanes.
+pub fn Tree.load(self, recipes: [Recipe], first: Size, edit bench: Bench) {
+  claim @has_loaded(bench, recipes, first)
+
+  count = min(recipes.size - first, group_size)
   var paths = [u32(1); group_size]
-  for lane, recipe in recipes {
+  for lane in 0..count {
+    invariant every k in 0..group_size { paths[k] > 0 }
+    invariant every k in 0..lane {
+      followed(@stepper, board_in(bench.group, k), paths[k]) == @made(recipes[first + k])
+    }
+
+    recipe = recipes[first + lane]
     copy_to_lane(@boards.chunk(recipe.source, @words()), edit bench.group, lane)
+    proof unfold stored(@boards, @words(), recipe.source)
     paths[lane] = recipe.path
   }
 
-  loop {
-    // A board whose path has ended goes in a fifth way, which leaves it as it is.
-    var lanes_by_way = [u8(0); 5]
-    for lane, edit path in paths[..recipes.size] {
-      lanes_by_way[if path == 1 { 4 } else { path % 4 }] |= u8(1) << lane
-      path = max(path / 4, 1)
+  while paths != [1; group_size] {
+    invariant every k in 0..group_size { paths[k] > 0 }
+    invariant every k in 0..count {
+      followed(@stepper, board_in(bench.group, k), paths[k]) == @made(recipes[first + k])
     }
 
-    if lanes_by_way[4].count_ones() == recipes.size { return }
-    if lanes_by_way[4] != 0 { bench.spare.copy_from(bench.group) }
-    for way, lanes in lanes_by_way[..4] {
-      if lanes != 0 {
-        @stepper.tilt_some(bench.group, way, lanes, edit bench.spare)
+    advance(@stepper, edit paths, edit bench)
+  }
+}
+
+// Gives each board the next tilt of its path. One whose path has ended stays as it is.
+inline fn advance(stepper: Stepper, edit paths: [u32; group_size], edit bench: Bench) {
+  proved require every k in 0..group_size { paths[k] > 0 }
+  claim every k in 0..group_size {
+    paths[k] > 0
+      and followed(stepper, board_in(bench.group, k), paths[k])
+        == followed(stepper, board_in(old bench.group, k), (old paths)[k])
+  }
+
+  if paths[..].has(1) { bench.spare.copy_from(bench.group) }
+  for way in 0..4 {
+    invariant every k in 0..group_size {
+      if paths[k] == 1 {
+        board_in(bench.spare, k) == board_in(bench.group, k)
+      } else if paths[k] % 4 < way {
+        board_in(bench.spare, k) == stepper.tilted(board_in(bench.group, k), paths[k] % 4)
       }
     }
 
-    swap(edit bench.group, edit bench.spare)
+    lanes = lanes_going(paths, way)
+    if lanes != 0 { stepper.tilt_some(bench.group, way, lanes, edit bench.spare) }
   }
+
+  swap(edit bench.group, edit bench.spare)
+  for k in 0..group_size { paths[k] = max(paths[k] / 4, 1) }
+  prove every k in 0..group_size {
+    followed(stepper, board_in(bench.group, k), paths[k])
+      == followed(stepper, board_in(old bench.group, k), (old paths)[k])
+  } by {
+    unfold followed(stepper, board_in(old bench.group, k), (old paths)[k])
+  }
+}
+
+inline fn lanes_going(paths: [u32; group_size], way: Int) -> u8 {
+  claim every k in 0..group_size {
+    has_bit(result, k) == (paths[k] != 1 and paths[k] % 4 == way)
+  }
+
+  var lanes = u8(0)
+  for k in 0..group_size {
+    lanes |= if (paths[k] != 1) & (paths[k] % 4 == way) { u8(1) << k } else { 0 }
+  }
+
+  lanes
 }
 
 inline fn copy_to_lane(board: [u64], edit group: [Lanes], lane: Size) {
   require board.size == group.size, lane < group_size
+  claim every k in 0..group_size {
+    board_in(group, k) == if k == lane { board } else { board_in(old group, k) }
+  }
 
-  for at, word in board { group[at][lane] = word }
+  for at, word in board {
+    invariant every i in 0..group.size, k in 0..group_size {
+      group[i][k] == if i < at and k == lane { board[i] } else { (old group)[i][k] }
+    }
+
+    group[at][lane] = word
+  }
+}
+
+inline fn copy_from_lane(group: [Lanes], lane: Size, edit board: [u64]) {
+  require board.size == group.size, lane < group_size
+  claim board == board_in(group, lane)
+
+  for at, edit word in board { word = group[at][lane] }
+}
+
+pub spec fn are_same(stepper: Stepper, reached: [Node], pairs: [(Link, Link)]) -> Bool {
+  every pair in pairs {
+    linked(stepper, reached, pair.0).board == linked(stepper, reached, pair.1).board
+  }
 }
 
 // Says whether each pair of links leads to one and the same board.
 pub fn Tree.are_all_equal(self, pairs: [(Link, Link)]) -> Bool {
+  claim if result { are_same(@stepper, @reached, pairs) }
+
   share = pairs.size.ceil_div(max_jobs).clamp(4 * group_size, max_pairs_per_job)
-  not parallel.map(pairs.chunks(share).list(), job => @are_equal(job)).has(false)
+  verdicts =
+    parallel.filled_by(pairs.size.ceil_div(share), job => @are_equal(pairs.chunk_up_to(job, share)))
+  if verdicts.has(false) { return false }
+  prove every at in 0..pairs.size {
+    linked(@stepper, @reached, pairs[at].0).board == linked(@stepper, @reached, pairs[at].1).board
+  } by {
+    quotient_bound(at, share, verdicts.size)
+    prove verdicts[at / share]
+    prove pairs.chunk_up_to(at / share, share)[at % share] == pairs[at]
+  }
+
+  true
 }
 
 fn Tree.are_equal(self, pairs: [(Link, Link)]) -> Bool {
+  claim if result { are_same(@stepper, @reached, pairs) }
+
   var recipes = pairs.map(((a, b)) => (@recipe(a), @recipe(b)))
+  spec unsorted = recipes
   recipes.sort_by_int(((a, b)) => 64 * Int(a.path) + b.path)
-  var first = @bench(), second = @bench(), half = [recipes[0].0; group_size]
-  for group in recipes.chunks(group_size) {
-    for lane, both in group { half[lane] = both.0 }
-    @load(half[..group.size], edit first)
-    for lane, both in group { half[lane] = both.1 }
-    @load(half[..group.size], edit second)
-    if differences(first.group, second.group)[..group.size].any(bits => bits != 0) { return false }
+  if not @make_the_same(recipes) { return false }
+  prove every at in 0..pairs.size {
+    linked(@stepper, @reached, pairs[at].0).board == linked(@stepper, @reached, pairs[at].1).board
+  } by {
+    prove recipes.has(unsorted[at])
+  }
+
+  true
+}
+
+fn Tree.make_the_same(self, recipes: [(Recipe, Recipe)]) -> Bool {
+  claim if result {
+    every both in recipes { @made(both.0) == @made(both.1) }
+  }
+
+  (firsts, seconds) = (recipes.map(both => both.0), recipes.map(both => both.1))
+  var first = @bench(), second = @bench(), done: Size = 0
+  while done < recipes.size {
+    invariant done <= recipes.size
+      and every at in 0..done { @made(firsts[at]) == @made(seconds[at]) }
+
+    @load(firsts, done, edit first)
+    @load(seconds, done, edit second)
+    count = min(recipes.size - done, group_size)
+    changed = differences(first.group, second.group)
+    if any k in 0..count { changed[k] != 0 } { return false }
+    prove every at in done..done + count { @made(firsts[at]) == @made(seconds[at]) } by {
+      prove board_in(first.group, at - done) == board_in(second.group, at - done)
+    }
+
+    done += count
   }
 
   true
 }
 
 simd fn differences(a: [Lanes], b: [Lanes]) -> Lanes {
+  require a.size == b.size
+  claim every k in 0..group_size {
+    if result[k] == 0 { board_in(a, k) == board_in(b, k) }
+  }
+
   var bits = [u64(0); group_size]
   for at, word in a {
+    invariant every k in 0..group_size, done in 0..at {
+      if bits[k] == 0 { a[done][k] == b[done][k] }
+    }
+
     other = b[at]
     for k in 0..group_size { bits[k] |= word[k] ^ other[k] }
   }

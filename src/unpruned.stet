@@ -58,9 +58,9 @@ fn try_search(
   var tree = Tree.new(stepper, start, limits.budget), boards_stepped = 0
   max_boards = limits.max_bytes / measures.board_bytes()
   var seen = Fingerprints.new<2>(max_boards)
-  tree.each_group(0, 1, (edit bench, _) => {
-    seen.add_all([[hasher.of_group(bench.group)[0], 0]], _ => {})
-  })
+  var bench = tree.bench()
+  tree.load(tree.recipes(0, 1), 0, edit bench)
+  seen.add_all([[hasher.of_group(bench.group)[0], 0]], _ => {})
 
   var children = List<[u64; 2]>(), is_new = List<Bool>(), repeats = List<(Link, Link)>()
   for length in 1..(limits.shorter_than else Int.max_value()) {
@@ -101,11 +101,11 @@ fn try_search(
       is_new.clear()
       is_new.grow_to(wave.size, true)
       seen.add_all(wave, repeat => {
-        is_new[repeat.position] = false
+        is_new[wave[repeat.position][1] - link_of(first - count, 0)] = false
         repeats.push((wave[repeat.position][1], repeat.note))
       })
 
-      tree.add_links(wave, is_new)
+      tree.add_links(wave, is_new, link_of(first - count, 0))
     }
 
     if not tree.are_all_equal(repeats) { return none }
@@ -143,17 +143,21 @@ fn expand_job(
 ) -> Int? {
   count = children.size / 4
   var gathered: Int? = none
-  tree.each_group(first, count, (edit bench, offsets) => {
+  recipes = tree.recipes(first, count)
+  var bench = tree.bench()
+  for done in 0..count by group_size {
+    tree.load(recipes, done, edit bench)
     for way in 0..4 {
       tree.stepper.tilt(bench.group, way, edit bench.spare)
       (prints, singles) = (hasher.of_group(bench.spare), find_singles(bench.spare))
-      for lane, offset in offsets {
+      for lane, recipe in recipes[done..].first_items(group_size) {
+        offset = recipe.offset
         position = measures.position(offset, way, count)
         children[position] = [prints[lane], link_of(first + offset, way)]
         if (singles >> lane) & 1 == 1 { gathered = min(position, gathered else position) }
       }
     }
-  })
+  }
 
   gathered
 }
