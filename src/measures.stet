@@ -10,7 +10,7 @@ const overhead_bytes = 8 + 4 * 8
 pub type Measures {
   pub readonly words: Size,  // A board counts as this many words, with a bit for each cell.
   batch_size: Size,
-}
+} where batch_size > 0
 
 pub fn Measures.new(tray: Tray) -> Measures {
   words = tray.tiles.size.ceil_div(64)
@@ -23,6 +23,27 @@ pub fn Measures.board_bytes(self) -> Size { 8 * @words + overhead_bytes }
 // The children of `count` parents are taken a batch of parents at a time, and a tilt at a time
 // within that. This returns the position of one.
 pub inline fn Measures.position(self, parent: Size, way: Size, count: Size) -> Size {
+  proved require parent < count, way < 4
+  claim result < 4 * count and @child_at(result, count) == 4 * parent + way
+
   first = parent - parent % @batch_size
-  4 * first + way * min(@batch_size, count - first) + parent - first
+  size = min(@batch_size, count - first)
+  position = 4 * first + way * size + parent - first
+  proof {
+    division_is_unique(position, 4 * @batch_size, parent / @batch_size, position - 4 * first)
+    index_splits(way, parent - first, size)
+    unfold @child_at(position, count)
+  }
+
+  position
+}
+
+// The child at a position, as 4 times its parent plus its tilt. So no two have the same position.
+pub spec fn Measures.child_at(self, position: Int, count: Int) -> Int {
+  opaque
+
+  within = position % (4 * @batch_size)
+  first = (position - within) / 4
+  size = max(min(@batch_size, count - first), 1)
+  4 * (first + within % size) + within / size
 }

@@ -90,7 +90,7 @@ pub fn Tree.size(self) -> Size { @links.size }
 
 // Each child's second word is its link. `is_new` has an item for each link from `first_link` on.
 pub fn Tree.add_links(edit self, children: [[u64; 2]], is_new: [Bool], first_link: Link) {
-  require every child in children { 0 < child[1] <= 4 * @size() }
+  proved require every child in children { 0 < child[1] <= 4 * @reached.size }
   claim identical(@stepper, old @stepper) and @level_starts == old @level_starts
   claim (old @reached).is_prefix_of(@reached)
   claim every child in children {

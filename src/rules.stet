@@ -100,6 +100,19 @@ pub spec fn gathers_at(puzzle: Puzzle, tilts: [Tilt], end: Cell) -> Bool {
   every cell in puzzle.droplets { destination(puzzle.tray, cell, tilts) == end }
 }
 
+// Tilts of any length, even more than a list in code could hold.
+pub spec data Sequence { tilts: List<Tilt> }
+
+pub spec fn needs_at_least(puzzle: Puzzle, length: Int) -> Bool {
+  every sequence: Sequence, end: Cell {
+    if gathers_at(puzzle, sequence.tilts, end) { sequence.tilts.size >= length }
+  }
+}
+
+pub spec fn cannot_be_gathered(puzzle: Puzzle) -> Bool {
+  every sequence: Sequence, end: Cell { not gathers_at(puzzle, sequence.tilts, end) }
+}
+
 // Returns the cell of the one droplet that the tilts leave, or none if they leave more.
 pub fn gathering_place(puzzle: Puzzle, tilts: [Tilt]) -> Cell? {
   claim if result is some(end) { gathers_at(puzzle, tilts, end) }

@@ -15,7 +15,8 @@ pub type Cell = Size
 pub type Tray { pub readonly width: Size, pub readonly tiles: List<Tile> }
   where width > 0 and tiles.size % width == 0
 
-pub data Puzzle { tray: Tray, droplets: Set<Cell> }
+pub type Puzzle { pub readonly tray: Tray, pub readonly droplets: Set<Cell> }
+  claim every cell in @droplets { @tray.tiles.get(cell) is some(:floor | :sticky) }
 
 // Rows and columns count from 1 here, as they do in an editor.
 pub type DrawingError =
