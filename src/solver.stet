@@ -6,7 +6,7 @@ import ./greedy
 import ./herding
 import ./measures { Measures }
 import ./pairs { PairTable }
-import ./rules { gathers_at }
+import ./rules { gathers_at, needs_at_least }
 import ./spots { Spots }
 import ./tray { Cell, Puzzle, Tilt }
 import ./unpruned
@@ -40,10 +40,22 @@ pub fn solve(puzzle: Puzzle, limits: Limits) -> Outcome {
       and never_meet(puzzle.tray, first, second)
   }
 
+  // No fewer tilts than the answer says can gather these droplets on this tray.
+  claim if result.answer is :gathered(tilts, _, :shortest) { needs_at_least(puzzle, tilts.size) }
+  claim if result.answer is :gathered(_, _, :unconfirmed(ruled_out)) | :undecided(ruled_out) {
+    needs_at_least(puzzle, ruled_out + 1)
+      and any unpruned.search(searched, _, max_bytes) returned run {
+        identical(searched, puzzle)
+          and max_bytes == limits.max_bytes
+          and run.finding == :out_of_memory(ruled_out)
+      }
+  }
+
   // Only the unpruned search can make a sequence the shortest, by finding it or nothing shorter.
   claim if result.answer is :gathered(tilts, _, :shortest) {
-    any unpruned.search(_, bound, _) returned run {
-      run.finding == :shortest(tilts) or (run.finding is :nothing and bound == tilts.size)
+    any unpruned.search(searched, bound, _) returned run {
+      identical(searched, puzzle)
+        and (run.finding == :shortest(tilts) or (run.finding is :nothing and bound == tilts.size))
     }
   }
 
