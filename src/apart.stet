@@ -1,6 +1,8 @@
 // Confirms that two droplets can never meet, by visiting every placement that they can reach.
+part proofs/apart
+
 import ./bit_sets { is_set, set }
-import ./rules { destination, slide }
+import ./rules { Sequence, destination, never_meet, slide }
 import ./tray { Cell, Tilt, Tray }
 
 // The cells that one droplet can reach, numbered from its start. Each tilt has a list of the
@@ -13,32 +15,48 @@ type Row { seen: List<u64>, waiting: List<u32> = [] }
 
 // Returns how many placements the two droplets can reach, or none if they meet in one of them.
 pub fn placements_apart(tray: Tray, first: Cell, second: Cell) -> Size? {
-  claim if result is not none { never_meet(tray, first, second) }
+  claim (result is not none) == never_meet(tray, first, second)
+  claim if result is some(count) { is_placement_count(tray, first, second, count) }
 
   (firsts, seconds) = (Range.new(tray, first), Range.new(tray, second))
-  rows = try explore(firsts, seconds)
-  prove every tilts: [Tilt] {
-    destination(tray, first, tilts) != destination(tray, second, tilts)
-  } by {
-    stays_inside(tray, firsts, seconds, rows, tilts)
-  }
-
-  rows.sum(row => row.seen.sum(word => word.count_ones()))
+  rows = try explore(proof_only(tray), firsts, seconds)
+  proof has_all_placements(tray, firsts, seconds, rows)
+  count = rows.sum(row => row.seen.sum(word => word.count_ones()))
+  proof counts_placements(tray, firsts, seconds, rows, count)
+  count
 }
 
-pub spec fn never_meet(tray: Tray, first: Cell, second: Cell) -> Bool {
-  every tilts: [Tilt] {
-    destination(tray, first, tilts) != destination(tray, second, tilts)
+// Some sequence takes the first droplet to `a` and the second to `b`.
+spec fn can_reach(tray: Tray, first: Cell, second: Cell, a: Cell, b: Cell) -> Bool {
+  opaque
+
+  any sequence: Sequence {
+    destination(tray, first, sequence.tilts) == a and destination(tray, second, sequence.tilts) == b
+  }
+}
+
+spec data Placements { cells: SpecSet<(Cell, Cell)> }
+
+pub spec fn is_placement_count(tray: Tray, first: Cell, second: Cell, count: Int) -> Bool {
+  any all: Placements {
+    all.cells.size() == count and every a: Cell, b: Cell {
+      all.cells.has((a, b)) == can_reach(tray, first, second, a, b)
+    }
   }
 }
 
 fn Range.new(tray: Tray, start: Cell) -> Range {
   claim result.cells.size > 0 and result.cells[0] == start and result.follows_rules(tray)
+  claim result.has_no_repeats()
 
   var cells: List<Cell> = [start], numbers = List<u32?>.filled(tray.tiles.size, none), done = 0
   numbers[start] = 0
   while done < cells.size {
+    invariant are_numbered(cells, numbers)
+
     for tilt in Tilt.all {
+      invariant are_numbered(cells, numbers)
+
       landing = slide(tray, cells[done], tilt)
       if numbers[landing] is not none { continue }
       numbers[landing] = u32(cells.size)
@@ -65,32 +83,25 @@ fn landings(tray: Tray, cells: [Cell], numbers: [u32?], tilt: Tilt) -> List<u32>
   })
 }
 
-spec fn Range.is_complete(self) -> Bool {
-  @next.size == 4 and every way in 0..4 { @next[way].size == @cells.size }
-}
-
-spec fn Range.follows_rules(self, tray: Tray) -> Bool {
-  @is_complete() and every way in 0..4, at in 0..@cells.size {
-    @next[way][at] < @cells.size
-      and @cells[@next[way][at]] == slide(tray, @cells[at], Tilt.all[way])
-  }
-}
-
 // Returns every placement that the droplets can reach, or none as soon as they meet. Taking a row
 // at a time keeps its bits in the cache.
-fn explore(firsts: Range, seconds: Range) -> List<Row>? {
-  proved require firsts.is_complete(), seconds.is_complete()
+fn explore(tray: ProofOnly<Tray>, firsts: Range, seconds: Range) -> List<Row>? {
+  proved require firsts.follows_rules(tray), seconds.follows_rules(tray)
   claim if result is some(rows) { has(rows, 0, 0) and is_closed(firsts, seconds, rows) }
+  claim if result is some(rows) { are_reached(tray, firsts, seconds, rows) }
+  claim if result is none { not never_meet(tray, firsts.cells[0], seconds.cells[0]) }
 
+  proof reaches_start(tray, firsts, seconds)
   var rows =
-    List.filled(firsts.cells.size, Row { seen: List.filled(seconds.cells.size.ceil_div(64), 0) })
+    List.filled(firsts.cells.size, Row { seen: bit_sets.empty(seconds.cells.size.ceil_div(64)) })
   var busy = List<u32>(), found = List.filled(seconds.cells.size + 1, u32(0))
   add(edit rows, 0, [0], [0], edit found, edit busy)
   while not busy.is_empty() {
     invariant has(rows, 0, 0) and is_under_way(firsts, seconds, rows)
+    invariant are_reached(tray, firsts, seconds, rows)
 
     for row in busy.take() {
-      if not tilt_row(firsts, seconds, edit rows, row, edit found, edit busy) { return none }
+      if not tilt_row(tray, firsts, seconds, edit rows, row, edit found, edit busy) { return none }
     }
   }
 
@@ -100,6 +111,7 @@ fn explore(firsts: Range, seconds: Range) -> List<Row>? {
 
 // Tilts a row's waiting placements in every way. Returns false if the droplets have met in one.
 fn tilt_row(
+  tray: ProofOnly<Tray>,
   firsts: Range,
   seconds: Range,
   edit rows: [Row],
@@ -107,15 +119,22 @@ fn tilt_row(
   edit found: [u32],
   edit busy: List<u32>,
 ) -> Bool {
-  proved require firsts.is_complete(), seconds.is_complete(), is_under_way(firsts, seconds, rows)
+  proved require firsts.follows_rules(tray), seconds.follows_rules(tray)
+  proved require is_under_way(firsts, seconds, rows), are_reached(tray, firsts, seconds, rows)
   claim every a: Int, b: Int {
     if has(old rows, a, b) { has(rows, a, b) }
   }
 
   claim if result { is_under_way(firsts, seconds, rows) }
+  claim are_reached(tray, firsts, seconds, rows)
+  claim result or not never_meet(tray, firsts.cells[0], seconds.cells[0])
 
   here = firsts.cells[row]
-  if rows[row].waiting.any(column => seconds.cells[column] == here) { return false }
+  if rows[row].waiting.any(column => seconds.cells[column] == here) {
+    proof meet_where_reached(tray, firsts, seconds, row)
+    return false
+  }
+
   columns = rows[row].waiting.take()
   for way in 0..4 {
     invariant every a: Int, b: Int {
@@ -128,6 +147,15 @@ fn tilt_row(
 
     invariant every done in 0..way, column in columns {
       has(rows, firsts.next[done][row], seconds.next[done][column])
+    }
+
+    invariant are_reached(tray, firsts, seconds, rows)
+
+    prove every column in columns {
+      is_reached(tray, firsts, seconds, firsts.next[way][row], seconds.next[way][column])
+    } by {
+      prove is_waiting(old rows, row, column)
+      reaches_next(tray, firsts, seconds, row, column, way)
     }
 
     add(edit rows, firsts.next[way][row], columns, seconds.next[way], edit found, edit busy)
@@ -158,6 +186,11 @@ inline fn add(
   }
 
   claim every column in columns { column < next.size and has(rows, row, next[column]) }
+  claim every a: Int, b: Int {
+    if is_waiting(rows, a, b) {
+      is_waiting(old rows, a, b) or (a == row and any column in columns { next.get(column) == b })
+    }
+  }
 
   edit target = rows[row]
   count = mark(columns, next, edit target.seen, edit found)
@@ -179,6 +212,9 @@ simd fn mark(columns: [u32], next: [u32], edit seen: [u64], edit found: [u32]) -
   }
 
   claim every column in columns { column < next.size and is_set(seen, next[column]) }
+  claim every at in 0..result {
+    any column in columns { next.get(column) == found[at] }
+  }
 
   var count: Size = 0
   for column in columns {
@@ -189,52 +225,4 @@ simd fn mark(columns: [u32], next: [u32], edit seen: [u64], edit found: [u32]) -
   }
 
   count
-}
-
-spec fn has(rows: [Row], a: Int, b: Int) -> Bool { 0 <= a < rows.size and is_set(rows[a].seen, b) }
-
-spec fn is_waiting(rows: [Row], a: Int, b: Int) -> Bool {
-  0 <= a < rows.size and any column in rows[a].waiting { column == b }
-}
-
-// The droplets are apart in this placement, and no tilt takes them out of the set.
-spec fn is_settled(firsts: Range, seconds: Range, rows: [Row], a: Int, b: Int) -> Bool {
-  firsts.is_complete()
-    and seconds.is_complete()
-    and 0 <= a < firsts.cells.size
-    and 0 <= b < seconds.cells.size
-    and firsts.cells[a] != seconds.cells[b]
-    and every way in 0..4 { has(rows, firsts.next[way][a], seconds.next[way][b]) }
-}
-
-spec fn is_under_way(firsts: Range, seconds: Range, rows: [Row]) -> Bool {
-  every a: Int, b: Int {
-    if has(rows, a, b) {
-      is_waiting(rows, a, b) or is_settled(firsts, seconds, rows, a, b)
-    }
-  }
-}
-
-spec fn is_closed(firsts: Range, seconds: Range, rows: [Row]) -> Bool {
-  every a: Int, b: Int {
-    if has(rows, a, b) { is_settled(firsts, seconds, rows, a, b) }
-  }
-}
-
-// The number in a range of the cell where some tilts take its droplet.
-spec fn Range.after(self, tilts: [Tilt]) -> Int {
-  last = tilts.last() else return 0
-  @next.get(Int(last))?.get(@after(tilts[..tilts.size - 1])) else 0
-}
-
-proof fn stays_inside(tray: Tray, firsts: Range, seconds: Range, rows: [Row], tilts: [Tilt]) {
-  require firsts.follows_rules(tray), seconds.follows_rules(tray)
-  require has(rows, 0, 0), is_closed(firsts, seconds, rows)
-  claim has(rows, firsts.after(tilts), seconds.after(tilts))
-  claim firsts.cells[firsts.after(tilts)] == destination(tray, firsts.cells[0], tilts)
-  claim seconds.cells[seconds.after(tilts)] == destination(tray, seconds.cells[0], tilts)
-
-  if tilts.size > 0 {
-    stays_inside(tray, firsts, seconds, rows, tilts[..tilts.size - 1])
-  }
 }

@@ -113,6 +113,14 @@ pub spec fn cannot_be_gathered(puzzle: Puzzle) -> Bool {
   every sequence: Sequence, end: Cell { not gathers_at(puzzle, sequence.tilts, end) }
 }
 
+pub spec fn never_meet(tray: Tray, first: Cell, second: Cell) -> Bool {
+  opaque
+
+  every sequence: Sequence {
+    destination(tray, first, sequence.tilts) != destination(tray, second, sequence.tilts)
+  }
+}
+
 // Returns the cell of the one droplet that the tilts leave, or none if they leave more.
 pub fn gathering_place(puzzle: Puzzle, tilts: [Tilt]) -> Cell? {
   claim if result is some(end) { gathers_at(puzzle, tilts, end) }

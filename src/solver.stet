@@ -1,12 +1,12 @@
 // Runs the searches in turn. The fast code only proposes: a sequence or a pair becomes an answer
 // once the plain rules have confirmed it.
-import ./apart { never_meet }
+import ./apart { is_placement_count }
 import ./beam { Field }
 import ./greedy
 import ./herding
 import ./measures { Measures }
 import ./pairs { PairTable }
-import ./rules { gathers_at, needs_at_least }
+import ./rules { gathers_at, needs_at_least, never_meet }
 import ./spots { Spots }
 import ./tray { Cell, Puzzle, Tilt }
 import ./unpruned
@@ -34,10 +34,11 @@ pub fn solve(puzzle: Puzzle, limits: Limits) -> Outcome {
   require not puzzle.droplets.is_empty()
 
   claim if result.answer is :gathered(tilts, end, _) { gathers_at(puzzle, tilts, end) }
-  claim if result.answer is :pair_apart(first, second, _) {
+  claim if result.answer is :pair_apart(first, second, placements) {
     puzzle.droplets.has(first)
       and puzzle.droplets.has(second)
       and never_meet(puzzle.tray, first, second)
+      and is_placement_count(puzzle.tray, first, second, placements)
   }
 
   // No fewer tilts than the answer says can gather these droplets on this tray.
