@@ -1,5 +1,5 @@
 // Numbers the cells that a droplet can be on, and tabulates where each tilt takes it.
-import ./rules { step }
+import ./rules { cells_ahead, slide, step }
 import ./tray { Cell, Puzzle, Tilt, Tray }
 
 // A cell that isn't a wall. The first spots are the stops: those where some sequence of one or more
@@ -26,11 +26,40 @@ pub type Spots {
 
 pub fn Spots.stop_count(self) -> Size { @is_twin.size }
 
+// Each spot is a different cell, and its landings are those of the plain rules.
+pub spec fn Spots.follows_rules(self, tray: Tray) -> Bool {
+  @landings.size == @cells.size
+    and (every a in 0..@cells.size, b in 0..a { @cells[a] != @cells[b] })
+    and every spot in 0..@cells.size, way in 0..4 {
+      @cells.get(@landings[spot][way]) == slide(tray, @cells[spot], Tilt.all[way])
+    }
+}
+
+pub spec fn Spots.describes(self, puzzle: Puzzle) -> Bool {
+  @follows_rules(puzzle.tray)
+    and (every spot in @start { @cells.get(spot) is some(cell) and puzzle.droplets.has(cell) })
+    and every cell in puzzle.droplets {
+      any spot in @start { @cells.get(spot) == cell }
+    }
+}
+
 pub fn Spots.new(puzzle: Puzzle) -> Spots {
+  claim result.describes(puzzle)
+
   tray = puzzle.tray
   ends = slide_ends(tray)
   var droplets = puzzle.droplets.keys()
   droplets.sort_by_int(cell => cell)
+  (cells, is_twin, journey) = arrange(tray, ends, droplets)
+  spot_at = numbers_of(cells, ends.size)
+  landings = cells.map(cell => landings_of(ends[cell], cells, spot_at))
+  start = droplets.map(cell => spot_of(cell, cells, spot_at))
+  prove every at in 0..droplets.size { cells.get(start[at]) == droplets[at] }
+  Spots { cells, landings, start, is_twin, journey }
+}
+
+// Puts the open cells in order, and gives `is_twin` and `journey`. No proof relies on this.
+fn arrange(tray: Tray, ends: [Landings], droplets: [Cell]) -> (List<Cell>, List<Bool>, Size) {
   is_stop = find_stops(ends, droplets)
 
   var cells = List<Cell>(), has_source = List.filled(ends.size, false)
@@ -56,11 +85,32 @@ pub fn Spots.new(puzzle: Puzzle) -> Spots {
     if tile != :wall and not is_stop[cell] { cells.push(cell) }
   }
 
-  var spot_at = List.filled(ends.size, Spot.max_value())
+  (cells, is_twin, forest.depth)
+}
+
+fn numbers_of(cells: [Cell], tray_size: Size) -> List<Spot> {
+  claim every a in 0..cells.size, b in 0..a { cells[a] != cells[b] }
+
+  var spot_at = List.filled(tray_size, Spot.max_value())
   for spot, cell in cells { spot_at[cell] = Spot(spot) }
-  landings = cells.map(cell => renumbered(ends[cell], spot_at))
-  start = droplets.map(cell => spot_at[cell])
-  Spots { cells, landings, start, is_twin, journey: forest.depth }
+  if any spot, cell in cells { spot_at[cell] != spot } { panic("a cell has two numbers") }
+  spot_at
+}
+
+inline fn spot_of(cell: Cell, cells: [Cell], spot_at: [Spot]) -> Spot {
+  claim cells.get(result) == cell
+
+  spot = spot_at[cell]
+  if cells.get(spot) != cell { panic("a cell has no number") }
+  spot
+}
+
+inline fn landings_of(ends: Landings, cells: [Cell], spot_at: [Spot]) -> Landings {
+  claim every way in 0..4 { cells.get(result[way]) == Int(ends[way]) }
+
+  var landings = ends
+  for way in 0..4 { landings[way] = spot_of(ends[way], cells, spot_at) }
+  landings
 }
 
 pub fn renumbered(landings: Landings, numbers: [u32]) -> Landings {
@@ -72,11 +122,29 @@ pub fn is_winding(journey: Size, stop_count: Size) -> Bool { journey > (2 * stop
 
 // Works back from the far side of the tray, so that each slide is a step and then a known slide.
 fn slide_ends(tray: Tray) -> List<Landings> {
+  claim result.size == tray.tiles.size
+  claim every cell in 0..result.size, way in 0..4 {
+    result[cell][way] == slide(tray, cell, Tilt.all[way])
+  }
+
   size = tray.tiles.size
   var ends = List.filled(size, [u32(0); 4])
   for way, tilt in Tilt.all {
+    invariant every cell in 0..size, other in 0..way {
+      ends[cell][other] == slide(tray, cell, Tilt.all[other])
+    }
+
     for done in 0..size {
+      invariant every cell in 0..size, other in 0..way {
+        ends[cell][other] == slide(tray, cell, Tilt.all[other])
+      }
+
+      invariant every cell in 0..size {
+        if cells_ahead(tray, cell, tilt) < done { ends[cell][way] == slide(tray, cell, tilt) }
+      }
+
       cell = if tilt is :up | :left { done } else { size - 1 - done }
+      proof rules.slide_by_steps(tray, cell, tilt)
       ends[cell][way] = match step(tray, cell, tilt) {
         some(next) => if tray.tiles[next] is :sticky { u32(next) } else { ends[next][way] }
         none => u32(cell)
