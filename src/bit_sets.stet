@@ -10,6 +10,12 @@ pub fn empty(words: Size) -> List<u64> {
   List.filled(words, 0)
 }
 
+pub inline fn has(bits: [u64], bit: u32) -> Bool {
+  claim result == is_set(bits, bit)
+
+  (bits[bit / 64] >> (bit % 64)) & 1 == 1
+}
+
 // Returns true if the bit wasn't set before.
 pub inline fn set(edit bits: [u64], bit: u32) -> ignorable Bool {
   claim every b: Int { is_set(bits, b) == (is_set(old bits, b) or b == bit) }

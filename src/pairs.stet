@@ -89,7 +89,45 @@ fn with_twins<T: Entry + Plain>(
   table
 }
 
-pub fn PairTable.distance(self, a: Spot, b: Spot) -> Distance {
+pub fn PairTable.stop_count(self) -> Size { @row_of.size }
+
+// The distance that the table has for two stops, whether or not that's right.
+pub spec fn PairTable.listed(self, a: Int, b: Int) -> Int {
+  if a == b { 0 } else { @listed_in_order(max(a, b), min(a, b)) }
+}
+
+spec fn PairTable.listed_in_order(self, later: Int, earlier: Int) -> Int {
+  opaque
+
+  (row, column) = (@row_of.get(later) else 0, @row_of.get(earlier) else 0)
+  match @table {
+    :narrow(table) =>
+      distance_of<u8>(table.entries.get((table.row_starts.get(row) else 0) + column) else 0)
+    :wide(table) =>
+      distance_of<u16>(table.entries.get((table.row_starts.get(row) else 0) + column) else 0)
+  }
+}
+
+// The table has these two spots, and says that they can meet.
+pub spec fn PairTable.says_meet(self, a: Int, b: Int) -> Bool {
+  a == b or (max(a, b) < @stop_count() and @listed(a, b) != cannot_meet)
+}
+
+pub spec fn PairTable.says_meet_later(self, spots: Spots, a: Spot, b: Spot) -> Bool {
+  spots.landings.get(a) is some(from_a)
+    and spots.landings.get(b) is some(from_b)
+    and any way in 0..4 { @says_meet(from_a[way], from_b[way]) }
+}
+
+pub spec fn PairTable.says_any_two_meet(self, spots: Spots) -> Bool {
+  @all_meet or every at in 0..spots.start.size, later in at + 1..spots.start.size {
+    @says_meet_later(spots, spots.start[at], spots.start[later])
+  }
+}
+
+pub inline fn PairTable.distance(self, a: Spot, b: Spot) -> Distance {
+  claim result == @listed(a, b) and (a == b or max(a, b) < @stop_count())
+
   if a == b { return 0 }
   (row, column) = (@row_of[max(a, b)], @row_of[min(a, b)])
   match @table {
@@ -104,6 +142,8 @@ inline fn distance_of<T: Entry>(entry: u16) -> Distance {
 
 // Returns the first two of the puzzle's droplets that can never meet.
 pub fn PairTable.first_pair_apart(self, spots: Spots) -> (Spot, Spot)? {
+  claim if result is none { @says_any_two_meet(spots) }
+
   if @all_meet { return none }
 
   // A droplet needn't start at a stop, so look one tilt ahead.

@@ -121,6 +121,58 @@ pub spec fn never_meet(tray: Tray, first: Cell, second: Cell) -> Bool {
   }
 }
 
+pub proof fn first_tilt(tray: Tray, cell: Cell, tilts: [Tilt]) {
+  require tilts.size > 0
+  claim destination(tray, cell, tilts) == destination(tray, slide(tray, cell, tilts[0]), tilts[1..])
+
+  if tilts.size > 1 { first_tilt(tray, cell, tilts[..tilts.size - 1]) }
+}
+
+// Two droplets never meet just when they're apart now, and never meet after any first tilt.
+pub proof fn never_meet_by_tilts(tray: Tray, a: Cell, b: Cell) {
+  spec stay_apart = every way in 0..4 {
+    never_meet(tray, slide(tray, a, Tilt.all[way]), slide(tray, b, Tilt.all[way]))
+  }
+
+  claim never_meet(tray, a, b) == (a != b and stay_apart)
+  claim never_meet(tray, a, b) == never_meet(tray, b, a)
+
+  unfold never_meet(tray, a, b)
+  unfold never_meet(tray, b, a)
+  if never_meet(tray, a, b) {
+    prove destination(tray, a, Sequence { tilts: [] }.tilts)
+      != destination(tray, b, Sequence { tilts: [] }.tilts)
+    prove every tilt: Tilt, rest: Sequence {
+      destination(tray, slide(tray, a, tilt), rest.tilts)
+        != destination(tray, slide(tray, b, tilt), rest.tilts)
+    } by {
+      whole = Sequence { tilts: [tilt] + rest.tilts }
+      first_tilt(tray, a, whole.tilts)
+      first_tilt(tray, b, whole.tilts)
+    }
+  } else if a != b and stay_apart {
+    prove every whole: Sequence {
+      destination(tray, a, whole.tilts) != destination(tray, b, whole.tilts)
+    } by {
+      if whole.tilts.first() is some(tilt) {
+        rest = Sequence { tilts: whole.tilts[1..] }
+        prove Tilt.all[Int(tilt)] == tilt
+        unfold never_meet(tray, slide(tray, a, tilt), slide(tray, b, tilt))
+        prove destination(tray, slide(tray, a, tilt), rest.tilts)
+          != destination(tray, slide(tray, b, tilt), rest.tilts)
+        first_tilt(tray, a, whole.tilts)
+        first_tilt(tray, b, whole.tilts)
+      }
+    }
+  }
+}
+
+pub spec fn any_two_can_meet(puzzle: Puzzle) -> Bool {
+  every first in puzzle.droplets, second in puzzle.droplets {
+    not never_meet(puzzle.tray, first, second)
+  }
+}
+
 // Returns the cell of the one droplet that the tilts leave, or none if they leave more.
 pub fn gathering_place(puzzle: Puzzle, tilts: [Tilt]) -> Cell? {
   claim if result is some(end) { gathers_at(puzzle, tilts, end) }

@@ -1,12 +1,13 @@
 // Runs the searches in turn. The fast code only proposes: a sequence or a pair becomes an answer
 // once the plain rules have confirmed it.
 import ./apart { is_placement_count }
+import ./audit
 import ./beam { Field }
 import ./greedy
 import ./herding
 import ./measures { Measures }
 import ./pairs { PairTable }
-import ./rules { gathers_at, needs_at_least, never_meet }
+import ./rules { any_two_can_meet, gathers_at, needs_at_least, never_meet }
 import ./spots { Spots }
 import ./tray { Cell, Puzzle, Tilt }
 import ./unpruned
@@ -60,6 +61,8 @@ pub fn solve(puzzle: Puzzle, limits: Limits) -> Outcome {
     }
   }
 
+  claim if result.answer is :no_sequence | :undecided(_) { any_two_can_meet(puzzle) }
+
   // A search that gave up never makes a tray impossible.
   claim if result.answer is :no_sequence {
     (any greedy.search(_, _, _, _) returned run { run.finding is :no_sequence })
@@ -83,9 +86,9 @@ pub fn solve(puzzle: Puzzle, limits: Limits) -> Outcome {
   known: List<Tilt>? = match first_try.finding {
     :sequence(tilts) => tilts
     :out_of_memory => none
-    :no_sequence => return Outcome {
-      answer: :no_sequence,
-      boards_stepped: first_try.boards_stepped,
+    :no_sequence => {
+      check_table(proof_only(puzzle), spots, pairs)
+      return Outcome { answer: :no_sequence, boards_stepped: first_try.boards_stepped }
     }
   }
 
@@ -101,10 +104,18 @@ pub fn solve(puzzle: Puzzle, limits: Limits) -> Outcome {
     (:out_of_memory(ruled_out), none) => :undecided(ruled_out)
   }
 
+  // A sequence speaks for itself, but the other answers say that any two droplets can meet.
+  if answer is not :gathered(_, _, _) { check_table(proof_only(puzzle), spots, pairs) }
   Outcome {
     answer,
     boards_stepped: first_try.boards_stepped + beams.boards_stepped + report.boards_stepped,
   }
+}
+
+fn check_table(puzzle: ProofOnly<Puzzle>, spots: Spots, pairs: PairTable) {
+  proved require spots.describes(puzzle)
+
+  if not audit.passes(puzzle, spots, pairs) { panic("the table of pairs is wrong") }
 }
 
 fn checked_sequence(puzzle: Puzzle, tilts: [Tilt], standing: Standing) -> Answer {
