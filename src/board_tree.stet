@@ -11,20 +11,43 @@ pub type BoardTree {
   starts: List<Int>,  // Board n is from starts[n] up to starts[n + 1].
   slots: List<u64>,
   links: List<Int>,  // Each is 4 times the parent's number, plus the tilt.
+  pub readonly all: ProofOnly<List<List<u64>>>,
 }
+  claim @all.size == @links.size
+    and @starts.size == @all.size + 1
+    and @starts.last() == @boards.size
+  claim every number in 0..@all.size {
+    (start, end) = (@starts[number], @starts[number + 1])
+    0 <= start <= end <= @boards.size and @boards[start..end] == @all[number]
+  }
 
 pub fn BoardTree.new(start: [u64]) -> BoardTree {
-  var tree = BoardTree { boards: start, starts: [0, start.size], slots: [], links: [0] }
+  claim result.all == [start]
+
+  var tree = BoardTree {
+    boards: start,
+    starts: [0, start.size],
+    slots: [],
+    links: [0],
+    all: proof_only([start]),
+  }
+
   tree.rebuild_slots(16)
   tree
 }
 
 pub fn BoardTree.size(self) -> Size { @links.size }
 
-pub fn BoardTree.board(self, number: Int) -> [u64] { @boards[@starts[number]..@starts[number + 1]] }
+pub fn BoardTree.board(self, number: Int) -> [u64] {
+  claim @all.get(number) == result
+
+  @boards[@starts[number]..@starts[number + 1]]
+}
 
 // Returns true if the board is new. `hash` has to be its `hash_of`.
 pub fn BoardTree.add(edit self, board: [u64], hash: u64, parent: Int, tilt: Tilt) -> Bool {
+  claim @all.has(board) and @all == if result { old @all + [board] } else { old @all }
+
   at = @find_slot(board, hash)
   if @slots[at] != 0 { return false }
 
@@ -32,6 +55,7 @@ pub fn BoardTree.add(edit self, board: [u64], hash: u64, parent: Int, tilt: Tilt
   @boards.extend(board)
   @starts.push(@boards.size)
   @links.push(parent * 4 + Int(tilt))
+  @all = proof_only(@all + [board])
   if 2 * @size() > @slots.size { @rebuild_slots(2 * @slots.size) }
   true
 }
@@ -48,6 +72,8 @@ pub fn BoardTree.tilts_to(self, number: Int) -> List<Tilt> {
 
 // Returns the slot that has the board, or else the empty one where it belongs.
 inline fn BoardTree.find_slot(self, board: [u64], hash: u64) -> Int {
+  claim @slots.get(result) == 0 or @all.has(board)
+
   var at = @home_slot(hash)
   while @slots[at] != 0 {
     if (@slots[at] ^ hash) & ~number_mask == 0 {

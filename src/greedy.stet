@@ -5,12 +5,17 @@
 // with a pair that can't meet, so if it runs out of boards, there's no sequence.
 //
 // It takes one board at a time, and most have few droplets, so it moves them one by one.
+part proofs/greedy
+
+import ./audit
 import ./board_tree { BoardTree, hash_of }
 import ./measures { Measures }
+import ./packer { Packer, holds }
 import ./pairs { Gauge, PairTable }
+import ./rules { Sequence, cannot_be_gathered, destination, gathers_at }
 import ./spots { Spot, Spots }
 import ./spreads { Distance, cannot_meet }
-import ./tray { Tilt }
+import ./tray { Cell, Puzzle, Tilt, Tray }
 
 pub type Finding = sequence(List<Tilt>) | no_sequence | out_of_memory
 
@@ -27,17 +32,25 @@ fn is_better(a: Untried, b: Untried) -> Bool {
     < (b.droplets, b.nearest, b.sum_of_squares, b.number)
 }
 
-// Turns sets of spots into words and back. The words are a bit for each spot, or if it's shorter, a
-// sorted list with two spots in each word, which repeats the last if it has to.
-type Packer { bits: List<u64>, spots: List<Spot> = [], words: List<u64> = [] }
-
 pub fn search(spots: Spots, pairs: PairTable, measures: Measures, max_bytes: Int) -> Report {
-  var packer = Packer { bits: List.filled(spots.cells.size.ceil_div(64), 0) }, gauge = Gauge.new()
-  packer.pack(spots.start, spot => spot)
+  claim if result.finding is :no_sequence {
+    every puzzle: Puzzle {
+      if spots.describes(puzzle) and audit.is_right(puzzle.tray, spots, pairs) {
+        cannot_be_gathered(puzzle)
+      }
+    }
+  }
+
+  var packer = Packer.new(spots.cells.size), gauge = Gauge.new()
+  packer.pack(spots.start)
+  spec (full_size, start) = (packer.full_size(), packer.words)
   var tree = BoardTree.new(packer.words), untried = Heap<Untried>(), boards_stepped = 0
-  var parent = List<Spot>()
+  var parent = List<Spot>(), was_tilted = List<Bool>()
   untried.push(Untried { droplets: spots.start.size, number: 0 }, is_better)
   while untried.pop(is_better) is some(best) {
+    invariant packer.full_size() == full_size and tree.all.has(start)
+    invariant have_children(spots, full_size, tree.all, was_tilted)
+
     if best.droplets == 1 {
       return Report { finding: :sequence(tree.tilts_to(best.number)), boards_stepped }
     }
@@ -52,9 +65,17 @@ pub fn search(spots: Spots, pairs: PairTable, measures: Measures, max_bytes: Int
       return Report { finding: :out_of_memory, boards_stepped }
     }
 
+    if parent[0] == parent[1] { panic("a board lists a droplet twice") }
+    spec (known, words) = (tree.all, tree.all[best.number])
     for way, tilt in Tilt.all {
+      invariant packer.full_size() == full_size and known.is_prefix_of(tree.all)
+      invariant every done in 0..way {
+        any other in tree.all { is_child(spots, full_size, words, done, other) }
+      }
+
       boards_stepped += 1
-      packer.pack(parent, spot => spots.landings[spot][way])
+      packer.pack_landings(parent, spots.landings, way)
+      prove is_child(spots, full_size, words, way, packer.words)
       child = Untried { droplets: packer.spots.size, number: tree.size() }
       if not tree.add(packer.words, hash_of(packer.words), best.number, tilt) { continue }
 
@@ -65,6 +86,21 @@ pub fn search(spots: Spots, pairs: PairTable, measures: Measures, max_bytes: Int
         untried.push(board, is_better)
       }
     }
+
+    was_tilted.grow_to(tree.size(), false)
+    was_tilted[best.number] = true
+  }
+
+  if not are_the_rest_stranded(tree, was_tilted, packer, pairs) {
+    panic("the greedy search dropped a board")
+  }
+
+  prove every puzzle: Puzzle {
+    if spots.describes(puzzle) and audit.is_right(puzzle.tray, spots, pairs) {
+      cannot_be_gathered(puzzle)
+    }
+  } by {
+    is_hopeless(puzzle, spots, pairs, full_size, tree.all, start)
   }
 
   Report { finding: :no_sequence, boards_stepped }
@@ -77,33 +113,30 @@ fn measured(board: Untried, stops: [Spot], pairs: PairTable, edit gauge: Gauge) 
   Untried { ..board, nearest: spread.nearest, sum_of_squares: spread.sum_of_squares }
 }
 
-// Leaves the spots that these go to in `spots`, sorted and with no repeats, and in `words`.
-inline fn Packer.pack(edit self, from: [Spot], landing: fn(Spot) -> Spot) {
-  @bits.fill(0)
-  for spot in from { @bits[landing(spot) / 64] |= u64(1) << (landing(spot) % 64) }
-  list_bits(@bits, edit @spots)
-  @words.clear()
-  if @spots.size.ceil_div(2) >= @bits.size {
-    @words.extend(@bits)
-  } else {
-    for two in @spots.chunks(2) { @words.push(u64(two[0]) | (u64(two[two.size - 1]) << 32)) }
-  }
-}
-
-fn Packer.unpack(self, words: [u64], edit spots: List<Spot>) {
-  if words.size == @bits.size { return list_bits(words, edit spots) }
-  spots.clear()
-  for word in words { spots.extend([Spot.wrap(word), Spot(word >> 32)]) }
-  if spots[spots.size - 1] == spots[spots.size - 2] { spots.pop() }
-}
-
-simd fn list_bits(words: [u64], edit spots: List<Spot>) {
-  spots.clear()
-  for at, word in words {
-    var left = word
-    while left != 0 {
-      spots.push(Spot(at * 64 + left.trailing_zeros()))
-      left &= left - 1
+// Says whether every board that wasn't tilted has a pair that the table says can't meet. That
+// confirms what the queue and the spreads did, so nothing has to be proved about those.
+fn are_the_rest_stranded(
+  tree: BoardTree,
+  was_tilted: [Bool],
+  packer: Packer,
+  pairs: PairTable,
+) -> Bool {
+  claim if result {
+    every number in 0..tree.all.size {
+      was_tilted.get(number) == true or is_stranded(pairs, packer.full_size(), tree.all[number])
     }
   }
+
+  var stops = List<Spot>()
+  for number in 0..tree.size() {
+    if was_tilted.get(number) == true { continue }
+    packer.unpack(tree.board(number), edit stops)
+    if every a in 0..stops.size, b in a + 1..stops.size {
+      pairs.distance(stops[a], stops[b]) != cannot_meet
+    } {
+      return false
+    }
+  }
+
+  true
 }

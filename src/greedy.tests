@@ -50,3 +50,12 @@ test "its report is the plain search's when boards are packed as lists" {
 
   check_against_plain(drawing, each(10_000, 200_000))
 }
+
+test "a board may only be dropped if it has a pair that can't meet" {
+  (drawing, expected) = each(("oo#o", true), ("o@o", false), ("o", false))
+  spots = Spots.new(Puzzle.parse(drawing))
+  var packer = Packer.new(spots.cells.size)
+  packer.pack(spots.start)
+  tree = BoardTree.new(packer.words)
+  expect are_the_rest_stranded(tree, [false], packer, PairTable.new(spots)) == expected
+}

@@ -7,7 +7,7 @@ import ./greedy
 import ./herding
 import ./measures { Measures }
 import ./pairs { PairTable }
-import ./rules { any_two_can_meet, gathers_at, needs_at_least, never_meet }
+import ./rules { any_two_can_meet, cannot_be_gathered, gathers_at, needs_at_least, never_meet }
 import ./spots { Spots }
 import ./tray { Cell, Puzzle, Tilt }
 import ./unpruned
@@ -64,6 +64,7 @@ pub fn solve(puzzle: Puzzle, limits: Limits) -> Outcome {
   claim if result.answer is :no_sequence | :undecided(_) { any_two_can_meet(puzzle) }
 
   // A search that gave up never makes a tray impossible.
+  claim if result.answer is :no_sequence { cannot_be_gathered(puzzle) }
   claim if result.answer is :no_sequence {
     (any greedy.search(_, _, _, _) returned run { run.finding is :no_sequence })
       or (any unpruned.search(_, bound, _) returned run {
