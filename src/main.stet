@@ -44,6 +44,14 @@ fn read_puzzle(options: Options) -> Puzzle {
 }
 
 fn main() -> u8 {
+  // What's put into words is the solver's answer to the puzzle that was read.
+  claim before wording.describe(shown, answer) {
+    (any read_puzzle(_) returned drawn { identical(drawn, shown) })
+      and any solver.solve(solved, _) returned run {
+        identical(solved, shown) and run.answer == answer
+      }
+  }
+
   options = cli.read<Options>("tilt") catch e { return cli.report(e) }
   puzzle = read_puzzle(options) catch e { return io.report(exit_bad_input, "tilt: {e}") }
   if puzzle.droplets.is_empty() {

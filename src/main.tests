@@ -1,5 +1,6 @@
 // These tests run the real main on a simulated machine.
 import server/scenarios { CommandResult, run_command }
+import ./plain
 import ./samples
 
 // This tray has just one shortest sequence, so the answer doesn't depend on how ties are broken.
@@ -95,17 +96,22 @@ test "a tray can be impossible although every pair can meet" with scenarios {
 test "it says when a search reached its limit" with scenarios {
   set_time_limit(120s)
   long_row = "o{"~".repeat(2500)}o"
+  :out_of_memory(ruled_out) = plain.unpruned_search(Puzzle.parse(long_row), none, 1 << 20).finding
+    else panic("the plain search finished")
+  bound =
+    "An unpruned search ruled out up to {ruled_out.with_commas()} tilts before it reached --memory."
   with_tool(() => {
     undecided = run_command("--memory 1 --effort 0", input: long_row)
-    expect undecided.exit_code == 3
-    expect undecided.stdout.starts_with("Undecided: any two droplets can meet, but no sequence was")
+    expect undecided == CommandResult {
+      exit_code: 3,
+      stdout: "Undecided: any two droplets can meet, but no sequence was found that gathers them all.\n{bound}\n",
+    }
 
     // The beam keeps far less of each board, so it gets there.
     gathered = run_command("--memory 1 --effort 1", input: long_row)
     expect gathered.exit_code == 0
     expect gathered.stdout.lines()[1].size == 2501
-    expect gathered.stdout.lines()[2]
-      .starts_with("A shorter one may exist. An unpruned search ruled")
+    expect gathered.stdout.lines()[2] == "A shorter one may exist. {bound}"
   })
 }
 

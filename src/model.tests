@@ -96,3 +96,17 @@ pub fn first_pair_apart(drawing: Str) -> (Place, Place)? {
 
   none
 }
+
+// Swapping the two droplets makes another placement.
+pub fn count_placements(drawing: Str, first: Place, second: Place) -> Int {
+  rows = drawing.lines()
+  var seen = Set.of([(first, second)]), waiting: List<(Place, Place)> = [(first, second)]
+  while waiting.pop() is some((a, b)) {
+    for arrow in arrows.bytes {
+      next = (roll(rows, a, arrow), roll(rows, b, arrow))
+      if seen.add(next) { waiting.push(next) }
+    }
+  }
+
+  seen.size
+}

@@ -89,6 +89,9 @@ pub fn after_tilt(tray: Tray, droplets: Set<Cell>, tilt: Tilt) -> Set<Cell> {
 pub fn after_tilts(puzzle: Puzzle, tilts: [Tilt]) -> Set<Cell> {
   claim result.size <= puzzle.droplets.size
   claim every cell in puzzle.droplets { result.has(destination(puzzle.tray, cell, tilts)) }
+  claim every end in result {
+    any cell in puzzle.droplets { end == destination(puzzle.tray, cell, tilts) }
+  }
 
   var droplets = copy puzzle.droplets
   for tilt in tilts { droplets = after_tilt(puzzle.tray, droplets, tilt) }

@@ -20,8 +20,12 @@ fn check_truth(drawing: Str, answer: Answer) {
         :unconfirmed(ruled_out) => expect shortest is some(length) and ruled_out < length
       }
     }
-    :pair_apart(a, b, _) =>
-      expect model.first_pair_apart(drawing) == ((a / width, a % width), (b / width, b % width))
+    :pair_apart(a, b, placements) => {
+      first = (a / width, a % width)
+      second = (b / width, b % width)
+      expect model.first_pair_apart(drawing) == (first, second)
+      expect model.count_placements(drawing, first, second) == placements
+    }
     :no_sequence => expect shortest is none and model.first_pair_apart(drawing) is none
     :undecided(ruled_out) => {
       expect model.first_pair_apart(drawing) is none
@@ -45,6 +49,36 @@ test "however tight the limits, an answer is true" (mix: Mix, seed: u64, work: u
       max_bytes: 8 * Int(room),
     }))
   })
+}
+
+// Random trays are hardly ever impossible unless some pair is apart.
+test "every tray that's one symbol from the dilemma gets a true answer" {
+  var impossible = 0
+  for at, drawn in samples.dilemma.bytes {
+    if drawn == '\n' { continue }
+    for symbol in "#.o~@^v<>".chars {
+      drawing = "{samples.dilemma[..at]}{symbol}{samples.dilemma[at + 1..]}"
+      answer = answer_for(drawing, roomy)
+      check_truth(drawing, answer)
+      expect answer is not :undecided(_)
+      impossible += Int(answer is :no_sequence)
+    }
+  }
+
+  expect impossible > 30
+}
+
+test "the dilemma is still impossible beside a large dry room, whose boards are packed as lists" {
+  drawing = samples.dilemma.lines().map(row => "{row}#{".".repeat(70)}").join("\n")
+  expect answer_for(drawing, roomy) == :no_sequence
+}
+
+// The greedy search is also charged for the boards that it hasn't tried, so it can give up first.
+test "the dilemma's answer is true whichever search runs out of memory" {
+  check_truth(samples.dilemma, answer_for(samples.dilemma, Limits {
+    ..roomy,
+    max_bytes: 16 * each(0..60),
+  }))
 }
 
 test "a search that gives up doesn't call the tray impossible" {

@@ -102,7 +102,13 @@ def a_pair_is_checked_over_millions_of_placements():
     assert pair == [1, 1, 1, 129] and placements > 1_000_000, result
 
 
+def a_large_table_is_audited_before_the_answer_is_undecided():
+    result = run(maze(127), "--effort", "0", "--memory", "1")
+    assert result.returncode == 3 and result.stdout.startswith("Undecided: any two"), result
+
+
 the_beam_steps_millions_of_boards_and_shortens_the_sequence()
 one_core_gives_the_same_answer()
 thousands_of_droplets_are_gathered()
 a_pair_is_checked_over_millions_of_placements()
+a_large_table_is_audited_before_the_answer_is_undecided()
