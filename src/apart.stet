@@ -55,8 +55,6 @@ fn Range.new(tray: Tray, start: Cell) -> Range {
     invariant are_numbered(cells, numbers)
 
     for tilt in Tilt.all {
-      invariant are_numbered(cells, numbers)
-
       landing = slide(tray, cells[done], tilt)
       if numbers[landing] is not none { continue }
       numbers[landing] = u32(cells.size)
@@ -130,10 +128,7 @@ fn tilt_row(
   claim result or not never_meet(tray, firsts.cells[0], seconds.cells[0])
 
   here = firsts.cells[row]
-  if rows[row].waiting.any(column => seconds.cells[column] == here) {
-    proof meet_where_reached(tray, firsts, seconds, row)
-    return false
-  }
+  if rows[row].waiting.any(column => seconds.cells[column] == here) { return false }
 
   columns = rows[row].waiting.take()
   for way in 0..4 {
@@ -149,12 +144,9 @@ fn tilt_row(
       has(rows, firsts.next[done][row], seconds.next[done][column])
     }
 
-    invariant are_reached(tray, firsts, seconds, rows)
-
     prove every column in columns {
       is_reached(tray, firsts, seconds, firsts.next[way][row], seconds.next[way][column])
     } by {
-      prove is_waiting(old rows, row, column)
       reaches_next(tray, firsts, seconds, row, column, way)
     }
 

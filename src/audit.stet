@@ -45,16 +45,9 @@ pub fn passes(
 
   rows = parallel.filled_by(stops, a => check_row(spots, pairs, Spot(a), vague))
   if rows.has(:wrong) { return false }
-  prove every a in 0..stops, b in 0..a { is_checked(spots, pairs, a, b, rows[a] is :exact) }
   if rows.has(:vague) {
     if not search_agrees(proof_only(puzzle.tray), spots, pairs) { return false }
   } else {
-    prove every a in 0..stops, b in 0..a {
-      pairs.listed(a, b) == cannot_meet or gets_nearer(spots, pairs, a, b)
-    } by {
-      prove rows[a] is :exact
-    }
-
     prove every a in 0..stops, b in 0..a {
       if pairs.says_meet(a, b) { not are_apart(puzzle.tray, spots, a, b) }
     } by {
@@ -111,25 +104,15 @@ fn search_agrees(tray: ProofOnly<Tray>, spots: Spots, pairs: PairTable) -> Bool 
 
   var met = List.filled_by(stops, a => bit_sets.empty(a.ceil_div(64)))
   var waiting = List.filled_by(stops, stop => (Spot(stop), Spot(stop)))
-  prove every stop in 0..stops { not are_apart(tray, spots, stop, stop) } by {
-    apart_by_landings(tray, spots, stop, stop)
-  }
+  prove every stop in 0..stops { not are_apart(tray, spots, stop, stop) }
 
   while not waiting.is_empty() {
     invariant have_met(tray, spots, met, waiting)
 
     for (a, b) in waiting.take() {
-      invariant have_met(tray, spots, met, waiting)
-
       for way in 0..4 {
-        invariant have_met(tray, spots, met, waiting)
-
         for first in sources[4 * Int(a) + way] {
-          invariant have_met(tray, spots, met, waiting)
-
           for second in sources[4 * Int(b) + way] {
-            invariant have_met(tray, spots, met, waiting)
-
             if first == second { continue }
             proof apart_by_landings(tray, spots, first, second)
             if bit_sets.set(edit met[max(first, second)], min(first, second)) {

@@ -98,7 +98,6 @@ pub proof fn Stepper.tilts_by_the_rules(self, board: [u64], tilt: Tilt) {
     }
   }
 
-  unfold @tilted(board, Int(tilt))
   @sweeps[Int(tilt)].motion.tilts_by_the_rules(@tray, @layout, tilt, board)
 }
 
@@ -107,7 +106,6 @@ fn Sweep.new(tray: Tray, layout: Layout, tilt: Tilt) -> Sweep {
   claim result.is_ready(layout.words) and result.motion.follows(tray, layout, tilt)
 
   motion = Motion.new(tray, layout, tilt)
-  proof unfold motion.follows(tray, layout, tilt)
   lines = Lines.new(layout, tilt)
   proof starts_are_dry(motion, tray, layout, tilt, lines)
   (hops, masks) = masks_of(motion)
@@ -120,7 +118,6 @@ fn Sweep.new(tray: Tray, layout: Layout, tilt: Tilt) -> Sweep {
     masks,
   }
 
-  proof unfold sweep.is_ready(layout.words)
   sweep
 }
 
@@ -157,7 +154,6 @@ fn Lines.new(layout: Layout, tilt: Tilt) -> Lines {
   proof has_whole_rows(layout)
   prove every word in 0..layout.words { lines.visits(word) } by {
     (row, column) = (word / row_words, word % row_words)
-    quotient_bound(word, row_words, rows)
     if tilt is :up { visits_at(lines, column, rows - 1 - row, word) }
     if tilt is :down { visits_at(lines, column, row, word) }
     if tilt is :left { visits_at(lines, row, row_words - 1 - column, word) }
@@ -175,7 +171,6 @@ fn masks_of(motion: Motion) -> (Size, List<u64>) {
 
   var hops: Size = 0
   for _done, slides_on in motion.slides_on {
-    invariant hops <= max_hops
     invariant every at in 0.._done { is_enough(motion, motion.slides_on[at], hops) }
 
     hops = max(hops, runways(motion, slides_on)[..].find(0) else max_hops)
@@ -192,9 +187,6 @@ fn masks_of(motion: Motion) -> (Size, List<u64>) {
     prove every done in 0..at { has_masks(masks, motion, done, hops) } by {
       keeps_masks(before, masks, motion, done, hops)
     }
-
-    proof unfold has_masks(masks, motion, at, hops)
-    prove has_masks(masks, motion, at, hops)
   }
 
   (hops, masks)
@@ -209,10 +201,6 @@ fn runways(motion: Motion, slides_on: u64) -> [u64; max_hops] {
 
   var runs = [slides_on & ~motion.edge; max_hops]
   for hop in 1..max_hops {
-    invariant every done in 0..hop {
-      runs[done] == runway(slides_on, motion.rotation, motion.edge, done)
-    }
-
     half = runs[hop - 1]
     runs[hop] = half & half.rotate_right((motion.rotation << (hop - 1)) % 64)
   }
@@ -253,8 +241,6 @@ inline fn Stepper.sweep(
     5 => sweep.run<5>(group, scope, edit tilted, note)
     else => sweep.run<6>(group, scope, edit tilted, note)
   }
-
-  proof unfold sweep.is_ready(@layout.words)
 }
 
 inline fn Sweep.run<hops>(
@@ -353,6 +339,7 @@ inline fn tilt_word<hops>(
 
   spec first = passed
   for hop in 0..hops {
+    // Each lane has the cells that its droplets slide to in the hops so far.
     invariant every k in 0..group_size { passed[k] == hopped_by(first[k], masks, rotation, hop) }
 
     passed = hop_on(passed, masks[2 + hop], (rotation << hop) & 63)
@@ -395,11 +382,6 @@ pub simd fn Stepper.tilt(self, group: [Lanes], way: Size, edit tilted: [Lanes]) 
   }
 
   @sweep(group, way, :all, edit tilted, (_, _) => {})
-  prove every lane in 0..group_size {
-    board_in(tilted, lane) == @tilted(board_in(group, lane), way)
-  } by {
-    sweeps_lane(self, group, way, :all, old tilted, tilted, lane)
-  }
 }
 
 // Tilts only the boards that have a bit in `lanes`, and leaves the rest of `tilted` alone.
@@ -417,10 +399,6 @@ pub simd fn Stepper.tilt_some(self, group: [Lanes], way: Size, lanes: u8, edit t
   var chosen = [u64(0); group_size]
   for k in 0..group_size {
     chosen[k] = if (lanes >> k) & 1 == 1 { u64.max_value() } else { 0 }
-  }
-
-  prove every k in 0..group_size {
-    chosen[k] == if has_bit(lanes, k) { u64.max_value() } else { 0 }
   }
 
   @sweep(group, way, :lanes(chosen), edit tilted, (_, _) => {})

@@ -58,9 +58,7 @@ pub proof fn goes_on(tray: Tray, start: Place, tilt: Tilt, end: Place, next_end:
   claim end == if tile_at(tray, next) is :sticky { next } else { next_end }
 
   (whole, rest) = (start.distance_to(end), next.distance_to(next_end))
-  if tile_at(tray, next) is :sticky {
-    prove stops_after(tray, start, tilt, 1)
-  } else {
+  if tile_at(tray, next) is not :sticky {
     prove stops_after(tray, start, tilt, rest + 1)
     prove stops_after(tray, next, tilt, whole - 1)
   }

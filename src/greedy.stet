@@ -48,7 +48,6 @@ pub fn search(spots: Spots, pairs: PairTable, measures: Measures, max_bytes: Int
   var parent = List<Spot>(), was_tilted = List<Bool>()
   untried.push(Untried { droplets: spots.start.size, number: 0 }, is_better)
   while untried.pop(is_better) is some(best) {
-    invariant packer.full_size() == full_size and tree.all.has(start)
     invariant have_children(spots, full_size, tree.all, was_tilted)
 
     if best.droplets == 1 {

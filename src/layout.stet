@@ -63,9 +63,6 @@ pub proof fn Layout.has_own_bits(self, tray: Tray) {
   require @fits(tray)
   claim every cell in 0..tray.tiles.size {
     0 <= @position(cell) < 64 * @words and @cell_at(@position(cell)) == cell
-  } by {
-    @splits(cell)
-    unfold @cell_at(@position(cell))
   }
 }
 
@@ -74,10 +71,6 @@ pub proof fn Layout.splits(self, cell: Int) {
   require 0 <= cell < @height * @width
   claim 0 <= @position(cell) < @height * @stride
   claim @position(cell) / @stride == cell / @width and @position(cell) % @stride == cell % @width
-
-  unfold @position(cell)
-  quotient_bound(cell, @width, @height)
-  index_splits(cell / @width, cell % @width, @stride)
 }
 
 // A step moves every cell's bit by the same amount.
@@ -86,29 +79,11 @@ pub proof fn Layout.steps_evenly(self, tray: Tray, cell: Cell, tilt: Tilt) {
   claim if step(tray, cell, tilt) is some(next) {
     @position(next) == @position(cell) + tilt.row_step * @stride + tilt.column_step
   }
-
-  unfold @position(cell)
-  if step(tray, cell, tilt) is some(next) { unfold @position(next) }
 }
 
 pub proof fn Layout.starts_a_row(self, word: Int) {
   require word >= 0, word % @row_words() == 0
   claim 64 * word % @stride == 0
-
-  if @stride % 64 == 0 {
-    prove @stride == 64 * @row_words()
-    division_is_unique(64 * word, @stride, word / @row_words(), 0)
-  }
-}
-
-// A sideways step doesn't cross the start of a row of bits.
-pub proof fn Layout.stays_in_its_row(self, tray: Tray, cell: Cell, tilt: Tilt) {
-  require @fits(tray), tilt.row_step == 0, step(tray, cell, tilt) is not none
-  claim (@position(cell) + Int(tilt is :right)) % @stride != 0
-
-  @steps_evenly(tray, cell, tilt)
-  @splits(cell)
-  if step(tray, cell, tilt) is some(next) { @splits(next) }
 }
 
 // Returns the board that has just these droplets.

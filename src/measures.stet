@@ -31,8 +31,6 @@ pub inline fn Measures.position(self, parent: Size, way: Size, count: Size) -> S
   position = 4 * first + way * size + parent - first
   proof {
     division_is_unique(position, 4 * @batch_size, parent / @batch_size, position - 4 * first)
-    index_splits(way, parent - first, size)
-    unfold @child_at(position, count)
   }
 
   position

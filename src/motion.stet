@@ -54,9 +54,7 @@ fn masks(tray: Tray, layout: Layout, tilt: Tilt) -> (List<u64>, List<u64>) {
 fn shift_by(bits: Int, is_forward: Bool) -> (Int, u64) {
   proved require bits is 1 | 2 | 4 | 8 | 16 | 32 | 64
   claim result.0 == (if is_forward { bits } else { 64 - bits }) % 64
-  claim is_shift(result.0, result.1, is_forward) by {
-    cases bits == 1, bits == 2, bits == 4, bits == 8, bits == 16, bits == 32
-  }
+  claim is_shift(result.0, result.1, is_forward)
 
   low_bits = u64.max_value() >> (64 - bits)
   if is_forward { (bits % 64, low_bits.rotate_right(bits % 64)) } else { (64 - bits, low_bits) }

@@ -67,9 +67,6 @@ fn Packer.pack_bits(edit self) {
   count = @spots.size.ceil_div(2)
   if count >= @bits.size { return @words.extend(@bits) }
   for at in 0..count {
-    invariant @words.size == at
-      and every word in @words { is_set(@bits, Spot.wrap(word)) and is_set(@bits, word >> 32) }
-
     @words.push(join(@spots[2 * at], @spots[min(2 * at + 1, @spots.size - 1)]))
   }
 }
@@ -94,13 +91,10 @@ simd fn list_bits(words: [u64], edit spots: List<Spot>) {
 
   spots.clear()
   for at, word in words {
-    invariant every spot in spots { is_set(words, spot) }
-
     var left = word
     while left != 0 {
       invariant left & ~word == 0 and every spot in spots { is_set(words, spot) }
 
-      prove has_bit(word, left.trailing_zeros()) by bits
       spots.push(Spot(at * 64 + left.trailing_zeros()))
       left &= left - 1
     }

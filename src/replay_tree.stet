@@ -106,7 +106,6 @@ pub fn Tree.add_links(edit self, children: [[u64; 2]], is_new: [Bool], first_lin
   push_new(edit @links, children, is_new, first_link)
   @reached = proof_only(grown(@stepper, @reached, @links))
   proof stays_linked(@stepper, old @reached, old @links, @links)
-  proof keeps_runs(@boards, @boards, @stepper.layout.words, old @reached, @reached)
 }
 
 inline fn push_new(edit links: List<Link>, children: [[u64; 2]], is_new: [Bool], first_link: Link) {
@@ -114,9 +113,7 @@ inline fn push_new(edit links: List<Link>, children: [[u64; 2]], is_new: [Bool],
 
   var size = links.size
   links.grow_by(children.size, 0)
-  for _done, child in children {
-    invariant has_pushed(old links, links, size, children, _done, is_new, first_link)
-
+  for child in children {
     links[size] = child[1]
     size += Int(is_new[child[1] - first_link])
   }
@@ -134,12 +131,10 @@ pub fn Tree.tilts_to(self, last: Link) -> List<Tilt> {
   claim result.size == linked(@stepper, @reached, last).depth
 
   var tilts = List<Tilt>(), link = last
-  proof follows_link(self, link)
   while link != 0 {
     invariant tilts.size + linked(@stepper, @reached, link).depth
       == linked(@stepper, @reached, last).depth
 
-    proof follows_link(self, link)
     tilts.push(Tilt.all[way_of(link)])
     link = @links[parent_of(link)]
   }
@@ -165,7 +160,6 @@ pub fn Tree.close_level(edit self) -> (Int, Int) {
     position = @boards.size / @words()
     if first == @dense_end == position and @boards.size < @budget.dense_words {
       @keep(first, end)
-      proof joins_runs(@boards, @stepper.layout.words, @reached, 0, first, end, 0)
       @dense_end += Size(end - first)
     } else if @levels_settled % sparse_level_step == 0 {
       @keep(first, end)
@@ -186,9 +180,6 @@ fn Tree.keep(edit self, first: Int, end: Int) {
   spec position = @boards.size / words
   var start = first
   while start < end {
-    invariant first <= start and @boards.size == (position + start - first) * words
-    invariant start <= max(first, end) and has_run(@boards, words, @reached, first, start, position)
-
     count = min(max(words_per_copy / words, 1), end - start)
     made = @make_boards(start, count)
     proof appends_run(@boards, made, words, @reached, first, start, start + count, position)
@@ -236,7 +227,6 @@ fn Tree.write_boards(self, first: Int, count: Size, edit boards: [u64]) {
     }
 
     if done % group_size == 0 { @load(recipes, done, edit bench) }
-    prove board_in(bench.group, done % group_size) == node_at(@reached, first + recipe.offset).board
     spec before = boards
     copy_from_lane(bench.group, done % group_size, edit boards.chunk(recipe.offset, @words()))
     proof writes_board(
@@ -247,8 +237,6 @@ fn Tree.write_boards(self, first: Int, count: Size, edit boards: [u64]) {
       node_at(@reached, first + recipe.offset).board,
     )
   }
-
-  proof unfold has_run(boards, @words(), @reached, first, first + count, 0)
 }
 
 // Says how to make a run of boards, in the order that's quickest. Each offset is from `first`.
@@ -264,20 +252,9 @@ pub fn Tree.recipes(self, first: Int, count: Size) -> List<Recipe> {
   }
 
   var recipes = List.filled_by(count, offset => @recipe_for(first + offset, u32(offset)))
-  prove every offset in 0..count {
-    recipes[offset].offset == offset
-      and @made(recipes[offset]) == node_at(@reached, first + offset).board
-  }
-
-  spec unsorted = recipes
 
   // A group is quickest to make if its boards have the same path.
   if first + count > @dense_end { recipes.sort_by_int(recipe => Int(recipe.path)) }
-  prove every offset in 0..count {
-    any recipe in recipes { recipe.offset == offset }
-  } by {
-    prove recipes.has(unsorted[offset])
-  }
 
   recipes
 }
@@ -285,12 +262,8 @@ pub fn Tree.recipes(self, first: Int, count: Size) -> List<Recipe> {
 inline fn Tree.recipe_for(self, number: Size, offset: u32) -> Recipe {
   claim result.offset == offset and @made(result) == node_at(@reached, number).board
 
-  if number < @dense_end {
-    proof finds_board(self, number, 0, @dense_end, 0)
-    return Recipe { source: number, path: 1, offset }
-  }
+  if number < @dense_end { return Recipe { source: number, path: 1, offset } }
 
-  proof unfold are_linked(@stepper, @reached, @links)
   Recipe { ..@recipe(@links[number]), offset }
 }
 
@@ -306,7 +279,6 @@ inline fn Tree.recipe(self, last: Link) -> Recipe {
 
     proof follows_link(self, link)
     path = 4 * path + u32(way_of(link))
-    proof unfold followed(@stepper, node_at(@reached, parent_of(link)).board, path)
     if @position_of(parent_of(link)) is some(position) {
       source = position
       break
@@ -328,7 +300,6 @@ inline fn Tree.position_of(self, number: Int) -> Int? {
   proof finds_board(self, number, 0, @dense_end, 0)
   if number < @dense_end { return number }
   run = try @runs.get(@runs.partition_point(run => run.end <= number))
-  proof finds_board(self, number, run.first, run.end, run.position)
   if run.first <= number < run.end { run.position + number - run.first } else { none }
 }
 
@@ -340,9 +311,6 @@ pub fn Tree.load(self, recipes: [Recipe], first: Size, edit bench: Bench) {
   var paths = [u32(1); group_size]
   for lane in 0..count {
     invariant every k in 0..group_size { paths[k] > 0 }
-    invariant every k in 0..lane {
-      followed(@stepper, board_in(bench.group, k), paths[k]) == @made(recipes[first + k])
-    }
 
     recipe = recipes[first + lane]
     copy_to_lane(@boards.chunk(recipe.source, @words()), edit bench.group, lane)
@@ -351,7 +319,6 @@ pub fn Tree.load(self, recipes: [Recipe], first: Size, edit bench: Bench) {
   }
 
   while paths != [1; group_size] {
-    invariant every k in 0..group_size { paths[k] > 0 }
     invariant every k in 0..count {
       followed(@stepper, board_in(bench.group, k), paths[k]) == @made(recipes[first + k])
     }
@@ -385,12 +352,6 @@ inline fn advance(stepper: Stepper, edit paths: [u32; group_size], edit bench: B
 
   swap(edit bench.group, edit bench.spare)
   for k in 0..group_size { paths[k] = max(paths[k] / 4, 1) }
-  prove every k in 0..group_size {
-    followed(stepper, board_in(bench.group, k), paths[k])
-      == followed(stepper, board_in(old bench.group, k), (old paths)[k])
-  } by {
-    unfold followed(stepper, board_in(old bench.group, k), (old paths)[k])
-  }
 }
 
 inline fn lanes_going(paths: [u32; group_size], way: Int) -> u8 {
@@ -412,13 +373,7 @@ inline fn copy_to_lane(board: [u64], edit group: [Lanes], lane: Size) {
     board_in(group, k) == if k == lane { board } else { board_in(old group, k) }
   }
 
-  for at, word in board {
-    invariant every i in 0..group.size, k in 0..group_size {
-      group[i][k] == if i < at and k == lane { board[i] } else { (old group)[i][k] }
-    }
-
-    group[at][lane] = word
-  }
+  for at, word in board { group[at][lane] = word }
 }
 
 inline fn copy_from_lane(group: [Lanes], lane: Size, edit board: [u64]) {
@@ -445,9 +400,7 @@ pub fn Tree.are_all_equal(self, pairs: [(Link, Link)]) -> Bool {
   prove every at in 0..pairs.size {
     linked(@stepper, @reached, pairs[at].0).board == linked(@stepper, @reached, pairs[at].1).board
   } by {
-    quotient_bound(at, share, verdicts.size)
     prove verdicts[at / share]
-    prove pairs.chunk_up_to(at / share, share)[at % share] == pairs[at]
   }
 
   true
@@ -457,14 +410,8 @@ fn Tree.are_equal(self, pairs: [(Link, Link)]) -> Bool {
   claim if result { are_same(@stepper, @reached, pairs) }
 
   var recipes = pairs.map(((a, b)) => (@recipe(a), @recipe(b)))
-  spec unsorted = recipes
   recipes.sort_by_int(((a, b)) => 64 * Int(a.path) + b.path)
   if not @make_the_same(recipes) { return false }
-  prove every at in 0..pairs.size {
-    linked(@stepper, @reached, pairs[at].0).board == linked(@stepper, @reached, pairs[at].1).board
-  } by {
-    prove recipes.has(unsorted[at])
-  }
 
   true
 }
@@ -477,17 +424,11 @@ fn Tree.make_the_same(self, recipes: [(Recipe, Recipe)]) -> Bool {
   (firsts, seconds) = (recipes.map(both => both.0), recipes.map(both => both.1))
   var first = @bench(), second = @bench(), done: Size = 0
   while done < recipes.size {
-    invariant done <= recipes.size
-      and every at in 0..done { @made(firsts[at]) == @made(seconds[at]) }
-
     @load(firsts, done, edit first)
     @load(seconds, done, edit second)
     count = min(recipes.size - done, group_size)
     changed = differences(first.group, second.group)
     if any k in 0..count { changed[k] != 0 } { return false }
-    prove every at in done..done + count { @made(firsts[at]) == @made(seconds[at]) } by {
-      prove board_in(first.group, at - done) == board_in(second.group, at - done)
-    }
 
     done += count
   }

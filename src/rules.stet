@@ -42,7 +42,6 @@ pub fn slide(tray: Tray, cell: Cell, tilt: Tilt) -> Cell {
     invariant place_of(tray, at) == place_of(tray, cell).ahead(tilt, _done)
     invariant every nearer in 0.._done { not stops_after(tray, place_of(tray, cell), tilt, nearer) }
     invariant _done == 0 or tile_at(tray, place_of(tray, at)) != :sticky
-    invariant _done == 0 or 0 <= cells_ahead(tray, at, tilt) < tray.tiles.size - _done
 
     at = step(tray, at, tilt) else break
     if tray.tiles[at] is :sticky { break }
@@ -59,10 +58,8 @@ pub proof fn slide_by_steps(tray: Tray, cell: Cell, tilt: Tilt) {
   }
 
   start = place_of(tray, cell)
-  prove stops_after(tray, start, tilt, 0) == (step(tray, cell, tilt) is none)
   if step(tray, cell, tilt) is some(next) {
     end = place_of(tray, slide(tray, cell, tilt))
-    prove tile_at(tray, place_of(tray, next)) == tray.tiles[next]
     geometry.goes_on(tray, start, tilt, end, place_of(tray, slide(tray, next, tilt)))
   }
 }
@@ -140,32 +137,20 @@ pub proof fn never_meet_by_tilts(tray: Tray, a: Cell, b: Cell) {
   claim never_meet(tray, a, b) == (a != b and stay_apart)
   claim never_meet(tray, a, b) == never_meet(tray, b, a)
 
-  unfold never_meet(tray, a, b)
-  unfold never_meet(tray, b, a)
   if never_meet(tray, a, b) {
-    prove destination(tray, a, Sequence { tilts: [] }.tilts)
-      != destination(tray, b, Sequence { tilts: [] }.tilts)
     prove every tilt: Tilt, rest: Sequence {
       destination(tray, slide(tray, a, tilt), rest.tilts)
         != destination(tray, slide(tray, b, tilt), rest.tilts)
     } by {
       whole = Sequence { tilts: [tilt] + rest.tilts }
       first_tilt(tray, a, whole.tilts)
-      first_tilt(tray, b, whole.tilts)
     }
   } else if a != b and stay_apart {
     prove every whole: Sequence {
       destination(tray, a, whole.tilts) != destination(tray, b, whole.tilts)
     } by {
-      if whole.tilts.first() is some(tilt) {
-        rest = Sequence { tilts: whole.tilts[1..] }
-        prove Tilt.all[Int(tilt)] == tilt
-        unfold never_meet(tray, slide(tray, a, tilt), slide(tray, b, tilt))
-        prove destination(tray, slide(tray, a, tilt), rest.tilts)
-          != destination(tray, slide(tray, b, tilt), rest.tilts)
-        first_tilt(tray, a, whole.tilts)
-        first_tilt(tray, b, whole.tilts)
-      }
+      // A sequence that isn't empty starts with one of the four tilts.
+      if whole.tilts.first() is some(tilt) { prove Tilt.all[Int(tilt)] == tilt }
     }
   }
 }

@@ -130,10 +130,6 @@ fn slide_ends(tray: Tray) -> List<Landings> {
   size = tray.tiles.size
   var ends = List.filled(size, [u32(0); 4])
   for way, tilt in Tilt.all {
-    invariant every cell in 0..size, other in 0..way {
-      ends[cell][other] == slide(tray, cell, Tilt.all[other])
-    }
-
     for done in 0..size {
       invariant every cell in 0..size, other in 0..way {
         ends[cell][other] == slide(tray, cell, Tilt.all[other])

@@ -103,7 +103,6 @@ fn try_search(
   }
 
   var depth: Size = 0
-  proof begins(stepper, start, run.tree.reached)
   while depth + 1 < (limits.shorter_than else Int.max_value()) {
     invariant identical(run.tree.stepper, stepper)
     invariant run.tree.level_starts.last() is some(done)
@@ -119,7 +118,6 @@ fn try_search(
       break
     }
 
-    proof unfold has_searched(stepper, start, known, level_start, depth)
     finding: Finding? = match run.tilt_level(level_start, is_last_level) {
       :finished => none
       :gathered(link) => :shortest(run.tree.tilts_to(link))
@@ -128,7 +126,6 @@ fn try_search(
     }
 
     if finding is some(found) {
-      proof bounds_depths(stepper, known, run.tree.reached, depth)
       return Report { finding: found, boards_stepped: run.boards_stepped }
     }
 
@@ -164,10 +161,10 @@ fn Search.tilt_level(edit self, level_start: Size, is_last_level: Bool) -> Level
   var first = level_start
   @repeats.clear()
   while first < level_end {
-    invariant identical(@tree.stepper, stepper) and @tree.level_starts == old @tree.level_starts
-    invariant first <= level_end and has_grown(stepper, known, @tree.reached)
+    // No child so far has just one droplet, and each is kept or is listed as a repeat of one that
+    // is.
     invariant are_scattered(stepper, known, level_start, first)
-    invariant is_last_level or is_sifted(stepper, known, @tree.reached, @repeats, first)
+      and (is_last_level or is_sifted(stepper, known, @tree.reached, @repeats, first))
 
     room = @max_boards - @tree.size()
     if room < 0 and not is_last_level { return :out_of_memory }
@@ -189,7 +186,6 @@ fn Search.tilt_level(edit self, level_start: Size, is_last_level: Bool) -> Level
     }
 
     @boards_stepped += wave.size
-    prove are_scattered(stepper, known, level_start, first + count)
     if not is_last_level {
       spec (reached, repeats) = (@tree.reached, @repeats)
       sift(wave, link_of(first, 0), edit @seen, edit @is_new, edit @repeats)
@@ -218,20 +214,12 @@ fn sift(
   claim is_new.size == wave.size and has_stand_ins(old repeats, repeats, is_new, first_link)
 
   earlier = repeats.size
-  seen.add_all(wave, repeat => {
-    invariant (old repeats).is_prefix_of(repeats)
-
-    repeats.push((wave[repeat.position][1], repeat.note))
-  })
+  seen.add_all(wave, repeat => repeats.push((wave[repeat.position][1], repeat.note)))
 
   is_new.clear()
   is_new.grow_to(wave.size, true)
   for at in earlier..repeats.size {
-    invariant is_new.size == wave.size
     invariant every done in earlier..at { repeats[done].0 < first_link + is_new.size }
-    invariant every offset in 0..is_new.size {
-      is_new[offset] or any done in earlier..at { repeats[done].0 == first_link + offset }
-    }
 
     is_new[repeats[at].0 - first_link] = false
   }
@@ -263,7 +251,6 @@ fn expand(
   parallel.each_index(gathered.size, job => {
     spec done = min(4 * parents_per_job * job, children.size)
 
-    invariant lists_links(children, done, first)
     invariant if every earlier in 0..job { gathered[earlier] is none } {
       are_scattered(tree.stepper, tree.reached, first, first + done / 4)
     }
@@ -305,7 +292,6 @@ fn expand_job(
   recipes = tree.recipes(first, children.size / 4)
   var bench = tree.bench(), gathered: Int? = none, done: Size = 0
   while done < recipes.size {
-    invariant done <= recipes.size
     invariant every at in 0..done, way in 0..4 {
       child = child_of(recipes[at], way)
       is_listed(measures, children, first, child)
@@ -315,26 +301,13 @@ fn expand_job(
 
     tree.load(recipes, done, edit bench)
     end = min(done + group_size, recipes.size)
-    spec parents = bench.group
     for way in 0..4 {
-      invariant bench.group == parents
-      invariant every at in 0..end, other in 0..4 {
-        child = child_of(recipes[at], other)
-        if at < done or other < way {
-          is_listed(measures, children, first, child)
-            and (gathered is not none
-              or is_scattered(tree.stepper, tree.reached, 1 + 4 * first + child))
-        }
-      }
-
       tree.stepper.tilt(bench.group, way, edit bench.spare)
       prove every at in done..end {
         board_in(bench.spare, at - done)
           == linked(tree.stepper, tree.reached, 1 + 4 * first + child_of(recipes[at], way)).board
       } by {
         prove board_in(bench.group, at - done) == tree.made(recipes[at])
-        unfold child_of(recipes[at], way)
-        unfold linked(tree.stepper, tree.reached, 1 + 4 * first + child_of(recipes[at], way))
       }
 
       (prints, singles) = (hasher.of_group(bench.spare), find_singles(bench.spare))
@@ -351,7 +324,6 @@ fn expand_job(
         lane = next - done
         position = list_child(measures, edit children, first, recipes[next], way, prints[lane])
         if (singles >> lane) & 1 == 1 { gathered = min(position, gathered else position) }
-        prove gathered is not none or not is_single(board_in(bench.spare, lane))
       }
     }
 
@@ -368,10 +340,6 @@ fn expand_job(
   }
 
   proof lists_all(measures, children, first)
-  prove every link in 4 * first + 1..4 * first + 1 + children.size {
-    is_listed(measures, children, first, link - 1 - 4 * first)
-      and (gathered is not none or is_scattered(tree.stepper, tree.reached, link))
-  }
 
   gathered
 }
@@ -417,10 +385,6 @@ simd fn find_singles(group: [Lanes]) -> u8 {
     } by {
       tallies(board_in(group, k), _done, once_before[k], twice_before[k])
     }
-  }
-
-  prove every k in 0..group_size {
-    if is_single(board_in(group, k)) { twice[k] == 0 and has_one_bit(once[k]) }
   }
 
   lanes_with_one_bit(once, twice)

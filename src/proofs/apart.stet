@@ -86,8 +86,6 @@ proof fn reaches_by(tray: Tray, first: Cell, second: Cell, sequence: Sequence) {
 proof fn reaches_start(tray: Tray, firsts: Range, seconds: Range) {
   require firsts.cells.size > 0, seconds.cells.size > 0
   claim is_reached(tray, firsts, seconds, 0, 0)
-
-  reaches_by(tray, firsts.cells[0], seconds.cells[0], Sequence { tilts: [] })
 }
 
 proof fn reaches_next(tray: Tray, firsts: Range, seconds: Range, a: Int, b: Int, way: Int) {
@@ -114,7 +112,6 @@ proof fn reaches_by_tilt(tray: Tray, first: Cell, second: Cell, a: Cell, b: Cell
 
   claim goal
 
-  unfold can_reach(tray, first, second, a, b)
   prove every sequence: Sequence {
     if destination(tray, first, sequence.tilts) == a
         and destination(tray, second, sequence.tilts) == b {
@@ -122,14 +119,6 @@ proof fn reaches_by_tilt(tray: Tray, first: Cell, second: Cell, a: Cell, b: Cell
     }
   } by {
     reaches_by(tray, first, second, Sequence { tilts: sequence.tilts + [tilt] })
-  }
-}
-
-proof fn meet_where_reached(tray: Tray, firsts: Range, seconds: Range, a: Int) {
-  claim every b in 0..seconds.cells.size {
-    if is_reached(tray, firsts, seconds, a, b) and firsts.cells[a] == seconds.cells[b] {
-      not never_meet(tray, firsts.cells[0], seconds.cells[0])
-    }
   }
 }
 
@@ -257,7 +246,6 @@ proof fn counts_placements(tray: Tray, firsts: Range, seconds: Range, rows: [Row
   claim is_placement_count(tray, first, second, count)
 
   all = collected(firsts, seconds, rows, rows.size, 0)
-  prove all.cells.size() == count
   prove every a: Cell, b: Cell {
     all.cells.has((a, b)) == can_reach(tray, first, second, a, b)
   }

@@ -54,7 +54,6 @@ proof fn meets(tray: Tray, spots: Spots, pairs: PairTable, a: Int, b: Int) {
 
   apart_by_landings(tray, spots, a, b)
   if a == b { return }
-  prove gets_nearer(spots, pairs, a, b)
   prove every way in 0..4 {
     (first, second) = (landing(spots, a, way), landing(spots, b, way))
     if pairs.says_meet(first, second) and 0 <= pairs.listed(first, second) < pairs.listed(a, b) {
@@ -92,7 +91,6 @@ proof fn never_meets(tray: Tray, spots: Spots, pairs: PairTable, a: Int, b: Int,
       tilts[1..],
     )
     rules.first_tilt(tray, spots.cells[a], tilts)
-    rules.first_tilt(tray, spots.cells[b], tilts)
   }
 }
 
@@ -116,7 +114,6 @@ proof fn is_right_both_ways(tray: Tray, spots: Spots, pairs: PairTable) {
   prove every a in 0..stops, b in 0..stops {
     (pairs.listed(a, b) == cannot_meet) == are_apart(tray, spots, a, b)
   } by {
-    apart_by_landings(tray, spots, a, b)
     if says_apart(pairs, a, b) {
       prove every sequence: rules.Sequence {
         rules.destination(tray, spots.cells[a], sequence.tilts)
@@ -124,9 +121,6 @@ proof fn is_right_both_ways(tray: Tray, spots: Spots, pairs: PairTable) {
       } by {
         never_meets(tray, spots, pairs, a, b, sequence.tilts)
       }
-
-      unfold never_meet(tray, spots.cells[a], spots.cells[b])
-      unfold are_apart(tray, spots, a, b)
     }
   }
 }
@@ -152,9 +146,7 @@ proof fn droplets_meet(puzzle: Puzzle, spots: Spots, pairs: PairTable) {
       prove pairs.says_meet(spots.landings[a][0], spots.landings[b][0])
     }
 
-    prove a == b or pairs.says_meet_later(spots, a, b)
     apart_by_landings(puzzle.tray, spots, a, b)
-    unfold are_apart(puzzle.tray, spots, spots.start[i], spots.start[j])
   }
 }
 

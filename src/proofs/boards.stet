@@ -36,19 +36,10 @@ proof fn visits_at(lines: Lines, line: Int, done: Int, word: Int) {
   require 0 <= line < lines.starts.size, 0 <= done < lines.size
   require word == lines.starts[line] + done * lines.word_step
   claim lines.visits(word)
-
-  unfold lines.word_at(line, done)
-  unfold lines.visits(word)
 }
 
 proof fn has_whole_rows(layout: Layout) {
   claim layout.words / layout.row_words() * layout.row_words() == layout.words
-
-  if layout.stride % 64 == 0 {
-    prove layout.stride == 64 * layout.row_words()
-    prove layout.words == layout.height * layout.row_words()
-    quotient_bound(layout.words, layout.row_words(), layout.height)
-  }
 }
 
 spec fn is_line_start(layout: Layout, tilt: Tilt, word: Int) -> Bool {
@@ -65,11 +56,8 @@ proof fn starts_are_dry(motion: Motion, tray: Tray, layout: Layout, tilt: Tilt, 
   require motion.word_step == tilt.row_step * layout.row_words() + tilt.column_step
   require every start in lines.starts { is_line_start(layout, tilt, start) }
   claim every start in lines.starts { motion.is_dead_end(start - motion.word_step) } by {
-    unfold motion.follows(tray, layout, tilt)
     if tilt.row_step == 0 {
       motion.stops_at_the_rim(tray, layout, tilt, start - motion.word_step)
-    } else {
-      unfold motion.is_dead_end(start - motion.word_step)
     }
   }
 }
@@ -106,9 +94,6 @@ spec fn has_masks(masks: [u64], motion: Motion, at: Int, hops: Int) -> Bool {
 proof fn keeps_masks(before: [u64], masks: [u64], motion: Motion, at: Int, hops: Int) {
   require has_masks(before, motion, at, hops), before.is_prefix_of(masks)
   claim has_masks(masks, motion, at, hops)
-
-  unfold has_masks(before, motion, at, hops)
-  unfold has_masks(masks, motion, at, hops)
 }
 
 // One word
@@ -147,24 +132,6 @@ proof fn masks_hop(first: u64, masks: [u64], slides_on: u64, rotation: Int, edge
   if hops > 0 { masks_hop(first, masks, slides_on, rotation, edge, hops - 1) }
 }
 
-proof fn hops_run_out(
-  first: u64,
-  slides_on: u64,
-  rotation: Int,
-  edge: u64,
-  needed: Int,
-  hops: Int,
-) {
-  require 0 <= needed <= hops, runway(slides_on, rotation, edge, needed) == 0
-  claim runway(slides_on, rotation, edge, hops) == 0
-  claim hopped(first, slides_on, rotation, edge, hops)
-    == hopped(first, slides_on, rotation, edge, needed)
-
-  if hops > needed {
-    hops_run_out(first, slides_on, rotation, edge, needed, hops - 1)
-  }
-}
-
 proof fn enough_hops(first: u64, motion: Motion, slides_on: u64, hops: Int) {
   spec (rotation, edge) = (motion.rotation, motion.edge)
 
@@ -178,9 +145,6 @@ proof fn enough_hops(first: u64, motion: Motion, slides_on: u64, hops: Int) {
       hopped(first, slides_on, rotation, edge, hops)
         == hopped(first, slides_on, rotation, edge, max_hops)
     }
-  } by {
-    hops_run_out(first, slides_on, rotation, edge, hop, hops)
-    hops_run_out(first, slides_on, rotation, edge, hop, max_hops)
   }
 }
 
@@ -204,9 +168,6 @@ proof fn tilts_lane(motion: Motion, board: [u64], at: Int, masks: [u64], hops: I
   masks_hop(first, masks, slides_on, motion.rotation, motion.edge, hops)
   enough_hops(first, motion, slides_on, hops)
   unfold motion.tilted_word(board, at)
-  unfold motion.carry_into(board, at)
-  unfold motion.carry_into(board, at + motion.word_step)
-  unfold motion.left(board, at)
 }
 
 spec fn is_carry(motion: Motion, group: [Lanes], at: Int, carry: Lanes) -> Bool {
@@ -226,8 +187,6 @@ proof fn starts_empty(sweep: Sweep, group: [Lanes], line: Int) {
   claim is_carry(sweep.motion, group, sweep.lines.starts[line], [0; group_size])
 
   start = sweep.lines.starts[line]
-  unfold sweep.is_ready(group.size)
-  unfold is_carry(sweep.motion, group, start, [0; group_size])
   prove every k in 0..group_size { sweep.motion.carry_into(board_in(group, k), start) == 0 } by {
     sweep.motion.carries_nothing(board_in(group, k), start)
   }
@@ -257,19 +216,13 @@ proof fn tilts_word(
   claim is_tilted_word(motion, group, at, word)
     and is_carry(motion, group, at + sweep.lines.word_step, carry)
 
-  unfold sweep.is_ready(group.size)
   unfold has_masks(sweep.masks, motion, at, hops)
-  prove sweep.rotation & 63 == motion.rotation
-  prove every i in 0..2 + hops { word_of(masks, i) == mask_of(motion, at, i) }
   prove every k in 0..group_size {
     word[k] == motion.tilted_word(board_in(group, k), at)
       and carry[k] == motion.carry_into(board_in(group, k), at + motion.word_step)
   } by {
     tilts_lane(motion, board_in(group, k), at, masks, hops)
   }
-
-  unfold is_tilted_word(motion, group, at, word)
-  unfold is_carry(motion, group, at + sweep.lines.word_step, carry)
 }
 
 // A whole group
@@ -348,23 +301,12 @@ proof fn goes_on(
   require after[at] == if scope is :lanes(chosen) { blend(before[at], word, chosen) } else { word }
   require is_under_way(sweep, group, scope, first, before, line, done)
   claim is_under_way(sweep, group, scope, first, after, line, done + 1)
-
-  unfold sweep.lines.word_at(line, done)
-  prove is_written(sweep.motion, group, scope, at, after[at]) by {
-    unfold is_tilted_word(sweep.motion, group, at, word)
-    unfold is_written(sweep.motion, group, scope, at, after[at])
-  }
 }
 
 proof fn finishes(sweep: Sweep, group: [Lanes], scope: Scope, before: [Lanes], after: [Lanes]) {
   require sweep.is_ready(group.size), after.size == group.size
   require is_under_way(sweep, group, scope, before, after, sweep.lines.starts.size, 0)
   claim is_swept(sweep.motion, group, scope, before, after)
-
-  unfold sweep.is_ready(group.size)
-  prove every at in 0..after.size { is_written(sweep.motion, group, scope, at, after[at]) } by {
-    unfold sweep.lines.visits(at)
-  }
 }
 
 proof fn sweeps_lane(
@@ -384,15 +326,5 @@ proof fn sweeps_lane(
 
   claim if scope is :lanes(chosen) and chosen[lane] == 0 {
     board_in(after, lane) == board_in(before, lane)
-  }
-
-  motion = stepper.sweeps[way].motion
-  unfold stepper.tilted(board_in(group, lane), way)
-  if scope.has_lane(lane) {
-    prove every at in 0..after.size {
-      after[at][lane] == motion.tilted_word(board_in(group, lane), at)
-    } by {
-      unfold is_written(motion, group, scope, at, after[at])
-    }
   }
 }

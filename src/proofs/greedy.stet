@@ -88,8 +88,6 @@ proof fn stays_scattered(
       }
     } by {
       prove audit.are_apart(tray, spots, a, b)
-      unfold audit.are_apart(tray, spots, a, b)
-      unfold rules.never_meet(tray, spots.cells[a], spots.cells[b])
     }
   } else if tilts.first() is some(tilt) and all_end_at(tray, spots, full_size, board, tilts, end) {
     prove Tilt.all[Int(tilt)] == tilt
@@ -101,7 +99,6 @@ proof fn stays_scattered(
 
     prove every child in boards { not is_child(spots, full_size, board, Int(tilt), child) } by {
       stays_scattered(tray, spots, pairs, full_size, boards, child, tilts[1..], end)
-      unfold is_child(spots, full_size, board, Int(tilt), child)
     }
   }
 }

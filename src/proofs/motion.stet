@@ -91,8 +91,6 @@ proof fn entered_words(motion: Motion, board: [u64], at: Int) {
   (carry, slides_on) = (motion.carry_into(board, at), word_of(motion.slides_on, at))
   (leaving, entered) =
     (word_of(board, at) & word_of(motion.can_leave, at), motion.entered(board, at, carry))
-  unfold motion.carry_into(board, at)
-  prove motion.left(board, at) == leaving | (entered & slides_on)
   hops_finish(
     (leaving & ~edge).rotate_left(rotation) | carry,
     slides_on,
@@ -116,8 +114,6 @@ proof fn rotations_join(
       | carry
       | (entered & slides_on & ~edge).rotate_left(rotation)
     == ((leaving | (entered & slides_on)) & ~edge).rotate_left(rotation) | carry
-
-  cases rotation
 }
 
 proof fn masked_bit(a: u64, mask_a: u64, b: u64, mask_b: u64, bit: Int) {
@@ -155,8 +151,6 @@ proof fn enters_from_behind(motion: Motion, board: [u64], bit: Int) {
     motion.word_step > 0,
     bit % 64,
   )
-  unfold motion.enters(board, bit)
-  unfold motion.leaves(board, bit - motion.bit_step())
 }
 
 proof fn leaves_or_stays(motion: Motion, board: [u64], bit: Int) {
@@ -170,19 +164,13 @@ proof fn leaves_or_stays(motion: Motion, board: [u64], bit: Int) {
     == ((starts and not is_set(motion.can_leave, bit))
       or (enters and not is_set(motion.slides_on, bit)))
 
-  unfold motion.enters(board, bit)
-  unfold motion.leaves(board, bit)
   if bit < 0 or bit >= 64 * board.size { return }
   at = bit / 64
   (can_leave, slides_on) = (word_of(motion.can_leave, at), word_of(motion.slides_on, at))
   entered = motion.entered(board, at, motion.carry_into(board, at))
-  prove motion.left(board, at) == (board[at] & can_leave) | (entered & slides_on) by {
-    unfold motion.carry_into(board, at)
-  }
+  prove motion.left(board, at) == (board[at] & can_leave) | (entered & slides_on)
 
-  prove motion.tilted(board)[at] == (board[at] & ~can_leave) | (entered & ~slides_on) by {
-    unfold motion.tilted_word(board, at)
-  }
+  prove motion.tilted(board)[at] == (board[at] & ~can_leave) | (entered & ~slides_on)
 
   masked_bit(board[at], can_leave, entered, slides_on, bit % 64)
 }
@@ -193,7 +181,6 @@ proof fn lands(motion: Motion, tray: Tray, layout: Layout, tilt: Tilt, board: [u
   decreases cells_ahead(tray, cell, tilt)
   claim is_set(motion.tilted(board), layout.position(slide(tray, cell, tilt)))
 
-  unfold motion.follows(tray, layout, tilt)
   rules.slide_by_steps(tray, cell, tilt)
   leaves_or_stays(motion, board, layout.position(cell))
   if step(tray, cell, tilt) is some(next) {
@@ -222,7 +209,6 @@ proof fn came_from(
   decreases tray.tiles.size - cells_ahead(tray, cell, tilt)
   claim is_landing(tray, layout, tilt, board, layout.position(slide(tray, cell, tilt)))
 
-  unfold motion.follows(tray, layout, tilt)
   bit = layout.position(cell)
   leaves_or_stays(motion, board, bit)
   if not is_set(board, bit) {
@@ -273,15 +259,10 @@ proof fn has_source(
     is_set(motion.tilted(board), bit)
   claim is_landing(tray, layout, tilt, board, bit)
 
-  unfold motion.follows(tray, layout, tilt)
   leaves_or_stays(motion, board, bit)
-  if is_set(board, bit) and not is_set(motion.can_leave, bit) {
-    layout.has_own_bits(tray)
-    rules.slide_by_steps(tray, layout.cell_at(bit), tilt)
-  } else {
+  if not is_set(board, bit) or is_set(motion.can_leave, bit) {
     behind = cell_behind(motion, tray, layout, tilt, board, bit)
     came_from(motion, tray, layout, tilt, board, behind)
-    rules.slide_by_steps(tray, behind, tilt)
     if step(tray, behind, tilt) is some(next) { rules.slide_by_steps(tray, next, tilt) }
   }
 }
@@ -298,22 +279,7 @@ pub proof fn Motion.carries_nothing(self, board: [u64], at: Int) {
   claim @carry_into(board, at) == 0
 
   last = at - @word_step
-  unfold @is_dead_end(last)
-  unfold @carry_into(board, at)
-  unfold @carry_into(board, last)
-  unfold @left(board, last)
-  masks_miss(
-    word_of(board, last),
-    word_of(@can_leave, last),
-    @entered(board, last, @carry_into(board, last)),
-    word_of(@slides_on, last),
-    @edge,
-  )
   prove @left(board, last) & @edge == 0
-}
-
-proof fn masks_miss(a: u64, mask_a: u64, b: u64, mask_b: u64, edge: u64) {
-  claim if (mask_a | mask_b) & edge == 0 { ((a & mask_a) | (b & mask_b)) & edge == 0 } by bits
 }
 
 // A sideways tilt carries nothing out of the word that has the end of a row.
@@ -324,24 +290,14 @@ pub proof fn Motion.stops_at_the_rim(self, tray: Tray, layout: Layout, tilt: Til
 
   claim @is_dead_end(at)
 
-  unfold @follows(tray, layout, tilt)
   unfold @is_dead_end(at)
   if at < 0 or at >= layout.words { return }
   bit = if tilt is :right { 64 * at + 63 } else { 64 * at }
   if is_set(@can_leave, bit) {
-    layout.has_own_bits(tray)
-    cell = layout.cell_at(bit)
     layout.starts_a_row(beyond)
-    layout.stays_in_its_row(tray, cell, tilt)
     prove false
   }
 
   prove not is_set(@slides_on, bit)
   prove @edge == if tilt is :right { 1 << 63 } else { 1 }
-  ends_miss(@can_leave[at], @slides_on[at])
-}
-
-proof fn ends_miss(a: u64, b: u64) {
-  claim has_bit(a, 0) or has_bit(b, 0) or (a | b) & 1 == 0 by bits
-  claim has_bit(a, 63) or has_bit(b, 63) or (a | b) & (1 << 63) == 0 by bits
 }

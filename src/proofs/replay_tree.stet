@@ -18,9 +18,6 @@ pub proof fn links_stay(stepper: Stepper, before: [Node], after: [Node]) {
   require before.size > 0, before.is_prefix_of(after)
   claim every link in 0..4 * before.size + 1 {
     linked(stepper, after, link) == linked(stepper, before, link)
-  } by {
-    unfold linked(stepper, after, link)
-    unfold linked(stepper, before, link)
   }
 }
 
@@ -72,10 +69,6 @@ proof fn stays_linked(stepper: Stepper, reached: [Node], before: [Link], after: 
   require every number in before.size..after.size { after[number] <= 4 * before.size }
   claim reached.is_prefix_of(grown(stepper, reached, after))
   claim are_linked(stepper, grown(stepper, reached, after), after)
-
-  unfold are_linked(stepper, reached, before)
-  links_stay(stepper, reached, grown(stepper, reached, after))
-  unfold are_linked(stepper, grown(stepper, reached, after), after)
 }
 
 proof fn follows_link(tree: Tree, link: Link) {
@@ -90,10 +83,6 @@ proof fn follows_link(tree: Tree, link: Link) {
   claim if link > 0 and (link - 1) / 4 < tree.links.size {
     parent == linked(tree.stepper, tree.reached, tree.links[(link - 1) / 4])
   }
-
-  unfold are_linked(tree.stepper, tree.reached, tree.links)
-  unfold linked(tree.stepper, tree.reached, link)
-  unfold linked(tree.stepper, tree.reached, 0)
 }
 
 // The boards that are kept
@@ -131,44 +120,10 @@ proof fn finds_board(tree: Tree, number: Int, first: Int, end: Int, position: In
     stored(tree.boards, tree.words(), position + number - first)
       == node_at(tree.reached, number).board
   }
-
-  unfold has_run(tree.boards, tree.words(), tree.reached, first, end, position)
 }
 
 proof fn starts_first(tree: Tree) {
   claim stored(tree.boards, tree.words(), 0) == linked(tree.stepper, tree.reached, 0).board
-
-  finds_board(tree, 0, 0, tree.dense_end, 0)
-  unfold linked(tree.stepper, tree.reached, 0)
-}
-
-// A run is still there if its words are put among others, after `shift` boards.
-proof fn moves_run(
-  part: [u64],
-  whole: [u64],
-  shift: Int,
-  words: Int,
-  reached: [Node],
-  first: Int,
-  end: Int,
-  position: Int,
-) {
-  require has_run(part, words, reached, first, end, position),
-    0 <= shift * words,
-    shift * words + part.size <= whole.size
-  require whole[shift * words..shift * words + part.size] == part
-  claim has_run(whole, words, reached, first, end, position + shift)
-
-  unfold has_run(part, words, reached, first, end, position)
-  prove every number in first..end {
-    has_board(whole, words, position + shift + number - first, node_at(reached, number).board)
-  } by {
-    prove has_board(part, words, position + number - first, node_at(reached, number).board)
-    unfold stored(part, words, position + number - first)
-    unfold stored(whole, words, position + shift + number - first)
-  }
-
-  unfold has_run(whole, words, reached, first, end, position + shift)
 }
 
 proof fn keeps_runs(
@@ -183,29 +138,7 @@ proof fn keeps_runs(
     if has_run(boards, words, reached, first, end, position) {
       has_run(more_boards, words, more_reached, first, end, position)
     }
-  } by {
-    moves_run(boards, more_boards, 0, words, reached, first, end, position)
-    unfold has_run(more_boards, words, reached, first, end, position)
-    unfold has_run(more_boards, words, more_reached, first, end, position)
   }
-}
-
-proof fn joins_runs(
-  boards: [u64],
-  words: Int,
-  reached: [Node],
-  first: Int,
-  middle: Int,
-  end: Int,
-  position: Int,
-) {
-  require has_run(boards, words, reached, first, middle, position)
-  require has_run(boards, words, reached, middle, end, position + middle - first)
-  claim has_run(boards, words, reached, first, end, position)
-
-  unfold has_run(boards, words, reached, first, middle, position)
-  unfold has_run(boards, words, reached, middle, end, position + middle - first)
-  unfold has_run(boards, words, reached, first, end, position)
 }
 
 proof fn appends_run(
@@ -226,11 +159,6 @@ proof fn appends_run(
   claim has_run(boards + made, words, reached, first, end, position)
   claim (boards + made).size == (position + end - first) * words
     and (boards + made).size % words == 0
-
-  moves_run(boards, boards + made, 0, words, reached, first, middle, position)
-  moves_run(made, boards + made, position + middle - first, words, reached, middle, end, 0)
-  joins_runs(boards + made, words, reached, first, middle, end, position)
-  quotient_bound((boards + made).size, words, position + end - first)
 }
 
 proof fn writes_board(before: [u64], after: [u64], words: Int, position: Int, board: [u64]) {
@@ -240,13 +168,9 @@ proof fn writes_board(before: [u64], after: [u64], words: Int, position: Int, bo
   require after[start..start + words] == board
   require every at in 0..after.size { start <= at < start + words or after[at] == before[at] }
 
-  claim has_board(after, words, position, board) by { unfold stored(after, words, position) }
+  claim has_board(after, words, position, board)
   claim every other: Int {
     if other != position { stored(after, words, other) == stored(before, words, other) }
-  } by {
-    prove other * words + words <= start or start + words <= other * words
-    unfold stored(after, words, other)
-    unfold stored(before, words, other)
   }
 }
 
@@ -280,28 +204,6 @@ proof fn writes_run(
   )
 
   claim has_run(after, words, reached, first, first + min((job + 1) * share, count), 0)
-
-  unfold has_run(before, words, reached, first, first + done, 0)
-  prove every position in 0..done {
-    stored(after, words, position) == stored(before, words, position)
-  } by {
-    prove position * words + words <= start
-    unfold stored(after, words, position)
-    unfold stored(before, words, position)
-  }
-
-  unfold has_run(after, words, reached, first, first + done, 0)
-  moves_run(
-    after[start..end],
-    after,
-    done,
-    words,
-    reached,
-    first + done,
-    first + min(done + share, count),
-    0,
-  )
-  joins_runs(after, words, reached, first, first + done, first + min(done + share, count), 0)
 }
 
 // The boards that are made again

@@ -30,9 +30,6 @@ spec fn is_tally(board: [u64], done: Int, once: u64, twice: u64) -> Bool {
 proof fn tallies(board: [u64], done: Int, once: u64, twice: u64) {
   require 0 <= done < board.size, is_tally(board, done, once, twice)
   claim is_tally(board, done + 1, once | board[done], twice | (once & board[done]))
-
-  unfold is_tally(board, done, once, twice)
-  unfold is_tally(board, done + 1, once | board[done], twice | (once & board[done]))
 }
 
 proof fn lowest_bits(word: u64) {
@@ -55,14 +52,9 @@ proof fn one_bit_is_single(board: [u64], bit: Int) {
     if board[at] != 0 { at == bit / 64 and has_one_bit(board[at]) }
   } by {
     lowest_bits(board[at])
-    prove is_set(board, 64 * at + board[at].trailing_zeros())
     rest = board[at] & (board[at] -% 1)
     if rest != 0 { prove is_set(board, 64 * at + rest.trailing_zeros()) }
   }
-
-  prove has_only(board, bit / 64)
-
-  unfold is_single(board)
 }
 
 proof fn only_bit(word: u64, bit: Int) {
@@ -101,7 +93,6 @@ proof fn starts_scattered(puzzle: Puzzle, stepper: Stepper, start: [u64]) {
 
   cells = puzzle.droplets.keys()
   (a, b) = (stepper.layout.position(cells[0]), stepper.layout.position(cells[1]))
-  stepper.layout.has_own_bits(puzzle.tray)
   prove a != b and is_set(start, a) and is_set(start, b)
   only_bit(start[a / 64], a % 64)
   only_bit(start[b / 64], b % 64)
@@ -200,23 +191,6 @@ spec fn has_searched(stepper: Stepper, start: [u64], known: [Node], done: Int, d
     }
 }
 
-proof fn begins(stepper: Stepper, start: [u64], known: [Node]) {
-  require known == [Node { board: start, depth: 0 }], not is_single(start)
-  claim has_searched(stepper, start, known, 0, 0) and rules_out(stepper, start, 0)
-
-  unfold linked(stepper, known, 0)
-  unfold has_searched(stepper, start, known, 0, 0)
-}
-
-proof fn bounds_depths(stepper: Stepper, known: [Node], reached: [Node], depth: Size) {
-  require known.size > 0, known.is_prefix_of(reached), every node in known { node.depth <= depth }
-  claim every link in 0..4 * known.size + 1 {
-    linked(stepper, reached, link).depth <= depth + 1
-  } by {
-    unfold linked(stepper, reached, link)
-  }
-}
-
 // The link to the board after some tilts, from the known board that's before the last of them.
 spec fn last_link(stepper: Stepper, start: [u64], known: [Node], tilts: [Tilt]) -> Int {
   opaque
@@ -247,7 +221,6 @@ proof fn goes_deeper(
     has_searched(stepper, start, reached, known.size, depth + 1)
   }
 
-  unfold has_searched(stepper, start, known, done, depth)
   unfold linked(stepper, known, 0)
   prove every sequence: Sequence {
     if sequence.tilts.size <= depth + 1 {
@@ -257,23 +230,16 @@ proof fn goes_deeper(
     }
   } by {
     tilts = sequence.tilts
-    if tilts.size > 0 {
-      earlier = Sequence { tilts: tilts[..tilts.size - 1] }
-      prove has_board(known, board_after(stepper, start, earlier.tilts))
-      prove last_link(stepper, start, known, tilts) > 0
-    }
+    if tilts.size > 0 { prove last_link(stepper, start, known, tilts) > 0 }
   }
 
   links_stay(stepper, known, reached)
-  bounds_depths(stepper, known, known, depth)
-  unfold has_searched(stepper, start, reached, known.size, depth + 1)
 }
 
 proof fn runs_out(stepper: Stepper, start: [u64], known: [Node], depth: Int) {
   require has_searched(stepper, start, known, known.size, depth)
   claim rules_out(stepper, start, none)
 
-  unfold has_searched(stepper, start, known, known.size, depth)
   prove every sequence: Sequence { not is_single(board_after(stepper, start, sequence.tilts)) } by {
     stays_known(stepper, start, known, sequence.tilts)
   }
@@ -336,16 +302,8 @@ proof fn lists_all(measures: Measures, children: [[u64; 2]], first: Int) {
 
   links = range_list(4 * first + 1, 4 * first + children.size + 1)
   listed = children.map(child => Int(child[1]))
-  prove every link in 4 * first + 1..4 * first + children.size + 1 {
-    any at in 0..children.size { children[at][1] == link }
-  } by {
-    unfold is_listed(measures, children, first, link - 1 - 4 * first)
-  }
 
   pigeonhole(links, link => link, listed)
-  prove every at in 0..children.size {
-    listed[at] == children[at][1] and 4 * first < listed[at] <= 4 * first + children.size
-  }
 }
 
 // Each link that isn't new is paired with one that's new, or that's from an earlier wave.
@@ -412,18 +370,9 @@ proof fn sifts_wave(
     and is_sifted(stepper, known, after, repeats, first + count)
 
   links_stay(stepper, known, before)
-  prove has_grown(stepper, known, after)
   if are_same(stepper, known, repeats) {
-    prove are_same(stepper, known, earlier)
-    prove has_children(stepper, known, after, first)
     prove every link in first_link..first_link + wave.size {
       if is_new[link - first_link] { has_board(after, linked(stepper, known, link).board) }
-    }
-
-    prove every link in first_link..first_link + wave.size {
-      has_board(after, linked(stepper, known, link).board)
-    } by {
-      cases is_new[link - first_link]
     }
   }
 }
