@@ -96,6 +96,10 @@ pub fn solve(puzzle: Puzzle, limits: Limits) -> Outcome {
   beams =
     widening.improve(Field.new(puzzle.tray, spots, pairs), known, limits.max_work, limits.max_bytes)
   best = beams.best
+
+  // Without a sequence, the answer will say that any two droplets can meet. Checking that now lets
+  // the table be freed before the last search.
+  if best is none { check_table(proof_only(puzzle), spots, pairs) }
   report = unpruned.search(puzzle, best?.size, limits.max_bytes)
   answer: Answer = match (report.finding, best) {
     (:shortest(tilts), _) | (:nothing, some(tilts)) => checked_sequence(puzzle, tilts, :shortest)
@@ -105,8 +109,6 @@ pub fn solve(puzzle: Puzzle, limits: Limits) -> Outcome {
     (:out_of_memory(ruled_out), none) => :undecided(ruled_out)
   }
 
-  // A sequence speaks for itself, but the other answers say that any two droplets can meet.
-  if answer is not :gathered(_, _, _) { check_table(proof_only(puzzle), spots, pairs) }
   Outcome {
     answer,
     boards_stepped: first_try.boards_stepped + beams.boards_stepped + report.boards_stepped,
