@@ -9,10 +9,12 @@
 ## Rules that must always hold
 1. A tilt never raises the number of droplets, and never loses one.
 2. Every sequence that's printed leaves exactly one droplet.
-3. If two droplets are said never to meet, no sequence of tilts brings them together. Every placement that they can reach has been checked.
-4. A sequence is called shortest only when an unpruned search has found none shorter.
-5. A tray is never called impossible just because a search gave up.
+3. If two droplets are said never to meet, no sequence of tilts brings them together. Every placement that they can reach has been checked, and the printed count is the number of those.
+4. A sequence is called shortest only when an unpruned search of this tray and these droplets has found none shorter. The same goes for the lengths that are said to be ruled out.
+5. A tray is called impossible only if no sequence gathers it, and never just because a search gave up.
 6. A tilt of the bitboard moves every droplet just as sliding them one at a time would.
+7. If any two droplets are said to be able to meet, each pair has a sequence that brings it together.
+8. A droplet slides straight ahead, to the first place where README.md's table of symbols says that it stops.
 
 ## Other rules
 - The same tray and options give the same answer on every run, with any number of cores.

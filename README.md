@@ -60,6 +60,8 @@ src/solver.stet runs these in turn. The last two step whole-tray bitboards (src/
 4. **src/beam.stet** looks for a shorter one, keeping the boards whose droplets are closest to meeting. src/widening.stet runs wider beams until the effort is spent.
 5. **src/unpruned.stet** tries every shorter sequence, as far as `--memory` allows.
 
+If steps 3 and 4 end with no sequence, src/audit.stet checks the table of pairs before an answer rests on it. That takes about as long as making the table did.
+
 These trays have a droplet on every open cell. They were run at the default settings on four shared cores with AVX-512, where times vary by a third from run to run. With only AVX2, the largest take up to twice as long.
 
 | Tray | Droplets | Tilts | Boards stepped | Time | Memory |
@@ -76,10 +78,24 @@ The table of pairs comes on top of `--memory`. If droplets can rest on n cells i
 
 ## What's proved, and what's tested
 
-The proofs are about the plain rules, which slide one droplet at a time. That a slide obeys the table of symbols above is only tested, against a separate model.
+The claims about the answers are on `solve` in src/solver.stet, and the longer proofs are in src/proofs/. They're about the tray and the droplets that were read, and about runs that give an answer. Where something is checked on a run, a failed check stops the program with a panic and no answer. That it never comes to that, and that a run ends, is only tested.
 
-- **Proved:** a tilt never raises the number of droplets, never loses one, and never moves one into a wall or off the tray.
-- **Checked on every run:** a sequence is replayed by the plain rules before it's printed. It's proved that the solver returns no sequence without that, and that one which passes brings every droplet to the cell that it names.
-- **Checked on every run:** a pair is only declared apart after a visit to every placement that it can reach. It's proved that no sequence of any length brings such a pair together. The printed count of placements is only tested.
-- **Proved:** the solver calls a sequence shortest only if the unpruned search reported it, or reported nothing shorter. It says that no sequence exists for a tray whose pairs can all meet only if a search reported that it ran out of boards. That those reports are right is only tested.
-- **Only tested:** the bitboards, the table of pairs and the three searches, which are compared with plain versions on generated trays; that the pair which is named is the first; reading the drawing; and the wording of the answer. test/large_trays.py replays the built program's answers on mazes of up to 127 by 127, and test/same_answers.sh compares them with those of the first, untuned version.
+**Proved**
+- A droplet slides straight the way that the tray is tilted, and stops at the first place where a wall, the rim, a patch or a gap stops it, and nowhere else (src/geometry.stet).
+- A tilt never raises the number of droplets, never loses one, and never moves one into a wall or off the tray.
+- The unpruned search's tilt of a bitboard moves every droplet just as sliding them one at a time would, on a tray of any shape.
+- If a sequence is called shortest, no shorter one gathers these droplets on this tray. If up to N tilts are ruled out, no sequence of N or fewer does. Both come from an unpruned search of this puzzle. Its fingerprints aren't trusted: each run checks that a board is only skipped for one that was kept, and compares the two in full.
+
+**Checked on every run that gives the answer,** with a proof that the check is made and is enough
+- A sequence is replayed by the plain rules, so it brings every droplet to the cell that's named.
+- A pair is only declared apart after a visit to every placement that it can reach, so no sequence of any length brings it together. The count is exactly the number of those placements. The start is one of them, and swapping the two droplets makes another.
+- "Any two can meet" is only said after the table of pairs has passed its audit, so it's true of every two droplets.
+- A tray is only called impossible if no sequence of any length gathers it. Either the unpruned search ran out of boards, or the greedy search did. In that case, each board that it didn't tilt is checked to have a pair that the audited table says can't meet.
+
+**Only tested**
+- Reading the drawing, `--fill`, and turning the solver's answer into words, rows, columns and an exit code.
+- That the pair which is named is the first.
+- That the searches find a sequence when there's room, and give up only at `--memory` or `--effort`. The proofs would allow "undecided" for any tray whose pairs can all meet.
+- The distances in the table of pairs, and the beam, with its own way of tilting a board that's mostly empty. A slip there could only give a longer sequence, a less decided answer or a panic.
+
+The searches and the table are compared with plain versions on generated trays. test/large_trays.py replays the built program's answers on mazes of up to 127 by 127, and test/same_answers.sh compares them with those of the first, untuned version.
