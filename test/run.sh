@@ -31,3 +31,11 @@ expect_text err 'no such file or folder'
 
 expect_exit 0 "$PROGRAM" --help
 expect_text out usage
+
+# Whatever the answer is, it's an error if it can't be written.
+without_output() { "$@" >&-; }
+for drawing in 'o#o' '~o.#\n.v#o\no...\n~##.' 'o.o'; do
+  printf '%b\n' "$drawing" > in
+  expect_exit 101 without_output "$PROGRAM" in
+  expect_text err "couldn't write"
+done
