@@ -8,6 +8,7 @@ import ./tray { Puzzle }
 import ./wording
 
 const exit_bad_input: u8 = 2
+const exit_lost_output: u8 = 101
 
 table exit_code(answer: Answer) -> u8 {
   :gathered(_, _, _)   => 0
@@ -50,6 +51,12 @@ fn main() -> u8 {
       and any solver.solve(solved, _) returned run {
         identical(solved, shown) and run.answer == answer
       }
+  }
+
+  // It exits with an answer's code just when all that it printed has been written.
+  claim before Console.print(_) { Stdout.flush never called }
+  claim every solver.solve(_, _) returned run {
+    result == if Stdout.flush returned :done { exit_code(run.answer) } else { exit_lost_output }
   }
 
   options = cli.read<Options>("tilt") catch e { return cli.report(e) }
