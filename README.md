@@ -48,7 +48,7 @@ A tilt is `U`, `D`, `L` or `R`. Each droplet slides that way until something sto
 | `--memory MIB` | Limits how many boards a search may reach, to about those that would fill this much memory (512). On a large tray it usually needs far less. More can confirm a longer sequence as the shortest |
 | `--stats` | Says how many boards were stepped, on standard error |
 
-It exits with 0 for a sequence, 1 if there can be none, and 2 for bad input. It exits with 3 if it's undecided, which means that every pair can meet, but the searches reached their limits without a sequence. Try more `--memory` and `--effort` then.
+It exits with 0 for a sequence, 1 if there can be none, and 2 for bad input. It exits with 3 if it's undecided, which means that every pair can meet, but the searches reached their limits without a sequence. Try more `--memory` and `--effort` then. It exits with 101 if the answer couldn't be written, and with 102 if the machine refuses it memory.
 
 ## How it works
 
@@ -85,6 +85,7 @@ The claims about the answers are on `solve` in src/solver.stet, and the longer p
 - A tilt never raises the number of droplets, never loses one, and never moves one into a wall or off the tray.
 - The unpruned search's tilt of a bitboard moves every droplet just as sliding them one at a time would, on a tray of any shape.
 - If a sequence is called shortest, no shorter one gathers these droplets on this tray. If up to N tilts are ruled out, no sequence of N or fewer does. Both come from an unpruned search of this puzzle. Its fingerprints aren't trusted: each run checks that a board is only skipped for one that was kept, and compares the two in full.
+- Once a tray has been solved, the command exits with that answer's code only if its output was written.
 
 **Checked on every run that gives the answer,** with a proof that the check is made and is enough
 - A sequence is replayed by the plain rules, so it brings every droplet to the cell that's named.
@@ -93,7 +94,7 @@ The claims about the answers are on `solve` in src/solver.stet, and the longer p
 - A tray is only called impossible if no sequence of any length gathers it. Either the unpruned search ran out of boards, or the greedy search did. In that case, each board that it didn't tilt is checked to have a pair that the audited table says can't meet.
 
 **Only tested**
-- Reading the drawing, `--fill`, and turning the solver's answer into words, rows, columns and an exit code.
+- Reading the drawing, `--fill`, `--show`, turning the solver's answer into words, rows and columns and printing those, and which exit code each answer has.
 - That the pair which is named is the first.
 - That the searches find a sequence when there's room, and give up only at `--memory` or `--effort`. The proofs would allow "undecided" for any tray whose pairs can all meet.
 - The distances in the table of pairs, and the beam, with its own way of tilting a board that's mostly empty. A slip there could only give a longer sequence, a less decided answer or a panic.

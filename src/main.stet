@@ -76,5 +76,9 @@ fn main() -> u8 {
     io.print_error("{outcome.boards_stepped.with_commas()} boards were stepped.")
   }
 
+  if Stdout.flush() is not :done {
+    return io.report(exit_lost_output, "tilt: couldn't write the answer")
+  }
+
   exit_code(outcome.answer)
 }
