@@ -107,8 +107,14 @@ def a_large_table_is_audited_before_the_answer_is_undecided():
     assert result.returncode == 3 and result.stdout.startswith("Undecided: any two"), result
 
 
+def one_droplet_needs_no_tilts_however_large_the_tray():
+    rows = ["@" + "~" * 999] + ["~" * 1000] * 999
+    assert gathering_length(rows, run(rows)) == 0
+
+
 the_beam_steps_millions_of_boards_and_shortens_the_sequence()
 one_core_gives_the_same_answer()
 thousands_of_droplets_are_gathered()
 a_pair_is_checked_over_millions_of_placements()
 a_large_table_is_audited_before_the_answer_is_undecided()
+one_droplet_needs_no_tilts_however_large_the_tray()
