@@ -72,6 +72,11 @@ pub fn solve(puzzle: Puzzle, limits: Limits) -> Outcome {
       })
   }
 
+  // One droplet is gathered already. The table, which grows with the square of the tray, is only
+  // made if there's a pair to ask about.
+  claim if puzzle.droplets.size == 1 { result.answer is :gathered([], _, :shortest) }
+  claim before PairTable.new(_, _) { puzzle.droplets.size > 1 }
+
   spots = Spots.new(puzzle)
   if herding.first_pair_apart(spots, herding.moves_worth_trying(spots)) is some((a, b)) {
     return checked_pair(puzzle, spots.cells[a], spots.cells[b])
