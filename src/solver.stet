@@ -77,6 +77,8 @@ pub fn solve(puzzle: Puzzle, limits: Limits) -> Outcome {
   claim if puzzle.droplets.size == 1 { result.answer is :gathered([], _, :shortest) }
   claim before PairTable.new(_, _) { puzzle.droplets.size > 1 }
 
+  if puzzle.droplets.size == 1 { return judge(puzzle, [], limits) }
+
   spots = Spots.new(puzzle)
   if herding.first_pair_apart(spots, herding.moves_worth_trying(spots)) is some((a, b)) {
     return checked_pair(puzzle, spots.cells[a], spots.cells[b])
@@ -105,6 +107,15 @@ pub fn solve(puzzle: Puzzle, limits: Limits) -> Outcome {
   // Without a sequence, the answer will say that any two droplets can meet. Checking that now lets
   // the table be freed before the last search.
   if best is none { check_table(proof_only(puzzle), spots, pairs) }
+  verdict = judge(puzzle, best, limits)
+  Outcome {
+    ..verdict,
+    boards_stepped: first_try.boards_stepped + beams.boards_stepped + verdict.boards_stepped,
+  }
+}
+
+// Has the unpruned search look for a sequence that's shorter than the best so far.
+fn judge(puzzle: Puzzle, best: List<Tilt>?, limits: Limits) -> Outcome {
   report = unpruned.search(puzzle, best?.size, limits.max_bytes)
   answer: Answer = match (report.finding, best) {
     (:shortest(tilts), _) | (:nothing, some(tilts)) => checked_sequence(puzzle, tilts, :shortest)
@@ -114,10 +125,7 @@ pub fn solve(puzzle: Puzzle, limits: Limits) -> Outcome {
     (:out_of_memory(ruled_out), none) => :undecided(ruled_out)
   }
 
-  Outcome {
-    answer,
-    boards_stepped: first_try.boards_stepped + beams.boards_stepped + report.boards_stepped,
-  }
+  Outcome { answer, boards_stepped: report.boards_stepped }
 }
 
 fn check_table(puzzle: ProofOnly<Puzzle>, spots: Spots, pairs: PairTable) {
