@@ -112,9 +112,17 @@ def one_droplet_needs_no_tilts_however_large_the_tray():
     assert gathering_length(rows, run(rows)) == 0
 
 
+def a_blocked_gap_does_not_slow_down_an_open_tray():
+    rows = ["o" * 600] * 600
+    rows[300] = "o" * 300 + ">#" + "o" * 298
+    result = run(rows, timeout=60)
+    assert result.returncode == 0 and " in 3 tilts:" in result.stdout, result
+
+
 the_beam_steps_millions_of_boards_and_shortens_the_sequence()
 one_core_gives_the_same_answer()
 thousands_of_droplets_are_gathered()
 a_pair_is_checked_over_millions_of_placements()
 a_large_table_is_audited_before_the_answer_is_undecided()
 one_droplet_needs_no_tilts_however_large_the_tray()
+a_blocked_gap_does_not_slow_down_an_open_tray()
