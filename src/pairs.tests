@@ -48,6 +48,29 @@ test "the pair that's apart is the model's" (mix: Mix, seed: u64) {
   expect pair_apart(drawing).map(((a, b)) => ((a / 5, a % 5), (b / 5, b % 5))) == expected
 }
 
+type Side = Int where 1 <= it <= 16
+
+test "the pair that's apart is the first that trying every pair finds" (
+  mix: Mix,
+  width: Side,
+  height: Side,
+  seed: u64,
+) {
+  spots = spots_of(samples.random_drawing(mix, width, height, seed))
+  table = PairTable.new(spots)
+  var apart = List<(Spot, Spot)>()
+  for at, a in spots.start {
+    for b in spots.start[at + 1..] {
+      (from_a, from_b) = (spots.landings[a], spots.landings[b])
+      if every way in 0..4 { table.distance(from_a[way], from_b[way]) == cannot_meet } {
+        apart.push((a, b))
+      }
+    }
+  }
+
+  expect table.first_pair_apart(spots) == apart.first()
+}
+
 // Only the true distances have this property.
 fn check_every_pair(spots: Spots, table: PairTable) {
   var all_meet = true

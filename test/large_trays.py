@@ -6,6 +6,7 @@ import re
 import subprocess
 
 MOVES = {"U": ("^", -1, 0), "D": ("v", 1, 0), "L": ("<", 0, -1), "R": (">", 0, 1)}
+CLOCKWISE = str.maketrans("^>v<", ">v<^")
 
 
 def run(rows, *options, **settings):
@@ -119,6 +120,21 @@ def a_blocked_gap_does_not_slow_down_an_open_tray():
     assert result.returncode == 0 and " in 3 tilts:" in result.stdout, result
 
 
+def nor_do_traps_that_catch_droplets_on_any_tilt():
+    inner = ["o" * 598] * 598
+    pockets = ["o" + "^" * 597] + inner
+    pinwheel = [list(row) for row in inner]
+    for at, (arrow, down, right) in zip((100, 200, 300, 400), MOVES.values()):
+        pinwheel[at][at], pinwheel[at + down][at + right] = arrow, "#"
+
+    trays = [["".join(row) for row in pinwheel]]
+    for _ in MOVES:
+        pockets = ["".join(row).translate(CLOCKWISE) for row in zip(*reversed(pockets))]
+        trays.append(pockets)
+    for rows in trays:
+        assert run(rows, timeout=60).returncode == 0
+
+
 the_beam_steps_millions_of_boards_and_shortens_the_sequence()
 one_core_gives_the_same_answer()
 thousands_of_droplets_are_gathered()
@@ -126,3 +142,4 @@ a_pair_is_checked_over_millions_of_placements()
 a_large_table_is_audited_before_the_answer_is_undecided()
 one_droplet_needs_no_tilts_however_large_the_tray()
 a_blocked_gap_does_not_slow_down_an_open_tray()
+nor_do_traps_that_catch_droplets_on_any_tilt()
