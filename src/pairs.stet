@@ -28,6 +28,13 @@ pub type PairTable {
 // Working space for measuring boards.
 pub type Gauge { rows: List<u32>, narrow: List<u8>, wide: List<u16>, few: Box<Few> }
 
+// Where one tilt leaves the puzzle's droplets. The first two lists have an item for each stop.
+type Puddles {
+  droplets: List<List<Spot>>,
+  parted: List<Size>,  // This many droplets can no longer meet those that landed here.
+  wet: List<Spot>,     // These stops have droplets.
+}
+
 pub fn Gauge.new() -> Gauge {
   Gauge {
     rows: [],
@@ -147,14 +154,108 @@ pub fn PairTable.first_pair_apart(self, spots: Spots) -> (Spot, Spot)? {
   if @all_meet { return none }
 
   // A droplet needn't start at a stop, so look one tilt ahead.
+  by_way = List.filled_by(4, way => @puddles(spots, way))
   for at, a in spots.start {
-    for b in spots.start[at + 1..] {
-      (from_a, from_b) = (spots.landings[a], spots.landings[b])
-      if every way in 0..4 { @distance(from_a[way], from_b[way]) == cannot_meet } { return (a, b) }
-    }
+    // An open tray has far more droplets than stops, and too many to try every pair. So only try
+    // those that one tilt parts from this one, and choose the tilt that parts the fewest.
+    parted = List.filled_by(4, way => by_way[way].parted[spots.landings[a][way]])
+    way = parted.find_min_by(count => count) else panic("there are four tilts")
+    if @meets_all(spots, a, way, by_way[way]) { continue }
+    b = spots.start[at + 1..].first_where(later => not @meets_later(spots, a, later))
+      else panic("an earlier pair was missed")
+    return (a, b)
   }
 
   none
+}
+
+fn PairTable.puddles(self, spots: Spots, way: Size) -> Puddles {
+  require way < 4
+  claim result.are_right(self, spots, way)
+
+  var droplets = List.filled(@stop_count(), List<Spot>())
+  for _done, droplet in spots.start {
+    invariant every at in 0.._done { has_landed(droplets, spots, spots.start[at], way) }
+
+    droplets[spots.landings[droplet][way]].push(droplet)
+  }
+
+  stops = List.filled_by(droplets.size, stop => Spot(stop))
+  wet = stops.filter(stop => not droplets[stop].is_empty())
+  prove every stop in 0..droplets.size { droplets[stop].is_empty() or wet.has(stops[stop]) }
+  parted = @count_parted(droplets, wet)
+  prove every a in spots.start, b in spots.start {
+    if parted.get(spots.landings[a][way]) == 0 { @says_meet_later(spots, a, b) }
+  } by {
+    prove wet.has(spots.landings[b][way])
+    prove @says_meet(spots.landings[a][way], spots.landings[b][way])
+  }
+
+  Puddles { droplets, parted, wet }
+}
+
+// `wet` is in ascending order, so this reads the table along its rows.
+fn PairTable.count_parted(self, droplets: [List<Spot>], wet: [Spot]) -> List<Size> {
+  proved require every stop in wet { stop < droplets.size and droplets[stop].size > 0 }
+  claim every a in wet, b in wet { @is_counted(result, a, b) }
+
+  var parted = List<Size>.filled(droplets.size, 0)
+  for at, stop in wet {
+    invariant every i in 0..at, j in 0..i { @is_counted(parted, wet[i], wet[j]) }
+
+    for _done, other in wet[..at] {
+      invariant every i in 0..at, j in 0..i { @is_counted(parted, wet[i], wet[j]) }
+      invariant every j in 0.._done { @is_counted(parted, stop, wet[j]) }
+
+      if @distance(stop, other) != cannot_meet { continue }
+      parted[stop] += droplets[other].size
+      parted[other] += droplets[stop].size
+    }
+  }
+
+  parted
+}
+
+spec fn PairTable.is_counted(self, parted: [Size], a: Spot, b: Spot) -> Bool {
+  @says_meet(a, b) or (parted.get(a) != 0 and parted.get(b) != 0)
+}
+
+spec fn has_landed(droplets: [List<Spot>], spots: Spots, a: Spot, way: Int) -> Bool {
+  require 0 <= way < 4
+
+  spots.landings.get(a) is some(ends) and droplets.get(ends[way]) is some(puddle) and puddle.has(a)
+}
+
+spec fn Puddles.are_right(self, table: PairTable, spots: Spots, way: Int) -> Bool {
+  require 0 <= way < 4
+
+  every a in spots.start {
+    has_landed(@droplets, spots, a, way)
+      and @wet.has(spots.landings[a][way])
+      and if @parted.get(spots.landings[a][way]) == 0 { table.says_meets_all(spots, a) }
+  }
+}
+
+spec fn PairTable.says_meets_all(self, spots: Spots, a: Spot) -> Bool {
+  every b in spots.start { @says_meet_later(spots, a, b) }
+}
+
+fn PairTable.meets_all(self, spots: Spots, a: Spot, way: Size, puddles: Puddles) -> Bool {
+  proved require way < 4, spots.start.has(a), puddles.are_right(self, spots, way)
+  claim if result { @says_meets_all(spots, a) }
+
+  stop = spots.landings[a][way]
+  puddles.parted[stop] == 0 or puddles.wet.all(other => {
+    @distance(stop, other) != cannot_meet
+      or puddles.droplets[other].all(b => @meets_later(spots, a, b))
+  })
+}
+
+inline fn PairTable.meets_later(self, spots: Spots, a: Spot, b: Spot) -> Bool {
+  claim result == @says_meet_later(spots, a, b)
+
+  (from_a, from_b) = (spots.landings[a], spots.landings[b])
+  any way in 0..4 { @distance(from_a[way], from_b[way]) != cannot_meet }
 }
 
 // Looks at every pair of some stops, which are in ascending order.

@@ -127,12 +127,14 @@ def nor_do_traps_that_catch_droplets_on_any_tilt():
     for at, (arrow, down, right) in zip((100, 200, 300, 400), MOVES.values()):
         pinwheel[at][at], pinwheel[at + down][at + right] = arrow, "#"
 
-    trays = [["".join(row) for row in pinwheel]]
+    # Any first tilt puts droplets in a trap, which those on the rim can't get to.
+    result = run(map("".join, pinwheel), timeout=60)
+    assert result.returncode == 1 and "can't all be gathered" in result.stdout, result
+
     for _ in MOVES:
         pockets = ["".join(row).translate(CLOCKWISE) for row in zip(*reversed(pockets))]
-        trays.append(pockets)
-    for rows in trays:
-        assert run(rows, timeout=60).returncode == 0
+        result = run(pockets, timeout=60)
+        assert result.returncode == 0 and " in 2 tilts:" in result.stdout, result
 
 
 the_beam_steps_millions_of_boards_and_shortens_the_sequence()
