@@ -42,3 +42,16 @@ test "each pair counts once, however the bands and the boards are shared out" (
   expect of_crowds(table, boards, Int(band_size) + 1)
     == boards.map(board => plain_spread(table, board))
 }
+
+// Each part stands for up to 2^31 pairs, all as far apart as the table can say.
+test "the squares of a board of any size add up exactly" (parts: List<u32>) {
+  farthest = cannot_meet - 1
+  square = Int(farthest) * farthest
+  var whole = Spread {}, pairs = 0
+  for part in parts {
+    whole.add(Spread { nearest: farthest, farthest, sum_of_squares: square * (part / 2) })
+    pairs += part / 2
+  }
+
+  expect whole.sum_of_squares == i128(pairs) * square
+}
