@@ -3,7 +3,7 @@
 
     slow/longest_rows.py PROGRAM
 
-It takes a few minutes, and 10 GB of memory.
+It takes about ten minutes, and 10 GB of memory.
 """
 import subprocess
 import sys

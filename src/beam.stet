@@ -109,7 +109,7 @@ pub fn Field.new(tray: Tray, spots: Spots, pairs: PairTable) -> Field {
 // some pair on it needs more than `tilts_left` to meet.
 inline fn score(spread: Spread, droplets: Size, tilts_left: Int) -> Int {
   if spread.farthest == cannot_meet or spread.farthest > tilts_left { return useless }
-  if droplets == 1 { 0 } else { spread.sum_of_squares / (droplets - 1) }
+  if droplets == 1 { 0 } else { Int(spread.sum_of_squares / (droplets - 1)) }
 }
 
 // Returns the memory that a beam is charged for each unit of its width, after so many tilts. That's

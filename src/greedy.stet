@@ -23,7 +23,7 @@ pub data Report { finding: Finding, boards_stepped: Int }
 
 // A board's pairs are only measured if that decides which board is next. Until then, its `nearest`
 // is 0, so it comes before the measured boards with as many droplets.
-type Untried { droplets: Int, nearest: Distance = 0, sum_of_squares: Int = 0, number: Int }
+type Untried { droplets: Int, nearest: Distance = 0, sum_of_squares: i128 = 0, number: Int }
 
 const untried_bytes = 4 * 8
 

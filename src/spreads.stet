@@ -23,7 +23,11 @@ pub type Distance = u16
 pub const cannot_meet: Distance = 0xffff
 
 // What some pairs say about a board. If one of them can't meet, the rest means nothing.
-pub data Spread { nearest: Distance = cannot_meet, farthest: Distance = 0, sum_of_squares: Int = 0 }
+pub data Spread {
+  nearest: Distance = cannot_meet,
+  farthest: Distance = 0,
+  sum_of_squares: i128 = 0,
+}
 
 pub fn Spread.add(edit self, other: Spread) {
   @nearest = min(@nearest, other.nearest)
@@ -251,6 +255,6 @@ inline fn add_up<T: Entry + Plain, with_nearest>(edit buffer: [T], count: Size) 
   Spread {
     nearest: if least >= T.most() - 1 { cannot_meet } else { least + 1 },
     farthest: if most == T.most() { cannot_meet } else { most },
-    sum_of_squares: Int(sum),
+    sum_of_squares: sum,
   }
 }
