@@ -137,6 +137,11 @@ def nor_do_traps_that_catch_droplets_on_any_tilt():
         assert result.returncode == 0 and " in 2 tilts:" in result.stdout, result
 
 
+def a_long_sequence_is_found_if_its_boards_fit_in_memory():
+    rows = maze(127)
+    gathering_length(rows, run(rows, "--effort", "0", "--memory", "8"))
+
+
 the_beam_steps_millions_of_boards_and_shortens_the_sequence()
 one_core_gives_the_same_answer()
 thousands_of_droplets_are_gathered()
@@ -145,3 +150,4 @@ a_large_table_is_audited_before_the_answer_is_undecided()
 one_droplet_needs_no_tilts_however_large_the_tray()
 a_blocked_gap_does_not_slow_down_an_open_tray()
 nor_do_traps_that_catch_droplets_on_any_tilt()
+a_long_sequence_is_found_if_its_boards_fit_in_memory()
