@@ -59,3 +59,20 @@ test "a board may only be dropped if it has a pair that can't meet" {
   tree = BoardTree.new(packer.words)
   expect are_the_rest_stranded(tree, [false], packer, PairTable.new(spots)) == expected
 }
+
+test "it only gives up once its droplets would fill the memory, however large the tray" (
+  mix: Mix,
+  seed: u64,
+  margin: u8,
+  room: u8,
+) {
+  samples.each_small_drawing(mix, seed, drawing => {
+    max_bytes = 8 * Int(room)
+    report =
+      report_for(drawing.lines().map(row => "{row}{"#".repeat(margin)}").join("\n"), max_bytes)
+
+    // A board needs 4 bytes for each droplet, and under 80 to remember it and keep it waiting.
+    needed = (1 + report.boards_stepped) * (4 * model.droplets_in(drawing).size + 80)
+    expect report.finding != :out_of_memory or needed > max_bytes
+  })
+}
