@@ -25,4 +25,4 @@
 - If several pairs can never meet, the first in reading order is named.
 - A droplet can come to rest in a gap whose far side is blocked, and then never leaves it. `--show` draws it as `o`.
 - `--effort 0` skips the beam search. More effort usually gives a shorter sequence, but not always.
-- `--memory` and `--effort` are counted by the tray's size and the boards reached (src/measures.stet), and not by the memory or time that's really used. So making a search leaner doesn't change its answer.
+- `--memory` and `--effort` are counted by the tray's size, the boards reached and their droplets (src/measures.stet), and not by the memory or time that's really used. The search for a first sequence is charged at most about 4 bytes for each droplet on a board and 80 for the board, however large the tray is.

@@ -46,6 +46,7 @@ pub fn search(spots: Spots, pairs: PairTable, measures: Measures, max_bytes: Int
   spec (full_size, start) = (packer.full_size(), packer.words)
   var tree = BoardTree.new(packer.words), untried = Heap<Untried>(), boards_stepped = 0
   var parent = List<Spot>(), was_tilted = List<Bool>()
+  var kept_bytes = measures.packed_bytes(spots.start.size)
   untried.push(Untried { droplets: spots.start.size, number: 0 }, is_better)
   while untried.pop(is_better) is some(best) {
     invariant have_children(spots, full_size, tree.all, was_tilted)
@@ -60,7 +61,7 @@ pub fn search(spots: Spots, pairs: PairTable, measures: Measures, max_bytes: Int
       continue
     }
 
-    if tree.size() * measures.board_bytes() + untried.size * untried_bytes > max_bytes {
+    if kept_bytes + untried.size * untried_bytes > max_bytes {
       return Report { finding: :out_of_memory, boards_stepped }
     }
 
@@ -77,8 +78,9 @@ pub fn search(spots: Spots, pairs: PairTable, measures: Measures, max_bytes: Int
       prove is_child(spots, full_size, words, way, packer.words)
       child = Untried { droplets: packer.spots.size, number: tree.size() }
       if not tree.add(packer.words, hash_of(packer.words), best.number, tilt) { continue }
+      kept_bytes += measures.packed_bytes(packer.spots.size)
 
-      // A board that's no use mustn't count toward the memory.
+      // A board that's no use mustn't be charged for a place in the queue.
       if pairs.all_meet {
         untried.push(child, is_better)
       } else if measured(child, packer.spots, pairs, edit gauge) is some(board) {

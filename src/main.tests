@@ -95,7 +95,7 @@ test "a tray can be impossible although every pair can meet" with scenarios {
 // way.
 test "it says when a search reached its limit" with scenarios {
   set_time_limit(120s)
-  long_row = "o{"~".repeat(2500)}o"
+  long_row = "@{"~".repeat(19)}".repeat(125)
   :out_of_memory(ruled_out) = plain.unpruned_search(Puzzle.parse(long_row), none, 1 << 20).finding
     else panic("the plain search finished")
   bound =
@@ -110,7 +110,7 @@ test "it says when a search reached its limit" with scenarios {
     // The beam keeps far less of each board, so it gets there.
     gathered = run_command("--memory 1 --effort 1", input: long_row)
     expect gathered.exit_code == 0
-    expect gathered.stdout.lines()[1].size == 2501
+    expect gathered.stdout.lines()[1].size == 2480
     expect gathered.stdout.lines()[2] == "A shorter one may exist. {bound}"
   })
 }

@@ -1,5 +1,5 @@
 // What the searches count, and the order in which they take boards. Both decide which answer is
-// printed, so they go by the tray's size alone, and not by how a board is really kept or tilted.
+// printed, so they go by the numbers of cells and droplets, and not by the memory that's in use.
 import ./tray { Tray }
 
 const batch_words = 256
@@ -17,8 +17,13 @@ pub fn Measures.new(tray: Tray) -> Measures {
   Measures { words, batch_size: batch_words.ceil_div(words) }
 }
 
-// The memory that a search is charged for each board that it has reached.
+// The memory that the unpruned search is charged for each board that it has reached.
 pub fn Measures.board_bytes(self) -> Size { 8 * @words + overhead_bytes }
+
+// The greedy search keeps a board as a list, with two droplets in a word, if that's shorter.
+pub fn Measures.packed_bytes(self, droplets: Size) -> Size {
+  8 * min(@words, droplets.ceil_div(2)) + overhead_bytes
+}
 
 // The children of `count` parents are taken a batch of parents at a time, and a tilt at a time
 // within that. This returns the position of one.

@@ -129,7 +129,8 @@ pub fn greedy_search(puzzle: Puzzle, max_bytes: Int) -> greedy.Report {
       return greedy.Report { finding: :sequence(parent.tilts), boards_stepped }
     }
 
-    if seen.size * board_bytes(puzzle) + 32 * untried.size > max_bytes {
+    kept_bytes = seen.map(board => 8 * min(words_of(puzzle), (board.size + 1) / 2) + 40).sum()
+    if kept_bytes + 32 * untried.size > max_bytes {
       return greedy.Report { finding: :out_of_memory, boards_stepped }
     }
 
