@@ -186,9 +186,6 @@ fn PairTable.puddles(self, spots: Spots, way: Size) -> Puddles {
   parted = @count_parted(droplets, wet)
   prove every a in spots.start, b in spots.start {
     if parted.get(spots.landings[a][way]) == 0 { @says_meet_later(spots, a, b) }
-  } by {
-    prove wet.has(spots.landings[b][way])
-    prove @says_meet(spots.landings[a][way], spots.landings[b][way])
   }
 
   Puddles { droplets, parted, wet }
@@ -201,11 +198,8 @@ fn PairTable.count_parted(self, droplets: [List<Spot>], wet: [Spot]) -> List<Siz
 
   var parted = List<Size>.filled(droplets.size, 0)
   for at, stop in wet {
-    invariant every i in 0..at, j in 0..i { @is_counted(parted, wet[i], wet[j]) }
-
-    for _done, other in wet[..at] {
+    for other in wet[..at] {
       invariant every i in 0..at, j in 0..i { @is_counted(parted, wet[i], wet[j]) }
-      invariant every j in 0.._done { @is_counted(parted, stop, wet[j]) }
 
       if @distance(stop, other) != cannot_meet { continue }
       parted[stop] += droplets[other].size
