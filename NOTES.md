@@ -5,6 +5,7 @@
 - **Does a sticky patch hold a droplet for good?** Taken as no: it stops a droplet that slides onto it, and the next tilt moves that droplet on.
 - **Can a one-way gap be crossed sideways?** Taken as no: it's a gap in a wall, so a droplet enters and leaves it only along its arrow.
 - **May the "unpruned search" skip boards that are provably useless?** Taken as no: it skips only boards that it has already seen. So a long sequence may be the shortest without being called so.
+- **Must the table of pairs always come first?** Taken as yes, for two or more droplets that aren't plainly apart. So even two neighbors on 1,000 by 1,000 patches run out of memory, whatever `--memory` says. The alternative is to skip a table that's larger than `--memory` and search without it, which would answer those, but leave some large trays undecided that get a sequence today.
 
 ## Rules that must always hold
 1. A tilt never raises the number of droplets, and never loses one.
@@ -15,6 +16,7 @@
 6. A tilt of the bitboard moves every droplet just as sliding them one at a time would.
 7. If any two droplets are said to be able to meet, each pair has a sequence that brings it together.
 8. A droplet slides straight ahead, to the first place where README.md's table of symbols says that it stops.
+9. The command never exits with an answer's code if that answer couldn't be written.
 
 ## Other rules
 - The same tray and options give the same answer on every run, with any number of cores.

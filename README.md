@@ -74,7 +74,9 @@ These trays have a droplet on every open cell. They were run at the default sett
 
 `slow/batch.py tmp/main` times these and 30 more, and checks that no answer has changed.
 
-The table of pairs comes on top of `--memory`. If droplets can rest on n cells it takes up to n² bytes, or about half that for an open tray, so a tray with 200,000 such cells is too much for most machines.
+The table of pairs comes on top of `--memory`. If droplets can rest on n cells it takes up to n² bytes, or about half that for an open tray, so a tray with 200,000 such cells is too much for most machines. That holds even for two droplets, though not for one.
+
+Two kinds of full tray are much slower than those above. If it's nearly all patches and has traps, the greedy search measures every pair after each tilt, which takes 17 s at 150 by 150. And a sequence is replayed a cell at a time, which takes 7 s for one open row of 80,000 cells.
 
 ## What's proved, and what's tested
 
@@ -99,4 +101,4 @@ The claims about the answers are on `solve` in src/solver.stet, and the longer p
 - That the searches find a sequence when there's room, and give up only at `--memory` or `--effort`. The proofs would allow "undecided" for any tray whose pairs can all meet.
 - The distances in the table of pairs, and the beam, with its own way of tilting a board that's mostly empty. A slip there could only give a longer sequence, a less decided answer or a panic.
 
-The searches and the table are compared with plain versions on generated trays. test/large_trays.py replays the built program's answers on mazes of up to 127 by 127, and test/same_answers.sh compares them with those of the first, untuned version.
+The searches and the table are compared with plain versions on generated trays. test/large_trays.py replays the built program's answers on mazes of up to 127 by 127, and test/same_answers.sh compares them with those of the first, untuned version. `slow/longest_rows.py tmp/main` tries distances too long for the table, in ten minutes and 10 GB.
