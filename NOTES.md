@@ -1,11 +1,7 @@
 # Notes
 
 ## Open questions about the spec
-- **It names two answers, and there are four.** Every pair may be able to meet while the whole set can't, because merging one pair strands another droplet. The command says so when a complete search shows it. That question is PSPACE-complete for automata in general, so if the searches reach their limits first, it says that it's undecided, with an exit code of its own.
-- **Does a sticky patch hold a droplet for good?** Taken as no: it stops a droplet that slides onto it, and the next tilt moves that droplet on.
-- **Can a one-way gap be crossed sideways?** Taken as no: it's a gap in a wall, so a droplet enters and leaves it only along its arrow.
-- **May the "unpruned search" skip boards that are provably useless?** Taken as no: it skips only boards that it has already seen. So a long sequence may be the shortest without being called so.
-- **Must the table of pairs always come first?** Taken as yes, for two or more droplets that aren't plainly apart. So even two neighbors on 1,000 by 1,000 patches run out of memory, whatever `--memory` says. The alternative is to skip a table that's larger than `--memory` and search without it, which would answer those, but leave some large trays undecided that get a sequence today.
+None.
 
 ## Rules that must always hold
 1. A tilt never raises the number of droplets, and never loses one.
@@ -17,8 +13,15 @@
 7. If any two droplets are said to be able to meet, each pair has a sequence that brings it together.
 8. A droplet slides straight ahead, to the first place where README.md's table of symbols says that it stops.
 9. The command never exits with an answer's code if that answer couldn't be written.
+10. A repair's sequence gathers every droplet on the printed drawing, with the same options, and that drawing differs from the designer's only by the listed patches.
+11. If any one added patch is taken away, the drawing gets no sequence with the same options.
+12. "No patches can help" is said only if no choice of patches lets those two droplets meet.
 
 ## Other rules
+- There are four answers: a sequence, a pair that can never meet, a tray that's impossible although every pair can meet, and undecided.
+- A patch holds a droplet only until the next tilt, and a gap is never crossed sideways.
+- The unpruned search skips only boards that it has already seen. So a long sequence may be the shortest without being called so.
+- The table of pairs comes first, for two or more droplets that aren't plainly apart, and `--memory` doesn't cover it. README.md gives its limit.
 - The same tray and options give the same answer on every run, with any number of cores.
 - A tray with no droplets is bad input. One with a single droplet is gathered in 0 tilts, and its sequence is an empty line.
 - A sequence is always the second line of the output, with nothing else on it.
@@ -28,3 +31,8 @@
 - A droplet can come to rest in a gap whose far side is blocked, and then never leaves it. `--show` draws it as `o`.
 - `--effort 0` skips the beam search. More effort usually gives a shorter sequence, but not always.
 - `--memory` and `--effort` are counted by the tray's size, the boards reached and their droplets (src/measures.stet), and not by the memory or time that's really used. The search for a first sequence is charged at most about 4 bytes for each droplet on a board and 80 for the board, however large the tray is.
+- `--repair` acts only on a tray that can't be gathered, in either wording. It only turns floor into patches, and keeps them few, though not always the fewest.
+- A repair exits with 4. Its first three lines are what the printed drawing gets with the same options, but for ", after adding …". The drawing leaves out the droplets that `--fill` added.
+- "No patches can help" names the first pair in reading order with no cell that both could step to. It comes after the usual answer, as "No repair was found" does, and both exit with 1.
+- On a tray without gaps, `--repair` gives up only at `--memory` or `--effort`. On one of up to 16 by 16, it finds a repair whenever a single patch would do.
+- `--memory` and `--effort` apply to each tray that `--repair` tries, and `--stats` counts the boards of them all.
