@@ -3,6 +3,7 @@
 // Reads the drawing of a tray, and prints tilts that gather its droplets, or why there are none.
 import cli
 import io
+import ./repair
 import ./solver { Answer, Limits }
 import ./tray { Puzzle }
 import ./wording
@@ -31,6 +32,7 @@ data Options {
   fill: Bool,               // start with a droplet on every floor cell and sticky patch
   effort: Effort = 10,      // how hard the beam search tries; its time grows in proportion
   memory: Mebibytes = 512,  // the MiB of boards that a search may keep
+  repair: Bool,             // if it can't be gathered, say where to add sticky patches
   show: Bool,               // draw the tray after each tilt
   stats: Bool,              // say how many boards were stepped, on standard error
 }
@@ -68,6 +70,10 @@ fn main() -> u8 {
   limits = Limits { max_work: options.effort * work_per_effort, max_bytes: options.memory << 20 }
   outcome = solver.solve(puzzle, limits)
   Console.print(wording.describe(puzzle, outcome.answer))
+  if options.repair and outcome.answer.is_impossible() {
+    Console.print(wording.describe_remedy(puzzle.tray, repair.search(puzzle)))
+  }
+
   if options.show and outcome.answer is :gathered(tilts, _, _) {
     wording.each_frame(puzzle, tilts, frame => Console.print(frame))
   }

@@ -107,6 +107,8 @@ test "it says when a search reached its limit" with scenarios {
       stdout: "Undecided: any two droplets can meet, but no sequence was found that gathers them all.\n{bound}\n",
     }
 
+    expect run_command("--memory 1 --effort 0 --repair", input: long_row) == undecided
+
     // The beam keeps far less of each board, so it gets there.
     gathered = run_command("--memory 1 --effort 1", input: long_row)
     expect gathered.exit_code == 0
@@ -126,5 +128,46 @@ test "bad input is refused" with scenarios {
       == refusal("row 1, column 2: expected one of # . o ~ @ ^ v < >")
     expect run_command("", input: "..")
       == refusal("there are no droplets: draw some as o, or use --fill")
+  })
+}
+
+test "--repair leaves a tray that can be gathered alone" with scenarios {
+  with_tool(() => {
+    expect run_command("chute --repair") == CommandResult { stdout: chute_answer }
+    expect run_command("chute --repair --show --stats") == run_command("chute --show --stats")
+  })
+}
+
+test "--repair names the first two droplets that no patches can help" with scenarios {
+  walled = """
+    The droplets at row 1, column 2 and row 3, column 1 can never meet.
+    Checked every placement that they can reach (6 in all).
+    No patches can help: walls or gaps part the droplets at row 1, column 2 and row 4, column 5.
+
+    """
+  gapped = """
+    The droplets at row 1, column 1 and row 1, column 5 can never meet.
+    Checked every placement that they can reach (1 in all).
+    No patches can help: walls or gaps part the droplets at row 1, column 1 and row 1, column 5.
+
+    """
+  with_tool(() => {
+    expect run_command("--repair", input: ".o.##\n#.###\no..##\n#.##o\n")
+      == CommandResult { exit_code: 1, stdout: walled }
+    expect run_command("--repair", input: "o<o>o\n")
+      == CommandResult { exit_code: 1, stdout: gapped }
+  })
+}
+
+test "--repair says when it found nothing" with scenarios {
+  stdout = """
+    The droplets at row 1, column 2 and row 1, column 6 can never meet.
+    Checked every placement that they can reach (3 in all).
+    No repair was found, but one may exist.
+
+    """
+  with_tool(() => {
+    expect run_command(each("--repair", "--repair --show"), input: "<o>.<o>\n")
+      == CommandResult { exit_code: 1, stdout }
   })
 }

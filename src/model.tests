@@ -110,3 +110,30 @@ pub fn count_placements(drawing: Str, first: Place, second: Place) -> Int {
 
   seen.size
 }
+
+// On a tray that's all patches, a tilt is one step.
+fn walk_from(drawing: Str, start: Place) -> Set<Place> {
+  sticky = drawing.replace(".", "~").replace("o", "@")
+  var seen = Set.of([start]), waiting: List<Place> = [start]
+  rows = sticky.lines()
+  while waiting.pop() is some(place) {
+    for arrow in arrows.bytes {
+      next = roll(rows, place, arrow)
+      if seen.add(next) { waiting.push(next) }
+    }
+  }
+
+  seen
+}
+
+pub fn first_pair_parted(drawing: Str) -> (Place, Place)? {
+  droplets = droplets_in(drawing)
+  walks = droplets.map(place => walk_from(drawing, place))
+  for first in 0..droplets.size {
+    for second in first + 1..droplets.size {
+      if not walks[first].has_any(walks[second]) { return (droplets[first], droplets[second]) }
+    }
+  }
+
+  none
+}

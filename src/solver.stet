@@ -29,6 +29,8 @@ pub type Answer =
   | no_sequence  // Any two droplets can meet, but a complete search shows that all of them can't.
   | undecided(ruled_out: Size)
 
+pub fn Answer.is_impossible(self) -> Bool { self is :pair_apart(_, _, _) | :no_sequence }
+
 pub data Outcome { answer: Answer, boards_stepped: Int }
 
 pub fn solve(puzzle: Puzzle, limits: Limits) -> Outcome {

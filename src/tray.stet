@@ -90,6 +90,13 @@ pub fn Puzzle.fill(edit self) {
   }
 }
 
+// The two trays are the same, except that some of the other's floor may be patches here.
+pub spec fn Tray.adds_only_patches_to(self, other: Tray) -> Bool {
+  @width == other.width and @tiles.size == other.tiles.size and every cell in 0..@tiles.size {
+    @tiles[cell] == other.tiles[cell] or (other.tiles[cell] is :floor and @tiles[cell] is :sticky)
+  }
+}
+
 pub fn Tray.draw(self, droplets: Set<Cell>) -> Text {
   var drawing = ""
   for cell, tile in @tiles {

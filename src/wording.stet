@@ -1,4 +1,5 @@
 // Puts an answer into words.
+import ./repair { Remedy }
 import ./rules
 import ./solver { Answer, Standing }
 import ./tray { Cell, Puzzle, Tilt, Tray }
@@ -24,6 +25,14 @@ pub fn describe(puzzle: Puzzle, answer: Answer) -> Text {
       Undecided: any two droplets can meet, but no sequence was found that gathers them all.
       {describe_bound(ruled_out)}
       """
+  }
+}
+
+// This follows the answer that the tray can't be gathered.
+pub fn describe_remedy(tray: Tray, remedy: Remedy) -> Text {
+  match remedy {
+    :parted(first, second) => "No patches can help: walls or gaps part the droplets at {place(tray, first)} and {place(tray, second)}."
+    :not_found => "No repair was found, but one may exist."
   }
 }
 

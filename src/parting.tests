@@ -1,0 +1,34 @@
+import ./model
+import ./samples { Mix }
+
+fn check_against_model(drawing: Str) {
+  width = drawing.lines()[0].size
+  found = first_pair_parted(Puzzle.parse(drawing))
+  expect found.map(((a, b)) => ((a / width, a % width), (b / width, b % width)))
+    == model.first_pair_parted(drawing)
+}
+
+test "the pair is the model's" (mix: Mix, seed: u64) {
+  samples.each_small_drawing(mix, seed, drawing => check_against_model(drawing))
+}
+
+test "the pair is the model's in a tray that's full of gaps" (seed: u64) {
+  samples.each_small_drawing(:sticky, seed, drawing => {
+    check_against_model(drawing.replace("~", ">").replace("#", "^").replace("@", "<"))
+  })
+}
+
+test "a droplet that can join either of two others isn't parted from them" {
+  expect first_pair_parted(Puzzle.parse("o<o>o")) == (0, 4)
+  expect first_pair_parted(Puzzle.parse("##o##\no<.>o")) == (5, 9)
+  expect first_pair_parted(Puzzle.parse("o>.<o")) is none
+}
+
+test "the check refuses regions that leak, overlap or miss their droplet" {
+  tray = Puzzle.parse("o.#o").tray
+  (left, right) = ([true, true, false, false], [false, false, false, true])
+  expect are_parted(tray, 0, 3, left, right)
+  expect not are_parted(tray, 0, 3, [true, false, false, false], right)
+  expect not are_parted(tray, 0, 1, left, left)
+  expect not are_parted(tray, 0, 1, left, right)
+}
