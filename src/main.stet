@@ -3,12 +3,13 @@
 // Reads the drawing of a tray, and prints tilts that gather its droplets, or why there are none.
 import cli
 import io
-import ./repair
+import ./repair { Remedy }
 import ./solver { Answer, Limits }
-import ./tray { Puzzle }
+import ./tray { Cell, Puzzle }
 import ./wording
 
 const exit_bad_input: u8 = 2
+const exit_repaired: u8 = 4
 const exit_lost_output: u8 = 101
 
 table exit_code(answer: Answer) -> u8 {
@@ -39,52 +40,108 @@ data Options {
 
 Options is cli.Cli { file as "FILE", memory as "--memory MIB" }
 
-fn read_puzzle(options: Options) -> Puzzle {
+// `drawn` has the puzzle's droplets, without those that --fill added.
+data Input { puzzle: Puzzle, drawn: Set<Cell> }
+
+fn read_input(options: Options) -> Input {
   drawing = io.reader_or_stdin(options.file?.path()).read_all()
   var puzzle = Puzzle.parse(drawing.utf8_lossy())
+  drawn = copy puzzle.droplets
   if options.fill { puzzle.fill() }
-  puzzle
+  Input { puzzle, drawn }
+}
+
+fn print_answer(input: Input, answer: Answer, remedy: Remedy?, shows_frames: Bool) {
+  if remedy is some(:repaired(found)) {
+    Console.print(wording.describe_repair(found, input.drawn))
+    if shows_frames {
+      wording.each_frame(found.puzzle, found.tilts, frame => Console.print(frame))
+    }
+
+    return
+  }
+
+  Console.print(wording.describe(input.puzzle, answer))
+  if shows_frames and answer is :gathered(tilts, _, _) {
+    wording.each_frame(input.puzzle, tilts, frame => Console.print(frame))
+  }
+
+  if remedy is some(:parted(first, second)) {
+    Console.print(wording.describe_parted(input.puzzle.tray, first, second))
+  } else if remedy is some(:not_found) {
+    Console.print(wording.no_repair_found)
+  }
 }
 
 fn main() -> u8 {
   // What's put into words is the solver's answer to the puzzle that was read.
   claim before wording.describe(shown, answer) {
-    (any read_puzzle(_) returned drawn { identical(drawn, shown) })
+    (any read_input(_) returned input { identical(input.puzzle, shown) })
       and any solver.solve(solved, _) returned run {
         identical(solved, shown) and run.answer == answer
       }
   }
 
+  // Only the puzzle that was read is repaired, with the same limits, and only if it's impossible.
+  claim before repair.search(broken, given) {
+    (any read_input(asked) returned input { asked.repair and identical(input.puzzle, broken) })
+      and any solver.solve(solved, used) returned run {
+        identical(solved, broken)
+          and used == given
+          and run.answer is :pair_apart(_, _, _) | :no_sequence
+      }
+  }
+
+  // What's put into words about patches is what that search returned.
+  claim before wording.describe_repair(shown, drawn) {
+    (any read_input(_) returned input { identical(input.drawn, drawn) })
+      and any repair.search(_, _) returned run {
+        run.remedy is :repaired(found) and identical(found, shown)
+      }
+  }
+
+  claim before wording.describe_parted(_, first, second) {
+    any repair.search(_, _) returned run {
+      run.remedy is :parted(a, b) and a == first and b == second
+    }
+  }
+
   // It exits with an answer's code just when all that it printed has been written.
   claim before Console.print(_) { Stdout.flush never called }
-  claim every solver.solve(_, _) returned run {
-    result == if Stdout.flush returned :done { exit_code(run.answer) } else { exit_lost_output }
+  claim if repair.search never called {
+    every solver.solve(_, _) returned run {
+      result == if Stdout.flush returned :done { exit_code(run.answer) } else { exit_lost_output }
+    }
+  }
+
+  claim every repair.search(_, _) returned run {
+    code = if run.remedy is :repaired(_) { exit_repaired } else { 1 }
+    result == if Stdout.flush returned :done { code } else { exit_lost_output }
   }
 
   options = cli.read<Options>("tilt") catch e { return cli.report(e) }
-  puzzle = read_puzzle(options) catch e { return io.report(exit_bad_input, "tilt: {e}") }
-  if puzzle.droplets.is_empty() {
+  input = read_input(options) catch e { return io.report(exit_bad_input, "tilt: {e}") }
+  if input.puzzle.droplets.is_empty() {
     return io.report(exit_bad_input, "tilt: there are no droplets: draw some as o, or use --fill")
   }
 
   limits = Limits { max_work: options.effort * work_per_effort, max_bytes: options.memory << 20 }
-  outcome = solver.solve(puzzle, limits)
-  Console.print(wording.describe(puzzle, outcome.answer))
+  outcome = solver.solve(input.puzzle, limits)
+  var remedy: Remedy? = none, boards_stepped = outcome.boards_stepped
   if options.repair and outcome.answer.is_impossible() {
-    Console.print(wording.describe_remedy(puzzle.tray, repair.search(puzzle)))
+    report = repair.search(input.puzzle, limits)
+    boards_stepped += report.boards_stepped
+    remedy = report.remedy
   }
 
-  if options.show and outcome.answer is :gathered(tilts, _, _) {
-    wording.each_frame(puzzle, tilts, frame => Console.print(frame))
-  }
-
+  print_answer(input, outcome.answer, remedy, options.show)
   if options.stats {
-    io.print_error("{outcome.boards_stepped.with_commas()} boards were stepped.")
+    io.print_error("{boards_stepped.with_commas()} boards were stepped.")
   }
 
   if Stdout.flush() is not :done {
     return io.report(exit_lost_output, "tilt: couldn't write the answer")
   }
 
-  exit_code(outcome.answer)
+  if remedy is some(:repaired(_)) { exit_repaired } else { exit_code(outcome.answer) }
 }

@@ -171,3 +171,91 @@ test "--repair says when it found nothing" with scenarios {
       == CommandResult { exit_code: 1, stdout }
   })
 }
+
+test "--repair says where to add a patch" with scenarios {
+  stdout = """
+    Gathered 2 droplets at row 3, column 1 in 2 tilts, after adding 1 patch:
+    DL
+    This is a shortest sequence, as an unpruned search confirmed.
+    Add a patch at row 3, column 2.
+
+    .o.
+    #.#
+    o~.
+    #.#
+
+    """
+  with_tool(() => {
+    expect run_command("--repair", input: ".o.\n#.#\no..\n#.#\n")
+      == CommandResult { exit_code: 4, stdout }
+  })
+}
+
+test "a repaired drawing leaves out the droplets that --fill added" with scenarios {
+  stdout = """
+    Gathered 11 droplets at row 4, column 3 in 6 tilts, after adding 1 patch:
+    ULDLRD
+    This is a shortest sequence, as an unpruned search confirmed.
+    Add a patch at row 2, column 3.
+
+    ##o#
+    #o~.
+    .#.#
+    oo~.
+    #.##
+
+    """
+  with_tool(() => {
+    expect run_command("--repair --fill", input: "##o#\n#o..\n.#.#\noo~.\n#.##\n")
+      == CommandResult { exit_code: 4, stdout }
+  })
+}
+
+test "--show draws the repaired tray's frames" with scenarios {
+  stdout = """
+    Gathered 5 droplets at row 3, column 4 in 4 tilts, after adding 1 patch:
+    LRDR
+    This is a shortest sequence, as an unpruned search confirmed.
+    Add a patch at row 1, column 2.
+
+    ~@.<
+    ^o#o
+    o@>.
+    v#>#
+
+    Start: 5 droplets
+    ~@.<
+    ^o#o
+    o@>.
+    v#>#
+
+    Tilt 1, left: 4 droplets
+    @~.<
+    ^o#o
+    o~>.
+    v#>#
+
+    Tilt 2, right: 4 droplets
+    ~@.<
+    ^o#o
+    .@>.
+    v#>#
+
+    Tilt 3, down: 2 droplets
+    ~~.<
+    ^.#.
+    .@>o
+    v#>#
+
+    Tilt 4, right: 1 droplet
+    ~~.<
+    ^.#.
+    .~>o
+    v#>#
+
+    """
+  with_tool(() => {
+    expect run_command("--repair --show", input: "~o.<\n^o#o\no@>.\nv#>#\n")
+      == CommandResult { exit_code: 4, stdout }
+  })
+}

@@ -137,3 +137,22 @@ pub fn first_pair_parted(drawing: Str) -> (Place, Place)? {
 
   none
 }
+
+pub fn floor_in(drawing: Str) -> List<Place> {
+  droplets_in(drawing.replace("@", "~").replace(".", "o"))
+}
+
+pub fn patched(drawing: Str, places: [Place]) -> Text {
+  var rows = drawing.lines().map(line => "{line}")
+  for (row, column) in places {
+    patch = match rows[row][column] {
+      '.' => "~"
+      'o' => "@"
+      else => panic("only floor can be patched")
+    }
+
+    rows[row] = "{rows[row][..column]}{patch}{rows[row][column + 1..]}"
+  }
+
+  rows.join("\n")
+}

@@ -1,18 +1,83 @@
-// Looks for sticky patches that let a tray be gathered.
+// Looks for sticky patches that let a tray be gathered. The search only proposes: patches become a
+// repair once the solver has gathered the tray with all of them, and failed to without each.
 import ./parting { no_patches_help }
-import ./tray { Cell, Puzzle }
+import ./patching
+import ./rules { gathers_at }
+import ./solver { Limits, Standing }
+import ./tray { Cell, Puzzle, Tilt }
+import ./trials { Trials }
+
+// The patches in reading order, the puzzle that has them, and its answer.
+pub data Repair {
+  patches: List<Cell>,
+  puzzle: Puzzle,
+  tilts: List<Tilt>,
+  end: Cell,
+  standing: Standing,
+}
 
 pub type Remedy =
+  | repaired(Repair)
   | parted(first: Cell, second: Cell)  // No patches can bring these two droplets together.
   | not_found
 
-pub fn search(puzzle: Puzzle) -> Remedy {
-  claim if result is :parted(first, second) {
+pub data Report { remedy: Remedy, boards_stepped: Int }
+
+// This is for a puzzle that can't be gathered as it is.
+pub fn search(puzzle: Puzzle, limits: Limits) -> Report {
+  require not puzzle.droplets.is_empty()
+
+  // The repaired puzzle differs only by the patches, and its answer is the solver's.
+  claim if result.remedy is :repaired(repair) {
+    repair.puzzle.differs_by(puzzle, repair.patches)
+      and gathers_at(repair.puzzle, repair.tilts, repair.end)
+      and solver.solve(repair.puzzle, limits).answer
+        == :gathered(repair.tilts, repair.end, repair.standing)
+  }
+
+  claim if result.remedy is :repaired(repair) {
+    every at in 0..repair.patches.size {
+      solver.solve(puzzle.with_patches(without(repair.patches, at)), limits).answer
+        is not :gathered(_, _, _)
+    }
+  }
+
+  claim if result.remedy is :parted(first, second) {
     puzzle.droplets.has(first)
       and puzzle.droplets.has(second)
       and no_patches_help(puzzle.tray, first, second)
   }
 
-  if parting.first_pair_parted(puzzle) is some((first, second)) { return :parted(first, second) }
-  :not_found
+  if parting.first_pair_parted(puzzle) is some((first, second)) {
+    return Report { remedy: :parted(first, second), boards_stepped: 0 }
+  }
+
+  var trials = Trials.new(puzzle, limits)
+  proposed = patching.propose(edit trials)
+    else return Report { remedy: :not_found, boards_stepped: trials.boards_stepped }
+  patches = only_needed(edit trials, proposed.sorted())
+  :gathered(tilts, end, standing) = trials.solve(patches) else panic("a repair has no sequence")
+  repair = Repair { puzzle: puzzle.with_patches(patches), patches, tilts, end, standing }
+  Report { remedy: :repaired(repair), boards_stepped: trials.boards_stepped }
+}
+
+// A patch can be in the way, so dropping one may make another needless. This goes round again until
+// it drops none.
+fn only_needed(edit trials: Trials, take proposed: List<Cell>) -> List<Cell> {
+  var patches = proposed
+  loop {
+    count = patches.size
+    for at in reverse 0..count {
+      rest = without(patches, at)
+      if trials.solve(rest) is :gathered(_, _, _) { patches = rest }
+    }
+
+    if patches.size == count { return patches }
+  }
+}
+
+fn without(patches: [Cell], at: Size) -> List<Cell> {
+  claim result == patches[..at] + patches[at + 1..]
+
+  patches[..at] + patches[at + 1..]
 }

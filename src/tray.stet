@@ -90,6 +90,29 @@ pub fn Puzzle.fill(edit self) {
   }
 }
 
+pub fn Puzzle.with_patches(self, patches: [Cell]) -> Puzzle {
+  claim result.differs_by(self, patches)
+
+  var tiles = copy @tray.tiles
+  for cell in patches {
+    if tiles[cell] != :floor { panic("a patch isn't on floor") }
+    tiles[cell] = :sticky
+  }
+
+  Puzzle { tray: Tray { width: @tray.width, tiles }, droplets: @droplets }
+}
+
+// The two puzzles are the same, except that these cells of the other's floor are patches here.
+pub spec fn Puzzle.differs_by(self, other: Puzzle, patches: [Cell]) -> Bool {
+  identical(@droplets, other.droplets)
+    and @tray.width == other.tray.width
+    and @tray.tiles.size == other.tray.tiles.size
+    and (every cell in patches { other.tray.tiles.get(cell) == :floor })
+    and every cell in 0..@tray.tiles.size {
+      @tray.tiles[cell] == if patches.has(cell) { :sticky } else { other.tray.tiles[cell] }
+    }
+}
+
 // The two trays are the same, except that some of the other's floor may be patches here.
 pub spec fn Tray.adds_only_patches_to(self, other: Tray) -> Bool {
   @width == other.width and @tiles.size == other.tiles.size and every cell in 0..@tiles.size {

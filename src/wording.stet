@@ -1,18 +1,13 @@
 // Puts an answer into words.
-import ./repair { Remedy }
+import ./repair { Repair }
 import ./rules
 import ./solver { Answer, Standing }
 import ./tray { Cell, Puzzle, Tilt, Tray }
 
 // A sequence always has the second line to itself, so that a script can pick it out.
 pub fn describe(puzzle: Puzzle, answer: Answer) -> Text {
-  droplets = count_droplets(puzzle.droplets.size)
   match answer {
-    :gathered(tilts, end, standing) => """
-      Gathered {droplets} at {place(puzzle.tray, end)} in {count_tilts(tilts.size)}:
-      {tilts.map(tilt => tilt.letter).join("")}
-      {describe_standing(standing)}
-      """
+    :gathered(tilts, end, standing) => describe_sequence(puzzle, tilts, end, standing)
     :pair_apart(first, second, placements) => """
       The droplets at {place(puzzle.tray, first)} and {place(puzzle.tray, second)} can never meet.
       Checked every placement that they can reach ({placements.with_commas()} in all).
@@ -28,12 +23,39 @@ pub fn describe(puzzle: Puzzle, answer: Answer) -> Text {
   }
 }
 
-// This follows the answer that the tray can't be gathered.
-pub fn describe_remedy(tray: Tray, remedy: Remedy) -> Text {
-  match remedy {
-    :parted(first, second) => "No patches can help: walls or gaps part the droplets at {place(tray, first)} and {place(tray, second)}."
-    :not_found => "No repair was found, but one may exist."
-  }
+// `drawn` has the droplets of the designer's own drawing.
+pub fn describe_repair(repair: Repair, drawn: Set<Cell>) -> Text {
+  tray = repair.puzzle.tray
+  aside = ", after adding {repair.patches.size.with_noun("patch", "patches")}"
+  """
+    {describe_sequence(repair.puzzle, repair.tilts, repair.end, repair.standing, aside)}
+    {repair.patches.map(cell => "Add a patch at {place(tray, cell)}.").join("\n")}
+
+    {tray.draw(drawn).trim_end()}
+    """
+}
+
+// This line or the next follows the answer that a tray can't be gathered.
+pub fn describe_parted(tray: Tray, first: Cell, second: Cell) -> Text {
+  places = "{place(tray, first)} and {place(tray, second)}"
+  "No patches can help: walls or gaps part the droplets at {places}."
+}
+
+pub const no_repair_found = "No repair was found, but one may exist."
+
+fn describe_sequence(
+  puzzle: Puzzle,
+  tilts: [Tilt],
+  end: Cell,
+  standing: Standing,
+  aside: Str = "",
+) -> Text {
+  droplets = count_droplets(puzzle.droplets.size)
+  """
+    Gathered {droplets} at {place(puzzle.tray, end)} in {count_tilts(tilts.size)}{aside}:
+    {tilts.map(tilt => tilt.letter).join("")}
+    {describe_standing(standing)}
+    """
 }
 
 fn describe_standing(standing: Standing) -> Text {

@@ -1,0 +1,68 @@
+import ./model
+import ./samples { Mix }
+
+const roomy = Limits { max_work: 1_000_000, max_bytes: 1 << 30 }
+
+fn can_gather(drawing: Str) -> Bool {
+  model.first_pair_apart(drawing) is none
+    and model.search(drawing, model.droplets_in(drawing)).shortest is not none
+}
+
+fn gets_sequence(drawing: Str, limits: Limits) -> Bool {
+  solver.solve(Puzzle.parse(drawing), limits).answer is :gathered(_, _, _)
+}
+
+// Checks all that a remedy says against the model. `works` says if a drawing gets a sequence.
+fn check_remedy(drawing: Str, limits: Limits, works: fn(Str) -> Bool) {
+  puzzle = Puzzle.parse(drawing)
+  if not solver.solve(puzzle, limits).answer.is_impossible() { return }
+  width = puzzle.tray.width
+  match search(puzzle, limits).remedy {
+    :repaired(repair) => {
+      places = repair.patches.map(cell => (cell / width, cell % width))
+      repaired = model.patched(drawing, places)
+      expect places.is_sorted() and not places.is_empty()
+      expect repair.puzzle.tray.draw(repair.puzzle.droplets).trim_end() == repaired
+      expect model.played(repaired, repair.tilts.map(tilt => tilt.letter).join(""))
+        == [(repair.end / width, repair.end % width)]
+      for place in places {
+        expect not works(model.patched(drawing, places.filter(other => other != place)))
+      }
+    }
+    :parted(a, b) =>
+      expect model.first_pair_parted(drawing) == ((a / width, a % width), (b / width, b % width))
+    :not_found => {
+      expect model.first_pair_parted(drawing) is none
+      for place in model.floor_in(drawing) { expect not works(model.patched(drawing, [place])) }
+    }
+  }
+}
+
+test "a remedy is true, no patch is needless, and a single patch is never missed" (
+  mix: Mix,
+  seed: u64,
+) {
+  samples.each_small_drawing(mix, seed, drawing => check_remedy(drawing, roomy, can_gather))
+}
+
+test "that holds however tight the limits" (mix: Mix, seed: u64, work: u8, room: u8) {
+  limits = Limits { max_work: 100 * Int(work), max_bytes: 8 * Int(room) }
+  samples.each_small_drawing(mix, seed, drawing => {
+    check_remedy(drawing, limits, patched => gets_sequence(patched, limits))
+  })
+}
+
+test "it holds for every tray that's one symbol from the dilemma" {
+  for at, drawn in samples.dilemma.bytes {
+    if drawn == '\n' { continue }
+    for symbol in "#.o~@^v<>".chars {
+      check_remedy("{samples.dilemma[..at]}{symbol}{samples.dilemma[at + 1..]}", roomy, can_gather)
+    }
+  }
+}
+
+test "needless patches are dropped" {
+  puzzle = Puzzle.parse(".o.\n#.#\no..\n#.#")
+  var trials = Trials.new(puzzle, roomy)
+  expect only_needed(edit trials, [0, 2, 4, 7, 8, 10]) == [7]
+}
