@@ -259,3 +259,22 @@ test "--show draws the repaired tray's frames" with scenarios {
       == CommandResult { exit_code: 4, stdout }
   })
 }
+
+test "--repair lists several patches in reading order" with scenarios {
+  stdout = """
+    Gathered 4 droplets at row 2, column 5 in 4 tilts, after adding 2 patches:
+    UDRR
+    This is a shortest sequence, as an unpruned search confirmed.
+    Add a patch at row 2, column 2.
+    Add a patch at row 2, column 4.
+
+    #o#o#
+    .@.~o
+    #.#.#
+
+    """
+  with_tool(() => {
+    expect run_command("--repair", input: "#o#o#\n.o..o\n#.#.#\n")
+      == CommandResult { exit_code: 4, stdout }
+  })
+}

@@ -111,11 +111,10 @@ pub fn count_placements(drawing: Str, first: Place, second: Place) -> Int {
   seen.size
 }
 
-// On a tray that's all patches, a tilt is one step.
-fn walk_from(drawing: Str, start: Place) -> Set<Place> {
-  sticky = drawing.replace(".", "~").replace("o", "@")
+// The places that some tilts take one droplet to.
+pub fn range_of(drawing: Str, start: Place) -> Set<Place> {
+  rows = drawing.lines()
   var seen = Set.of([start]), waiting: List<Place> = [start]
-  rows = sticky.lines()
   while waiting.pop() is some(place) {
     for arrow in arrows.bytes {
       next = roll(rows, place, arrow)
@@ -126,9 +125,11 @@ fn walk_from(drawing: Str, start: Place) -> Set<Place> {
   seen
 }
 
+// On a tray that's all patches, a tilt is one step.
 pub fn first_pair_parted(drawing: Str) -> (Place, Place)? {
   droplets = droplets_in(drawing)
-  walks = droplets.map(place => walk_from(drawing, place))
+  sticky = patched(drawing, floor_in(drawing))
+  walks = droplets.map(place => range_of(sticky, place))
   for first in 0..droplets.size {
     for second in first + 1..droplets.size {
       if not walks[first].has_any(walks[second]) { return (droplets[first], droplets[second]) }

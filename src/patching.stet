@@ -1,4 +1,5 @@
 // Proposes patches with which a tray gets a sequence.
+import ./drains
 import ./tray { Cell }
 import ./trials { Trials }
 
@@ -6,6 +7,9 @@ import ./trials { Trials }
 const max_small_cells = 16 * 16
 
 pub fn propose(edit trials: Trials) -> List<Cell>? {
+  drained = try drains.patches_for(trials.puzzle, [])
+  if trials.solve(drained) is :gathered(_, _, _) { return drained }
+
   tiles = trials.puzzle.tray.tiles
   if tiles.size > max_small_cells { return none }
   for cell, tile in tiles {

@@ -121,7 +121,7 @@ pub fn renumbered(landings: Landings, numbers: [u32]) -> Landings {
 pub fn is_winding(journey: Size, stop_count: Size) -> Bool { journey > (2 * stop_count).isqrt() }
 
 // Works back from the far side of the tray, so that each slide is a step and then a known slide.
-fn slide_ends(tray: Tray) -> List<Landings> {
+pub fn slide_ends(tray: Tray) -> List<Landings> {
   claim result.size == tray.tiles.size
   claim every cell in 0..result.size, way in 0..4 {
     result[cell][way] == slide(tray, cell, Tilt.all[way])
