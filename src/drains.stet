@@ -39,8 +39,8 @@ pub fn patches_for(puzzle: Puzzle, others: [Cell]) -> List<Cell>? {
   sources = (droplets + others).sorted_by(cell => parts.labels[cell])
 
   // A trap that no droplet can slide to is a last resort, as a large tray can have thousands.
-  is_wet = slides.reached(droplets)
-  is_near = parting.walks_on(puzzle.tray).reached(droplets[..1])
+  is_wet = slides.reached(droplets)  // allow(slow-guard): it runs once
+  is_near = parting.region_of(parting.walks_on(puzzle.tray), droplets[0])
   homes = traps_in(slides, parts).filter(home => is_near[home]).sorted_by(home => not is_wet[home])
   var best: List<Cell>? = none
   for home in homes {

@@ -278,3 +278,17 @@ test "--repair lists several patches in reading order" with scenarios {
       == CommandResult { exit_code: 4, stdout }
   })
 }
+
+fn boards_stepped(options: Str, drawing: Str) -> Int {
+  stats = run_command("--stats {options}", input: drawing).stderr
+  stats.cut(' ').0.replace(",", "").to_int() else panic("there's no count")
+}
+
+test "--stats counts the boards of every tray that a repair tried" with scenarios {
+  with_tool(() => {
+    repaired = run_command("--repair", input: samples.dilemma).stdout.cut_text("\n\n").1
+      else panic("there's no drawing")
+    expect boards_stepped("--repair", samples.dilemma)
+      > boards_stepped("", samples.dilemma) + boards_stepped("", repaired)
+  })
+}

@@ -19,6 +19,11 @@ pub fn walks_on(tray: Tray) -> Graph {
   })
 }
 
+// Says of each cell whether a droplet could walk to it.
+pub fn region_of(walks: Graph, droplet: Cell) -> List<Bool> {
+  walks.reached([droplet])  // allow(slow-guard): the list has one item
+}
+
 // Returns the first two droplets in reading order that have no cell which both could walk to.
 pub fn first_pair_parted(puzzle: Puzzle) -> (Cell, Cell)? {
   claim if result is some((first, second)) {
@@ -33,7 +38,8 @@ pub fn first_pair_parted(puzzle: Puzzle) -> (Cell, Cell)? {
     panic("a search named a cell that has no droplet")
   }
 
-  if not are_parted(puzzle.tray, first, second, walks.reached([first]), walks.reached([second])) {
+  (firsts, seconds) = (region_of(walks, first), region_of(walks, second))
+  if not are_parted(puzzle.tray, first, second, firsts, seconds) {
     panic("a search is wrong: these droplets can walk to one cell")
   }
 
@@ -48,7 +54,7 @@ fn propose(walks: Graph, droplets: [Cell]) -> (Cell, Cell)? {
   var is_cleared = List.filled(walks.node_count, false)
   for droplet in droplets {
     if is_cleared[droplet] { continue }
-    is_ahead = walks.reached([droplet])
+    is_ahead = region_of(walks, droplet)
     lowest = droplets.filter(cell => is_ahead[cell]).min_by(cell => ranks[cell])
       else panic("a droplet can get to its own cell")
     if first_parted_from(walks, back, lowest, droplets) is none {
@@ -64,7 +70,7 @@ fn propose(walks: Graph, droplets: [Cell]) -> (Cell, Cell)? {
 }
 
 fn first_parted_from(walks: Graph, back: Graph, droplet: Cell, others: [Cell]) -> Cell? {
-  can_join = back.descendants(walks.reached([droplet]))
+  can_join = back.descendants(region_of(walks, droplet))
   others.first_where(other => not can_join[other])
 }
 

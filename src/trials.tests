@@ -1,0 +1,30 @@
+import ./samples { Mix }
+
+test "a glance never contradicts the solver" (mix: Mix, seed: u64, work: u8, room: u16) {
+  limits = Limits { max_work: 100 * Int(work), max_bytes: room }
+  samples.each_small_drawing(mix, seed, drawing => {
+    puzzle = Puzzle.parse(drawing)
+    if puzzle.droplets.size == 1 { return }
+    patch = puzzle.tray.tiles.find_last_where(tile => tile is :floor) else return
+    var trials = Trials.new(puzzle, limits)
+    answer = trials.solve([patch])
+    match trials.glance([patch]) {
+      :gathers => expect answer is :gathered(_, _, _)
+      :pair_apart(a, b) =>
+        expect answer is :pair_apart(first, second, _) and (a, b) == (first, second)
+      :impossible => expect answer is :no_sequence
+      :unsure => expect answer is not :pair_apart(_, _, _)
+      :too_long => expect not answer.is_impossible()
+    }
+  })
+}
+
+test "the boards of every trial are counted" {
+  (puzzle, limits) = (Puzzle.parse(samples.tangle), Limits { max_work: 10_000, max_bytes: 1 << 20 })
+  var trials = Trials.new(puzzle, limits)
+  expect trials.glance([]) is :gathers
+  glanced = trials.boards_stepped
+  expect glanced > 0
+  expect trials.solve([]) is :gathered(_, _, _)
+  expect trials.boards_stepped == glanced + solver.solve(puzzle, limits).boards_stepped
+}
