@@ -1,10 +1,16 @@
 // Proposes a few patches with which a tray gets a sequence.
+import graph { Graph }
 import ./drains
+import ./parting
 import ./tray { Cell }
 import ./trials { Glance, Trials }
 
 // On a tray with no more cells than this, each floor cell is tried as the only patch.
 const max_small_cells = 16 * 16
+
+// With gaps there may be no repair at all, and patching the whole of a large tray would make a
+// table of pairs that's too large for the machine.
+const max_batch_with_gaps = 1024
 
 // The choices of patches that a glance couldn't decide.
 type Doubts = List<List<Cell>>
@@ -12,12 +18,7 @@ type Doubts = List<List<Cell>>
 pub fn propose(edit trials: Trials) -> List<Cell>? {
   drained = try drains.patches_for(trials.puzzle, [])
   var doubts = Doubts()
-  built: List<Cell>? = if look(edit trials, drained, edit doubts) is :gathers {
-    thinned(edit trials, drained)
-  } else {
-    none
-  }
-
+  built = built_up(edit trials, drained, edit doubts).map(patches => thinned(edit trials, patches))
   if built?.size != 1 and single_patch(edit trials, edit doubts) is some(cell) { return [cell] }
   if built is not none { return built }
 
@@ -33,6 +34,42 @@ fn look(edit trials: Trials, patches: [Cell], edit doubts: Doubts) -> Glance {
   glance = trials.glance(patches)
   if glance is :unsure | :too_long { doubts.push_unique(copy patches) }
   glance
+}
+
+// Adds patches until the droplets are gathered. Without gaps that's sure to come, at the latest
+// when all their floor is patched, since tilts can then walk any droplet to any other.
+fn built_up(edit trials: Trials, take drained: List<Cell>, edit doubts: Doubts) -> List<Cell>? {
+  var patches = drained
+  if look(edit trials, patches, edit doubts) is :gathers { return patches }
+
+  // Steering one droplet home can push another into a trap, so next drain all of those.
+  puzzle = copy trials.puzzle
+  (walks, droplets) = (parting.walks_on(puzzle.tray), puzzle.droplets.keys().sorted())
+  patches += drains.patches_for(puzzle.with_patches(patches), nearest_first(walks, droplets))
+    else panic("patches don't change where a droplet can walk")
+
+  // What's left is droplets that move in step, or fall through a gap for good. So patch more and
+  // more of the floor around them.
+  has_gaps = puzzle.tray.tiles.any(tile => tile is :gap(_))
+  var batch: Size = 1
+  loop {
+    stuck: List<Cell> = match look(edit trials, patches, edit doubts) {
+      :gathers => return patches
+      :too_long => return none
+      :pair_apart(first, second) => [first, second]
+      :impossible | :unsure => copy droplets
+    }
+
+    tiles = puzzle.with_patches(patches).tray.tiles
+    floor = nearest_first(walks, stuck).filter(cell => tiles[cell] is :floor)
+    if floor.is_empty() or (has_gaps and batch > max_batch_with_gaps) { return none }
+    patches += floor.first_items(batch)
+    batch *= 2
+  }
+}
+
+fn nearest_first(walks: Graph, droplets: [Cell]) -> List<Cell> {
+  walks.reachable(droplets).map(cell => Cell(cell))  // allow(slow-guard): the search is longer
 }
 
 fn single_patch(edit trials: Trials, edit doubts: Doubts) -> Cell? {

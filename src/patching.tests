@@ -1,3 +1,4 @@
+import ./samples
 import ./solver { Limits }
 import ./tray { Puzzle }
 
@@ -20,4 +21,29 @@ test "it gives up only where all of the solver's searches do" {
   }
 
   expect found_late > 0
+}
+
+// Returns how many patches draining takes, if that's enough, and how many are proposed.
+fn counts(drawing: Str) -> (Size?, Size?) {
+  puzzle = Puzzle.parse(drawing)
+  var trials = Trials.new(puzzle, roomy)
+  drained = drains.patches_for(puzzle, []) else panic("these droplets share no cell")
+  is_enough = trials.glance(drained) is :gathers
+  (if is_enough { drained.size } else { none }, propose(edit trials)?.size)
+}
+
+test "traps that a droplet is only pushed into are drained too" {
+  expect counts("o#.#.o#\n.oo.o##\n.#..o.#\n..#..#o\n.#..o..\n..#o###") == (none, 2)
+}
+
+test "droplets that move in step are brought together" {
+  expect counts(samples.carousel(each(5, 17))) == (none, 1)
+}
+
+test "droplets are kept from falling through gaps" {
+  expect counts("o.^oo.\n.>o.oo\no>v.^v") == (none, 2)
+}
+
+test "a single patch is preferred to several" {
+  expect counts("o...#\n^^.<^\no#.o^\no#.o.\n#.o.o\n.<o~#") == (none, 1)
 }

@@ -33,6 +33,7 @@ fn check_remedy(drawing: Str, limits: Limits, works: fn(Str) -> Bool) {
       expect model.first_pair_parted(drawing) == ((a / width, a % width), (b / width, b % width))
     :not_found => {
       expect model.first_pair_parted(drawing) is none
+      expect limits != roomy or drawing.bytes.any(symbol => model.arrows.has(symbol))
       for place in model.floor_in(drawing) { expect not works(model.patched(drawing, [place])) }
     }
   }

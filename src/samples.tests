@@ -23,6 +23,13 @@ pub const dilemma = """
   ~##.
   """
 
+// Every droplet can get to every corner, but those in opposite corners never meet.
+pub fn carousel(side: Int) -> Text {
+  half = "o".repeat(side / 2)
+  (rim, inner) = ("{half}#{half}\n", "{"o".repeat(side)}\n".repeat(side / 2 - 1))
+  "{rim}{inner}#{"o".repeat(side - 2)}#\n{inner}{rim}".trim_end()
+}
+
 // The symbols that a tray is drawn from, each as often as it's listed.
 pub table Mix | symbols: Str {
   open        | "............................oo#~"
