@@ -29,9 +29,7 @@ type Basin {
 // none if there's no cell that every droplet could walk to, since no patches can help then.
 pub fn patches_for(puzzle: Puzzle, others: [Cell]) -> List<Cell>? {
   floor = Floor.new(puzzle.tray)
-  slides = Graph.of(floor.ends, (edges, ends) => {
-    for end in ends { edges.add(end) }
-  })
+  slides = parting.slides_on(floor.ends)
 
   // Draining a cell also drains all that can slide to it, so those downstream go first.
   parts = slides.strongly_connected_components()

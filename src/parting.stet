@@ -2,6 +2,7 @@
 // wherever the patches are, a droplet stays on the cells that it could walk to a step at a time.
 import graph { Graph }
 import ./rules { never_meet, step }
+import ./spots { Landings }
 import ./tray { Cell, Puzzle, Tilt, Tray }
 
 pub spec fn no_patches_help(tray: Tray, first: Cell, second: Cell) -> Bool {
@@ -19,6 +20,13 @@ pub fn walks_on(tray: Tray) -> Graph {
   })
 }
 
+// Each cell leads to those that are one tilt from it.
+pub fn slides_on(landings: [Landings]) -> Graph {
+  Graph.of(landings, (edges, ends) => {
+    for end in ends { edges.add(end) }
+  })
+}
+
 // Says of each cell whether a droplet could walk to it.
 pub fn region_of(walks: Graph, droplet: Cell) -> List<Bool> {
   walks.reached([droplet])  // allow(slow-guard): the list has one item
@@ -33,7 +41,7 @@ pub fn first_pair_parted(puzzle: Puzzle) -> (Cell, Cell)? {
   }
 
   walks = walks_on(puzzle.tray)
-  (first, second) = try propose(walks, puzzle.droplets.keys().sorted())
+  (first, second) = try first_pair_on(walks, puzzle.droplets.keys().sorted())
   if not puzzle.droplets.has(first) or not puzzle.droplets.has(second) {
     panic("a search named a cell that has no droplet")
   }
@@ -46,7 +54,8 @@ pub fn first_pair_parted(puzzle: Puzzle) -> (Cell, Cell)? {
   (first, second)
 }
 
-fn propose(walks: Graph, droplets: [Cell]) -> (Cell, Cell)? {
+// The same without the check, for any graph of moves.
+pub fn first_pair_on(walks: Graph, droplets: [Cell]) -> (Cell, Cell)? {
   (back, ranks) = (walks.reversed(), walks.strongly_connected_components().labels)
 
   // If a droplet shares a cell with each of the others, so does any that can walk to it. So the one

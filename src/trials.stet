@@ -1,8 +1,8 @@
 // Tries a puzzle with patches added, and counts the boards that this takes.
 import ./greedy
-import ./herding
 import ./measures { Measures }
 import ./pairs { PairTable }
+import ./parting
 import ./solver { Answer, Limits }
 import ./spots { Spots }
 import ./tray { Cell, Puzzle }
@@ -45,7 +45,10 @@ pub fn Trials.glance(edit self, patches: [Cell]) -> Glance {
 
   patched = @puzzle.with_patches(patches)
   spots = Spots.new(patched)
-  if herding.first_pair_apart(spots, herding.moves_worth_trying(spots)) is some((a, b)) {
+
+  // Any pair will do here, so one with no spot in common nearly always saves making the table.
+  slides = parting.slides_on(spots.landings)
+  if parting.first_pair_on(slides, spots.start.map(spot => Size(spot))) is some((a, b)) {
     return :pair_apart(spots.cells[a], spots.cells[b])
   }
 

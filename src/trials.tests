@@ -1,3 +1,4 @@
+import ./apart
 import ./samples { Mix }
 
 test "a glance never contradicts the solver" (mix: Mix, seed: u64, work: u8, room: u16) {
@@ -10,8 +11,10 @@ test "a glance never contradicts the solver" (mix: Mix, seed: u64, work: u8, roo
     answer = trials.solve([patch])
     match trials.glance([patch]) {
       :gathers => expect answer is :gathered(_, _, _)
-      :pair_apart(a, b) =>
-        expect answer is :pair_apart(first, second, _) and (a, b) == (first, second)
+      :pair_apart(a, b) => {
+        expect answer is :pair_apart(_, _, _) and puzzle.droplets.has(a) and puzzle.droplets.has(b)
+        expect apart.placements_apart(puzzle.with_patches([patch]).tray, a, b) is not none
+      }
       :impossible => expect answer is :no_sequence
       :unsure => expect answer is not :pair_apart(_, _, _)
       :too_long => expect not answer.is_impossible()
