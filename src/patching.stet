@@ -18,13 +18,16 @@ type Doubts = List<List<Cell>>
 pub fn propose(edit trials: Trials) -> List<Cell>? {
   drained = try drains.patches_for(trials.puzzle, [])
   var doubts = Doubts()
-  built = built_up(edit trials, drained, edit doubts).map(patches => thinned(edit trials, patches))
+  built = built_up(edit trials, drained, edit doubts)
+    .map(patches => { thinned(patches, rest => trials.glance(rest) is :gathers) })
+
   if built?.size != 1 and single_patch(edit trials, edit doubts) is some(cell) { return [cell] }
   if built is not none { return built }
 
   // It only gives up on a choice once the solver has, with all its memory and effort.
   for patches in doubts {
-    if trials.solve(patches) is :gathered(_, _, _) { return thinned(edit trials, patches) }
+    if trials.solve(patches) is not :gathered(_, _, _) { continue }
+    return thinned(patches, rest => trials.solve(rest) is :gathered(_, _, _))
   }
 
   none
@@ -82,9 +85,9 @@ fn single_patch(edit trials: Trials, edit doubts: Doubts) -> Cell? {
   none
 }
 
-// Drops the patches that a glance shows to be needless, in shorter and shorter runs. That spares
-// the solver from finding a short sequence for each of them.
-fn thinned(edit trials: Trials, take working: List<Cell>) -> List<Cell> {
+// Drops needless patches in shorter and shorter runs, since there may be thousands, and the check
+// that follows runs the whole solver for each that's left.
+fn thinned(take working: List<Cell>, works: fn([Cell]) -> Bool) -> List<Cell> {
   var patches = working, run = patches.size
   while run > 1 {
     run = run.ceil_div(2)
@@ -92,7 +95,7 @@ fn thinned(edit trials: Trials, take working: List<Cell>) -> List<Cell> {
     while end > 0 {
       start = max(end - run, 0)
       rest = patches[..start] + patches[end..]
-      if trials.glance(rest) is :gathers { patches = rest }
+      if works(rest) { patches = rest }
       end = start
     }
   }

@@ -7,7 +7,7 @@ const roomy = Limits { max_work: 1_000_000, max_bytes: 1 << 30 }
 test "thinning keeps just the patch that's needed" {
   puzzle = Puzzle.parse(".o.\n#.#\no..\n#.#")
   var trials = Trials.new(puzzle, roomy)
-  expect thinned(edit trials, [0, 1, 2, 4, 6, 7, 8, 10]) == [7]
+  expect thinned([0, 1, 2, 4, 6, 7, 8, 10], rest => trials.glance(rest) is :gathers) == [7]
 }
 
 test "it gives up only where all of the solver's searches do" {
