@@ -1,7 +1,9 @@
 // Finds two droplets that no patches can bring together. A patch only cuts a slide short, so
 // wherever the patches are, a droplet stays on the cells that it could walk to a step at a time.
+part proofs/parting
+
 import graph { Graph }
-import ./rules { never_meet, step }
+import ./rules { Sequence, cells_ahead, destination, never_meet, slide, step }
 import ./spots { Landings }
 import ./tray { Cell, Puzzle, Tilt, Tray }
 
@@ -87,12 +89,15 @@ fn first_parted_from(walks: Graph, back: Graph, droplet: Cell, others: [Cell]) -
 fn are_parted(tray: Tray, first: Cell, second: Cell, firsts: [Bool], seconds: [Bool]) -> Bool {
   claim if result { no_patches_help(tray, first, second) }
 
-  is_fenced(tray, first, firsts)
-    and is_fenced(tray, second, seconds)
-    and every cell in 0..tray.tiles.size { not (firsts[cell] and seconds[cell]) }
+  if not is_fenced(tray, first, firsts) or not is_fenced(tray, second, seconds) { return false }
+  if any cell in 0..tray.tiles.size { firsts[cell] and seconds[cell] } { return false }
+  proof stay_parted(tray, first, second, firsts, seconds)
+  true
 }
 
 fn is_fenced(tray: Tray, start: Cell, region: [Bool]) -> Bool {
+  claim if result { is_closed(tray, region) and region.get(start) == true }
+
   region.size == tray.tiles.size
     and region.get(start) == true
     and every cell in 0..region.size, way in 0..4 {

@@ -35,6 +35,7 @@ pub fn search(puzzle: Puzzle, limits: Limits) -> Report {
         == :gathered(repair.tilts, repair.end, repair.standing)
   }
 
+  // Without any one of them, the solver gives no sequence.
   claim if result.remedy is :repaired(repair) {
     every at in 0..repair.patches.size {
       solver.solve(puzzle.with_patches(without(repair.patches, at)), limits).answer
@@ -55,19 +56,43 @@ pub fn search(puzzle: Puzzle, limits: Limits) -> Report {
   var trials = Trials.new(puzzle, limits)
   proposed = patching.propose(edit trials)
     else return Report { remedy: :not_found, boards_stepped: trials.boards_stepped }
-  patches = only_needed(edit trials, proposed.sorted())
-  :gathered(tilts, end, standing) = trials.solve(patches) else panic("a repair has no sequence")
+
+  // The checks start afresh, so that no proof rests on the search.
+  var checks = Trials.new(puzzle, limits)
+  patches = only_needed(edit checks, proposed.sorted())
+  :gathered(tilts, end, standing) = checks.solve(patches) else panic("a repair has no sequence")
   repair = Repair { puzzle: puzzle.with_patches(patches), patches, tilts, end, standing }
-  Report { remedy: :repaired(repair), boards_stepped: trials.boards_stepped }
+  Report {
+    remedy: :repaired(repair),
+    boards_stepped: trials.boards_stepped + checks.boards_stepped,
+  }
 }
 
 // A patch can be in the way, so dropping one may make another needless. This goes round again until
 // it drops none.
 fn only_needed(edit trials: Trials, take proposed: List<Cell>) -> List<Cell> {
+  spec puzzle = old trials.puzzle
+  spec limits = old trials.limits
+  claim identical(trials.puzzle, puzzle) and trials.limits == limits
+  claim every at in 0..result.size {
+    solver.solve(puzzle.with_patches(without(result, at)), limits).answer is not :gathered(_, _, _)
+  }
+
   var patches = proposed
   loop {
+    invariant identical(trials.puzzle, puzzle) and trials.limits == limits
+
     count = patches.size
     for at in reverse 0..count {
+      invariant identical(trials.puzzle, puzzle) and trials.limits == limits
+      invariant at <= patches.size <= count
+      invariant if patches.size == count {
+        every done in at..count {
+          solver.solve(puzzle.with_patches(without(patches, done)), limits).answer
+            is not :gathered(_, _, _)
+        }
+      }
+
       rest = without(patches, at)
       if trials.solve(rest) is :gathered(_, _, _) { patches = rest }
     }

@@ -41,8 +41,6 @@ pub fn Trials.solve(edit self, patches: [Cell]) -> Answer {
 // Takes only the solver's first steps, and so doesn't look for a short sequence or confirm a pair.
 // If this gathers the droplets, the solver does too, as its greedy search has at least this room.
 pub fn Trials.glance(edit self, patches: [Cell]) -> Glance {
-  claim identical(@puzzle, old @puzzle) and @limits == old @limits
-
   patched = @puzzle.with_patches(patches)
   spots = Spots.new(patched)
 
