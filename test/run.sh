@@ -39,3 +39,9 @@ for drawing in 'o#o' '~o.#\n.v#o\no...\n~##.' 'o.o'; do
   expect_exit 101 without_output "$PROGRAM" in
   expect_text err "couldn't write"
 done
+
+printf '.o.\n#.#\no..\n#.#\n' > in
+expect_exit 4 "$PROGRAM" --repair in
+expect_text out 'Add a patch at row 3, column 2.'
+expect_exit 101 without_output "$PROGRAM" --repair in
+expect_text err "couldn't write"
