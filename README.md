@@ -43,12 +43,41 @@ A tilt is `U`, `D`, `L` or `R`. Each droplet slides that way until something sto
 | Option | What it does |
 |-|-|
 | `--fill` | Starts with a droplet on every floor cell and patch |
+| `--repair` | If the tray can't be gathered, says where to add sticky patches |
 | `--show` | Draws the tray after each tilt |
 | `--effort N` | Sets how hard the beam search tries. The default, 10, takes under a second |
 | `--memory MIB` | Limits how many boards a search may reach, to about those that would fill this much memory (512). On a large tray it usually needs far less. More can confirm a longer sequence as the shortest |
 | `--stats` | Says how many boards were stepped, on standard error |
 
-It exits with 0 for a sequence, 1 if there can be none, and 2 for bad input. It exits with 3 if it's undecided, which means that every pair can meet, but the searches reached their limits without a sequence. Try more `--memory` and `--effort` then. It exits with 101 if the answer couldn't be written, and with 102 if the machine refuses it memory.
+It exits with 0 for a sequence, 1 if there can be none, and 2 for bad input. It exits with 3 if it's undecided, which means that every pair can meet, but the searches reached their limits without a sequence. Try more `--memory` and `--effort` then. It exits with 4 if `--repair` repaired the tray. It exits with 101 if the answer couldn't be written, and with 102 if the machine refuses it memory.
+
+## Repairing a tray
+
+    $ tmp/main --repair examples/crossing.txt
+    Gathered 2 droplets at row 3, column 1 in 2 tilts, after adding 1 patch:
+    DL
+    This is a shortest sequence, as an unpruned search confirmed.
+    Add a patch at row 3, column 2.
+
+    .o.
+    #.#
+    o~.
+    #.#
+
+`--repair` only acts on a tray that can't be gathered, and only turns floor into patches. The drawing is yours with those patches, and without the droplets that `--fill` added. The first three lines are what it gets with the same options, and `--show` draws its frames. The patches may not be the fewest possible, but without any one of them the drawing gets no sequence with those options. `--memory` and `--effort` apply to each tray that's tried, and `--stats` counts the boards of them all.
+
+If there's no repair, it prints the usual answer and one of these lines, and exits with 1.
+
+    No patches can help: walls or gaps part the droplets at row 1, column 2 and row 4, column 5.
+    No repair was found, but one may exist.
+
+The first names the first two droplets that have no cell which both could reach, even a step at a time. The second is said in these cases, and the first two are **where it may miss a repair:**
+
+- A tray that it tried was undecided at `--memory` and `--effort`. Without gaps, that's the only case.
+- The tray has gaps, and none of the choices that it tries works. It drains the traps, then adds up to 2,047 more patches around the droplets that are stuck, and takes none away until it has a sequence. So it can miss a repair that needs some floor left bare, or patches far from those droplets. On a tray of up to 256 cells, such as 16 by 16, it also tries each floor cell alone, so it only misses repairs of two or more patches.
+- There's no repair, although no two droplets are parted, as in `<o>.<o>`.
+
+The solver runs once for each patch, to show that it's needed. So at the defaults, with `--fill`, a patchless maze of 65 by 65 (30 to 45 patches) takes about 2 s and an open tray of 128 by 128 (5 to 10) takes 2 to 4 s. But a maze of 129 by 129 (190) takes 15 s, and an open tray of 256 by 256 (25) takes 45 s. Each tray that's undecided on the way can add 15 s. The repaired tray needs its table of pairs, even if yours was refused without one.
 
 ## How it works
 
@@ -61,6 +90,8 @@ src/solver.stet runs these in turn. The last two step whole-tray bitboards (src/
 5. **src/unpruned.stet** tries every shorter sequence, as far as `--memory` allows.
 
 If steps 3 and 4 end with no sequence, src/audit.stet checks the table of pairs before an answer rests on it. That takes about as long as making the table did.
+
+src/repair.stet starts from that answer. src/parting.stet looks for two droplets that no patches can help. Otherwise src/drains.stet finds the traps that a droplet can't slide out of, and the fewest patches on the way from each to one of them. src/patching.stet adds more if that isn't enough, and drops those that steps 2 and 3 can do without (src/trials.stet). Last, the whole solver runs without each patch, and with them all.
 
 These trays have a droplet on every open cell. They were run at the default settings on four shared cores with AVX-512, where times vary by a third from run to run. With only AVX2, the largest take up to twice as long.
 
@@ -80,25 +111,31 @@ Two kinds of full tray are much slower than those above. If it's nearly all patc
 
 ## What's proved, and what's tested
 
-The claims about the answers are on `solve` in src/solver.stet, and the longer proofs are in src/proofs/. They're about the tray and the droplets that were read, and about runs that give an answer. Where something is checked on a run, a failed check stops the program with a panic and no answer. That it never comes to that, and that a run ends, is only tested.
+The claims about the answers are on `solve` in src/solver.stet and `search` in src/repair.stet, and the longer proofs are in src/proofs/. They're about the tray and the droplets that were read, and about runs that give an answer. Where something is checked on a run, a failed check stops the program with a panic and no answer. That it never comes to that, and that a run ends, is only tested.
 
 **Proved**
 - A droplet slides straight the way that the tray is tilted, and stops at the first place where a wall, the rim, a patch or a gap stops it, and nowhere else (src/geometry.stet).
 - A tilt never raises the number of droplets, never loses one, and never moves one into a wall or off the tray.
 - The unpruned search's tilt of a bitboard moves every droplet just as sliding them one at a time would, on a tray of any shape.
 - If a sequence is called shortest, no shorter one gathers these droplets on this tray. If up to N tilts are ruled out, no sequence of N or fewer does. Both come from an unpruned search of this puzzle. Its fingerprints aren't trusted: each run checks that a board is only skipped for one that was kept, and compares the two in full.
-- Once a tray has been solved, the command exits with that answer's code only if its output was written.
+- Once a tray has been solved, the command exits with that answer's code only if its output was written. It's the same for a repair's code.
+- A repair is only looked for if the tray that was read can't be gathered.
 
 **Checked on every run that gives the answer,** with a proof that the check is made and is enough
 - A sequence is replayed by the plain rules, so it brings every droplet to the cell that's named.
 - A pair is only declared apart after a visit to every placement that it can reach, so no sequence of any length brings it together. The count is exactly the number of those placements. The start is one of them, and swapping the two droplets makes another.
 - "Any two can meet" is only said after the table of pairs has passed its audit, so it's true of every two droplets.
 - A tray is only called impossible if no sequence of any length gathers it. Either the unpruned search ran out of boards, or the greedy search did. In that case, each board that it didn't tilt is checked to have a pair that the audited table says can't meet.
+- A repaired tray has the same droplets, and differs only in that the listed cells of floor are patches. Its answer is the solver's at the same limits, so its sequence gathers every droplet.
+- With any one of a repair's patches taken away, the solver gives no sequence at those limits.
+- "No patches can help" is only said after fencing the two droplets into regions that no step leaves and that don't overlap. So they never meet, whichever floor is patched.
 
 **Only tested**
 - Reading the drawing, `--fill`, `--show`, turning the solver's answer into words, rows and columns and printing those, and which exit code each answer has.
-- That the pair which is named is the first.
+- Drawing the repaired tray, and listing its patches in reading order.
+- That the pair which is named is the first, and that a parted pair is found if there is one.
+- That a repair is found where this page says it is, that its patches are few, and the count of `--stats`. The proofs would allow "No repair was found" for any tray.
 - That the searches find a sequence when there's room, and give up only at `--memory` or `--effort`. The proofs would allow "undecided" for any tray whose pairs can all meet.
 - The distances in the table of pairs, and the beam, with its own way of tilting a board that's mostly empty. A slip there could only give a longer sequence, a less decided answer or a panic.
 
-The searches and the table are compared with plain versions on generated trays. test/large_trays.py replays the built program's answers on mazes of up to 127 by 127, and test/same_answers.sh compares them with those of the first, untuned version. `slow/longest_rows.py tmp/main` tries distances too long for the table, in ten minutes and 10 GB.
+The searches and the table are compared with plain versions on generated trays. test/large_trays.py replays the built program's answers on mazes of up to 127 by 127 and checks its repairs, and test/same_answers.sh compares them with those of the first, untuned version. `slow/longest_rows.py tmp/main` tries distances too long for the table, in ten minutes and 10 GB.
