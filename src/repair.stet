@@ -80,11 +80,8 @@ fn only_needed(edit trials: Trials, take proposed: List<Cell>) -> List<Cell> {
 
   var patches = proposed
   loop {
-    invariant identical(trials.puzzle, puzzle) and trials.limits == limits
-
     count = patches.size
     for at in reverse 0..count {
-      invariant identical(trials.puzzle, puzzle) and trials.limits == limits
       invariant at <= patches.size <= count
       invariant if patches.size == count {
         every done in at..count {

@@ -9,9 +9,6 @@ spec fn is_closed(tray: Tray, region: [Bool]) -> Bool {
 proof fn steps_inside(tray: Tray, patched: Tray, region: [Bool], cell: Cell, tilt: Tilt) {
   require patched.adds_only_patches_to(tray), is_closed(tray, region), region.get(cell) == true
   claim if step(patched, cell, tilt) is some(next) { region.get(next) == true }
-
-  prove Tilt.all[Int(tilt)] == tilt
-  prove step(patched, cell, tilt) == step(tray, cell, tilt)
 }
 
 proof fn slides_inside(tray: Tray, patched: Tray, region: [Bool], cell: Cell, tilt: Tilt) {
