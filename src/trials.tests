@@ -1,25 +1,34 @@
 import ./apart
 import ./samples { Mix }
 
+fn check_glance(puzzle: Puzzle, patches: [Cell], limits: Limits) {
+  var trials = Trials.new(puzzle, limits)
+  answer = trials.solve(patches)
+  match trials.glance(patches) {
+    :gathers => expect answer is :gathered(_, _, _)
+    :pair_apart(a, b) => {
+      expect answer is :pair_apart(_, _, _) and puzzle.droplets.has(a) and puzzle.droplets.has(b)
+      expect apart.placements_apart(puzzle.with_patches(patches).tray, a, b) is not none
+    }
+    :impossible => expect answer is :no_sequence
+    :unsure => expect answer is not :pair_apart(_, _, _)
+    :too_long => expect not answer.is_impossible()
+  }
+}
+
 test "a glance never contradicts the solver" (mix: Mix, seed: u64, work: u8, room: u16) {
   limits = Limits { max_work: 100 * Int(work), max_bytes: room }
   samples.each_small_drawing(mix, seed, drawing => {
     puzzle = Puzzle.parse(drawing)
     if puzzle.droplets.size == 1 { return }
     patch = puzzle.tray.tiles.find_last_where(tile => tile is :floor) else return
-    var trials = Trials.new(puzzle, limits)
-    answer = trials.solve([patch])
-    match trials.glance([patch]) {
-      :gathers => expect answer is :gathered(_, _, _)
-      :pair_apart(a, b) => {
-        expect answer is :pair_apart(_, _, _) and puzzle.droplets.has(a) and puzzle.droplets.has(b)
-        expect apart.placements_apart(puzzle.with_patches([patch]).tray, a, b) is not none
-      }
-      :impossible => expect answer is :no_sequence
-      :unsure => expect answer is not :pair_apart(_, _, _)
-      :too_long => expect not answer.is_impossible()
-    }
+    check_glance(puzzle, [patch], limits)
   })
+}
+
+test "nor does it on the dilemma, whichever search runs out of memory" {
+  limits = Limits { max_work: 1_000_000, max_bytes: 64 * each(0..60) }
+  check_glance(Puzzle.parse(samples.dilemma), [], limits)
 }
 
 test "the boards of every trial are counted" {
