@@ -1,13 +1,13 @@
 # Notes
 
 ## Open questions about the spec
-None.
+1. What should `--within N` say if the sequence that was found has more than N tilts, but the unpruned search reached `--memory` before it ruled out N? The ticket doesn't say. The sequence can't be printed (rule 13), and "can't be gathered within N tilts" may be false (rules 4 and 5): with `--fill --effort 0`, examples/rockery.txt gets 49 tilts, although 32 will do. For now it says that it's undecided, and exits with 3.
 
 ## Rules that must always hold
 1. A tilt never raises the number of droplets, and never loses one.
 2. Every sequence that's printed leaves exactly one droplet.
 3. If two droplets are said never to meet, no sequence of tilts brings them together. Every placement that they can reach has been checked, and the printed count is the number of those.
-4. A sequence is called shortest only when an unpruned search of this tray and these droplets has found none shorter. The same goes for the lengths that are said to be ruled out.
+4. A sequence is called shortest only when an unpruned search of this tray and these droplets has found none shorter. The same goes for the lengths that are said to be ruled out, and for "can't be gathered within N tilts".
 5. A tray is called impossible only if no sequence gathers it, and never just because a search gave up.
 6. A tilt of the bitboard moves every droplet just as sliding them one at a time would.
 7. If any two droplets are said to be able to meet, each pair has a sequence that brings it together.
@@ -16,9 +16,10 @@ None.
 10. A repair's sequence gathers every droplet on the printed drawing, with the same options, and that drawing differs from the designer's only by the listed patches.
 11. If any one added patch is taken away, the drawing gets no sequence with the same options.
 12. "No patches can help" is said only if no choice of patches lets those two droplets meet.
+13. With `--within N`, no printed sequence has more than N tilts.
 
 ## Other rules
-- There are four answers: a sequence, a pair that can never meet, a tray that's impossible although every pair can meet, and undecided.
+- There are four answers: a sequence, a pair that can never meet, a tray that's impossible although every pair can meet, and undecided. `--within` adds two: a tray that takes more tilts than that, and one that's undecided at that limit.
 - A patch holds a droplet only until the next tilt, and a gap is never crossed sideways.
 - The unpruned search skips only boards that it has already seen. So a long sequence may be the shortest without being called so.
 - The table of pairs comes first, for two or more droplets that aren't plainly apart, and `--memory` doesn't cover it. README.md gives its limit.
@@ -36,3 +37,6 @@ None.
 - "No patches can help" names the first pair in reading order with no cell that both could step to. It comes after the usual answer, as "No repair was found" does, and both exit with 1.
 - On a tray without gaps, `--repair` gives up only at `--memory` or `--effort`. On one of up to 16 by 16, it finds a repair whenever a single patch would do.
 - `--memory` and `--effort` apply to each tray that `--repair` tries, and `--stats` counts the boards of them all.
+- `--within N` changes no search, and so no count of `--stats`. It only replaces an answer whose sequence has more than N tilts, and `--show` then draws no frames.
+- A tray that takes more than N tilts gets one line, and exits with 1. One that can't be gathered at all, or for which no sequence was found, gets its usual answer, whatever lengths were ruled out.
+- N is a whole number from 0 to 1,000,000,000. Anything else is bad input, and so is `--within` with `--repair`. Both are refused before the tray is read.
