@@ -13,10 +13,12 @@ const exit_repaired: u8 = 4
 const exit_lost_output: u8 = 101
 
 table exit_code(answer: Answer) -> u8 {
-  :gathered(_, _, _)   => 0
-  :pair_apart(_, _, _) => 1
-  :no_sequence         => 1
-  :undecided(_)        => 3
+  :gathered(_, _, _)         => 0
+  :pair_apart(_, _, _)       => 1
+  :no_sequence               => 1
+  :undecided(_)              => 3
+  :over_limit(_)             => 1
+  :undecided_within(_, _, _) => 3
 }
 
 // These ranges only keep the counts of work and bytes inside an Int.

@@ -28,10 +28,30 @@ pub type Answer =
   | pair_apart(first: Cell, second: Cell, placements: Size)
   | no_sequence  // Any two droplets can meet, but a complete search shows that all of them can't.
   | undecided(ruled_out: Size)
+  | over_limit(max_tilts: Size)  // There's a sequence, but none of this many tilts or fewer.
+  | undecided_within(max_tilts: Size, best_length: Size, ruled_out: Size)
 
 pub fn Answer.is_impossible(self) -> Bool { self is :pair_apart(_, _, _) | :no_sequence }
 
 pub data Outcome { answer: Answer, boards_stepped: Int }
+
+// Solves the puzzle, but holds back a sequence that has more than `max_tilts`.
+pub fn solve_within(puzzle: Puzzle, limits: Limits, max_tilts: Size?) -> Outcome {
+  require not puzzle.droplets.is_empty()
+
+  outcome = solve(puzzle, limits)
+  limit = max_tilts else return outcome
+  :gathered(tilts, _, standing) = outcome.answer else return outcome
+  if tilts.size <= limit { return outcome }
+
+  // A long sequence doesn't show that there's no short one. Only the unpruned search can.
+  answer: Answer = match standing {
+    :unconfirmed(ruled_out) if ruled_out < limit => :undecided_within(limit, tilts.size, ruled_out)
+    :unconfirmed(_) | :shortest => :over_limit(limit)
+  }
+
+  Outcome { ..outcome, answer }
+}
 
 pub fn solve(puzzle: Puzzle, limits: Limits) -> Outcome {
   require not puzzle.droplets.is_empty()

@@ -31,6 +31,11 @@ fn check_truth(drawing: Str, answer: Answer) {
       expect model.first_pair_apart(drawing) is none
       if shortest is some(length) { expect ruled_out < length }
     }
+    :over_limit(max_tilts) => expect shortest is some(length) and max_tilts < length
+    :undecided_within(max_tilts, best_length, ruled_out) => {
+      expect shortest is some(length) and ruled_out < length <= best_length
+      expect ruled_out < max_tilts < best_length
+    }
   }
 }
 
@@ -102,4 +107,56 @@ test "the beam shortens the first sequence, and the unpruned search can do so wi
   expect answer_for(samples.tangle, Limits { ..roomy, max_work: 0 })
       is :gathered(best, _, :shortest)
     and best.size == 10
+}
+
+test "with room to search, a tray fails just the limits that it takes more than" (
+  mix: Mix,
+  seed: u64,
+) {
+  samples.each_small_drawing(mix, seed, drawing => {
+    usual = answer_for(drawing, roomy)
+    puzzle = Puzzle.parse(drawing)
+    if model.search(drawing, model.droplets_in(drawing)).shortest is some(length) {
+      for limit in max(length - 1, 0)..=length + 1 {
+        expected: Answer = if limit < length { :over_limit(limit) } else { usual }
+        expect solve_within(puzzle, roomy, limit).answer == expected
+      }
+    } else {
+      expect solve_within(puzzle, roomy, 0).answer == usual
+    }
+  })
+}
+
+test "however little room there is, what's said of a limit on tilts is true" (
+  mix: Mix,
+  seed: u64,
+  room: u8,
+  tilts: u8,
+) {
+  (limits, limit) = (Limits { max_work: 0, max_bytes: 16 * Int(room) }, Int(tilts) % 8)
+  samples.each_small_drawing(mix, seed, drawing => {
+    answer = solve_within(Puzzle.parse(drawing), limits, limit).answer
+    check_truth(drawing, answer)
+    if answer is :gathered(sequence, _, _) { expect sequence.size <= limit }
+  })
+}
+
+test "a limit is undecided if it's above what was ruled out, and below what was found" {
+  (puzzle, tight) = (Puzzle.parse(samples.tangle), Limits { max_work: 0, max_bytes: 50_000 })
+  usual = solve(puzzle, tight)
+  :gathered(tilts, _, :unconfirmed(ruled_out)) = usual.answer else panic("the search had room")
+
+  // Ten tilts will do, so it would be wrong to fail this tray for its sequence's length.
+  expect ruled_out < 10 < tilts.size
+  for limit in 0..=tilts.size {
+    answer: Answer = if limit <= ruled_out {
+      :over_limit(limit)
+    } else if limit < tilts.size {
+      :undecided_within(limit, tilts.size, ruled_out)
+    } else {
+      usual.answer
+    }
+
+    expect solve_within(puzzle, tight, limit) == Outcome { ..usual, answer }
+  }
 }

@@ -20,6 +20,11 @@ pub fn describe(puzzle: Puzzle, answer: Answer) -> Text {
       Undecided: any two droplets can meet, but no sequence was found that gathers them all.
       {describe_bound(ruled_out)}
       """
+    :over_limit(max_tilts) => "The droplets can't be gathered within {count_tilts(max_tilts)}."
+    :undecided_within(max_tilts, best_length, ruled_out) => """
+      Undecided: no sequence was found within {count_tilts(max_tilts)}, but one may exist.
+      The best that was found has {count_tilts(best_length)}. {describe_bound(ruled_out)}
+      """
   }
 }
 
