@@ -25,6 +25,8 @@ table exit_code(answer: Answer) -> u8 {
 type Effort = Int where 0 <= it <= 1_000_000_000
 type Mebibytes = Int where 1 <= it <= 1_000_000_000
 
+type TiltLimit = Int where 0 <= it <= 1_000_000_000
+
 const work_per_effort = 500_000_000
 
 // Finds one sequence of tilts that gathers every droplet in a maze. In the drawing, # is a wall,
@@ -38,7 +40,8 @@ data Options {
   repair: Bool,             // if it can't be gathered, say where to add sticky patches
   show: Bool,               // draw the tray after each tilt
   stats: Bool,              // say how many boards were stepped, on standard error
-}
+  within: TiltLimit?,       // exit with 1 if it takes more than N tilts to gather the droplets
+} where within is none or not repair, "--within can't be used with --repair"
 
 Options is cli.Cli { file as "FILE", memory as "--memory MIB" }
 
@@ -128,7 +131,7 @@ fn main() -> u8 {
   }
 
   limits = Limits { max_work: options.effort * work_per_effort, max_bytes: options.memory << 20 }
-  outcome = solver.solve(input.puzzle, limits)
+  outcome = solver.solve_within(input.puzzle, limits, options.within)
   var remedy: Remedy? = none, boards_stepped = outcome.boards_stepped
   if options.repair and outcome.answer.is_impossible() {
     report = repair.search(input.puzzle, limits)

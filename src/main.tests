@@ -108,6 +108,7 @@ test "it says when a search reached its limit" with scenarios {
     }
 
     expect run_command("--memory 1 --effort 0 --repair", input: long_row) == undecided
+    expect run_command("--memory 1 --effort 0 --within 0", input: long_row) == undecided
 
     // The beam keeps far less of each board, so it gets there.
     gathered = run_command("--memory 1 --effort 1", input: long_row)
@@ -290,5 +291,107 @@ test "--stats counts the boards of every tray that a repair tried" with scenario
       else panic("there's no drawing")
     expect boards_stepped("--repair", samples.dilemma)
       > boards_stepped("", samples.dilemma) + boards_stepped("", repaired)
+  })
+}
+
+const courtyard = """
+  ###########
+  #o.~.#...o#
+  #.#..~.#..#
+  #.~o.#.~o.#
+  ##v###.<..#
+  #o..~...#o#
+  ###########
+
+  """
+
+fn over_limit(tilts: Str) -> CommandResult {
+  CommandResult { exit_code: 1, stdout: "The droplets can't be gathered within {tilts}.\n" }
+}
+
+test "--within leaves a sequence that's short enough alone" with scenarios {
+  stdout = """
+    Gathered 6 droplets at row 6, column 2 in 7 tilts:
+    ULDRDLL
+    This is a shortest sequence, as an unpruned search confirmed.
+
+    """
+  with_tool(() => {
+    expect run_command("--within {each(7, 8, 1_000_000_000)}", input: courtyard)
+      == CommandResult { stdout }
+    expect run_command("chute --within 2 --show --stats") == run_command("chute --show --stats")
+  })
+}
+
+test "--within fails a tray that takes more tilts, and draws no frames" with scenarios {
+  with_tool(() => {
+    expect run_command("--within 6", input: courtyard) == over_limit("6 tilts")
+    expect run_command("--within 1 --show", input: chute) == over_limit("1 tilt")
+    expect boards_stepped("--within 1", courtyard) == boards_stepped("", courtyard)
+  })
+}
+
+test "only a single droplet passes --within 0" with scenarios {
+  stdout = """
+    Gathered 1 droplet at row 1, column 1 in 0 tilts:
+
+    This is a shortest sequence, as an unpruned search confirmed.
+
+    """
+  with_tool(() => {
+    expect run_command("--within 0", input: "o..\n") == CommandResult { stdout }
+    expect run_command("--within 0 --fill", input: "o..\n") == over_limit("0 tilts")
+  })
+}
+
+test "--within writes a large limit with commas" with scenarios {
+  with_tool(() => {
+    expect run_command("--within 1000 --effort 0", input: "@{"~".repeat(1000)}@")
+      == over_limit("1,000 tilts")
+  })
+}
+
+test "--within leaves the answer for a tray that can't be gathered at all" with scenarios {
+  stdout = """
+    The droplets at row 1, column 2 and row 3, column 1 can never meet.
+    Checked every placement that they can reach (6 in all).
+
+    """
+  with_tool(() => {
+    expect run_command("--within 3", input: ".o.\n#.#\no..\n#.#\n")
+      == CommandResult { exit_code: 1, stdout }
+    expect run_command("--within 3", input: samples.dilemma)
+      == run_command("", input: samples.dilemma)
+  })
+}
+
+test "--within is undecided if the sequence is too long, but a shorter one may do" with scenarios {
+  stdout = """
+    Undecided: no sequence was found within 40 tilts, but one may exist.
+    The best that was found has 50 tilts. An unpruned search ruled out up to 12 tilts before it reached --memory.
+
+    """
+  maze = samples.maze(15, 1)
+  with_tool(() => {
+    expect run_command("--within 40 --memory 1 --effort 0 --show", input: maze)
+      == CommandResult { exit_code: 3, stdout }
+    expect run_command("--within 40 --memory 1 --effort 1", input: maze).exit_code == 0
+  })
+}
+
+test "--within takes a whole number from 0 to 1,000,000,000" with scenarios {
+  with_tool(() => {
+    limit = each("-1", "1000000001", "99999999999999999999", "2.5", "1,000", "1e3", "few", "")
+    refused = run_command("--within {limit}", input: chute)
+    expect refused.exit_code == 2 and refused.stdout == ""
+    expect refused.stderr.lines()[0].contains("--within")
+  })
+}
+
+test "--within is refused with --repair, whatever the tray" with scenarios {
+  with_tool(() => {
+    options = each("--within 5 --repair", "--repair --within 0")
+    expect run_command(options, input: each(chute, samples.dilemma, "ox"))
+      == refusal("--within can't be used with --repair (see --help)")
   })
 }
