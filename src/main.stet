@@ -79,18 +79,37 @@ fn print_answer(input: Input, answer: Answer, remedy: Remedy?, shows_frames: Boo
 }
 
 fn main() -> u8 {
-  // What's put into words is the solver's answer to the puzzle that was read.
+  // What's put into words is the solver's answer to the puzzle that was read, at the limit given.
   claim before wording.describe(shown, answer) {
-    (any read_input(_) returned input { identical(input.puzzle, shown) })
-      and any solver.solve(solved, _) returned run {
-        identical(solved, shown) and run.answer == answer
-      }
+    any read_input(asked) returned input {
+      identical(input.puzzle, shown)
+        and any solver.solve_within(solved, _, max_tilts) returned run {
+          identical(solved, shown) and max_tilts == asked.within and run.answer == answer
+        }
+    }
+  }
+
+  // With --within, no longer sequence is put into words or drawn, and no repair is looked for.
+  claim before wording.describe(_, answer) {
+    every read_input(asked) returned _ {
+      if answer is :gathered(tilts, _, _) and asked.within is some(most) { tilts.size <= most }
+    }
+  }
+
+  claim before wording.each_frame(_, tilts, _) {
+    every read_input(asked) returned _ {
+      if asked.within is some(most) { tilts.size <= most }
+    }
+  }
+
+  claim before repair.search(_, _) {
+    every read_input(asked) returned _ { asked.within is none }
   }
 
   // Only the puzzle that was read is repaired, with the same limits, and only if it's impossible.
   claim before repair.search(broken, given) {
     (any read_input(asked) returned input { asked.repair and identical(input.puzzle, broken) })
-      and any solver.solve(solved, used) returned run {
+      and any solver.solve_within(solved, used, _) returned run {
         identical(solved, broken)
           and used == given
           and run.answer is :pair_apart(_, _, _) | :no_sequence
@@ -114,7 +133,7 @@ fn main() -> u8 {
   // It exits with an answer's code just when all that it printed has been written.
   claim before Console.print(_) { Stdout.flush never called }
   claim if repair.search never called {
-    every solver.solve(_, _) returned run {
+    every solver.solve_within(_, _, _) returned run {
       result == if Stdout.flush returned :done { exit_code(run.answer) } else { exit_lost_output }
     }
   }

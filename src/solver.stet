@@ -39,6 +39,31 @@ pub data Outcome { answer: Answer, boards_stepped: Int }
 pub fn solve_within(puzzle: Puzzle, limits: Limits, max_tilts: Size?) -> Outcome {
   require not puzzle.droplets.is_empty()
 
+  // No sequence is over the limit, and no tray fails a limit that some sequence meets.
+  claim if result.answer is :gathered(tilts, _, _) and max_tilts is some(most) {
+    tilts.size <= most
+  }
+
+  claim if result.answer is :over_limit(most) {
+    max_tilts == most and needs_at_least(puzzle, most + 1)
+  }
+
+  // It's only undecided between what the unpruned search ruled out and what the solver found.
+  claim if result.answer is :undecided_within(most, best_length, ruled_out) {
+    max_tilts == most
+      and ruled_out < most < best_length
+      and solve(puzzle, limits).answer is :gathered(tilts, _, standing)
+      and tilts.size == best_length
+      and standing == :unconfirmed(ruled_out)
+  }
+
+  // Only a sequence that's too long changes the solver's answer.
+  claim match (solve(puzzle, limits).answer, max_tilts) {
+    (:gathered(tilts, _, _), some(most)) if tilts.size > most =>
+      result.answer is :over_limit(_) | :undecided_within(_, _, _)
+    (usual, _) => result.answer == usual
+  }
+
   outcome = solve(puzzle, limits)
   limit = max_tilts else return outcome
   :gathered(tilts, _, standing) = outcome.answer else return outcome
@@ -56,6 +81,7 @@ pub fn solve_within(puzzle: Puzzle, limits: Limits, max_tilts: Size?) -> Outcome
 pub fn solve(puzzle: Puzzle, limits: Limits) -> Outcome {
   require not puzzle.droplets.is_empty()
 
+  claim result.answer is not :over_limit(_) | :undecided_within(_, _, _)
   claim if result.answer is :gathered(tilts, end, _) { gathers_at(puzzle, tilts, end) }
   claim if result.answer is :pair_apart(first, second, placements) {
     puzzle.droplets.has(first)
