@@ -142,6 +142,20 @@ def a_long_sequence_is_found_if_its_boards_fit_in_memory():
     gathering_length(rows, run(rows, "--effort", "0", "--memory", "8"))
 
 
+def a_limit_on_tilts_only_fails_a_tray_as_far_as_lengths_were_ruled_out():
+    rows, options = maze(127), ["--effort", "0", "--memory", "8", "--stats"]
+    usual = run(rows, *options)
+    _, letters, standing = usual.stdout.splitlines()
+    ruled_out = int(re.search(r"\d+", standing)[0])
+    for limit, code in (ruled_out, 1), (ruled_out + 1, 3), (len(letters) - 1, 3), (len(letters), 0):
+        result = run(rows, *options, "--within", str(limit))
+        assert (result.returncode, result.stderr) == (code, usual.stderr), result
+        if code == 0:
+            assert result.stdout == usual.stdout, result
+        else:
+            assert letters not in result.stdout, result
+
+
 if __name__ == "__main__":
     the_beam_steps_millions_of_boards_and_shortens_the_sequence()
     one_core_gives_the_same_answer()
@@ -152,3 +166,4 @@ if __name__ == "__main__":
     a_blocked_gap_does_not_slow_down_an_open_tray()
     nor_do_traps_that_catch_droplets_on_any_tilt()
     a_long_sequence_is_found_if_its_boards_fit_in_memory()
+    a_limit_on_tilts_only_fails_a_tray_as_far_as_lengths_were_ruled_out()

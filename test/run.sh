@@ -31,6 +31,7 @@ expect_text err 'no such file or folder'
 
 expect_exit 0 "$PROGRAM" --help
 expect_text out usage
+expect_text out '--within N'
 
 # Whatever the answer is, it's an error if it can't be written.
 without_output() { "$@" >&-; }
@@ -44,4 +45,11 @@ printf '.o.\n#.#\no..\n#.#\n' > in
 expect_exit 4 "$PROGRAM" --repair in
 expect_text out 'Add a patch at row 3, column 2.'
 expect_exit 101 without_output "$PROGRAM" --repair in
+expect_text err "couldn't write"
+
+printf 'o.\n#v\n#o\n' > in
+expect_exit 0 "$PROGRAM" --within 2 in
+expect_exit 1 "$PROGRAM" --within 1 in
+expect_text out "The droplets can't be gathered within 1 tilt."
+expect_exit 101 without_output "$PROGRAM" --within 1 in
 expect_text err "couldn't write"
