@@ -44,12 +44,32 @@ A tilt is `U`, `D`, `L` or `R`. Each droplet slides that way until something sto
 |-|-|
 | `--fill` | Starts with a droplet on every floor cell and patch |
 | `--repair` | If the tray can't be gathered, says where to add sticky patches |
+| `--within N` | Fails a tray that takes more than N tilts |
 | `--show` | Draws the tray after each tilt |
 | `--effort N` | Sets how hard the beam search tries. The default, 10, takes under a second |
 | `--memory MIB` | Limits how many boards a search may reach, to about those that would fill this much memory (512). On a large tray it usually needs far less. More can confirm a longer sequence as the shortest |
 | `--stats` | Says how many boards were stepped, on standard error |
 
-It exits with 0 for a sequence, 1 if there can be none, and 2 for bad input. It exits with 3 if it's undecided, which means that every pair can meet, but the searches reached their limits without a sequence. Try more `--memory` and `--effort` then. It exits with 4 if `--repair` repaired the tray. It exits with 101 if the answer couldn't be written, and with 102 if the machine refuses it memory.
+It exits with 0 for a sequence, 1 if there can be none (or none that meets `--within`), and 2 for bad input. It exits with 3 if it's undecided, which means that every pair can meet, but the searches reached their limits without such a sequence. Try more `--memory` and `--effort` then. It exits with 4 if `--repair` repaired the tray. It exits with 101 if the answer couldn't be written, and with 102 if the machine refuses it memory.
+
+## Checking a limit on tilts
+
+    $ tmp/main --within 6 examples/courtyard.txt
+    The droplets can't be gathered within 6 tilts.
+    $ tmp/main --within 20 --fill examples/rockery.txt
+    Undecided: no sequence was found within 20 tilts, but one may exist.
+    The best that was found has 32 tilts. An unpruned search ruled out up to 12 tilts before it reached --memory.
+
+`--within N` runs the same searches, and then holds their answer to the limit. N is a whole number from 0 to 1000000000, and it can't be used with `--repair`.
+
+| What the searches found | It prints | Exit code |
+|-|-|-|
+| A sequence of N tilts or fewer | The usual answer | 0 |
+| A longer one, and that N tilts aren't enough | The first answer above, with no frames | 1 |
+| A longer one, but N tilts weren't ruled out | The second, with no frames | 3 |
+| No sequence | The usual answer | 1 or 3, as usual |
+
+So **a script should treat 3 as "not known",** and not as a failed level. On a large tray that covers a wide range of limits, such as 13 to 31 for the rockery. More `--effort` may find a shorter sequence, and more `--memory` may rule out more tilts.
 
 ## Repairing a tray
 
@@ -111,13 +131,15 @@ Two kinds of full tray are much slower than those above. If it's nearly all patc
 
 ## What's proved, and what's tested
 
-The claims about the answers are on `solve` in src/solver.stet and `search` in src/repair.stet, and the longer proofs are in src/proofs/. They're about the tray and the droplets that were read, and about runs that give an answer. Where something is checked on a run, a failed check stops the program with a panic and no answer. That it never comes to that, and that a run ends, is only tested.
+The claims about the answers are on `solve` and `solve_within` in src/solver.stet and `search` in src/repair.stet, and the longer proofs are in src/proofs/. They're about the tray and the droplets that were read, and about runs that give an answer. Where something is checked on a run, a failed check stops the program with a panic and no answer. That it never comes to that, and that a run ends, is only tested.
 
 **Proved**
 - A droplet slides straight the way that the tray is tilted, and stops at the first place where a wall, the rim, a patch or a gap stops it, and nowhere else (src/geometry.stet).
 - A tilt never raises the number of droplets, never loses one, and never moves one into a wall or off the tray.
 - The unpruned search's tilt of a bitboard moves every droplet just as sliding them one at a time would, on a tray of any shape.
 - If a sequence is called shortest, no shorter one gathers these droplets on this tray. If up to N tilts are ruled out, no sequence of N or fewer does. Both come from an unpruned search of this puzzle. Its fingerprints aren't trusted: each run checks that a board is only skipped for one that was kept, and compares the two in full.
+- With `--within N`, no sequence of more than N tilts is passed on to be printed or drawn, and no repair is looked for. Only an answer with a longer sequence is changed.
+- If the droplets "can't be gathered within N tilts", no sequence of N or fewer gathers them. Once a sequence has been found, the answer is only undecided if N is more than was ruled out and less than that sequence's length.
 - Once a tray has been solved, the command exits with that answer's code only if its output was written. It's the same for a repair's code.
 - A repair is only looked for if the tray that was read can't be gathered.
 
@@ -131,7 +153,7 @@ The claims about the answers are on `solve` in src/solver.stet and `search` in s
 - "No patches can help" is only said after fencing the two droplets into regions that no step leaves and that don't overlap. So they never meet, whichever floor is patched.
 
 **Only tested**
-- Reading the drawing, `--fill`, `--show`, turning the solver's answer into words, rows and columns and printing those, and which exit code each answer has.
+- Reading the options and the drawing, `--fill`, `--show`, turning the solver's answer into words, rows and columns and printing those, and which exit code each answer has.
 - Drawing the repaired tray, and listing its patches in reading order.
 - That the pair which is named is the first, and that a parted pair is found if there is one.
 - That a repair is found where this page says it is, that its patches are few, and the count of `--stats`. The proofs would allow "No repair was found" for any tray.
