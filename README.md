@@ -131,33 +131,37 @@ Two kinds of full tray are much slower than those above. If it's nearly all patc
 
 ## What's proved, and what's tested
 
-The claims about the answers are on `solve` and `solve_within` in src/solver.stet and `search` in src/repair.stet, and the longer proofs are in src/proofs/. They're about the tray and the droplets that were read, and about runs that give an answer. Where something is checked on a run, a failed check stops the program with a panic and no answer. That it never comes to that, and that a run ends, is only tested.
+The proofs cover the answer that's worked out for a tray. Reading your drawing and options beforehand, and printing the answer afterwards, are only tested.
 
 **Proved**
-- A droplet slides straight the way that the tray is tilted, and stops at the first place where a wall, the rim, a patch or a gap stops it, and nowhere else (src/geometry.stet).
+- A droplet slides straight the way that the tray is tilted, until a wall, the rim, a patch or a gap first stops it.
 - A tilt never raises the number of droplets, never loses one, and never moves one into a wall or off the tray.
-- The unpruned search's tilt of a bitboard moves every droplet just as sliding them one at a time would, on a tray of any shape.
-- If a sequence is called shortest, no shorter one gathers these droplets on this tray. If up to N tilts are ruled out, no sequence of N or fewer does. Both come from an unpruned search of this puzzle. Its fingerprints aren't trusted: each run checks that a board is only skipped for one that was kept, and compares the two in full.
-- With `--within N`, no sequence of more than N tilts is passed on to be printed or drawn, and no repair is looked for. Only an answer with a longer sequence is changed.
-- If the droplets "can't be gathered within N tilts", no sequence of N or fewer gathers them. Once a sequence has been found, the answer is only undecided if N is more than was ruled out and less than that sequence's length.
-- Once a tray has been solved, the command exits with that answer's code only if its output was written. It's the same for a repair's code.
-- A repair is only looked for if the tray that was read can't be gathered.
+- The search for a shortest sequence tilts the whole tray at once. That moves every droplet just as sliding them one at a time would.
+- If a sequence is called shortest, no shorter one gathers the droplets.
+- If up to N tilts are "ruled out", or the droplets "can't be gathered within N tilts", no sequence of N or fewer gathers them.
+- `--within N` never answers with a sequence of more than N tilts, or with a repair. Unless the usual answer has a longer sequence, you get the usual answer.
+- If the sequence found is too long for `--within N`, and N tilts have been ruled out, the tray fails. It isn't left undecided.
+- A repair is only looked for if the tray can't be gathered.
+- The command never exits with the code of an answer or a repair if what it printed couldn't be written.
 
-**Checked on every run that gives the answer,** with a proof that the check is made and is enough
-- A sequence is replayed by the plain rules, so it brings every droplet to the cell that's named.
-- A pair is only declared apart after a visit to every placement that it can reach, so no sequence of any length brings it together. The count is exactly the number of those placements. The start is one of them, and swapping the two droplets makes another.
-- "Any two can meet" is only said after the table of pairs has passed its audit, so it's true of every two droplets.
-- A tray is only called impossible if no sequence of any length gathers it. Either the unpruned search ran out of boards, or the greedy search did. In that case, each board that it didn't tilt is checked to have a pair that the audited table says can't meet.
-- A repaired tray has the same droplets, and differs only in that the listed cells of floor are patches. Its answer is the solver's at the same limits, so its sequence gathers every droplet.
-- With any one of a repair's patches taken away, the solver gives no sequence at those limits.
-- "No patches can help" is only said after fencing the two droplets into regions that no step leaves and that don't overlap. So they never meet, whichever floor is patched.
+**Checked on every run.** The program checks these answers before it gives them, and panics if a check fails. It's proved that each check is made, and is enough.
+- A sequence brings every droplet to the cell that's named.
+- If two droplets "can never meet", no sequence of any length brings them together. The count of placements that they can reach is exact. It includes the start, and the same two cells with the droplets swapped count as another placement.
+- If it says that any two droplets can meet, each pair has a sequence that brings it together.
+- If the droplets "can't all be gathered", no sequence of any length gathers them.
+- A repaired tray differs from yours only in that the listed cells of floor are patches. Its sequence gathers every droplet, and is the one that the repaired tray gets with the same `--memory` and `--effort`.
+- Take any one of a repair's patches away, and no sequence is found with that `--memory` and `--effort`. That tray may only be undecided, so a longer search might do without the patch.
+- If "no patches can help", the two droplets that are named never meet, whichever floor is patched.
 
 **Only tested**
-- Reading the options and the drawing, `--fill`, `--show`, turning the solver's answer into words, rows and columns and printing those, and which exit code each answer has.
-- Drawing the repaired tray, and listing its patches in reading order.
-- That the pair which is named is the first, and that a parted pair is found if there is one.
-- That a repair is found where this page says it is, that its patches are few, and the count of `--stats`. The proofs would allow "No repair was found" for any tray.
-- That the searches find a sequence when there's room, and give up only at `--memory` or `--effort`. The proofs would allow "undecided" for any tray whose pairs can all meet.
-- The distances in the table of pairs, and the beam, with its own way of tilting a board that's mostly empty. A slip there could only give a longer sequence, a less decided answer or a panic.
+- Reading the drawing, and reading and applying options such as `--fill`, `--memory` and `--effort`.
+- Printing the answer: its words, rows and columns, the frames of `--show`, the repaired drawing and its list of patches, and the count of `--stats`.
+- Which exit code each answer has.
+- That a run ends, and doesn't panic.
+- That the pair which is named is the first in reading order.
+- That a sequence is found unless `--memory` or `--effort` runs out, and that it's fairly short even when it isn't called shortest. The proofs would allow "undecided" for any tray whose pairs can all meet.
+- That `--repair` finds a repair where this page says it does, uses few patches, and notices droplets that no patches can help. The proofs would allow "No repair was found" for any tray.
+
+The claims are in src/geometry.stet and src/rules.stet (tilts), src/solver.stet (answers), src/repair.stet (repairs) and src/main.stet (the command). The longer proofs are in src/proofs/.
 
 The searches and the table are compared with plain versions on generated trays. test/large_trays.py replays the built program's answers on mazes of up to 127 by 127, test/large_repairs.py checks its repairs, and test/same_answers.sh compares its answers with those of the first, untuned version. `slow/longest_rows.py tmp/main` tries distances too long for the table, in ten minutes and 10 GB.
