@@ -19,3 +19,40 @@ README.md or NOTES.md names each of these. A `/` in a drawing starts a new row.
 4. **`--repair` can miss a simple repair on a tray with gaps.** Both of these get "No repair was found, but one may exist."
    - `<o.>/oo>o/v#~./~#^^`. With two patches, making the first row `<@~>`, RLDRU gathers it.
    - `<o>^/<.o</o<.~/.o>v`, padded on the right and below with walls to 17 columns and 16 rows. With one column of wall less, it's repaired by a patch at row 2, column 2.
+
+## 2027-01-08, second review, at 1195e7b
+
+**One bug was found, and it's slowness.** No wrong answer or panic was seen.
+
+### Bug: `--repair` can take nearly nine minutes on a 16 by 16 tray
+Run `tmp/main --repair --stats` on this. Its lower room was found by searching for a hard case, and none of the random trays below was slow.
+
+    ooo@oooooooo@oo@
+    ooooooooo@oooooo
+    @oo#oooo#oo@oo@o
+    @ooo#ooo@ooooooo
+    ooooo@@@ooo#oooo
+    ooooo@oooooooooo
+    o#oooo@o@@ooo@@o
+    #oooo#oooooo##o@
+    @@oo#o@@@oo@o#@o
+    @o@oo@oo#ooo@oo@
+    ##v#############
+    >^.@@###########
+    o@<^.###########
+    ~>@~v###########
+    ^~v^############
+    v..>^###########
+
+- **What it did.** It printed nothing for 520 s, and stepped 1,561,128,340 boards. Then it said that the droplets can't all be gathered, and "No repair was found, but one may exist." Without `--repair` it answers in 2 s.
+- **The right answer** is the same one, in seconds. The five droplets below row 11 can't leave their room, and a separate model shows that none of the 32 ways to patch its floor gathers them. So no patch in the upper room can matter. With the upper room's droplets taken away, `--repair` gives this answer in 0.01 s.
+- **README.md doesn't warn of it.** It allows 15 s for each tray that's undecided on the way. But of the 122 trays that have one more patch than this, only one is undecided, and the other 121 exit with 1.
+
+### What was tried
+- Large trays, one at a time: nearly empty ones of up to 2000 by 2000, open ones of up to 1000 by 1000, mazes of up to 513 by 513, a tray cut in two, and a row and a column of a million cells. The slowest took 25 s, or 49 s with `--repair`. A separate model replayed the repairs of the mazes, and the sequences of the nearly empty trays with up to 300,000 droplets. The other answers were only timed.
+- About 12,500 random trays, with `--repair` where it applies, that have a room behind a one-way gap, or many patches and gaps. Their sequences and repairs were replayed, and none took over 8 s. Then about 190,000 small two-room trays, in a search for those whose pairs can all meet but which can't be gathered.
+- Links, a loop of links, a folder, pipes, a slow writer, odd file names, a file cut short, a drawing given twice, closed standard streams, and the program's output piped back into it.
+- Odd spellings of the number after `--within`, distances of 253 to 257 tilts, `--memory 4096`, the largest `--effort` and `--memory`, and `--show` for 10,755 tilts.
+
+### Known gaps, for the owner to decide
+The four above are still open. Gap 1 also shows at the default limits: five droplets on 1000 by 1000, with 30% of the cells walls, exit with 102 and a stack trace, and a full maze of 513 by 513 takes 8 GB. README.md warns of both.
