@@ -1,0 +1,35 @@
+#!/usr/bin/env python3
+"""Checks that the built program soon gives up on a tray whose room no patches can gather."""
+from large_trays import run
+
+HALL = """
+ooo@oooooooo@oo@
+ooooooooo@oooooo
+@oo#oooo#oo@oo@o
+@ooo#ooo@ooooooo
+ooooo@@@ooo#oooo
+ooooo@oooooooooo
+o#oooo@o@@ooo@@o
+#oooo#oooooo##o@
+@@oo#o@@@oo@o#@o
+@o@oo@oo#ooo@oo@
+""".split()
+
+DOOR_AND_ROOM = ["##v", ">^.@@", "o@<^.", "~>@~v", "^~v^", "v..>^"]
+
+NO_REPAIR = "No repair was found, but one may exist.\n"
+
+
+def walled(rows, side):
+    return [row.ljust(side, "#") for row in rows + [""] * (side - len(rows))]
+
+
+def a_crowded_hall_does_not_slow_down_the_answer():
+    result = run(walled(HALL + DOOR_AND_ROOM, 16), "--repair", timeout=60)
+    assert result.returncode == 1 and result.stdout == (
+        "The droplets can't all be gathered, although any two of them can meet.\n"
+        "A complete search found that every sequence leaves two or more.\n" + NO_REPAIR
+    ), result
+
+
+a_crowded_hall_does_not_slow_down_the_answer()
