@@ -67,3 +67,19 @@ test "needless patches are dropped" {
   var trials = Trials.new(puzzle, roomy)
   expect only_needed(edit trials, [0, 2, 4, 7, 8, 10]) == [7]
 }
+
+type HallSide = Int where 6 <= it <= 18
+
+// The hall's droplets have millions of boards between them, and the room's have a few hundred.
+test "a room that dooms a tray spares a search of the rest" (
+  width: HallSide,
+  height: HallSide,
+  room: u8,
+  seed: u64,
+) {
+  doomed = samples.doomed_rooms[Int(room) % samples.doomed_rooms.size]
+  puzzle = Puzzle.parse(samples.with_hall(doomed, width, height, seed))
+  report = search(puzzle, Limits { ..roomy, max_bytes: 1 << 20 })
+  expect report.remedy is :not_found
+  expect report.boards_stepped < 100_000
+}

@@ -97,3 +97,25 @@ pub fn tilts_of(letters: Str) -> List<Tilt> {
     Tilt.all.first_where(tilt => tilt.letter[0] == letter) else panic("not a tilt")
   })
 }
+
+// The droplets of such a room can't be gathered, whichever of its floor is patched. But any two of
+// them can meet, and so can one that comes in by the door at the top.
+pub const doomed_rooms: List<Text> = [
+  "##v###\n>^.@@#\no@<^.#\n~>@~v#\n^~v^##\nv..>^#",
+  "##v###\n>^..@v\no@<^.@\n~>@~v@\n^~v###\n@^..^^\n#..#~#",
+  "##v###\n<^@~ov\no.<^o@\n.>o~vv\n^vv###\n.^v...\n##.#~#",
+]
+
+// Fills out each row with walls, and adds rows of them.
+pub fn walled(drawing: Str, width: Int, height: Int = 0) -> Text {
+  rows = drawing.lines()
+  List
+    .filled_by(max(height, rows.size), at => (rows.get(at) else "").pad_end(width, '#'))
+    .join("\n")
+}
+
+// Puts a hall that's full of droplets above the door of a room.
+pub fn with_hall(room: Str, width: Int, height: Int, seed: u64) -> Text {
+  hall = random_drawing(:sticky, width, height, seed).replace("#", "o").replace(".", "o")
+  walled("{hall.replace("~", "@")}\n{room}", width)
+}
