@@ -60,7 +60,7 @@ fn built_up(edit trials: Trials, take drained: List<Cell>, edit doubts: Doubts) 
       :gathers => return patches
       :too_long => return none
       :pair_apart(first, second) => [first, second]
-      :impossible | :unsure => copy droplets
+      :impossible | :stuck_in_room | :unsure => copy droplets
     }
 
     tiles = puzzle.with_patches(patches).tray.tiles

@@ -58,6 +58,11 @@ pub fn Spots.new(puzzle: Puzzle) -> Spots {
   Spots { cells, landings, start, is_twin, journey }
 }
 
+// The same numbers, for just those of the droplets that are on these cells.
+pub fn Spots.starting_from(self, droplets: Set<Cell>) -> Spots {
+  Spots { ..self, start: @start.filter(spot => droplets.has(@cells[spot])) }
+}
+
 // Puts the open cells in order, and gives `is_twin` and `journey`. No proof relies on this.
 fn arrange(tray: Tray, ends: [Landings], droplets: [Cell]) -> (List<Cell>, List<Bool>, Size) {
   is_stop = find_stops(ends, droplets)

@@ -3,6 +3,7 @@ import ./greedy
 import ./measures { Measures }
 import ./pairs { PairTable }
 import ./parting
+import ./rooms { Room, rooms_of }
 import ./solver { Answer, Limits }
 import ./spots { Spots }
 import ./tray { Cell, Puzzle }
@@ -15,6 +16,7 @@ pub type Glance =
   | gathers
   | pair_apart(first: Cell, second: Cell)
   | impossible
+  | stuck_in_room  // It's impossible too, but the solver may not have the memory to show that.
   | unsure
   | too_long  // Any droplets on this tray can be gathered, but the sequence didn't fit in memory.
 
@@ -22,10 +24,11 @@ pub type Trials {
   pub readonly puzzle: read Puzzle,
   pub readonly limits: Limits,
   pub readonly boards_stepped: Int,
+  rooms: List<Room>,
 }
 
 pub fn Trials.new(puzzle: Puzzle, limits: Limits) -> Trials {
-  Trials { puzzle, limits, boards_stepped: 0 }
+  Trials { puzzle, limits, boards_stepped: 0, rooms: rooms_of(puzzle) }
 }
 
 // Gives the answer that the command would give for the patched drawing.
@@ -56,8 +59,23 @@ pub fn Trials.glance(edit self, patches: [Cell]) -> Glance {
   }
 
   brief = min(@limits.max_bytes, glance_bytes_per_cell * patched.tray.tiles.size)
+  measures = Measures.new(patched.tray)
+
+  // The rest of the tray can multiply a room's boards by millions, so try its droplets alone first.
+  if not pairs.all_meet {
+    for room in @rooms {
+      alone = greedy.search(spots.starting_from(room.droplets), pairs, measures, brief)
+      @boards_stepped += alone.boards_stepped
+      match alone.finding {
+        :sequence(_) => {}
+        :no_sequence => return :stuck_in_room
+        :out_of_memory => break
+      }
+    }
+  }
+
   max_bytes = if pairs.all_meet { @limits.max_bytes } else { brief }
-  report = greedy.search(spots, pairs, Measures.new(patched.tray), max_bytes)
+  report = greedy.search(spots, pairs, measures, max_bytes)
   @boards_stepped += report.boards_stepped
   match report.finding {
     :sequence(_) => :gathers

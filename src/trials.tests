@@ -1,5 +1,8 @@
 import ./apart
+import ./model
 import ./samples { Mix }
+
+const roomy = Limits { max_work: 1_000_000, max_bytes: 1 << 30 }
 
 fn check_glance(puzzle: Puzzle, patches: [Cell], limits: Limits) {
   var trials = Trials.new(puzzle, limits)
@@ -11,6 +14,11 @@ fn check_glance(puzzle: Puzzle, patches: [Cell], limits: Limits) {
       expect apart.placements_apart(puzzle.with_patches(patches).tray, a, b) is not none
     }
     :impossible => expect answer is :no_sequence
+    :stuck_in_room => {
+      drawing = puzzle.with_patches(patches).tray.draw(puzzle.droplets)
+      expect model.search(drawing, model.droplets_in(drawing)).shortest is none
+      expect answer is :no_sequence | :undecided(_)
+    }
     :unsure => expect answer is not :pair_apart(_, _, _)
     :too_long => expect not answer.is_impossible()
   }
@@ -29,6 +37,15 @@ test "a glance never contradicts the solver" (mix: Mix, seed: u64, work: u8, roo
 test "nor does it on the dilemma, whichever search runs out of memory" {
   limits = Limits { max_work: 1_000_000, max_bytes: 64 * each(0..60) }
   check_glance(Puzzle.parse(samples.dilemma), [], limits)
+}
+
+test "nor does it where a room is stuck, whichever cell is patched" {
+  puzzle = Puzzle.parse(samples.with_hall(samples.doomed_rooms[0], 6, 2, 0))
+  var trials = Trials.new(puzzle, roomy)
+  expect trials.glance([]) is :stuck_in_room
+  for cell, tile in puzzle.tray.tiles {
+    if tile is :floor { check_glance(puzzle, [cell], roomy) }
+  }
 }
 
 test "the boards of every trial are counted" {

@@ -1,0 +1,33 @@
+import ./model
+import ./samples { Mix }
+
+fn droplets_by_room(drawing: Str) -> List<List<Cell>> {
+  rooms_of(Puzzle.parse(drawing)).map(room => room.droplets.keys())
+}
+
+test "a room lies behind a gap" {
+  expect droplets_by_room("ooo.ooo").is_empty()
+  expect droplets_by_room("ooo>.oo") == [[5, 6]]
+  expect droplets_by_room("oo<oo.<ooo") == [[0, 1], [0, 1, 3, 4]]
+}
+
+test "a room needn't have a droplet that can get to all the others" {
+  expect droplets_by_room("oooooo\n##v###\no>.<o#") == [[12, 16]]
+}
+
+test "a long chain has few rooms" { expect 10 < droplets_by_room("o>".repeat(1000)).size < 40 }
+
+test "a room has every droplet that its own can walk to" (mix: Mix, seed: u64) {
+  samples.each_small_drawing(mix, seed, drawing => {
+    (puzzle, sticky) = (Puzzle.parse(drawing), model.patched(drawing, model.floor_in(drawing)))
+    width = puzzle.tray.width
+    for room in rooms_of(puzzle) {
+      for droplet in room.droplets {
+        for (row, column) in model.range_of(sticky, (droplet / width, droplet % width)) {
+          expect room.droplets.has(row * width + column)
+            == puzzle.droplets.has(row * width + column)
+        }
+      }
+    }
+  })
+}
