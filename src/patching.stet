@@ -8,6 +8,9 @@ import ./trials { Glance, Trials }
 // On a tray with no more cells than this, each floor cell is tried as the only patch.
 const max_small_cells = 16 * 16
 
+// With no more floor than this as well, there are few enough choices of patches to try them all.
+const max_few_floor = 8
+
 // With gaps there may be no repair at all, and patching the whole of a large tray would make a
 // table of pairs that's too large for the machine.
 const max_batch_with_gaps = 1024
@@ -16,6 +19,7 @@ const max_batch_with_gaps = 1024
 type Doubts = List<List<Cell>>
 
 pub fn propose(edit trials: Trials) -> List<Cell>? {
+  if has_doomed_room(edit trials) { return none }
   drained = try drains.patches_for(trials.puzzle, [])
   var doubts = Doubts()
   built = built_up(edit trials, drained, edit doubts)
@@ -31,6 +35,24 @@ pub fn propose(edit trials: Trials) -> List<Cell>? {
   }
 
   none
+}
+
+// Ruling out each choice for a small room spares the tables of pairs for all the rest of the tray.
+fn has_doomed_room(edit trials: Trials) -> Bool {
+  for room in copy trials.rooms {
+    if room.cells.size > max_small_cells { break }
+    floor = room.cells.filter(cell => trials.puzzle.tray.tiles[cell] is :floor)
+    if floor.size <= max_few_floor and trials.rules_out(room, every_choice(floor)) { return true }
+  }
+
+  false
+}
+
+// Lists the subsets of some floor, the smallest first.
+fn every_choice(floor: [Cell]) -> List<List<Cell>> {
+  var choices: List<List<Cell>> = [[]]
+  for cell in floor { choices += choices.map(patches => patches + [cell]) }
+  choices.sorted_by(patches => patches.size)
 }
 
 fn look(edit trials: Trials, patches: [Cell], edit doubts: Doubts) -> Glance {

@@ -4,7 +4,8 @@ import graph { Graph }
 import ./parting
 import ./tray { Cell, Puzzle }
 
-pub data Room { droplets: Set<Cell> }
+// Some of a puzzle's droplets, and the cells that they could walk to.
+pub data Room { droplets: Set<Cell>, cells: List<Cell> }
 
 // Lists the rooms that have two or more of the droplets, but not all. Each is inside the next.
 pub fn rooms_of(puzzle: Puzzle) -> List<Room> {
@@ -19,7 +20,8 @@ pub fn rooms_of(puzzle: Puzzle) -> List<Room> {
     size = levels.partition_point(height => height < ceiling)
     inside = droplets.filter(cell => heights[cell] < ceiling)
     if 1 < inside.size < (rooms.last()?.droplets.size else droplets.size) {
-      rooms.push(Room { droplets: Set.of(inside) })
+      cells = walks.reachable(inside).map(cell => Cell(cell))
+      rooms.push(Room { droplets: Set.of(inside), cells })
     }
   }
 

@@ -90,6 +90,11 @@ pub fn Puzzle.fill(edit self) {
   }
 }
 
+// The same tray, with just those of its droplets that are on these cells.
+pub fn Puzzle.with_only(self, cells: Set<Cell>) -> Puzzle {
+  Puzzle { tray: @tray, droplets: @droplets.intersection(cells) }
+}
+
 pub fn Puzzle.with_patches(self, patches: [Cell]) -> Puzzle {
   claim result.differs_by(self, patches)
 

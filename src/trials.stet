@@ -24,7 +24,7 @@ pub type Trials {
   pub readonly puzzle: read Puzzle,
   pub readonly limits: Limits,
   pub readonly boards_stepped: Int,
-  rooms: List<Room>,
+  pub readonly rooms: List<Room>,
 }
 
 pub fn Trials.new(puzzle: Puzzle, limits: Limits) -> Trials {
@@ -82,4 +82,16 @@ pub fn Trials.glance(edit self, patches: [Cell]) -> Glance {
     :no_sequence => :impossible
     :out_of_memory => if pairs.all_meet { :too_long } else { :unsure }
   }
+}
+
+// Says whether a glance shows that none of these choices gathers the droplets of a room.
+pub fn Trials.rules_out(edit self, room: Room, choices: [List<Cell>]) -> Bool {
+  puzzle = @puzzle.with_only(room.droplets)
+  var alone = Trials.new(puzzle, @limits)
+  is_ruled_out = choices.all(patches => {
+    alone.glance(patches) is :pair_apart(_, _) | :impossible | :stuck_in_room
+  })
+
+  @boards_stepped += alone.boards_stepped
+  is_ruled_out
 }

@@ -32,4 +32,13 @@ def a_crowded_hall_does_not_slow_down_the_answer():
     ), result
 
 
+def nor_does_a_hall_whose_table_of_pairs_would_take_gigabytes():
+    # The droplet in this pocket slides past its door, so the usual answer needs no table.
+    pocket = [".......", ".##.##.", ".#o..#.", ".#####.", "......."]
+    hall = [row.ljust(240, "~") for row in pocket + [""] * 235]
+    result = run(walled(hall + DOOR_AND_ROOM, 246), "--repair", timeout=30)
+    assert result.returncode == 1 and result.stdout.endswith(NO_REPAIR), result
+
+
 a_crowded_hall_does_not_slow_down_the_answer()
+nor_does_a_hall_whose_table_of_pairs_would_take_gigabytes()
