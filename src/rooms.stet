@@ -9,23 +9,30 @@ pub data Room { droplets: Set<Cell>, cells: List<Cell> }
 
 // Lists the rooms that have two or more of the droplets, but not all. Each is inside the next.
 pub fn rooms_of(puzzle: Puzzle) -> List<Room> {
+  require not puzzle.droplets.is_empty()
+
   (walks, droplets) = (parting.walks_on(puzzle.tray), puzzle.droplets.keys().sorted())
   heights = heights_of(walks)
-  levels = walks.reachable(droplets).map(cell => heights[cell]).sorted()
+  of_cells = walks.reachable(droplets).map(cell => heights[cell]).sorted()
+  of_droplets = droplets.map(cell => heights[cell]).sorted()
 
-  // A chain may have thousands of rooms, so each leaves out a fifth of the next one's cells.
-  var rooms = List<Room>(), size = levels.size
-  while size > 1 {
-    ceiling = levels[size * 4 / 5]
-    size = levels.partition_point(height => height < ceiling)
+  // A chain may have thousands of rooms. So this skips those that are nearly the same as one that's
+  // listed, both in their cells and in their droplets.
+  var rooms = List<Room>(), ceiling = Size.largest()
+  loop {
+    ceiling = max(lowered(ceiling, of_cells), lowered(ceiling, of_droplets))
     inside = droplets.filter(cell => heights[cell] < ceiling)
-    if 1 < inside.size < (rooms.last()?.droplets.size else droplets.size) {
+    if inside.size < 2 { return rooms.reversed() }
+    if inside.size < (rooms.last()?.droplets.size else droplets.size) {
       cells = walks.reachable(inside).map(cell => Cell(cell))
       rooms.push(Room { droplets: Set.of(inside), cells })
     }
   }
+}
 
-  rooms.reversed()
+// Gives the ceiling that leaves out at least a fifth of the sorted heights that are below this one.
+fn lowered(ceiling: Size, heights: [Size]) -> Size {
+  heights[heights.partition_point(height => height < ceiling) * 4 / 5]
 }
 
 // A cell's height is the most cells that one walk from it can visit. No step leads higher, so a

@@ -15,6 +15,11 @@ test "a room needn't have a droplet that can get to all the others" {
   expect droplets_by_room("oooooo\n##v###\no>.<o#") == [[12, 16]]
 }
 
+test "a room is found behind a hall that has few of the cells, or few of the droplets" {
+  expect droplets_by_room("ooo>{".".repeat(40)}oo") == [[44, 45]]
+  expect droplets_by_room("o{".".repeat(40)}>{"o".repeat(20)}").map(room => room.size) == [20]
+}
+
 test "a long chain has few rooms" { expect 10 < droplets_by_room("o>".repeat(1000)).size < 40 }
 
 test "a room has every droplet that its own can walk to" (mix: Mix, seed: u64) {
