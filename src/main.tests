@@ -395,3 +395,59 @@ test "--within is refused with --repair, whatever the tray" with scenarios {
       == refusal("--within can't be used with --repair (see --help)")
   })
 }
+
+// A droplet can rest on every cell of this tray.
+fn sticky_square(side: Int, droplets: Str) -> Text {
+  "{droplets.pad_end(side, '~')}\n{"{"~".repeat(side)}\n".repeat(side - 1)}"
+}
+
+fn table_refusal(mebibytes: Int) -> CommandResult {
+  refusal("the table of pairs needs {mebibytes} MiB, which is more than --table-memory allows")
+}
+
+test "a tray whose table of pairs is too large is refused" with scenarios {
+  with_tool(() => {
+    options = each("", "--repair", "--within 5", "--show --stats")
+    expect run_command("--table-memory {each(1, 2)} {options}", input: sticky_square(40, "@@"))
+      == table_refusal(3)
+  })
+}
+
+test "it isn't refused with the number that was named, and --memory doesn't count" with scenarios {
+  stdout = """
+    Gathered 2 droplets at row 1, column 1 in 1 tilt:
+    L
+    This is a shortest sequence, as an unpruned search confirmed.
+
+    """
+  with_tool(() => {
+    limit = each(3, 16, 1_000_000_000)
+    expect run_command("--table-memory {limit} --memory 1", input: sticky_square(40, "@@"))
+      == CommandResult { stdout }
+  })
+}
+
+test "a tray that needs no table isn't refused" with scenarios {
+  stdout = """
+    Gathered 1 droplet at row 1, column 1 in 0 tilts:
+
+    This is a shortest sequence, as an unpruned search confirmed.
+
+    """
+  with_tool(() => {
+    expect run_command("--table-memory 1", input: sticky_square(40, "@"))
+      == CommandResult { stdout }
+
+    walled_in = sticky_square(40, "@").replace("@~", "@#").replace("#~", "#@")
+    parted = "{walled_in[..41]}#{walled_in[42..]}"
+    expect run_command("--table-memory 1", input: parted).stdout.contains("can never meet")
+  })
+}
+
+test "--table-memory takes a whole number from 1 to 1,000,000,000" with scenarios {
+  with_tool(() => {
+    refused = run_command("chute --table-memory {each("0", "-1", "1000000001", "1.5")}")
+    expect refused.exit_code == 2 and refused.stdout == ""
+    expect refused.stderr.lines()[0].contains("--table-memory")
+  })
+}

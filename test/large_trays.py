@@ -113,6 +113,13 @@ def one_droplet_needs_no_tilts_however_large_the_tray():
     assert gathering_length(rows, run(rows)) == 0
 
 
+def a_table_of_pairs_that_would_take_all_the_memory_is_refused():
+    for side, mebibytes in (600, 123597), (300, 7725), (257, 4161):
+        result = run(["@@".ljust(side, "~")] + ["~" * side] * (side - 1), timeout=60)
+        assert (result.returncode, result.stdout) == (2, ""), result
+        assert f"table of pairs needs {mebibytes} MiB" in result.stderr, result
+
+
 def a_blocked_gap_does_not_slow_down_an_open_tray():
     rows = ["o" * 600] * 600
     rows[300] = "o" * 300 + ">#" + "o" * 298
@@ -163,6 +170,7 @@ if __name__ == "__main__":
     a_pair_is_checked_over_millions_of_placements()
     a_large_table_is_audited_before_the_answer_is_undecided()
     one_droplet_needs_no_tilts_however_large_the_tray()
+    a_table_of_pairs_that_would_take_all_the_memory_is_refused()
     a_blocked_gap_does_not_slow_down_an_open_tray()
     nor_do_traps_that_catch_droplets_on_any_tilt()
     a_long_sequence_is_found_if_its_boards_fit_in_memory()
