@@ -3,6 +3,7 @@
 // Reads the drawing of a tray, and prints tilts that gather its droplets, or why there are none.
 import cli
 import io
+import ./pairs { PairTable, table_mebibytes }
 import ./repair { Remedy }
 import ./solver { Answer, Limits }
 import ./tray { Cell, Puzzle }
@@ -33,17 +34,20 @@ const work_per_effort = 500_000_000
 // . is floor, o is a droplet, ~ is a sticky patch, @ is a droplet on one, and ^ v < > are one-way
 // gaps.
 data Options {
-  file: cli.FileOrDash?,    // the drawing, which is otherwise read from standard input
-  fill: Bool,               // start with a droplet on every floor cell and sticky patch
-  effort: Effort = 10,      // how hard the beam search tries; its time grows in proportion
+  file: cli.FileOrDash?,  // the drawing, which is otherwise read from standard input
+  fill: Bool,  // start with a droplet on every floor cell and sticky patch
+  effort: Effort = 10,  // how hard the beam search tries; its time grows in proportion
   memory: Mebibytes = 512,  // the MiB of boards that a search may keep
-  repair: Bool,             // if it can't be gathered, say where to add sticky patches
-  show: Bool,               // draw the tray after each tilt
-  stats: Bool,              // say how many boards were stepped, on standard error
-  within: TiltLimit?,       // exit with 1 if it takes more than N tilts to gather the droplets
+  table_memory: Mebibytes = 4096,  // the MiB that the table of pairs may take, on top of --memory
+  repair: Bool,  // if it can't be gathered, say where to add sticky patches
+  show: Bool,  // draw the tray after each tilt
+  stats: Bool,  // say how many boards were stepped, on standard error
+  within: TiltLimit?,  // exit with 1 if it takes more than N tilts to gather the droplets
 } where within is none or not repair, "--within can't be used with --repair"
 
-Options is cli.Cli { file as "FILE", memory as "--memory MIB" }
+Options is cli.Cli {
+  file as "FILE", memory as "--memory MIB", table_memory as "--table-memory MIB"
+}
 
 // `drawn` has the puzzle's droplets, without those that --fill added.
 data Input { puzzle: Puzzle, drawn: Set<Cell> }
@@ -130,6 +134,11 @@ fn main() -> u8 {
     }
   }
 
+  // No table of pairs is made that's larger than --table-memory, for any tray that's tried.
+  claim before PairTable.new(spots, _) {
+    every read_input(asked) returned _ { table_mebibytes(spots) <= asked.table_memory }
+  }
+
   // It exits with an answer's code just when all that it printed has been written.
   claim before Console.print(_) { Stdout.flush never called }
   claim if repair.search never called {
@@ -149,7 +158,12 @@ fn main() -> u8 {
     return io.report(exit_bad_input, "tilt: there are no droplets: draw some as o, or use --fill")
   }
 
-  limits = Limits { max_work: options.effort * work_per_effort, max_bytes: options.memory << 20 }
+  limits = Limits {
+    max_work: options.effort * work_per_effort,
+    max_bytes: options.memory << 20,
+    max_table_mebibytes: options.table_memory,
+  }
+
   outcome = solver.solve_within(input.puzzle, limits, options.within)
   var remedy: Remedy? = none, boards_stepped = outcome.boards_stepped
   if options.repair and outcome.answer.is_impossible() {

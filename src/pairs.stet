@@ -44,6 +44,12 @@ pub fn Gauge.new() -> Gauge {
   }
 }
 
+// Estimates the table's size, at two bytes for each pair of rows. One byte may turn out to do.
+pub fn table_mebibytes(spots: Spots) -> Int {
+  rows = spots.is_twin.count(is_twin => not is_twin)
+  (rows * rows).ceil_div(1 << 20)
+}
+
 // `tries_bytes` overrides the guess about whether the distances will fit in bytes.
 pub fn PairTable.new(spots: Spots, tries_bytes: Bool? = none) -> PairTable {
   var row_of = List<u32>(), eldest = List<Int>(), shared_rows = List<u32>()

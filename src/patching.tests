@@ -2,7 +2,7 @@ import ./samples
 import ./solver { Limits }
 import ./tray { Puzzle }
 
-const roomy = Limits { max_work: 1_000_000, max_bytes: 1 << 30 }
+const roomy = Limits { max_work: 1_000_000, max_bytes: 1 << 30, max_table_mebibytes: 1024 }
 
 test "thinning keeps just the patch that's needed" {
   puzzle = Puzzle.parse(".o.\n#.#\no..\n#.#")

@@ -1,7 +1,7 @@
 import ./model
 import ./samples { Mix }
 
-const roomy = Limits { max_work: 1_000_000, max_bytes: 1 << 30 }
+const roomy = Limits { max_work: 1_000_000, max_bytes: 1 << 30, max_table_mebibytes: 1024 }
 
 fn can_gather(drawing: Str) -> Bool {
   model.first_pair_apart(drawing) is none
@@ -47,7 +47,7 @@ test "a remedy is true, no patch is needless, and a single patch is never missed
 }
 
 test "that holds however tight the limits" (mix: Mix, seed: u64, work: u8, room: u8) {
-  limits = Limits { max_work: 100 * Int(work), max_bytes: 8 * Int(room) }
+  limits = Limits { ..roomy, max_work: 100 * Int(work), max_bytes: 8 * Int(room) }
   samples.each_small_drawing(mix, seed, drawing => {
     check_remedy(drawing, limits, patched => gets_sequence(patched, limits))
   })

@@ -6,7 +6,7 @@ import ./beam { Field }
 import ./greedy
 import ./herding
 import ./measures { Measures }
-import ./pairs { PairTable }
+import ./pairs { PairTable, table_mebibytes }
 import ./rules { any_two_can_meet, cannot_be_gathered, gathers_at, needs_at_least, never_meet }
 import ./spots { Spots }
 import ./tray { Cell, Puzzle, Tilt }
@@ -16,6 +16,7 @@ import ./widening
 pub data Limits {
   max_work: Int,   // This is for all the beams together.
   max_bytes: Int,  // This is for the boards of any one search.
+  max_table_mebibytes: Int,
 }
 
 // What the unpruned search says about a sequence.

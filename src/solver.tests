@@ -1,7 +1,7 @@
 import ./model
 import ./samples { Mix }
 
-const roomy = Limits { max_work: 1_000_000, max_bytes: 1 << 30 }
+const roomy = Limits { max_work: 1_000_000, max_bytes: 1 << 30, max_table_mebibytes: 1024 }
 
 fn answer_for(drawing: Str, limits: Limits) -> Answer {
   solve(Puzzle.parse(drawing), limits).answer
@@ -50,6 +50,7 @@ test "with room to search, a small tray gets a full answer, and it's true" (mix:
 test "however tight the limits, an answer is true" (mix: Mix, seed: u64, work: u8, room: u8) {
   samples.each_small_drawing(mix, seed, drawing => {
     check_truth(drawing, answer_for(drawing, Limits {
+      ..roomy,
       max_work: 100 * Int(work),
       max_bytes: 8 * Int(room),
     }))
@@ -98,7 +99,7 @@ test "a sequence isn't called shortest if the unpruned search didn't finish" {
 }
 
 test "the beam shortens the first sequence, and the unpruned search can do so without it" {
-  tight = Limits { max_work: 0, max_bytes: 50_000 }
+  tight = Limits { ..roomy, max_work: 0, max_bytes: 50_000 }
   expect answer_for(samples.tangle, tight) is :gathered(first, _, :unconfirmed(_))
     and first.size > 10
   expect answer_for(samples.tangle, Limits { ..tight, max_work: 1_000_000 })
@@ -133,7 +134,7 @@ test "however little room there is, what's said of a limit on tilts is true" (
   room: u8,
   tilts: u8,
 ) {
-  (limits, limit) = (Limits { max_work: 0, max_bytes: 16 * Int(room) }, Int(tilts) % 8)
+  (limits, limit) = (Limits { ..roomy, max_work: 0, max_bytes: 16 * Int(room) }, Int(tilts) % 8)
   samples.each_small_drawing(mix, seed, drawing => {
     answer = solve_within(Puzzle.parse(drawing), limits, limit).answer
     check_truth(drawing, answer)
@@ -142,7 +143,8 @@ test "however little room there is, what's said of a limit on tilts is true" (
 }
 
 test "a limit is undecided if it's above what was ruled out, and below what was found" {
-  (puzzle, tight) = (Puzzle.parse(samples.tangle), Limits { max_work: 0, max_bytes: 50_000 })
+  (puzzle, tight) =
+    (Puzzle.parse(samples.tangle), Limits { ..roomy, max_work: 0, max_bytes: 50_000 })
   usual = solve(puzzle, tight)
   :gathered(tilts, _, :unconfirmed(ruled_out)) = usual.answer else panic("the search had room")
 

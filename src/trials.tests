@@ -2,7 +2,7 @@ import ./apart
 import ./model
 import ./samples { Mix }
 
-const roomy = Limits { max_work: 1_000_000, max_bytes: 1 << 30 }
+const roomy = Limits { max_work: 1_000_000, max_bytes: 1 << 30, max_table_mebibytes: 1024 }
 
 fn check_glance(puzzle: Puzzle, patches: [Cell], limits: Limits) {
   var trials = Trials.new(puzzle, limits)
@@ -25,7 +25,7 @@ fn check_glance(puzzle: Puzzle, patches: [Cell], limits: Limits) {
 }
 
 test "a glance never contradicts the solver" (mix: Mix, seed: u64, work: u8, room: u16) {
-  limits = Limits { max_work: 100 * Int(work), max_bytes: room }
+  limits = Limits { ..roomy, max_work: 100 * Int(work), max_bytes: room }
   samples.each_small_drawing(mix, seed, drawing => {
     puzzle = Puzzle.parse(drawing)
     if puzzle.droplets.size == 1 { return }
@@ -35,7 +35,7 @@ test "a glance never contradicts the solver" (mix: Mix, seed: u64, work: u8, roo
 }
 
 test "nor does it on the dilemma, whichever search runs out of memory" {
-  limits = Limits { max_work: 1_000_000, max_bytes: 64 * each(0..60) }
+  limits = Limits { ..roomy, max_bytes: 64 * each(0..60) }
   check_glance(Puzzle.parse(samples.dilemma), [], limits)
 }
 
@@ -49,7 +49,8 @@ test "nor does it where a room is stuck, whichever cell is patched" {
 }
 
 test "the boards of every trial are counted" {
-  (puzzle, limits) = (Puzzle.parse(samples.tangle), Limits { max_work: 10_000, max_bytes: 1 << 20 })
+  (puzzle, limits) =
+    (Puzzle.parse(samples.tangle), Limits { ..roomy, max_work: 10_000, max_bytes: 1 << 20 })
   var trials = Trials.new(puzzle, limits)
   expect trials.glance([]) is :gathers
   glanced = trials.boards_stepped
