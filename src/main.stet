@@ -3,6 +3,7 @@
 // Reads the drawing of a tray, and prints tilts that gather its droplets, or why there are none.
 import cli
 import io
+import system
 import ./pairs { PairTable, table_mebibytes }
 import ./repair { Remedy }
 import ./solver { Answer, Limits }
@@ -20,6 +21,7 @@ table exit_code(answer: Answer) -> u8 {
   :undecided(_)              => 3
   :over_limit(_)             => 1
   :undecided_within(_, _, _) => 3
+  :table_too_large(_)        => exit_bad_input
 }
 
 // These ranges only keep the counts of work and bytes inside an Int.
@@ -143,7 +145,11 @@ fn main() -> u8 {
   claim before Console.print(_) { Stdout.flush never called }
   claim if repair.search never called {
     every solver.solve_within(_, _, _) returned run {
-      result == if Stdout.flush returned :done { exit_code(run.answer) } else { exit_lost_output }
+      if run.answer is :table_too_large(_) {
+        result == exit_bad_input and Console.print never called
+      } else {
+        result == if Stdout.flush returned :done { exit_code(run.answer) } else { exit_lost_output }
+      }
     }
   }
 
@@ -165,6 +171,11 @@ fn main() -> u8 {
   }
 
   outcome = solver.solve_within(input.puzzle, limits, options.within)
+  if outcome.answer is :table_too_large(_) {
+    reason = wording.describe(input.puzzle, outcome.answer)
+    return io.report(exit_code(outcome.answer), "tilt: {system.unquoted_line(reason)}")
+  }
+
   var remedy: Remedy? = none, boards_stepped = outcome.boards_stepped
   if options.repair and outcome.answer.is_impossible() {
     report = repair.search(input.puzzle, limits)

@@ -2,6 +2,7 @@
 import server/scenarios { CommandResult, run_command }
 import ./plain
 import ./samples
+import ./spots { Spots }
 
 // This tray has just one shortest sequence, so the answer doesn't depend on how ties are broken.
 const chute = "o.\n#v\n#o\n"
@@ -438,8 +439,7 @@ test "a tray that needs no table isn't refused" with scenarios {
     expect run_command("--table-memory 1", input: sticky_square(40, "@"))
       == CommandResult { stdout }
 
-    walled_in = sticky_square(40, "@").replace("@~", "@#").replace("#~", "#@")
-    parted = "{walled_in[..41]}#{walled_in[42..]}"
+    parted = sticky_square(40, "@#@").replace("\n~", "\n#")
     expect run_command("--table-memory 1", input: parted).stdout.contains("can never meet")
   })
 }
@@ -449,5 +449,30 @@ test "--table-memory takes a whole number from 1 to 1,000,000,000" with scenario
     refused = run_command("chute --table-memory {each("0", "-1", "1000000001", "1.5")}")
     expect refused.exit_code == 2 and refused.stdout == ""
     expect refused.stderr.lines()[0].contains("--table-memory")
+  })
+}
+
+test "the default is just enough for the largest table of a tray of 256 by 256" with scenarios {
+  expect table_mebibytes(Spots.new(Puzzle.parse(sticky_square(256, "@@")))) == 4096
+  with_tool(() => {
+    help = run_command("--help").stdout
+    expect help.lines().any(line => line.contains("--table-memory") and line.contains("(4096 by"))
+  })
+}
+
+// The droplet in the pocket slides past its door, which shows without a table.
+test "--repair finds nothing if the repaired tray's table is too large" with scenarios {
+  pocket = [".......", ".##.##.", ".#o..#.", ".#####.", "......."].map(row => row.pad_end(40, '~'))
+  drawing = "{pocket.join("\n")}\n{sticky_square(40, "@")}"
+  with_tool(() => {
+    usual = run_command("--table-memory 1", input: drawing)
+    expect usual.exit_code == 1
+    expect run_command("--repair --table-memory 1", input: drawing) == CommandResult {
+      ..usual,
+      stdout: "{usual.stdout}No repair was found, but one may exist.\n",
+    }
+
+    expect run_command("--repair --table-memory 4 --memory 1 --effort 0", input: drawing).exit_code
+      == 4
   })
 }

@@ -148,3 +148,26 @@ test "distances that turn out not to fit in a byte are measured again" {
   check_every_pair(spots, table)
   check_spreads(spots, table)
 }
+
+fn bytes_in(table: PairTable) -> Int {
+  match table.table {
+    :narrow(narrow) => narrow.entries.size
+    :wide(wide) => 2 * wide.entries.size
+  }
+}
+
+test "the estimate is within a mebibyte of a table with two bytes for each pair" {
+  spots = spots_of(each(samples.random_drawing(:sticky, 50, 50, 1), samples.maze(65, 1)))
+  estimate = table_mebibytes(spots) << 20
+  expect (bytes_in(PairTable.new(spots, tries_bytes: false)) - estimate).abs() < 1 << 20
+  expect bytes_in(PairTable.new(spots)) < estimate + (1 << 20)
+}
+
+test "more patches never make the table's rows fewer" (mix: Mix, seed: u64) {
+  samples.each_small_drawing(mix, seed, drawing => {
+    rows = spots_of(drawing).is_twin.count(is_twin => not is_twin)
+    for place in model.floor_in(drawing) {
+      expect spots_of(model.patched(drawing, [place])).is_twin.count(is_twin => not is_twin) >= rows
+    }
+  })
+}

@@ -81,6 +81,7 @@ fn built_up(edit trials: Trials, take drained: List<Cell>, edit doubts: Doubts) 
     stuck: List<Cell> = match look(edit trials, patches, edit doubts) {
       :gathers => return patches
       :too_long => return none
+      :table_too_large => return none  // More patches never make it smaller.
       :pair_apart(first, second) => [first, second]
       :impossible | :stuck_in_room | :unsure => copy droplets
     }

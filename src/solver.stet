@@ -31,6 +31,7 @@ pub type Answer =
   | undecided(ruled_out: Size)
   | over_limit(max_tilts: Size)  // There's a sequence, but none of this many tilts or fewer.
   | undecided_within(max_tilts: Size, best_length: Size, ruled_out: Size)
+  | table_too_large(mebibytes: Int)  // This is a refusal, and says nothing about the tray.
 
 pub fn Answer.is_impossible(self) -> Bool { self is :pair_apart(_, _, _) | :no_sequence }
 
@@ -124,13 +125,27 @@ pub fn solve(puzzle: Puzzle, limits: Limits) -> Outcome {
   // One droplet is gathered already. The table, which grows with the square of the tray, is only
   // made if there's a pair to ask about.
   claim if puzzle.droplets.size == 1 { result.answer is :gathered([], _, :shortest) }
-  claim before PairTable.new(_, _) { puzzle.droplets.size > 1 }
+  claim before PairTable.new(spots, _) {
+    puzzle.droplets.size > 1 and table_mebibytes(spots) <= limits.max_table_mebibytes
+  }
+
+  // A tray is only refused for a table that it needs, and what's named is the size of that table.
+  claim if result.answer is :table_too_large(mebibytes) {
+    mebibytes > limits.max_table_mebibytes
+      and mebibytes == table_mebibytes(Spots.new(puzzle))
+      and herding.first_pair_apart returned none
+  }
 
   if puzzle.droplets.size == 1 { return judge(puzzle, [], limits) }
 
   spots = Spots.new(puzzle)
   if herding.first_pair_apart(spots, herding.moves_worth_trying(spots)) is some((a, b)) {
     return checked_pair(puzzle, spots.cells[a], spots.cells[b])
+  }
+
+  needed = table_mebibytes(spots)
+  if needed > limits.max_table_mebibytes {
+    return Outcome { answer: :table_too_large(needed), boards_stepped: 0 }
   }
 
   pairs = PairTable.new(spots)

@@ -36,6 +36,7 @@ fn check_truth(drawing: Str, answer: Answer) {
       expect shortest is some(length) and ruled_out < length <= best_length
       expect ruled_out < max_tilts < best_length
     }
+    :table_too_large(_) => panic("a small tray was refused")
   }
 }
 
@@ -161,4 +162,18 @@ test "a limit is undecided if it's above what was ruled out, and below what was 
 
     expect solve_within(puzzle, tight, limit) == Outcome { ..usual, answer }
   }
+}
+
+test "a limit on the table changes an answer only to a refusal, which names enough" (
+  mix: Mix,
+  seed: u64,
+) {
+  samples.each_small_drawing(mix, seed, drawing => {
+    usual = answer_for(drawing, roomy)
+    match answer_for(drawing, Limits { ..roomy, max_table_mebibytes: 0 }) {
+      :table_too_large(needed) =>
+        expect answer_for(drawing, Limits { ..roomy, max_table_mebibytes: needed }) == usual
+      other => expect other == usual and other is :gathered([], _, _) | :pair_apart(_, _, _)
+    }
+  })
 }

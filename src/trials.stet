@@ -1,7 +1,7 @@
 // Tries a puzzle with patches added, and counts the boards that this takes.
 import ./greedy
 import ./measures { Measures }
-import ./pairs { PairTable }
+import ./pairs { PairTable, table_mebibytes }
 import ./parting
 import ./rooms { Room, rooms_of }
 import ./solver { Answer, Limits }
@@ -19,6 +19,7 @@ pub type Glance =
   | stuck_in_room  // It's impossible too, but the solver may not have the memory to show that.
   | unsure
   | too_long  // Any droplets on this tray can be gathered, but the sequence didn't fit in memory.
+  | table_too_large
 
 pub type Trials {
   pub readonly puzzle: read Puzzle,
@@ -53,6 +54,7 @@ pub fn Trials.glance(edit self, patches: [Cell]) -> Glance {
     return :pair_apart(spots.cells[a], spots.cells[b])
   }
 
+  if table_mebibytes(spots) > @limits.max_table_mebibytes { return :table_too_large }
   pairs = PairTable.new(spots)
   if pairs.first_pair_apart(spots) is some((a, b)) {
     return :pair_apart(spots.cells[a], spots.cells[b])

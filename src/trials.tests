@@ -21,6 +21,7 @@ fn check_glance(puzzle: Puzzle, patches: [Cell], limits: Limits) {
     }
     :unsure => expect answer is not :pair_apart(_, _, _)
     :too_long => expect not answer.is_impossible()
+    :table_too_large => expect answer is :table_too_large(_) | :pair_apart(_, _, _)
   }
 }
 
@@ -57,4 +58,13 @@ test "the boards of every trial are counted" {
   expect glanced > 0
   expect trials.solve([]) is :gathered(_, _, _)
   expect trials.boards_stepped == glanced + solver.solve(puzzle, limits).boards_stepped
+}
+
+test "a choice whose table is too large gets no sequence" {
+  (puzzle, limits) =
+    (Puzzle.parse(".o.\n#.#\no..\n#.#"), Limits { ..roomy, max_table_mebibytes: 0 })
+  var trials = Trials.new(puzzle, limits)
+  expect trials.glance([7]) is :table_too_large
+  expect trials.solve([7]) == :table_too_large(1)
+  check_glance(puzzle, [7], limits)
 }
