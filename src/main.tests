@@ -476,3 +476,38 @@ test "--repair finds nothing if the repaired tray's table is too large" with sce
       == 4
   })
 }
+
+test "--repair finds a single patch however many walls there are" with scenarios {
+  words = """
+    Gathered 4 droplets at row 4, column 3 in 8 tilts, after adding 1 patch:
+    DRLRDLDR
+    This is a shortest sequence, as an unpruned search confirmed.
+    Add a patch at row 2, column 2.
+    """
+  width = each(16, 17)
+  repaired = samples.walled("<o>^\n<~o<\no<.~\n.o>v", width, 16)
+  with_tool(() => {
+    expect run_command("--repair", input: samples.walled("<o>^\n<.o<\no<.~\n.o>v", width, 16))
+      == CommandResult { exit_code: 4, stdout: "{words}\n\n{repaired}\n" }
+  })
+}
+
+test "--repair finds two patches that only work while other floor is bare" with scenarios {
+  stdout = """
+    Gathered 4 droplets at row 2, column 4 in 5 tilts, after adding 2 patches:
+    RLDRU
+    This is a shortest sequence, as an unpruned search confirmed.
+    Add a patch at row 1, column 2.
+    Add a patch at row 1, column 3.
+
+    <@~>
+    oo>o
+    v#~.
+    ~#^^
+
+    """
+  with_tool(() => {
+    expect run_command("--repair", input: "<o.>\noo>o\nv#~.\n~#^^\n")
+      == CommandResult { exit_code: 4, stdout }
+  })
+}
