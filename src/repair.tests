@@ -1,3 +1,4 @@
+import random
 import ./model
 import ./samples { Mix }
 
@@ -10,6 +11,16 @@ fn can_gather(drawing: Str) -> Bool {
 
 fn gets_sequence(drawing: Str, limits: Limits) -> Bool {
   solver.solve(Puzzle.parse(drawing), limits).answer is :gathered(_, _, _)
+}
+
+// The choices of patches that README.md says are never missed.
+fn promised_choices(drawing: Str) -> List<List<model.Place>> {
+  floor = model.floor_in(drawing)
+  if drawing.bytes.count(symbol => symbol is not '#' | '\n') > 256 { return [] }
+  if floor.size > 8 { return floor.map(place => [place]) }
+  List.filled_by(1 << floor.size, bits => {
+    floor.filter(place => (bits >> (floor.find(place) else panic("it's floor"))) & 1 == 1)
+  })
 }
 
 // Checks all that a remedy says against the model. `works` says if a drawing gets a sequence.
@@ -34,12 +45,12 @@ fn check_remedy(drawing: Str, limits: Limits, works: fn(Str) -> Bool) {
     :not_found => {
       expect model.first_pair_parted(drawing) is none
       expect limits != roomy or drawing.bytes.any(symbol => model.arrows.has(symbol))
-      for place in model.floor_in(drawing) { expect not works(model.patched(drawing, [place])) }
+      for places in promised_choices(drawing) { expect not works(model.patched(drawing, places)) }
     }
   }
 }
 
-test "a remedy is true, no patch is needless, and a single patch is never missed" (
+test "a remedy is true, no patch is needless, and no promised repair is missed" (
   mix: Mix,
   seed: u64,
 ) {
@@ -60,6 +71,29 @@ test "it holds for every tray that's one symbol from the dilemma" {
       check_remedy("{samples.dilemma[..at]}{symbol}{samples.dilemma[at + 1..]}", roomy, can_gather)
     }
   }
+}
+
+// Adding patches finds nearly every repair of a random tray, but not of these.
+const awkward: List<Text> = ["<o>^\n<.o<\no<.~\n.o>v", "<o.>\noo>o\nv#~.\n~#^^"]
+
+type Margin = Int where 4 <= it <= 40
+
+test "it holds near a tray that's awkward to repair, within any walls" (
+  width: Margin,
+  height: Margin,
+  seed: u64,
+) {
+  var rng = random.new(seed)
+  for drawing in awkward {
+    (at, symbol) = (5 * rng.below(4) + rng.below(4), rng.below(9))
+    changed = "{drawing[..at]}{"#.o~@^v<>"[symbol..symbol + 1]}{drawing[at + 1..]}"
+    check_remedy(samples.walled(changed, width, height), roomy, can_gather)
+  }
+}
+
+test "a single patch is found among 256 cells that aren't walls" {
+  spare = "{"~".repeat(15)}\n".repeat(16)
+  check_remedy(samples.walled("{awkward[0]}\n#\n{spare}", 15), roomy, can_gather)
 }
 
 test "needless patches are dropped" {
