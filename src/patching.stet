@@ -2,13 +2,11 @@
 import graph { Graph }
 import ./drains
 import ./parting
-import ./tray { Cell }
-import ./trials { Glance, Trials }
+import ./tray { Cell, Tray }
+import ./trials { Glance, Trials, is_small, max_small_cells }
 
-// On a tray with no more cells than this, each floor cell is tried as the only patch.
-const max_small_cells = 16 * 16
-
-// With no more floor than this as well, there are few enough choices of patches to try them all.
+// On a small tray each floor cell is tried as the only patch. With no more floor than this, every
+// choice of patches is.
 const max_few_floor = 8
 
 // With gaps there may be no repair at all, and patching the whole of a large tray would make a
@@ -25,7 +23,12 @@ pub fn propose(edit trials: Trials) -> List<Cell>? {
   built = built_up(edit trials, drained, edit doubts)
     .map(patches => { thinned(patches, rest => trials.glance(rest) is :gathers) })
 
-  if built?.size != 1 and single_patch(edit trials, edit doubts) is some(cell) { return [cell] }
+  // Once there's a repair, it's only worth looking for a single patch in place of several.
+  for patches in choices_for(trials.puzzle.tray) {
+    if built is some(known) and (known.size == 1 or patches.size > 1) { break }
+    if look(edit trials, patches, edit doubts) is :gathers { return patches }
+  }
+
   if built is not none { return built }
 
   // It only gives up on a choice once the solver has, with all its memory and effort.
@@ -46,6 +49,18 @@ fn has_doomed_room(edit trials: Trials) -> Bool {
   }
 
   false
+}
+
+// The choices that are tried one by one, the smallest first.
+fn choices_for(tray: Tray) -> List<List<Cell>> {
+  if not is_small(tray) { return [] }
+  var floor = List<Cell>()
+  for cell, tile in tray.tiles {
+    if tile is :floor { floor.push(cell) }
+  }
+
+  if floor.size > max_few_floor { return floor.map(cell => [cell]) }
+  every_choice(floor).filter(patches => not patches.is_empty())
 }
 
 // Lists the subsets of some floor, the smallest first.
@@ -96,16 +111,6 @@ fn built_up(edit trials: Trials, take drained: List<Cell>, edit doubts: Doubts) 
 
 fn nearest_first(walks: Graph, droplets: [Cell]) -> List<Cell> {
   walks.reachable(droplets).map(cell => Cell(cell))  // allow(slow-guard): the search is longer
-}
-
-fn single_patch(edit trials: Trials, edit doubts: Doubts) -> Cell? {
-  tiles = trials.puzzle.tray.tiles
-  if tiles.size > max_small_cells { return none }
-  for cell, tile in tiles {
-    if tile is :floor and look(edit trials, [cell], edit doubts) is :gathers { return cell }
-  }
-
-  none
 }
 
 // Drops needless patches in shorter and shorter runs, since there may be thousands, and the check

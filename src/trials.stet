@@ -6,11 +6,14 @@ import ./parting
 import ./rooms { Room, rooms_of }
 import ./solver { Answer, Limits }
 import ./spots { Spots }
-import ./tray { Cell, Puzzle }
+import ./tray { Cell, Puzzle, Tray }
 
 // Where a merge can strand a droplet, the greedy search may back up until the memory is full. A
 // glance only gives it this much for each cell.
 const glance_bytes_per_cell = 4096
+
+// A small tray has no more cells than this, apart from its walls.
+pub const max_small_cells = 16 * 16
 
 pub type Glance =
   | gathers
@@ -26,6 +29,14 @@ pub type Trials {
   pub readonly limits: Limits,
   pub readonly boards_stepped: Int,
   pub readonly rooms: List<Room>,
+}
+
+pub fn is_small(tray: Tray) -> Bool { tray.tiles.count(tile => tile != :wall) <= max_small_cells }
+
+// A small tray gets hundreds of glances, so more walls around it mustn't make each one longer.
+fn glance_bytes(tray: Tray) -> Int {
+  cells = if is_small(tray) { min(tray.tiles.size, max_small_cells) } else { tray.tiles.size }
+  glance_bytes_per_cell * cells
 }
 
 pub fn Trials.new(puzzle: Puzzle, limits: Limits) -> Trials {
@@ -60,7 +71,7 @@ pub fn Trials.glance(edit self, patches: [Cell]) -> Glance {
     return :pair_apart(spots.cells[a], spots.cells[b])
   }
 
-  brief = min(@limits.max_bytes, glance_bytes_per_cell * patched.tray.tiles.size)
+  brief = min(@limits.max_bytes, glance_bytes(patched.tray))
   measures = Measures.new(patched.tray)
 
   // The rest of the tray can multiply a room's boards by millions, so try its droplets alone first.
