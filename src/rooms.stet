@@ -13,7 +13,8 @@ pub fn rooms_of(puzzle: Puzzle) -> List<Room> {
 
   (walks, droplets) = (parting.walks_on(puzzle.tray), puzzle.droplets.keys().sorted())
   heights = heights_of(walks)
-  of_cells = walks.reachable(droplets).map(cell => heights[cell]).sorted()
+  reached = walks.reachable(droplets)  // allow(slow-guard): the search is longer
+  of_cells = reached.map(cell => heights[cell]).sorted()
   of_droplets = droplets.map(cell => heights[cell]).sorted()
 
   // A chain may have thousands of rooms. So this skips those that are nearly the same as one that's
