@@ -455,8 +455,7 @@ test "--table-memory takes a whole number from 1 to 1,000,000,000" with scenario
 test "the default is just enough for the largest table of a tray of 256 by 256" with scenarios {
   expect table_mebibytes(Spots.new(Puzzle.parse(sticky_square(256, "@@")))) == 4096
   with_tool(() => {
-    help = run_command("--help").stdout
-    expect help.lines().any(line => line.contains("--table-memory") and line.contains("(4096 by"))
+    expect help_for("--table-memory").contains("(4096 by default)")
   })
 }
 
@@ -509,5 +508,22 @@ test "--repair finds two patches that only work while other floor is bare" with 
   with_tool(() => {
     expect run_command("--repair", input: "<o.>\noo>o\nv#~.\n~#^^\n")
       == CommandResult { exit_code: 4, stdout }
+  })
+}
+
+fn help_for(option: Str) -> Text {
+  help = run_command("--help").stdout
+  "{help.lines().first_where(line => line.trim_start().starts_with(option)) else panic("no help")}"
+}
+
+test "--help says what 0, 1 and 3 mean with --within" with scenarios {
+  with_tool(() => {
+    expect help_for("--within").contains(
+      each(
+        "exit with 0 if it finds a sequence of at most N tilts",
+        "1 if there is none",
+        "3 if that's undecided",
+      )
+    )
   })
 }
