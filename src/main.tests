@@ -527,3 +527,14 @@ test "--help says what 0, 1 and 3 mean with --within" with scenarios {
     )
   })
 }
+
+test "--help explains each exit code that some limit on tilts gets" with scenarios {
+  maze = samples.maze(15, 1)
+  with_tool(() => {
+    meanings = help_for("--within").cut_last('(').0.words().map(word => word.to_int())
+    for limit in 0..=60 by 10 {
+      code = run_command("--within {limit} --memory 1 --effort 0", input: maze).exit_code
+      expect meanings.has(Int(code))
+    }
+  })
+}
