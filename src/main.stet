@@ -36,15 +36,17 @@ const work_per_effort = 500_000_000
 // . is floor, o is a droplet, ~ is a sticky patch, @ is a droplet on one, and ^ v < > are one-way
 // gaps.
 data Options {
-  file: cli.FileOrDash?,  // the drawing, which is otherwise read from standard input
-  fill: Bool,  // start with a droplet on every floor cell and sticky patch
-  effort: Effort = 10,  // how hard the beam search tries; its time grows in proportion
-  memory: Mebibytes = 512,  // the MiB of boards that a search may keep
+  file: cli.FileOrDash?,           // the drawing, which is otherwise read from standard input
+  fill: Bool,                      // start with a droplet on every floor cell and sticky patch
+  effort: Effort = 10,             // how hard the beam search tries; its time grows in proportion
+  memory: Mebibytes = 512,         // the MiB of boards that a search may keep
   table_memory: Mebibytes = 4096,  // the MiB that the table of pairs may take, on top of --memory
-  repair: Bool,  // if it can't be gathered, say where to add sticky patches
-  show: Bool,  // draw the tray after each tilt
-  stats: Bool,  // say how many boards were stepped, on standard error
-  within: TiltLimit?,  // exit with 1 if it takes more than N tilts to gather the droplets
+  repair: Bool,                    // if it can't be gathered, say where to add sticky patches
+  show: Bool,                      // draw the tray after each tilt
+  stats: Bool,                     // say how many boards were stepped, on standard error
+
+  // exit with 0 for a sequence of at most N tilts, 1 if there is none, and 3 if that's undecided
+  within: TiltLimit?,
 } where within is none or not repair, "--within can't be used with --repair"
 
 Options is cli.Cli {

@@ -520,7 +520,7 @@ test "--help says what 0, 1 and 3 mean with --within" with scenarios {
   with_tool(() => {
     expect help_for("--within").contains(
       each(
-        "exit with 0 if it finds a sequence of at most N tilts",
+        "exit with 0 for a sequence of at most N tilts",
         "1 if there is none",
         "3 if that's undecided",
       )
