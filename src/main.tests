@@ -92,6 +92,8 @@ test "a tray can be impossible although every pair can meet" with scenarios {
   })
 }
 
+const not_tried = "No repair was tried, since the tray may not need one.\n"
+
 // A row of patches takes a tilt for each cell, and a mebibyte doesn't hold all the boards on the
 // way.
 test "it says when a search reached its limit" with scenarios {
@@ -108,7 +110,8 @@ test "it says when a search reached its limit" with scenarios {
       stdout: "Undecided: any two droplets can meet, but no sequence was found that gathers them all.\n{bound}\n",
     }
 
-    expect run_command("--memory 1 --effort 0 --repair", input: long_row) == undecided
+    expect run_command("--memory 1 --effort 0 --repair", input: long_row)
+      == CommandResult { ..undecided, stdout: "{undecided.stdout}{not_tried}" }
     expect run_command("--memory 1 --effort 0 --within 0", input: long_row) == undecided
 
     // The beam keeps far less of each board, so it gets there.

@@ -40,5 +40,15 @@ def nor_does_a_hall_whose_table_of_pairs_would_take_gigabytes():
     assert result.returncode == 1 and result.stdout.endswith(NO_REPAIR), result
 
 
+def no_repair_is_tried_if_the_tray_is_undecided():
+    result = run(walled(HALL + DOOR_AND_ROOM, 16), "--repair", "--memory", "1", "--effort", "0")
+    assert result.returncode == 3 and result.stdout == (
+        "Undecided: any two droplets can meet, but no sequence was found that gathers them all.\n"
+        "An unpruned search ruled out up to 7 tilts before it reached --memory.\n"
+        "No repair was tried, since the tray may not need one.\n"
+    ), result
+
+
 a_crowded_hall_does_not_slow_down_the_answer()
 nor_does_a_hall_whose_table_of_pairs_would_take_gigabytes()
+no_repair_is_tried_if_the_tray_is_undecided()
