@@ -138,6 +138,14 @@ fn main() -> u8 {
     }
   }
 
+  // If --repair gets an answer with no sequence, it looks for patches or says that it didn't.
+  claim before Stdout.flush() {
+    (every read_input(asked) returned _ { not asked.repair })
+      or (every solver.solve_within(_, _, _) returned run { run.answer is :gathered(_, _, _) })
+      or repair.search called
+      or Console.print(wording.no_repair_tried) called
+  }
+
   // No table of pairs is made that's larger than --table-memory, for any tray that's tried.
   claim before PairTable.new(spots, _) {
     every read_input(asked) returned _ { table_mebibytes(spots) <= asked.table_memory }

@@ -50,6 +50,9 @@ pub fn describe_parted(tray: Tray, first: Cell, second: Cell) -> Text {
 
 pub const no_repair_found = "No repair was found, but one may exist."
 
+// This follows the answer that a tray is undecided.
+pub const no_repair_tried = "No repair was tried, since the tray may not need one."
+
 fn describe_sequence(
   puzzle: Puzzle,
   tilts: [Tilt],
