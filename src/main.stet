@@ -194,6 +194,7 @@ fn main() -> u8 {
   }
 
   print_answer(input, outcome.answer, remedy, options.show)
+  if options.repair and outcome.answer is :undecided(_) { Console.print(wording.no_repair_tried) }
   if options.stats {
     io.print_error("{boards_stepped.with_commas()} boards were stepped.")
   }
