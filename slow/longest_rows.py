@@ -10,7 +10,7 @@ import sys
 
 
 def expect_undecided(row):
-    command = [sys.argv[1], "--effort", "0", "--memory", "1"]
+    command = [sys.argv[1], "--effort", "0", "--memory", "1", "--table-memory", "10000"]
     result = subprocess.run(command, input=row, capture_output=True, text=True)
     assert result.returncode == 3 and result.stdout.startswith("Undecided: any two"), result
 
