@@ -48,9 +48,19 @@ A tilt is `U`, `D`, `L` or `R`. Each droplet slides that way until something sto
 | `--show` | Draws the tray after each tilt |
 | `--effort N` | Sets how hard the beam search tries. The default, 10, takes under a second |
 | `--memory MIB` | Limits how many boards a search may reach, to about those that would fill this much memory (512). On a large tray it usually needs far less. More can confirm a longer sequence as the shortest |
+| `--table-memory MIB` | Refuses a tray whose table of pairs would be larger than this (4096). That's on top of `--memory` |
 | `--stats` | Says how many boards were stepped, on standard error |
 
-It exits with 0 for a sequence, 1 if there can be none (or none that meets `--within`), and 2 for bad input. It exits with 3 if it's undecided, which means that every pair can meet, but the searches reached their limits without such a sequence. Try more `--memory` and `--effort` then. It exits with 4 if `--repair` repaired the tray. It exits with 101 if the answer couldn't be written, and with 102 if the machine refuses it memory.
+It exits with 0 for a sequence, 1 if there can be none (or none that meets `--within`), and 2 for bad input or a table of pairs that's too large. It exits with 3 if it's undecided, which means that every pair can meet, but the searches reached their limits without such a sequence. Try more `--memory` and `--effort` then. It exits with 4 if `--repair` repaired the tray. It exits with 101 if the answer couldn't be written, and with 102 if the machine refuses it memory.
+
+## Trays that are too large
+
+    $ tmp/main patches-300-by-300.txt
+    tilt: the table of pairs needs 7725 MiB, which is more than --table-memory allows
+
+If droplets can come to rest on n cells, the table of pairs is estimated at n² bytes, rounded up to whole MiB. Cells that droplets only start on, and that every tilt treats alike, count as one. The table may take about 1% more, or only half as much on an open tray. If the estimate is over `--table-memory`, which is from 1 to 1000000000, the tray is refused before that memory is taken, and nothing is printed. Give the number that's named, and it isn't refused.
+
+The default is enough for any tray of up to 256 by 256. A tray that needs no table is never refused: one with a single droplet, and most that have two which can't get to the same cell. Checking such a pair can take a bit for each two cells that they could be on, which no option limits.
 
 ## Checking a limit on tilts
 
@@ -84,20 +94,37 @@ So **a script should treat 3 as "not known",** and not as a failed level. On a l
     o~.
     #.#
 
-`--repair` only acts on a tray that can't be gathered, and only turns floor into patches. The drawing is yours with those patches, and without the droplets that `--fill` added. The first three lines are what it gets with the same options, and `--show` draws its frames. The patches may not be the fewest possible, but without any one of them the drawing gets no sequence with those options. `--memory` and `--effort` apply to each tray that's tried, and `--stats` counts the boards of them all.
+`--repair` only acts on a tray that can't be gathered, and only turns floor into patches. The drawing is yours with those patches, and without the droplets that `--fill` added. The first three lines are what it gets with the same options, and `--show` draws its frames. The patches may not be the fewest possible, but without any one of them the drawing gets no sequence with those options. `--memory`, `--effort` and `--table-memory` apply to each tray that's tried, and `--stats` counts the boards of them all.
+
+An undecided tray gets its usual answer and this line, and exits with 3.
+
+    No repair was tried, since the tray may not need one.
 
 If there's no repair, it prints the usual answer and one of these lines, and exits with 1.
 
     No patches can help: walls or gaps part the droplets at row 1, column 2 and row 4, column 5.
     No repair was found, but one may exist.
 
-The first names the first two droplets that have no cell which both could reach, even a step at a time. The second is said in these cases, and the first two are **where it may miss a repair:**
+The first names the first two droplets that have no cell which both could reach, even a step at a time. The second is said in these cases, and the first three are **where it may miss a repair:**
 
-- A tray that it tried was undecided at `--memory` and `--effort`. Without gaps, that's the only case.
-- The tray has gaps, and none of the choices that it tries works. It drains the traps, then adds up to 2,047 more patches around the droplets that are stuck, and takes none away until it has a sequence. So it can miss a repair that needs some floor left bare, or patches far from those droplets. On a tray of up to 256 cells, such as 16 by 16, it also tries each floor cell alone, so it only misses repairs of two or more patches.
+- A tray that it tried was undecided at `--memory` and `--effort`.
+- A tray that it tried had a table of pairs that's too large for `--table-memory`, and so got no sequence. That can happen even if yours needed no table, and it may try more patches on the way than a repair would keep.
+- The tray has gaps, and none of the choices that it tries works. It drains the traps, then adds up to 2,047 more patches around the droplets that are stuck, and takes none away until it has a sequence. So it can miss a repair that needs some floor left bare, or patches far from those droplets. A small tray gets more tries, as the table below says.
 - There's no repair, although no two droplets are parted, as in `<o>.<o>`.
 
-The solver runs once for each patch, to show that it's needed. So at the defaults, with `--fill`, a patchless maze of 65 by 65 (30 to 45 patches) takes about 2 s and an open tray of 128 by 128 (5 to 10) takes 2 to 4 s. But a maze of 129 by 129 (190) takes 15 s, and an open tray of 256 by 256 (25) takes 45 s. Each tray that's undecided on the way can add 15 s. The repaired tray needs its table of pairs, even if yours was refused without one.
+| Cells that aren't walls | Floor cells, with or without droplets | A repair is found whenever |
+|-|-|-|
+| Up to 256 | Up to 8 | Any choice of patches gets a sequence |
+| Up to 256 | More | A single patch gets a sequence |
+
+### How long a repair can take
+
+These times are at the defaults, and nothing is printed until the end.
+
+- **Finding one.** The solver runs once for each patch, to show that it's needed. So with `--fill`, a patchless maze of 65 by 65 (30 to 45 patches) takes about 2 s and an open tray of 128 by 128 (5 to 10) takes 2 to 4 s. But a maze of 129 by 129 (190) takes 15 s, and an open tray of 256 by 256 (25) takes 45 s.
+- **Giving up on a tray that a room dooms.** If some droplets can't leave a room, and a short search shows that they can't be gathered, the rest of the tray isn't searched. That usually adds under a second to the usual answer. If the room has more than 8 floor cells or 256 cells, a dozen tables of pairs may still be made, each of which takes up to 10 s at 256 by 256.
+- **Giving up otherwise.** Each choice of patches that a short search can't decide gets the whole solver, which takes up to about 20 s, even if it ends in "can't all be gathered". A tray with up to 256 cells that aren't walls can have about 270 such choices, so **at worst it takes over an hour.** A larger tray has about a dozen, or a few more without gaps. That's rare, and less `--memory` and `--effort` shorten it.
+- **Very large trays.** Each trap is tried as the place to gather, across the whole tray. Five droplets on 1000 by 1000, with 30% of the cells walls, were stopped after nine minutes of that.
 
 ## How it works
 
@@ -111,7 +138,7 @@ src/solver.stet runs these in turn. The last two step whole-tray bitboards (src/
 
 If steps 3 and 4 end with no sequence, src/audit.stet checks the table of pairs before an answer rests on it. That takes about as long as making the table did.
 
-src/repair.stet starts from that answer. src/parting.stet looks for two droplets that no patches can help. Otherwise src/drains.stet finds the traps that a droplet can't slide out of, and the fewest patches on the way from each to one of them. src/patching.stet adds more if that isn't enough, and drops those that steps 2 and 3 can do without (src/trials.stet). Last, the whole solver runs without each patch, and with them all.
+src/repair.stet starts from that answer. src/parting.stet looks for two droplets that no patches can help. Otherwise src/drains.stet finds the traps that a droplet can't slide out of, and the fewest patches on the way from each to one of them. src/patching.stet adds more if that isn't enough, tries a small tray's choices one by one, and drops the patches that steps 2 and 3 can do without (src/trials.stet). Step 3 is first run on just the droplets of each room that they can't leave (src/rooms.stet). Last, the whole solver runs without each patch, and with them all.
 
 These trays have a droplet on every open cell. They were run at the default settings on four shared cores with AVX-512, where times vary by a third from run to run. With only AVX2, the largest take up to twice as long.
 
@@ -124,8 +151,6 @@ These trays have a droplet on every open cell. They were run at the default sett
 | Maze, 256 by 256 | 32,767 | 10,755 | 160,000 | 2.1 s | 530 MB |
 
 `slow/batch.py tmp/main` times these and 30 more, and checks that no answer has changed.
-
-The table of pairs comes on top of `--memory`. If droplets can rest on n cells it takes up to n² bytes, or about half that for an open tray, so a tray with 200,000 such cells is too much for most machines. That holds even for two droplets, though not for one.
 
 Two kinds of full tray are much slower than those above. If it's nearly all patches and has traps, the greedy search measures every pair after each tilt, which takes 17 s at 150 by 150. And a sequence is replayed a cell at a time, which takes 7 s for one open row of 80,000 cells.
 
@@ -141,7 +166,8 @@ The proofs cover the answer that's worked out for a tray. Reading your drawing a
 - If up to N tilts are "ruled out", or the droplets "can't be gathered within N tilts", no sequence of N or fewer gathers them.
 - `--within N` never answers with a sequence of more than N tilts, or with a repair. Unless the usual answer has a longer sequence, you get the usual answer.
 - If the sequence found is too long for `--within N`, and N tilts have been ruled out, the tray fails. It isn't left undecided.
-- A repair is only looked for if the tray can't be gathered.
+- A repair is only looked for if the tray can't be gathered. If `--repair` gets an answer with no sequence, it either looks for one or says that it didn't.
+- No table of pairs is made whose estimate is over `--table-memory`, for your tray or any that `--repair` tries. A tray is only refused for its table if that estimate is over the limit, and then it gets no answer.
 - The command never exits with the code of an answer or a repair if what it printed couldn't be written.
 
 **Checked on every run.** The program checks these answers before it gives them, and panics if a check fails. It's proved that each check is made, and is enough.
@@ -156,12 +182,13 @@ The proofs cover the answer that's worked out for a tray. Reading your drawing a
 **Only tested**
 - Reading the drawing, and reading and applying options such as `--fill`, `--memory` and `--effort`.
 - Printing the answer: its words, rows and columns, the frames of `--show`, the repaired drawing and its list of patches, and the count of `--stats`.
-- Which exit code each answer has.
+- Which exit code each answer has, and what `--help` says of them.
+- That the estimate of a table's size is close, that the default is enough for 256 by 256, and that a tray which isn't refused gets the same answer whatever `--table-memory` is.
 - That a run ends, and doesn't panic.
 - That the pair which is named is the first in reading order.
 - That a sequence is found unless `--memory` or `--effort` runs out, and that it's fairly short even when it isn't called shortest. The proofs would allow "undecided" for any tray whose pairs can all meet.
-- That `--repair` finds a repair where this page says it does, uses few patches, and notices droplets that no patches can help. The proofs would allow "No repair was found" for any tray.
+- That `--repair` finds a repair where this page says it does, uses few patches, notices droplets that no patches can help, and soon gives up on a tray that a room dooms. The proofs would allow "No repair was found" for any tray.
 
 The claims are in src/geometry.stet and src/rules.stet (tilts), src/solver.stet (answers), src/repair.stet (repairs) and src/main.stet (the command). The longer proofs are in src/proofs/.
 
-The searches and the table are compared with plain versions on generated trays. test/large_trays.py replays the built program's answers on mazes of up to 127 by 127, test/large_repairs.py checks its repairs, and test/same_answers.sh compares its answers with those of the first, untuned version. `slow/longest_rows.py tmp/main` tries distances too long for the table, in ten minutes and 10 GB.
+The searches and the table are compared with plain versions on generated trays. test/large_trays.py replays the built program's answers on mazes of up to 127 by 127, test/large_repairs.py checks its repairs, test/doomed_rooms.py that it gives up in time, and test/same_answers.sh compares its answers with those of the first, untuned version. `slow/longest_rows.py tmp/main` tries distances too long for the table, in ten minutes and 10 GB.
