@@ -30,6 +30,13 @@ test "the tray comes from a file or from standard input" with scenarios {
   })
 }
 
+test "a file may have CR LF, and blanks after a row or the drawing" with scenarios {
+  with_tool(() => {
+    scenarios.write_file("chute.txt", "o. \r\n#v\r\n#o\r\n\r\n")
+    expect run_command("chute.txt") == CommandResult { stdout: chute_answer }
+  })
+}
+
 test "one droplet needs no tilts" with scenarios {
   with_tool(() => {
     lines = run_command("", input: ".o").stdout.lines().map(line => "{line}")
@@ -66,6 +73,27 @@ test "--show draws each tilt, and --stats counts the boards" with scenarios {
   with_tool(() => {
     expect run_command("chute --show").stdout == chute_answer + frames
     expect run_command("chute --stats").stderr == "16 boards were stepped.\n"
+  })
+}
+
+test "--show draws a droplet that rests in a gap" with scenarios {
+  stdout = """
+    Gathered 2 droplets at row 1, column 5 in 2 tilts:
+    RR
+    This is a shortest sequence, as an unpruned search confirmed.
+
+    Start: 2 droplets
+    o>@.>#
+
+    Tilt 1, right: 2 droplets
+    .>@.o#
+
+    Tilt 2, right: 1 droplet
+    .>~.o#
+
+    """
+  with_tool(() => {
+    expect run_command("--show", input: "o>@.>#\n") == CommandResult { stdout }
   })
 }
 
@@ -122,6 +150,20 @@ test "it says when a search reached its limit" with scenarios {
   })
 }
 
+const rockery: Str = embed "../examples/rockery.txt"
+
+test "with no effort and little memory, it gives the first sequence that it found" with scenarios {
+  stdout = """
+    Gathered 812 droplets at row 1, column 1 in 49 tilts:
+    LULDRURDLURULLURDRURURULULUDLDLDRURURURULLURRULUL
+    A shorter one may exist. An unpruned search ruled out up to 6 tilts before it reached --memory.
+
+    """
+  with_tool(() => {
+    expect run_command("--fill --memory 1 --effort 0", input: rockery) == CommandResult { stdout }
+  })
+}
+
 test "bad input is refused" with scenarios {
   with_tool(() => {
     expect run_command("chute --memory 0").exit_code == 2
@@ -129,9 +171,11 @@ test "bad input is refused" with scenarios {
     expect run_command("", input: "") == refusal("the drawing is empty")
     expect run_command("", input: "o.\n.")
       == refusal("row 2 is 1 wide, but the first row is 2 wide")
+    expect run_command("", input: "o.o\n..\n")
+      == refusal("row 2 is 2 wide, but the first row is 3 wide")
     expect run_command("", input: "ox")
       == refusal("row 1, column 2: expected one of # . o ~ @ ^ v < >")
-    expect run_command("", input: "..")
+    expect run_command("", input: each("..", ".~.\n"))
       == refusal("there are no droplets: draw some as o, or use --fill")
   })
 }
@@ -364,7 +408,7 @@ test "--within leaves the answer for a tray that can't be gathered at all" with 
   with_tool(() => {
     expect run_command("--within 3", input: ".o.\n#.#\no..\n#.#\n")
       == CommandResult { exit_code: 1, stdout }
-    expect run_command("--within 3", input: samples.dilemma)
+    expect run_command("--within {each(1, 3)}", input: samples.dilemma)
       == run_command("", input: samples.dilemma)
   })
 }
@@ -380,6 +424,18 @@ test "--within is undecided if the sequence is too long, but a shorter one may d
     expect run_command("--within 40 --memory 1 --effort 0 --show", input: maze)
       == CommandResult { exit_code: 3, stdout }
     expect run_command("--within 40 --memory 1 --effort 1", input: maze).exit_code == 0
+  })
+}
+
+test "--within counts the tilts that the droplets of --fill take" with scenarios {
+  stdout = """
+    Undecided: no sequence was found within 20 tilts, but one may exist.
+    The best that was found has 49 tilts. An unpruned search ruled out up to 6 tilts before it reached --memory.
+
+    """
+  with_tool(() => {
+    expect run_command("--fill --memory 1 --effort 0 --within 20 --show", input: rockery)
+      == CommandResult { exit_code: 3, stdout }
   })
 }
 
@@ -438,12 +494,18 @@ test "a tray that needs no table isn't refused" with scenarios {
     This is a shortest sequence, as an unpruned search confirmed.
 
     """
+  apart = """
+    The droplets at row 1, column 1 and row 1, column 3 can never meet.
+    Checked every placement that they can reach (1,559 in all).
+
+    """
   with_tool(() => {
     expect run_command("--table-memory 1", input: sticky_square(40, "@"))
       == CommandResult { stdout }
 
     parted = sticky_square(40, "@#@").replace("\n~", "\n#")
-    expect run_command("--table-memory 1", input: parted).stdout.contains("can never meet")
+    expect run_command("--table-memory 1", input: parted)
+      == CommandResult { exit_code: 1, stdout: apart }
   })
 }
 
