@@ -3,7 +3,6 @@
 // Reads the drawing of a tray, and prints tilts that gather its droplets, or why there are none.
 import cli
 import io
-import system
 import ./pairs { PairTable, table_mebibytes }
 import ./repair { Remedy }
 import ./solver { Answer, Limits }
@@ -21,7 +20,6 @@ table exit_code(answer: Answer) -> u8 {
   :undecided(_)              => 3
   :over_limit(_)             => 1
   :undecided_within(_, _, _) => 3
-  :table_too_large(_)        => exit_bad_input
 }
 
 // These ranges only keep the counts of work and bytes inside an Int.
@@ -155,14 +153,11 @@ fn main() -> u8 {
   claim before Console.print(_) { Stdout.flush never called }
   claim if repair.search never called {
     every solver.solve_within(_, _, _) returned run {
-      if run.answer is :table_too_large(_) {
-        result == exit_bad_input and Console.print never called
-      } else {
-        result == if Stdout.flush returned :done { exit_code(run.answer) } else { exit_lost_output }
-      }
+      result == if Stdout.flush returned :done { exit_code(run.answer) } else { exit_lost_output }
     }
   }
 
+  claim if solver.solve_within failed _ { result == exit_bad_input and Console.print never called }
   claim every repair.search(_, _) returned run {
     code = if run.remedy is :repaired(_) { exit_repaired } else { 1 }
     result == if Stdout.flush returned :done { code } else { exit_lost_output }
@@ -180,10 +175,8 @@ fn main() -> u8 {
     max_table_mebibytes: options.table_memory,
   }
 
-  outcome = solver.solve_within(input.puzzle, limits, options.within)
-  if outcome.answer is :table_too_large(_) {
-    reason = wording.describe(input.puzzle, outcome.answer)
-    return io.report(exit_code(outcome.answer), "tilt: {system.unquoted_line(reason)}")
+  outcome = solver.solve_within(input.puzzle, limits, options.within) catch e {
+    return io.report(exit_bad_input, "tilt: {e}")
   }
 
   var remedy: Remedy? = none, boards_stepped = outcome.boards_stepped

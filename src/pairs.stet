@@ -35,6 +35,15 @@ type Puddles {
   wet: List<Spot>,     // These stops have droplets.
 }
 
+// This is a refusal, and says nothing about the tray.
+pub data TableTooLarge { mebibytes: Int }
+
+pub TableTooLarge is Shown {
+  fn text(self) -> LogLine {
+    "the table of pairs needs {@mebibytes} MiB, which is more than --table-memory allows"
+  }
+}
+
 pub fn Gauge.new() -> Gauge {
   Gauge {
     rows: [],

@@ -33,8 +33,8 @@ pub fn propose(edit trials: Trials) -> List<Cell>? {
 
   // It only gives up on a choice once the solver has, with all its memory and effort.
   for patches in doubts {
-    if trials.solve(patches) is not :gathered(_, _, _) { continue }
-    return thinned(patches, rest => trials.solve(rest) is :gathered(_, _, _))
+    if trials.solve(patches) is not some(:gathered(_, _, _)) { continue }
+    return thinned(patches, rest => trials.solve(rest) is some(:gathered(_, _, _)))
   }
 
   none

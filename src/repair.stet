@@ -3,7 +3,7 @@
 import ./parting { no_patches_help }
 import ./patching
 import ./rules { gathers_at }
-import ./solver { Limits, Standing }
+import ./solver { Limits, Outcome, Standing }
 import ./tray { Cell, Puzzle, Tilt }
 import ./trials { Trials }
 
@@ -23,6 +23,11 @@ pub type Remedy =
 
 pub data Report { remedy: Remedy, boards_stepped: Int }
 
+// A puzzle that's refused gets none.
+spec fn gets_sequence(puzzle: Puzzle, limits: Limits) -> Bool {
+  solver.solve(puzzle, limits) returns Outcome { answer: :gathered(_, _, _), .. }
+}
+
 // This is for a puzzle that can't be gathered as it is.
 pub fn search(puzzle: Puzzle, limits: Limits) -> Report {
   require not puzzle.droplets.is_empty()
@@ -38,8 +43,7 @@ pub fn search(puzzle: Puzzle, limits: Limits) -> Report {
   // Without any one of them, the solver gives no sequence.
   claim if result.remedy is :repaired(repair) {
     every at in 0..repair.patches.size {
-      solver.solve(puzzle.with_patches(without(repair.patches, at)), limits).answer
-        is not :gathered(_, _, _)
+      not gets_sequence(puzzle.with_patches(without(repair.patches, at)), limits)
     }
   }
 
@@ -60,7 +64,8 @@ pub fn search(puzzle: Puzzle, limits: Limits) -> Report {
   // The checks start afresh, so that no proof rests on the search.
   var checks = Trials.new(puzzle, limits)
   patches = only_needed(edit checks, proposed.sorted())
-  :gathered(tilts, end, standing) = checks.solve(patches) else panic("a repair has no sequence")
+  some(:gathered(tilts, end, standing)) =
+    checks.solve(patches) else panic("a repair has no sequence")
   repair = Repair { puzzle: puzzle.with_patches(patches), patches, tilts, end, standing }
   Report {
     remedy: :repaired(repair),
@@ -75,7 +80,7 @@ fn only_needed(edit trials: Trials, take proposed: List<Cell>) -> List<Cell> {
   spec limits = old trials.limits
   claim identical(trials.puzzle, puzzle) and trials.limits == limits
   claim every at in 0..result.size {
-    solver.solve(puzzle.with_patches(without(result, at)), limits).answer is not :gathered(_, _, _)
+    not gets_sequence(puzzle.with_patches(without(result, at)), limits)
   }
 
   var patches = proposed
@@ -85,13 +90,12 @@ fn only_needed(edit trials: Trials, take proposed: List<Cell>) -> List<Cell> {
       invariant at <= patches.size <= count
       invariant if patches.size == count {
         every done in at..count {
-          solver.solve(puzzle.with_patches(without(patches, done)), limits).answer
-            is not :gathered(_, _, _)
+          not gets_sequence(puzzle.with_patches(without(patches, done)), limits)
         }
       }
 
       rest = without(patches, at)
-      if trials.solve(rest) is :gathered(_, _, _) { patches = rest }
+      if trials.solve(rest) is some(:gathered(_, _, _)) { patches = rest }
     }
 
     if patches.size == count { return patches }

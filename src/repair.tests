@@ -9,7 +9,7 @@ fn can_gather(drawing: Str) -> Bool {
     and model.search(drawing, model.droplets_in(drawing)).shortest is not none
 }
 
-fn gets_sequence(drawing: Str, limits: Limits) -> Bool {
+fn is_solved(drawing: Str, limits: Limits) -> Bool {
   solver.solve(Puzzle.parse(drawing), limits).answer is :gathered(_, _, _)
 }
 
@@ -60,7 +60,7 @@ test "a remedy is true, no patch is needless, and no promised repair is missed" 
 test "that holds however tight the limits" (mix: Mix, seed: u64, work: u8, room: u8) {
   limits = Limits { ..roomy, max_work: 100 * Int(work), max_bytes: 8 * Int(room) }
   samples.each_small_drawing(mix, seed, drawing => {
-    check_remedy(drawing, limits, patched => gets_sequence(patched, limits))
+    check_remedy(drawing, limits, patched => is_solved(patched, limits))
   })
 }
 

@@ -6,7 +6,7 @@ import ./beam { Field }
 import ./greedy
 import ./herding
 import ./measures { Measures }
-import ./pairs { PairTable, table_mebibytes }
+import ./pairs { PairTable, TableTooLarge, table_mebibytes }
 import ./rules { any_two_can_meet, cannot_be_gathered, gathers_at, needs_at_least, never_meet }
 import ./spots { Spots }
 import ./tray { Cell, Puzzle, Tilt }
@@ -31,7 +31,6 @@ pub type Answer =
   | undecided(ruled_out: Size)
   | over_limit(max_tilts: Size)  // There's a sequence, but none of this many tilts or fewer.
   | undecided_within(max_tilts: Size, best_length: Size, ruled_out: Size)
-  | table_too_large(mebibytes: Int)  // This is a refusal, and says nothing about the tray.
 
 pub fn Answer.is_impossible(self) -> Bool { self is :pair_apart(_, _, _) | :no_sequence }
 
@@ -42,16 +41,16 @@ pub fn solve_within(puzzle: Puzzle, limits: Limits, max_tilts: Size?) -> Outcome
   require not puzzle.droplets.is_empty()
 
   // No sequence is over the limit, and no tray fails a limit that some sequence meets.
-  claim if result.answer is :gathered(tilts, _, _) and max_tilts is some(most) {
+  claim if succeeds and result.answer is :gathered(tilts, _, _) and max_tilts is some(most) {
     tilts.size <= most
   }
 
-  claim if result.answer is :over_limit(most) {
+  claim if succeeds and result.answer is :over_limit(most) {
     max_tilts == most and needs_at_least(puzzle, most + 1)
   }
 
   // It's only undecided between what the unpruned search ruled out and what the solver found.
-  claim if result.answer is :undecided_within(most, best_length, ruled_out) {
+  claim if succeeds and result.answer is :undecided_within(most, best_length, ruled_out) {
     max_tilts == most
       and ruled_out < most < best_length
       and solve(puzzle, limits).answer is :gathered(tilts, _, standing)
@@ -60,10 +59,13 @@ pub fn solve_within(puzzle: Puzzle, limits: Limits, max_tilts: Size?) -> Outcome
   }
 
   // Only a sequence that's too long changes the solver's answer.
-  claim match (solve(puzzle, limits).answer, max_tilts) {
-    (:gathered(tilts, _, _), some(most)) if tilts.size > most =>
-      result.answer is :over_limit(_) | :undecided_within(_, _, _)
-    (usual, _) => result.answer == usual
+  claim if solve(puzzle, limits) succeeds { succeeds }
+  claim if succeeds {
+    match (solve(puzzle, limits).answer, max_tilts) {
+      (:gathered(tilts, _, _), some(most)) if tilts.size > most =>
+        result.answer is :over_limit(_) | :undecided_within(_, _, _)
+      (usual, _) => result.answer == usual
+    }
   }
 
   outcome = solve(puzzle, limits)
@@ -83,9 +85,12 @@ pub fn solve_within(puzzle: Puzzle, limits: Limits, max_tilts: Size?) -> Outcome
 pub fn solve(puzzle: Puzzle, limits: Limits) -> Outcome {
   require not puzzle.droplets.is_empty()
 
-  claim result.answer is not :over_limit(_) | :undecided_within(_, _, _)
-  claim if result.answer is :gathered(tilts, end, _) { gathers_at(puzzle, tilts, end) }
-  claim if result.answer is :pair_apart(first, second, placements) {
+  claim if succeeds {
+    result.answer is not :over_limit(_) | :undecided_within(_, _, _)
+  }
+
+  claim if succeeds and result.answer is :gathered(tilts, end, _) { gathers_at(puzzle, tilts, end) }
+  claim if succeeds and result.answer is :pair_apart(first, second, placements) {
     puzzle.droplets.has(first)
       and puzzle.droplets.has(second)
       and never_meet(puzzle.tray, first, second)
@@ -93,8 +98,12 @@ pub fn solve(puzzle: Puzzle, limits: Limits) -> Outcome {
   }
 
   // No fewer tilts than the answer says can gather these droplets on this tray.
-  claim if result.answer is :gathered(tilts, _, :shortest) { needs_at_least(puzzle, tilts.size) }
-  claim if result.answer is :gathered(_, _, :unconfirmed(ruled_out)) | :undecided(ruled_out) {
+  claim if succeeds and result.answer is :gathered(tilts, _, :shortest) {
+    needs_at_least(puzzle, tilts.size)
+  }
+
+  claim if succeeds
+      and result.answer is :gathered(_, _, :unconfirmed(ruled_out)) | :undecided(ruled_out) {
     needs_at_least(puzzle, ruled_out + 1)
       and any unpruned.search(searched, _, max_bytes) returned run {
         identical(searched, puzzle)
@@ -104,18 +113,18 @@ pub fn solve(puzzle: Puzzle, limits: Limits) -> Outcome {
   }
 
   // Only the unpruned search can make a sequence the shortest, by finding it or nothing shorter.
-  claim if result.answer is :gathered(tilts, _, :shortest) {
+  claim if succeeds and result.answer is :gathered(tilts, _, :shortest) {
     any unpruned.search(searched, bound, _) returned run {
       identical(searched, puzzle)
         and (run.finding == :shortest(tilts) or (run.finding is :nothing and bound == tilts.size))
     }
   }
 
-  claim if result.answer is :no_sequence | :undecided(_) { any_two_can_meet(puzzle) }
+  claim if succeeds and result.answer is :no_sequence | :undecided(_) { any_two_can_meet(puzzle) }
 
   // A search that gave up never makes a tray impossible.
-  claim if result.answer is :no_sequence { cannot_be_gathered(puzzle) }
-  claim if result.answer is :no_sequence {
+  claim if succeeds and result.answer is :no_sequence { cannot_be_gathered(puzzle) }
+  claim if succeeds and result.answer is :no_sequence {
     (any greedy.search(_, _, _, _) returned run { run.finding is :no_sequence })
       or (any unpruned.search(_, bound, _) returned run {
         run.finding is :nothing and bound is none
@@ -124,13 +133,13 @@ pub fn solve(puzzle: Puzzle, limits: Limits) -> Outcome {
 
   // One droplet is gathered already. The table, which grows with the square of the tray, is only
   // made if there's a pair to ask about.
-  claim if puzzle.droplets.size == 1 { result.answer is :gathered([], _, :shortest) }
+  claim if puzzle.droplets.size == 1 { succeeds and result.answer is :gathered([], _, :shortest) }
   claim before PairTable.new(spots, _) {
     puzzle.droplets.size > 1 and table_mebibytes(spots) <= limits.max_table_mebibytes
   }
 
   // A tray is only refused for a table that it needs, and what's named is the size of that table.
-  claim if result.answer is :table_too_large(mebibytes) {
+  claim if fails TableTooLarge { mebibytes } {
     mebibytes > limits.max_table_mebibytes
       and mebibytes == table_mebibytes(Spots.new(puzzle))
       and herding.first_pair_apart returned none
@@ -144,9 +153,7 @@ pub fn solve(puzzle: Puzzle, limits: Limits) -> Outcome {
   }
 
   needed = table_mebibytes(spots)
-  if needed > limits.max_table_mebibytes {
-    return Outcome { answer: :table_too_large(needed), boards_stepped: 0 }
-  }
+  if needed > limits.max_table_mebibytes { fail TableTooLarge { mebibytes: needed } }
 
   pairs = PairTable.new(spots)
   if pairs.first_pair_apart(spots) is some((a, b)) {

@@ -36,7 +36,6 @@ fn check_truth(drawing: Str, answer: Answer) {
       expect shortest is some(length) and ruled_out < length <= best_length
       expect ruled_out < max_tilts < best_length
     }
-    :table_too_large(_) => panic("a small tray was refused")
   }
 }
 
@@ -170,10 +169,15 @@ test "a limit on the table changes an answer only to a refusal, which names enou
 ) {
   samples.each_small_drawing(mix, seed, drawing => {
     usual = answer_for(drawing, roomy)
-    match answer_for(drawing, Limits { ..roomy, max_table_mebibytes: 0 }) {
-      :table_too_large(needed) =>
-        expect answer_for(drawing, Limits { ..roomy, max_table_mebibytes: needed }) == usual
-      other => expect other == usual and other is :gathered([], _, _) | :pair_apart(_, _, _)
+    answer = answer_for(drawing, Limits {
+      ..roomy,
+      max_table_mebibytes: 0,
+    }) catch TableTooLarge(refusal) {
+      enough = Limits { ..roomy, max_table_mebibytes: refusal.mebibytes }
+      expect answer_for(drawing, enough) == usual
+      return
     }
+
+    expect answer == usual and answer is :gathered([], _, _) | :pair_apart(_, _, _)
   })
 }

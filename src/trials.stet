@@ -1,7 +1,7 @@
 // Tries a puzzle with patches added, and counts the boards that this takes.
 import ./greedy
 import ./measures { Measures }
-import ./pairs { PairTable, table_mebibytes }
+import ./pairs { PairTable, TableTooLarge, table_mebibytes }
 import ./parting
 import ./rooms { Room, rooms_of }
 import ./solver { Answer, Limits }
@@ -43,12 +43,18 @@ pub fn Trials.new(puzzle: Puzzle, limits: Limits) -> Trials {
   Trials { puzzle, limits, boards_stepped: 0, rooms: rooms_of(puzzle) }
 }
 
-// Gives the answer that the command would give for the patched drawing.
-pub fn Trials.solve(edit self, patches: [Cell]) -> Answer {
+// Gives the answer that the command would give for the patched drawing, or none if it would refuse.
+pub fn Trials.solve(edit self, patches: [Cell]) -> Answer? {
   claim identical(@puzzle, old @puzzle) and @limits == old @limits
-  claim result == solver.solve(@puzzle.with_patches(patches), @limits).answer
+  claim match result {
+    some(answer) => answer == solver.solve(@puzzle.with_patches(patches), @limits).answer
+    none => solver.solve(@puzzle.with_patches(patches), @limits) fails
+  }
 
-  outcome = solver.solve(@puzzle.with_patches(patches), @limits)
+  outcome = solver.solve(@puzzle.with_patches(patches), @limits) catch TableTooLarge(_) {
+    return none
+  }
+
   @boards_stepped += outcome.boards_stepped
   outcome.answer
 }

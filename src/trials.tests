@@ -6,8 +6,13 @@ const roomy = Limits { max_work: 1_000_000, max_bytes: 1 << 30, max_table_mebiby
 
 fn check_glance(puzzle: Puzzle, patches: [Cell], limits: Limits) {
   var trials = Trials.new(puzzle, limits)
-  answer = trials.solve(patches)
-  match trials.glance(patches) {
+  glance = trials.glance(patches)
+  answer = trials.solve(patches) else {
+    expect glance is :table_too_large
+    return
+  }
+
+  match glance {
     :gathers => expect answer is :gathered(_, _, _)
     :pair_apart(a, b) => {
       expect answer is :pair_apart(_, _, _) and puzzle.droplets.has(a) and puzzle.droplets.has(b)
@@ -21,7 +26,7 @@ fn check_glance(puzzle: Puzzle, patches: [Cell], limits: Limits) {
     }
     :unsure => expect answer is not :pair_apart(_, _, _)
     :too_long => expect not answer.is_impossible()
-    :table_too_large => expect answer is :table_too_large(_) | :pair_apart(_, _, _)
+    :table_too_large => expect answer is :pair_apart(_, _, _)
   }
 }
 
@@ -65,6 +70,6 @@ test "a choice whose table is too large gets no sequence" {
     (Puzzle.parse(".o.\n#.#\no..\n#.#"), Limits { ..roomy, max_table_mebibytes: 0 })
   var trials = Trials.new(puzzle, limits)
   expect trials.glance([7]) is :table_too_large
-  expect trials.solve([7]) == :table_too_large(1)
+  expect trials.solve([7]) is none
   check_glance(puzzle, [7], limits)
 }

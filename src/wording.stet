@@ -25,8 +25,6 @@ pub fn describe(puzzle: Puzzle, answer: Answer) -> Text {
       Undecided: no sequence was found within {count_tilts(max_tilts)}, but one may exist.
       The best that was found has {count_tilts(best_length)}. {describe_bound(ruled_out)}
       """
-    :table_too_large(mebibytes) =>
-      "the table of pairs needs {mebibytes} MiB, which is more than --table-memory allows"
   }
 }
 
