@@ -24,8 +24,7 @@ test "a true table passes with cells that no droplet can reach, twins or long di
 }
 
 fn agrees_with_model(drawing: Str, spots: Spots, pairs: PairTable) -> Bool {
-  width = drawing.lines()[0].size
-  places = spots.cells.map(cell => (cell / width, cell % width))
+  places = spots.cells.map(cell => model.place_of(drawing, cell))
   every a in 0..pairs.stop_count(), b in 0..a {
     (pairs.distance(Spot(a), Spot(b)) == cannot_meet)
       == (model.search(drawing, [places[a], places[b]]).shortest is none)

@@ -22,7 +22,7 @@ test "a beam that's never full finds the model's length, and nothing shorter" (
   seed: u64,
 ) {
   samples.each_small_drawing(mix, seed, drawing => {
-    shortest = model.search(drawing, model.droplets_in(drawing)).shortest
+    shortest = model.shortest_length(drawing)
     if shortest == 0 { return }
     report = checked_report(drawing, roomy)
     expect report.tilts?.size == shortest and not report.was_full

@@ -22,7 +22,7 @@ test "the patches give the droplets a cell in common, if any patches can" (mix: 
 
 test "home is the trap that needs the fewest patches" {
   // Gathering in the row that the column crosses would take two patches.
-  expect patches_for(Puzzle.parse(".o.\n#.#\no..\n#.#"), []) == [7]
+  expect patches_for(Puzzle.parse(samples.crossing), []) == [7]
   expect patches_for(Puzzle.parse("#.#\no..\n#.#\n.o."), []) == [4]
 }
 

@@ -13,7 +13,7 @@ fn report_for(drawing: Str, max_bytes: Int = 1 << 30) -> Report {
 test "it finds a sequence just when the model does" (mix: Mix, seed: u64) {
   samples.each_small_drawing(mix, seed, drawing => {
     finding = report_for(drawing).finding
-    if model.search(drawing, model.droplets_in(drawing)).shortest is none {
+    if model.shortest_length(drawing) is none {
       expect finding == :no_sequence
     } else {
       expect finding is :sequence(tilts)

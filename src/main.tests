@@ -235,7 +235,7 @@ test "--repair says where to add a patch" with scenarios {
 
     """
   with_tool(() => {
-    expect run_command("--repair", input: ".o.\n#.#\no..\n#.#\n")
+    expect run_command("--repair", input: samples.crossing)
       == CommandResult { exit_code: 4, stdout }
   })
 }
@@ -406,7 +406,7 @@ test "--within leaves the answer for a tray that can't be gathered at all" with 
 
     """
   with_tool(() => {
-    expect run_command("--within 3", input: ".o.\n#.#\no..\n#.#\n")
+    expect run_command("--within 3", input: samples.crossing)
       == CommandResult { exit_code: 1, stdout }
     expect run_command("--within {each(1, 3)}", input: samples.dilemma)
       == run_command("", input: samples.dilemma)
@@ -551,7 +551,7 @@ test "--repair finds a single patch however many walls there are" with scenarios
   width = each(16, 17)
   repaired = samples.walled("<o>^\n<~o<\no<.~\n.o>v", width, 16)
   with_tool(() => {
-    expect run_command("--repair", input: samples.walled("<o>^\n<.o<\no<.~\n.o>v", width, 16))
+    expect run_command("--repair", input: samples.walled(samples.awkward[0], width, 16))
       == CommandResult { exit_code: 4, stdout: "{words}\n\n{repaired}\n" }
   })
 }
@@ -571,7 +571,7 @@ test "--repair finds two patches that only work while other floor is bare" with 
 
     """
   with_tool(() => {
-    expect run_command("--repair", input: "<o.>\noo>o\nv#~.\n~#^^\n")
+    expect run_command("--repair", input: samples.awkward[1])
       == CommandResult { exit_code: 4, stdout }
   })
 }

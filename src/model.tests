@@ -4,6 +4,12 @@
 // A row and a column, counting from 0.
 pub type Place = (Int, Int)
 
+// The program numbers the cells in reading order.
+pub fn place_of(drawing: Str, cell: Int) -> Place {
+  width = drawing.find_or_end('\n')
+  (cell / width, cell % width)
+}
+
 // A model's move is one of the arrows.
 pub const arrows = "^v<>"
 
@@ -85,6 +91,9 @@ pub fn search(drawing: Str, droplets: [Place]) -> Outcome {
 
   Outcome { shortest: none, boards: seen.size }
 }
+
+// Returns none if no sequence gathers the drawing's droplets.
+pub fn shortest_length(drawing: Str) -> Int? { search(drawing, droplets_in(drawing)).shortest }
 
 pub fn first_pair_apart(drawing: Str) -> (Place, Place)? {
   droplets = droplets_in(drawing)

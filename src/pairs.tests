@@ -34,9 +34,8 @@ test "a spread says if a pair can't meet" {
 test "the distance between two stops is the model's" (mix: Mix, seed: u64, picks: (u8, u8)) {
   samples.each_small_drawing(mix, seed, drawing => {
     spots = spots_of(drawing)
-    width = drawing.lines()[0].size
     (a, b) = (Spot(picks.0 % spots.stop_count()), Spot(picks.1 % spots.stop_count()))
-    places = Set.of([a, b]).map(stop => (spots.cells[stop] / width, spots.cells[stop] % width))
+    places = Set.of([a, b]).map(stop => model.place_of(drawing, spots.cells[stop]))
     expect PairTable.new(spots).distance(a, b)
       == (model.search(drawing, places).shortest else cannot_meet)
   })
@@ -45,7 +44,9 @@ test "the distance between two stops is the model's" (mix: Mix, seed: u64, picks
 test "the pair that's apart is the model's" (mix: Mix, seed: u64) {
   drawing = samples.random_drawing(mix, 5, 4, seed)
   expected = model.first_pair_apart(drawing)
-  expect pair_apart(drawing).map(((a, b)) => ((a / 5, a % 5), (b / 5, b % 5))) == expected
+  expect pair_apart(drawing)
+      .map(((a, b)) => (model.place_of(drawing, a), model.place_of(drawing, b)))
+    == expected
 }
 
 type Side = Int where 1 <= it <= 16

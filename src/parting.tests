@@ -2,9 +2,8 @@ import ./model
 import ./samples { Mix }
 
 fn check_against_model(drawing: Str) {
-  width = drawing.lines()[0].size
   found = first_pair_parted(Puzzle.parse(drawing))
-  expect found.map(((a, b)) => ((a / width, a % width), (b / width, b % width)))
+  expect found.map(((a, b)) => (model.place_of(drawing, a), model.place_of(drawing, b)))
     == model.first_pair_parted(drawing)
 }
 

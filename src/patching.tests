@@ -1,17 +1,15 @@
-import ./samples
+import ./samples { roomy }
 import ./solver { Limits }
 import ./tray { Puzzle }
 
-const roomy = Limits { max_work: 1_000_000, max_bytes: 1 << 30, max_table_mebibytes: 1024 }
-
 test "thinning keeps just the patch that's needed" {
-  puzzle = Puzzle.parse(".o.\n#.#\no..\n#.#")
+  puzzle = Puzzle.parse(samples.crossing)
   var trials = Trials.new(puzzle, roomy)
   expect thinned([0, 1, 2, 4, 6, 7, 8, 10], rest => trials.glance(rest) is :gathers) == [7]
 }
 
 test "it gives up only where all of the solver's searches do" {
-  puzzle = Puzzle.parse(".o.\n#.#\no..\n#.#")
+  puzzle = Puzzle.parse(samples.crossing)
   var found_late = 0
   for max_bytes in 0..600 {
     var trials = Trials.new(puzzle, Limits { ..roomy, max_bytes })
@@ -59,5 +57,5 @@ test "a small room is doomed only if no choice of patches gathers its droplets" 
   expect is_doomed(samples.with_hall("###v###\n<o>.<o>", 8, 8, 0))
 
   // No single patch gathers this room's droplets, but two do.
-  expect not is_doomed(samples.with_hall("##v#\n<o.>\noo>o\nv#~.\n~#^^", 8, 8, 0))
+  expect not is_doomed(samples.with_hall("##v#\n{samples.awkward[1]}", 8, 8, 0))
 }

@@ -1,12 +1,9 @@
 import random
 import ./model
-import ./samples { Mix }
-
-const roomy = Limits { max_work: 1_000_000, max_bytes: 1 << 30, max_table_mebibytes: 1024 }
+import ./samples { Mix, roomy }
 
 fn can_gather(drawing: Str) -> Bool {
-  model.first_pair_apart(drawing) is none
-    and model.search(drawing, model.droplets_in(drawing)).shortest is not none
+  model.first_pair_apart(drawing) is none and model.shortest_length(drawing) is not none
 }
 
 fn is_solved(drawing: Str, limits: Limits) -> Bool {
@@ -27,21 +24,20 @@ fn promised_choices(drawing: Str) -> List<List<model.Place>> {
 fn check_remedy(drawing: Str, limits: Limits, works: fn(Str) -> Bool) {
   puzzle = Puzzle.parse(drawing)
   if not solver.solve(puzzle, limits).answer.is_impossible() { return }
-  width = puzzle.tray.width
   match search(puzzle, limits).remedy {
     :repaired(repair) => {
-      places = repair.patches.map(cell => (cell / width, cell % width))
+      places = repair.patches.map(cell => model.place_of(drawing, cell))
       repaired = model.patched(drawing, places)
       expect places.is_sorted() and not places.is_empty()
       expect repair.puzzle.tray.draw(repair.puzzle.droplets).trim_end() == repaired
       expect model.played(repaired, repair.tilts.map(tilt => tilt.letter).join(""))
-        == [(repair.end / width, repair.end % width)]
+        == [model.place_of(drawing, repair.end)]
       for place in places {
         expect not works(model.patched(drawing, places.filter(other => other != place)))
       }
     }
-    :parted(a, b) =>
-      expect model.first_pair_parted(drawing) == ((a / width, a % width), (b / width, b % width))
+    :parted(a, b) => expect model.first_pair_parted(drawing)
+      == (model.place_of(drawing, a), model.place_of(drawing, b))
     :not_found => {
       expect model.first_pair_parted(drawing) is none
       expect limits != roomy or drawing.bytes.any(symbol => model.arrows.has(symbol))
@@ -65,16 +61,10 @@ test "that holds however tight the limits" (mix: Mix, seed: u64, work: u8, room:
 }
 
 test "it holds for every tray that's one symbol from the dilemma" {
-  for at, drawn in samples.dilemma.bytes {
-    if drawn == '\n' { continue }
-    for symbol in "#.o~@^v<>".chars {
-      check_remedy("{samples.dilemma[..at]}{symbol}{samples.dilemma[at + 1..]}", roomy, can_gather)
-    }
+  for drawing in samples.one_symbol_from(samples.dilemma) {
+    check_remedy(drawing, roomy, can_gather)
   }
 }
-
-// Adding patches finds nearly every repair of a random tray, but not of these.
-const awkward: List<Text> = ["<o>^\n<.o<\no<.~\n.o>v", "<o.>\noo>o\nv#~.\n~#^^"]
 
 type Margin = Int where 4 <= it <= 40
 
@@ -84,20 +74,20 @@ test "it holds near a tray that's awkward to repair, within any walls" (
   seed: u64,
 ) {
   var rng = random.new(seed)
-  for drawing in awkward {
-    (at, symbol) = (5 * rng.below(4) + rng.below(4), rng.below(9))
-    changed = "{drawing[..at]}{"#.o~@^v<>"[symbol..symbol + 1]}{drawing[at + 1..]}"
+  for drawing in samples.awkward {
+    near = samples.one_symbol_from(drawing)
+    changed = near[rng.below(near.size)]
     check_remedy(samples.walled(changed, width, height), roomy, can_gather)
   }
 }
 
 test "a single patch is found among 256 cells that aren't walls" {
   spare = "{"~".repeat(15)}\n".repeat(16)
-  check_remedy(samples.walled("{awkward[0]}\n#\n{spare}", 15), roomy, can_gather)
+  check_remedy(samples.walled("{samples.awkward[0]}\n#\n{spare}", 15), roomy, can_gather)
 }
 
 test "needless patches are dropped" {
-  puzzle = Puzzle.parse(".o.\n#.#\no..\n#.#")
+  puzzle = Puzzle.parse(samples.crossing)
   var trials = Trials.new(puzzle, roomy)
   expect only_needed(edit trials, [0, 2, 4, 7, 8, 10]) == [7]
 }

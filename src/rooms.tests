@@ -25,12 +25,12 @@ test "a long chain has few rooms" { expect 10 < droplets_by_room("o>".repeat(100
 test "a room has every droplet that its own can walk to" (mix: Mix, seed: u64) {
   samples.each_small_drawing(mix, seed, drawing => {
     (puzzle, sticky) = (Puzzle.parse(drawing), model.patched(drawing, model.floor_in(drawing)))
-    width = puzzle.tray.width
+    droplets = Set.of(model.droplets_in(drawing))
     for room in rooms_of(puzzle) {
-      for droplet in room.droplets {
-        for (row, column) in model.range_of(sticky, (droplet / width, droplet % width)) {
-          expect room.droplets.has(row * width + column)
-            == puzzle.droplets.has(row * width + column)
+      inside = Set.of(room.droplets.map(cell => model.place_of(drawing, cell)))
+      for droplet in inside {
+        for place in model.range_of(sticky, droplet) {
+          expect inside.has(place) == droplets.has(place)
         }
       }
     }

@@ -44,8 +44,7 @@ test "a sequence gathers only if it leaves exactly one droplet" {
 test "droplets move as they do in the model" (mix: Mix, seed: u64, tilts: List<Tilt>) {
   samples.each_small_drawing(mix, seed, drawing => {
     puzzle = Puzzle.parse(drawing)
-    width = puzzle.tray.width
-    places = after_tilts(puzzle, tilts).map(cell => (cell / width, cell % width))
+    places = after_tilts(puzzle, tilts).map(cell => model.place_of(drawing, cell))
     expect places.sorted() == model.played(drawing, tilts.map(tilt => tilt.letter).join(""))
   })
 }

@@ -1,6 +1,10 @@
-// Trays for the tests.
+// Trays and limits for the tests.
 import random
+import ./solver { Limits }
 import ./tray { Puzzle, Tilt }
+
+// These let every search finish on a small tray.
+pub const roomy = Limits { max_work: 1_000_000, max_bytes: 1 << 30, max_table_mebibytes: 1024 }
 
 // The shortest sequence has 10 tilts, and there are thousands of boards on the way to it.
 pub const tangle = """
@@ -22,6 +26,29 @@ pub const dilemma = """
   o...
   ~##.
   """
+
+// These two droplets can only meet with a patch on cell 7, where the row crosses the column.
+pub const crossing = """
+  .o.
+  #.#
+  o..
+  #.#
+  """
+
+// Adding patches finds nearly every repair of a random tray, but not of these. The first needs one
+// patch, and the second needs two.
+pub const awkward: List<Text> = ["<o>^\n<.o<\no<.~\n.o>v", "<o.>\noo>o\nv#~.\n~#^^"]
+
+// Lists the drawings that have any one symbol in place of any one of this one's.
+pub fn one_symbol_from(drawing: Str) -> List<Text> {
+  var drawings = List<Text>()
+  for at, drawn in drawing.bytes {
+    if drawn == '\n' { continue }
+    for symbol in "#.o~@^v<>".chars { drawings.push("{drawing[..at]}{symbol}{drawing[at + 1..]}") }
+  }
+
+  drawings
+}
 
 // Every droplet can get to every corner, but those in opposite corners never meet.
 pub fn carousel(side: Int) -> Text {

@@ -1,7 +1,5 @@
 import ./model
-import ./samples { Mix }
-
-const roomy = Limits { max_work: 1_000_000, max_bytes: 1 << 30, max_table_mebibytes: 1024 }
+import ./samples { Mix, roomy }
 
 fn answer_for(drawing: Str, limits: Limits) -> Answer {
   solve(Puzzle.parse(drawing), limits).answer
@@ -9,20 +7,19 @@ fn answer_for(drawing: Str, limits: Limits) -> Answer {
 
 // Checks all that an answer says against the model.
 fn check_truth(drawing: Str, answer: Answer) {
-  width = drawing.lines()[0].size
-  shortest = model.search(drawing, model.droplets_in(drawing)).shortest
+  shortest = model.shortest_length(drawing)
   match answer {
     :gathered(tilts, end, standing) => {
       letters = tilts.map(tilt => tilt.letter).join("")
-      expect model.played(drawing, letters) == [(end / width, end % width)]
+      expect model.played(drawing, letters) == [model.place_of(drawing, end)]
       match standing {
         :shortest => expect shortest == tilts.size
         :unconfirmed(ruled_out) => expect shortest is some(length) and ruled_out < length
       }
     }
     :pair_apart(a, b, placements) => {
-      first = (a / width, a % width)
-      second = (b / width, b % width)
+      first = model.place_of(drawing, a)
+      second = model.place_of(drawing, b)
       expect model.first_pair_apart(drawing) == (first, second)
       expect model.count_placements(drawing, first, second) == placements
     }
@@ -60,15 +57,11 @@ test "however tight the limits, an answer is true" (mix: Mix, seed: u64, work: u
 // Random trays are hardly ever impossible unless some pair is apart.
 test "every tray that's one symbol from the dilemma gets a true answer" {
   var impossible = 0
-  for at, drawn in samples.dilemma.bytes {
-    if drawn == '\n' { continue }
-    for symbol in "#.o~@^v<>".chars {
-      drawing = "{samples.dilemma[..at]}{symbol}{samples.dilemma[at + 1..]}"
-      answer = answer_for(drawing, roomy)
-      check_truth(drawing, answer)
-      expect answer is not :undecided(_)
-      impossible += Int(answer is :no_sequence)
-    }
+  for drawing in samples.one_symbol_from(samples.dilemma) {
+    answer = answer_for(drawing, roomy)
+    check_truth(drawing, answer)
+    expect answer is not :undecided(_)
+    impossible += Int(answer is :no_sequence)
   }
 
   expect impossible > 30
@@ -117,7 +110,7 @@ test "with room to search, a tray fails just the limits that it takes more than"
   samples.each_small_drawing(mix, seed, drawing => {
     usual = answer_for(drawing, roomy)
     puzzle = Puzzle.parse(drawing)
-    if model.search(drawing, model.droplets_in(drawing)).shortest is some(length) {
+    if model.shortest_length(drawing) is some(length) {
       for limit in max(length - 1, 0)..=length + 1 {
         expected: Answer = if limit < length { :over_limit(limit) } else { usual }
         expect solve_within(puzzle, roomy, limit).answer == expected

@@ -1,8 +1,6 @@
 import ./apart
 import ./model
-import ./samples { Mix }
-
-const roomy = Limits { max_work: 1_000_000, max_bytes: 1 << 30, max_table_mebibytes: 1024 }
+import ./samples { Mix, roomy }
 
 fn check_glance(puzzle: Puzzle, patches: [Cell], limits: Limits) {
   var trials = Trials.new(puzzle, limits)
@@ -21,7 +19,7 @@ fn check_glance(puzzle: Puzzle, patches: [Cell], limits: Limits) {
     :impossible => expect answer is :no_sequence
     :stuck_in_room => {
       drawing = puzzle.with_patches(patches).tray.draw(puzzle.droplets)
-      expect model.search(drawing, model.droplets_in(drawing)).shortest is none
+      expect model.shortest_length(drawing) is none
       expect answer is :no_sequence | :undecided(_)
     }
     :unsure => expect answer is not :pair_apart(_, _, _)
@@ -66,8 +64,7 @@ test "the boards of every trial are counted" {
 }
 
 test "a choice whose table is too large gets no sequence" {
-  (puzzle, limits) =
-    (Puzzle.parse(".o.\n#.#\no..\n#.#"), Limits { ..roomy, max_table_mebibytes: 0 })
+  (puzzle, limits) = (Puzzle.parse(samples.crossing), Limits { ..roomy, max_table_mebibytes: 0 })
   var trials = Trials.new(puzzle, limits)
   expect trials.glance([7]) is :table_too_large
   expect trials.solve([7]) is none

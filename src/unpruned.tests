@@ -8,7 +8,7 @@ fn finding(drawing: Str, shorter_than: Size? = none, max_bytes: Int = 1 << 30) -
 }
 
 fn check_against_model(drawing: Str) {
-  length = model.search(drawing, model.droplets_in(drawing)).shortest else {
+  length = model.shortest_length(drawing) else {
     expect finding(drawing) == :nothing
     return
   }
