@@ -4,22 +4,33 @@
 import cli
 import io
 import ./pairs { PairTable, table_mebibytes }
-import ./repair { Remedy }
+import ./repair
 import ./solver { Answer, Limits }
 import ./tray { Cell, Puzzle }
+import ./verdicts { Request, Verdict }
 import ./wording
 
-const exit_bad_input: u8 = 2
+const exit_gathered: u8 = 0
+const exit_impossible: u8 = 1
+const exit_refused: u8 = 2  // The input is bad, or its table of pairs is too large.
+const exit_undecided: u8 = 3
 const exit_repaired: u8 = 4
 const exit_lost_output: u8 = 101
 
-table exit_code(answer: Answer) -> u8 {
-  :gathered(_, _, _)         => 0
-  :pair_apart(_, _, _)       => 1
-  :no_sequence               => 1
-  :undecided(_)              => 3
-  :over_limit(_)             => 1
-  :undecided_within(_, _, _) => 3
+fn exit_code(verdict: Verdict) -> u8 {
+  match verdict {
+    :with_remedy(_, :repaired(_)) => exit_repaired
+    :usual(answer) | :with_remedy(answer, _) => usual_exit_code(answer)
+    :over_limit(_) => exit_impossible
+    :undecided_within(_, _, _) => exit_undecided
+  }
+}
+
+table usual_exit_code(answer: Answer) -> u8 {
+  :gathered(_, _, _)   => exit_gathered
+  :pair_apart(_, _, _) => exit_impossible
+  :no_sequence         => exit_impossible
+  :undecided(_)        => exit_undecided
 }
 
 // These ranges only keep the counts of work and bytes inside an Int.
@@ -51,6 +62,18 @@ Options is cli.Cli {
   file as "FILE", memory as "--memory MIB", table_memory as "--table-memory MIB"
 }
 
+fn Options.limits(self) -> Limits {
+  Limits {
+    max_work: @effort * work_per_effort,
+    max_bytes: @memory << 20,
+    max_table_mebibytes: @table_memory,
+  }
+}
+
+fn Options.request(self) -> Request {
+  if @within is some(max_tilts) { :within(max_tilts) } else if @repair { :repair } else { :usual }
+}
+
 // `drawn` has the puzzle's droplets, without those that --fill added.
 data Input { puzzle: Puzzle, drawn: Set<Cell> }
 
@@ -62,47 +85,27 @@ fn read_input(options: Options) -> Input {
   Input { puzzle, drawn }
 }
 
-fn print_answer(input: Input, answer: Answer, remedy: Remedy?, shows_frames: Bool) {
-  if remedy is some(:repaired(found)) {
-    Console.print(wording.describe_repair(found, input.drawn))
-    if shows_frames {
-      wording.each_frame(found.puzzle, found.tilts, frame => Console.print(frame))
-    }
-
-    return
-  }
-
-  Console.print(wording.describe(input.puzzle, answer))
-  if shows_frames and answer is :gathered(tilts, _, _) {
-    wording.each_frame(input.puzzle, tilts, frame => Console.print(frame))
-  }
-
-  if remedy is some(:parted(first, second)) {
-    Console.print(wording.describe_parted(input.puzzle.tray, first, second))
-  } else if remedy is some(:not_found) {
-    Console.print(wording.no_repair_found)
-  }
-}
-
 fn main() -> u8 {
-  // What's put into words is the solver's answer to the puzzle that was read, at the limit given.
-  claim before wording.describe(shown, answer) {
+  // What's put into words is the verdict on the puzzle that was read, for what was asked of it.
+  claim before wording.describe(shown, _, verdict) {
     any read_input(asked) returned input {
-      identical(input.puzzle, shown)
-        and any solver.solve_within(solved, _, max_tilts) returned run {
-          identical(solved, shown) and max_tilts == asked.within and run.answer == answer
+      identical(input.puzzle, shown) and any verdicts.decide(solved, _, request) returned run {
+        identical(solved, shown) and run.verdict == verdict and match request {
+          :within(most) => asked.within == most
+          :usual | :repair => asked.within is none and asked.repair == (request is :repair)
         }
+      }
     }
   }
 
   // With --within, no longer sequence is put into words or drawn, and no repair is looked for.
-  claim before wording.describe(_, answer) {
+  claim before wording.describe_answer(_, answer) {
     every read_input(asked) returned _ {
       if answer is :gathered(tilts, _, _) and asked.within is some(most) { tilts.size <= most }
     }
   }
 
-  claim before wording.each_frame(_, tilts, _) {
+  claim before wording.draw_sequence(_, tilts, _) {
     every read_input(asked) returned _ {
       if asked.within is some(most) { tilts.size <= most }
     }
@@ -115,7 +118,7 @@ fn main() -> u8 {
   // Only the puzzle that was read is repaired, with the same limits, and only if it's impossible.
   claim before repair.search(broken, given) {
     (any read_input(asked) returned input { asked.repair and identical(input.puzzle, broken) })
-      and any solver.solve_within(solved, used, _) returned run {
+      and any solver.solve(solved, used) returned run {
         identical(solved, broken)
           and used == given
           and run.answer is :pair_apart(_, _, _) | :no_sequence
@@ -139,9 +142,9 @@ fn main() -> u8 {
   // If --repair gets an answer with no sequence, it looks for patches or says that it didn't.
   claim before Stdout.flush() {
     (every read_input(asked) returned _ { not asked.repair })
-      or (every solver.solve_within(_, _, _) returned run { run.answer is :gathered(_, _, _) })
+      or (every verdicts.decide(_, _, _) returned run { run.verdict is :usual(:gathered(_, _, _)) })
       or repair.search called
-      or Console.print(wording.no_repair_tried) called
+      or any Console.print(words) returned _ { words.ends_with(wording.no_repair_tried) }
   }
 
   // No table of pairs is made that's larger than --table-memory, for any tray that's tried.
@@ -149,52 +152,42 @@ fn main() -> u8 {
     every read_input(asked) returned _ { table_mebibytes(spots) <= asked.table_memory }
   }
 
-  // It exits with an answer's code just when all that it printed has been written.
+  // A tray that's refused for its table gets no answer.
+  claim if verdicts.decide failed _ { result == exit_refused and Console.print never called }
+
+  // It exits with a verdict's code just when all that it printed has been written.
   claim before Console.print(_) { Stdout.flush never called }
-  claim if repair.search never called {
-    every solver.solve_within(_, _, _) returned run {
-      result == if Stdout.flush returned :done { exit_code(run.answer) } else { exit_lost_output }
-    }
+  claim every verdicts.decide(_, _, _) returned run {
+    result == if Stdout.flush returned :done { exit_code(run.verdict) } else { exit_lost_output }
   }
 
-  claim if solver.solve_within failed _ { result == exit_bad_input and Console.print never called }
   claim every repair.search(_, _) returned run {
-    code = if run.remedy is :repaired(_) { exit_repaired } else { 1 }
+    code = if run.remedy is :repaired(_) { exit_repaired } else { exit_impossible }
     result == if Stdout.flush returned :done { code } else { exit_lost_output }
   }
 
   options = cli.read<Options>("tilt") catch e { return cli.report(e) }
-  input = read_input(options) catch e { return io.report(exit_bad_input, "tilt: {e}") }
+  input = read_input(options) catch e { return io.report(exit_refused, "tilt: {e}") }
   if input.puzzle.droplets.is_empty() {
-    return io.report(exit_bad_input, "tilt: there are no droplets: draw some as o, or use --fill")
+    return io.report(exit_refused, "tilt: there are no droplets: draw some as o, or use --fill")
   }
 
-  limits = Limits {
-    max_work: options.effort * work_per_effort,
-    max_bytes: options.memory << 20,
-    max_table_mebibytes: options.table_memory,
+  report = verdicts.decide(input.puzzle, options.limits(), options.request()) catch e {
+    return io.report(exit_refused, "tilt: {e}")
   }
 
-  outcome = solver.solve_within(input.puzzle, limits, options.within) catch e {
-    return io.report(exit_bad_input, "tilt: {e}")
+  Console.print(wording.describe(input.puzzle, input.drawn, report.verdict))
+  if options.show {
+    wording.each_frame(input.puzzle, report.verdict, frame => Console.print(frame))
   }
 
-  var remedy: Remedy? = none, boards_stepped = outcome.boards_stepped
-  if options.repair and outcome.answer.is_impossible() {
-    report = repair.search(input.puzzle, limits)
-    boards_stepped += report.boards_stepped
-    remedy = report.remedy
-  }
-
-  print_answer(input, outcome.answer, remedy, options.show)
-  if options.repair and outcome.answer is :undecided(_) { Console.print(wording.no_repair_tried) }
   if options.stats {
-    io.print_error("{boards_stepped.with_commas()} boards were stepped.")
+    io.print_error("{report.boards_stepped.with_commas()} boards were stepped.")
   }
 
   if Stdout.flush() is not :done {
     return io.report(exit_lost_output, "tilt: couldn't write the answer")
   }
 
-  if remedy is some(:repaired(_)) { exit_repaired } else { exit_code(outcome.answer) }
+  exit_code(report.verdict)
 }

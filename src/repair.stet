@@ -3,7 +3,7 @@
 import ./parting { no_patches_help }
 import ./patching
 import ./rules { gathers_at }
-import ./solver { Limits, Outcome, Standing }
+import ./solver { Answer, Limits, Outcome, Standing }
 import ./tray { Cell, Puzzle, Tilt }
 import ./trials { Trials }
 
@@ -20,6 +20,7 @@ pub type Remedy =
   | repaired(Repair)
   | parted(first: Cell, second: Cell)  // No patches can bring these two droplets together.
   | not_found
+  | not_tried  // The tray is undecided, so it may not need a repair.
 
 pub data Report { remedy: Remedy, boards_stepped: Int }
 
@@ -28,8 +29,17 @@ spec fn gets_sequence(puzzle: Puzzle, limits: Limits) -> Bool {
   solver.solve(puzzle, limits) returns Outcome { answer: :gathered(_, _, _), .. }
 }
 
+// `answer` is the solver's for this puzzle, and has no sequence.
+pub fn remedy_for(puzzle: Puzzle, answer: Answer, limits: Limits) -> Report {
+  require not puzzle.droplets.is_empty()
+  claim (result.remedy is :not_tried) == not answer.is_impossible()
+
+  if not answer.is_impossible() { return Report { remedy: :not_tried, boards_stepped: 0 } }
+  search(puzzle, limits)
+}
+
 // This is for a puzzle that can't be gathered as it is.
-pub fn search(puzzle: Puzzle, limits: Limits) -> Report {
+fn search(puzzle: Puzzle, limits: Limits) -> Report {
   require not puzzle.droplets.is_empty()
 
   // The repaired puzzle differs only by the patches, and its answer is the solver's.

@@ -23,8 +23,9 @@ fn promised_choices(drawing: Str) -> List<List<model.Place>> {
 // Checks all that a remedy says against the model. `works` says if a drawing gets a sequence.
 fn check_remedy(drawing: Str, limits: Limits, works: fn(Str) -> Bool) {
   puzzle = Puzzle.parse(drawing)
-  if not solver.solve(puzzle, limits).answer.is_impossible() { return }
-  match search(puzzle, limits).remedy {
+  answer = solver.solve(puzzle, limits).answer
+  if answer is :gathered(_, _, _) { return }
+  match remedy_for(puzzle, answer, limits).remedy {
     :repaired(repair) => {
       places = repair.patches.map(cell => model.place_of(drawing, cell))
       repaired = model.patched(drawing, places)
@@ -43,6 +44,7 @@ fn check_remedy(drawing: Str, limits: Limits, works: fn(Str) -> Bool) {
       expect limits != roomy or drawing.bytes.any(symbol => model.arrows.has(symbol))
       for places in promised_choices(drawing) { expect not works(model.patched(drawing, places)) }
     }
+    :not_tried => expect answer is :undecided(_)
   }
 }
 

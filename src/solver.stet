@@ -29,65 +29,14 @@ pub type Answer =
   | pair_apart(first: Cell, second: Cell, placements: Size)
   | no_sequence  // Any two droplets can meet, but a complete search shows that all of them can't.
   | undecided(ruled_out: Size)
-  | over_limit(max_tilts: Size)  // There's a sequence, but none of this many tilts or fewer.
-  | undecided_within(max_tilts: Size, best_length: Size, ruled_out: Size)
 
 pub fn Answer.is_impossible(self) -> Bool { self is :pair_apart(_, _, _) | :no_sequence }
 
 pub data Outcome { answer: Answer, boards_stepped: Int }
 
-// Solves the puzzle, but holds back a sequence that has more than `max_tilts`.
-pub fn solve_within(puzzle: Puzzle, limits: Limits, max_tilts: Size?) -> Outcome {
-  require not puzzle.droplets.is_empty()
-
-  // No sequence is over the limit, and no tray fails a limit that some sequence meets.
-  claim if succeeds and result.answer is :gathered(tilts, _, _) and max_tilts is some(most) {
-    tilts.size <= most
-  }
-
-  claim if succeeds and result.answer is :over_limit(most) {
-    max_tilts == most and needs_at_least(puzzle, most + 1)
-  }
-
-  // It's only undecided between what the unpruned search ruled out and what the solver found.
-  claim if succeeds and result.answer is :undecided_within(most, best_length, ruled_out) {
-    max_tilts == most
-      and ruled_out < most < best_length
-      and solve(puzzle, limits).answer is :gathered(tilts, _, standing)
-      and tilts.size == best_length
-      and standing == :unconfirmed(ruled_out)
-  }
-
-  // Only a sequence that's too long changes the solver's answer.
-  claim if solve(puzzle, limits) succeeds { succeeds }
-  claim if succeeds {
-    match (solve(puzzle, limits).answer, max_tilts) {
-      (:gathered(tilts, _, _), some(most)) if tilts.size > most =>
-        result.answer is :over_limit(_) | :undecided_within(_, _, _)
-      (usual, _) => result.answer == usual
-    }
-  }
-
-  outcome = solve(puzzle, limits)
-  limit = max_tilts else return outcome
-  :gathered(tilts, _, standing) = outcome.answer else return outcome
-  if tilts.size <= limit { return outcome }
-
-  // A long sequence doesn't show that there's no short one. Only the unpruned search can.
-  answer: Answer = match standing {
-    :unconfirmed(ruled_out) if ruled_out < limit => :undecided_within(limit, tilts.size, ruled_out)
-    :unconfirmed(_) | :shortest => :over_limit(limit)
-  }
-
-  Outcome { ..outcome, answer }
-}
-
+// Fails if the puzzle needs a table of pairs that's over the limit.
 pub fn solve(puzzle: Puzzle, limits: Limits) -> Outcome {
   require not puzzle.droplets.is_empty()
-
-  claim if succeeds {
-    result.answer is not :over_limit(_) | :undecided_within(_, _, _)
-  }
 
   claim if succeeds and result.answer is :gathered(tilts, end, _) { gathers_at(puzzle, tilts, end) }
   claim if succeeds and result.answer is :pair_apart(first, second, placements) {

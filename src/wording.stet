@@ -1,11 +1,29 @@
-// Puts an answer into words.
-import ./repair { Repair }
+// Puts a verdict into words.
+import ./repair { Remedy, Repair }
 import ./rules
 import ./solver { Answer, Standing }
 import ./tray { Cell, Puzzle, Tilt, Tray }
+import ./verdicts { Verdict }
 
-// A sequence always has the second line to itself, so that a script can pick it out.
-pub fn describe(puzzle: Puzzle, answer: Answer) -> Text {
+pub const no_repair_tried = "No repair was tried, since the tray may not need one."
+
+// A sequence always has the second line to itself, so that a script can pick it out. `drawn` has
+// the droplets of the designer's own drawing.
+pub fn describe(puzzle: Puzzle, drawn: Set<Cell>, verdict: Verdict) -> Text {
+  claim if verdict is :with_remedy(_, :not_tried) { result.ends_with(no_repair_tried) }
+
+  match verdict {
+    :usual(answer) => describe_answer(puzzle, answer)
+    :over_limit(max_tilts) => "The droplets can't be gathered within {count_tilts(max_tilts)}."
+    :undecided_within(max_tilts, best_length, ruled_out) => """
+      Undecided: no sequence was found within {count_tilts(max_tilts)}, but one may exist.
+      The best that was found has {count_tilts(best_length)}. {describe_bound(ruled_out)}
+      """
+    :with_remedy(answer, remedy) => describe_remedy(puzzle, drawn, answer, remedy)
+  }
+}
+
+fn describe_answer(puzzle: Puzzle, answer: Answer) -> Text {
   match answer {
     :gathered(tilts, end, standing) => describe_sequence(puzzle, tilts, end, standing)
     :pair_apart(first, second, placements) => """
@@ -20,16 +38,22 @@ pub fn describe(puzzle: Puzzle, answer: Answer) -> Text {
       Undecided: any two droplets can meet, but no sequence was found that gathers them all.
       {describe_bound(ruled_out)}
       """
-    :over_limit(max_tilts) => "The droplets can't be gathered within {count_tilts(max_tilts)}."
-    :undecided_within(max_tilts, best_length, ruled_out) => """
-      Undecided: no sequence was found within {count_tilts(max_tilts)}, but one may exist.
-      The best that was found has {count_tilts(best_length)}. {describe_bound(ruled_out)}
-      """
   }
 }
 
-// `drawn` has the droplets of the designer's own drawing.
-pub fn describe_repair(repair: Repair, drawn: Set<Cell>) -> Text {
+// A repair takes the answer's place. Any other remedy is a line after it.
+fn describe_remedy(puzzle: Puzzle, drawn: Set<Cell>, answer: Answer, remedy: Remedy) -> Text {
+  line: Text = match remedy {
+    :repaired(repair) => return describe_repair(repair, drawn)
+    :parted(first, second) => describe_parted(puzzle.tray, first, second)
+    :not_found => "No repair was found, but one may exist."
+    :not_tried => no_repair_tried
+  }
+
+  "{describe_answer(puzzle, answer)}\n{line}"
+}
+
+fn describe_repair(repair: Repair, drawn: Set<Cell>) -> Text {
   tray = repair.puzzle.tray
   aside = ", after adding {repair.patches.size.with_noun("patch", "patches")}"
   """
@@ -40,16 +64,10 @@ pub fn describe_repair(repair: Repair, drawn: Set<Cell>) -> Text {
     """
 }
 
-// This line or the next follows the answer that a tray can't be gathered.
-pub fn describe_parted(tray: Tray, first: Cell, second: Cell) -> Text {
+fn describe_parted(tray: Tray, first: Cell, second: Cell) -> Text {
   places = "{place(tray, first)} and {place(tray, second)}"
   "No patches can help: walls or gaps part the droplets at {places}."
 }
-
-pub const no_repair_found = "No repair was found, but one may exist."
-
-// This follows the answer that a tray is undecided.
-pub const no_repair_tried = "No repair was tried, since the tray may not need one."
 
 fn describe_sequence(
   puzzle: Puzzle,
@@ -77,8 +95,17 @@ fn describe_bound(ruled_out: Size) -> Text {
   "An unpruned search ruled out up to {count_tilts(ruled_out)} before it reached --memory."
 }
 
+// Only a verdict that has a sequence has frames.
+pub fn each_frame(puzzle: Puzzle, verdict: Verdict, show: fn(Str)) {
+  match verdict {
+    :usual(:gathered(tilts, _, _)) => draw_sequence(puzzle, tilts, show)
+    :with_remedy(_, :repaired(repair)) => draw_sequence(repair.puzzle, repair.tilts, show)
+    else => {}
+  }
+}
+
 // Draws the tray at the start, and after each tilt.
-pub fn each_frame(puzzle: Puzzle, tilts: [Tilt], show: fn(Str)) {
+fn draw_sequence(puzzle: Puzzle, tilts: [Tilt], show: fn(Str)) {
   var droplets = copy puzzle.droplets
   show(frame("Start", puzzle.tray, droplets))
   for done, tilt in tilts {
