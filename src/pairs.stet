@@ -6,6 +6,7 @@ import parallel
 import sorted/numbers { sort_u32s }
 import ./spots { Landings, Spot, Spots, is_winding, renumbered }
 import ./spreads { Distance, Few, PairKey, Spread, cannot_meet, few_limit, min_pairs_per_job }
+import ./tray { Cell }
 import ./triangle { Entry, Triangle }
 
 // The table has a byte for each distance if they all fit. That isn't worth trying if one droplet
@@ -35,6 +36,9 @@ type Puddles {
   wet: List<Spot>,     // These stops have droplets.
 }
 
+// What the table says of a puzzle's droplets.
+pub type Pairing = apart(first: Cell, second: Cell) | any_two_meet(PairTable)
+
 // This is a refusal, and says nothing about the tray.
 pub data TableTooLarge { mebibytes: Int }
 
@@ -57,6 +61,17 @@ pub fn Gauge.new() -> Gauge {
 pub fn table_mebibytes(spots: Spots) -> Int {
   rows = spots.is_twin.count(is_twin => not is_twin)
   (rows * rows).ceil_div(1 << 20)
+}
+
+// Makes the table unless it's over the limit, and finds the first two droplets that can never meet.
+pub fn pair_up(spots: Spots, max_mebibytes: Int) -> Pairing {
+  mebibytes = table_mebibytes(spots)
+  if mebibytes > max_mebibytes { fail TableTooLarge { mebibytes } }
+  pairs = PairTable.new(spots)
+  match pairs.first_pair_apart(spots) {
+    some((a, b)) => :apart(spots.cells[a], spots.cells[b])
+    none => :any_two_meet(pairs)
+  }
 }
 
 // `tries_bytes` overrides the guess about whether the distances will fit in bytes.

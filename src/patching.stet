@@ -72,7 +72,7 @@ fn every_choice(floor: [Cell]) -> List<List<Cell>> {
 
 fn look(edit trials: Trials, patches: [Cell], edit doubts: Doubts) -> Glance {
   glance = trials.glance(patches)
-  if glance is :unsure | :too_long { doubts.push_unique(copy patches) }
+  if glance is :unsure | :out_of_memory { doubts.push_unique(copy patches) }
   glance
 }
 
@@ -95,7 +95,7 @@ fn built_up(edit trials: Trials, take drained: List<Cell>, edit doubts: Doubts) 
   loop {
     stuck: List<Cell> = match look(edit trials, patches, edit doubts) {
       :gathers => return patches
-      :too_long => return none
+      :out_of_memory => return none
       :table_too_large => return none  // More patches never make it smaller.
       :pair_apart(first, second) => [first, second]
       :impossible | :stuck_in_room | :unsure => copy droplets

@@ -6,7 +6,7 @@ import ./beam { Field }
 import ./greedy
 import ./herding
 import ./measures { Measures }
-import ./pairs { PairTable, TableTooLarge, table_mebibytes }
+import ./pairs { PairTable, TableTooLarge, pair_up, table_mebibytes }
 import ./rules { any_two_can_meet, cannot_be_gathered, gathers_at, needs_at_least, never_meet }
 import ./spots { Spots }
 import ./tray { Cell, Puzzle, Tilt }
@@ -101,12 +101,9 @@ pub fn solve(puzzle: Puzzle, limits: Limits) -> Outcome {
     return checked_pair(puzzle, spots.cells[a], spots.cells[b])
   }
 
-  needed = table_mebibytes(spots)
-  if needed > limits.max_table_mebibytes { fail TableTooLarge { mebibytes: needed } }
-
-  pairs = PairTable.new(spots)
-  if pairs.first_pair_apart(spots) is some((a, b)) {
-    return checked_pair(puzzle, spots.cells[a], spots.cells[b])
+  pairs = match take pair_up(spots, limits.max_table_mebibytes) {
+    :apart(first, second) => return checked_pair(puzzle, first, second)
+    :any_two_meet(table) => table
   }
 
   measures = Measures.new(puzzle.tray)

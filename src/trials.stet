@@ -1,7 +1,7 @@
 // Tries a puzzle with patches added, and counts the boards that this takes.
 import ./greedy
 import ./measures { Measures }
-import ./pairs { PairTable, TableTooLarge, table_mebibytes }
+import ./pairs { PairTable, TableTooLarge, pair_up }
 import ./parting
 import ./rooms { Room, rooms_of }
 import ./solver { Answer, Limits }
@@ -20,8 +20,8 @@ pub type Glance =
   | pair_apart(first: Cell, second: Cell)
   | impossible
   | stuck_in_room  // It's impossible too, but the solver may not have the memory to show that.
-  | unsure
-  | too_long  // Any droplets on this tray can be gathered, but the sequence didn't fit in memory.
+  | unsure         // A merge can strand a droplet here, and a brief search didn't finish.
+  | out_of_memory  // Any droplets on this tray can be gathered, but the search reached --memory.
   | table_too_large
 
 pub type Trials {
@@ -32,12 +32,6 @@ pub type Trials {
 }
 
 pub fn is_small(tray: Tray) -> Bool { tray.tiles.count(tile => tile != :wall) <= max_small_cells }
-
-// A small tray gets hundreds of glances, so more walls around it mustn't make each one longer.
-fn glance_bytes(tray: Tray) -> Int {
-  cells = if is_small(tray) { min(tray.tiles.size, max_small_cells) } else { tray.tiles.size }
-  glance_bytes_per_cell * cells
-}
 
 pub fn Trials.new(puzzle: Puzzle, limits: Limits) -> Trials {
   Trials { puzzle, limits, boards_stepped: 0, rooms: rooms_of(puzzle) }
@@ -71,36 +65,53 @@ pub fn Trials.glance(edit self, patches: [Cell]) -> Glance {
     return :pair_apart(spots.cells[a], spots.cells[b])
   }
 
-  if table_mebibytes(spots) > @limits.max_table_mebibytes { return :table_too_large }
-  pairs = PairTable.new(spots)
-  if pairs.first_pair_apart(spots) is some((a, b)) {
-    return :pair_apart(spots.cells[a], spots.cells[b])
+  pairing = pair_up(spots, @limits.max_table_mebibytes) catch TableTooLarge(_) {
+    return :table_too_large
   }
 
-  brief = min(@limits.max_bytes, glance_bytes(patched.tray))
-  measures = Measures.new(patched.tray)
+  match pairing {
+    :apart(first, second) => :pair_apart(first, second)
+    :any_two_meet(pairs) => @search_greedily(spots, pairs)
+  }
+}
 
-  // The rest of the tray can multiply a room's boards by millions, so try its droplets alone first.
-  if not pairs.all_meet {
-    for room in @rooms {
-      alone = greedy.search(spots.starting_from(room.droplets), pairs, measures, brief)
-      @boards_stepped += alone.boards_stepped
-      match alone.finding {
-        :sequence(_) => {}
-        :no_sequence => return :stuck_in_room
-        :out_of_memory => break
-      }
+fn Trials.search_greedily(edit self, spots: Spots, pairs: PairTable) -> Glance {
+  can_strand = not pairs.all_meet
+  max_bytes = if can_strand { @brief_bytes() } else { @limits.max_bytes }
+  if can_strand and @has_stuck_room(spots, pairs, max_bytes) { return :stuck_in_room }
+  match @run_greedy(spots, pairs, max_bytes) {
+    :sequence(_) => :gathers
+    :no_sequence => :impossible
+    :out_of_memory => if can_strand { :unsure } else { :out_of_memory }
+  }
+}
+
+fn Trials.run_greedy(edit self, spots: Spots, pairs: PairTable, max_bytes: Int) -> greedy.Finding {
+  report = greedy.search(spots, pairs, Measures.new(@puzzle.tray), max_bytes)
+  @boards_stepped += report.boards_stepped
+  report.finding
+}
+
+// A small tray gets hundreds of glances, so more walls around it mustn't make each one longer.
+fn Trials.brief_bytes(self) -> Int {
+  size = @puzzle.tray.tiles.size
+  cells = if is_small(@puzzle.tray) { min(size, max_small_cells) } else { size }
+  min(@limits.max_bytes, glance_bytes_per_cell * cells)
+}
+
+// Tries each room's droplets alone, on the patched tray that the spots and the table describe.
+fn Trials.has_stuck_room(edit self, spots: Spots, pairs: PairTable, max_bytes: Int) -> Bool {
+  for at in 0..@rooms.size {
+    match @run_greedy(spots.starting_from(@rooms[at].droplets), pairs, max_bytes) {
+      :sequence(_) => {}
+      :no_sequence => return true
+
+      // Each later room has all these droplets and more, so it would most likely run out too.
+      :out_of_memory => break
     }
   }
 
-  max_bytes = if pairs.all_meet { @limits.max_bytes } else { brief }
-  report = greedy.search(spots, pairs, measures, max_bytes)
-  @boards_stepped += report.boards_stepped
-  match report.finding {
-    :sequence(_) => :gathers
-    :no_sequence => :impossible
-    :out_of_memory => if pairs.all_meet { :too_long } else { :unsure }
-  }
+  false
 }
 
 // Says whether a glance shows that none of these choices gathers the droplets of a room.

@@ -23,7 +23,7 @@ fn check_glance(puzzle: Puzzle, patches: [Cell], limits: Limits) {
       expect answer is :no_sequence | :undecided(_)
     }
     :unsure => expect answer is not :pair_apart(_, _, _)
-    :too_long => expect not answer.is_impossible()
+    :out_of_memory => expect not answer.is_impossible()
     :table_too_large => expect answer is :pair_apart(_, _, _)
   }
 }
