@@ -1,13 +1,10 @@
 // Proposes a few patches with which a tray gets a sequence.
 import graph { Graph }
+import ./choices { choices_among }
 import ./drains
 import ./parting
 import ./tray { Cell, Tray }
-import ./trials { Glance, Trials, is_small, max_small_cells }
-
-// On a small tray each floor cell is tried as the only patch. With no more floor than this, every
-// choice of patches is.
-const max_few_floor = 8
+import ./trials { Glance, Trials }
 
 // With gaps there may be no repair at all, and patching the whole of a large tray would make a
 // table of pairs that's too large for the machine.
@@ -17,14 +14,16 @@ const max_batch_with_gaps = 1024
 type Doubts = List<List<Cell>>
 
 pub fn propose(edit trials: Trials) -> List<Cell>? {
-  if has_doomed_room(edit trials) { return none }
+  if trials.has_doomed_room() { return none }
   drained = try drains.patches_for(trials.puzzle, [])
   var doubts = Doubts()
   built = built_up(edit trials, drained, edit doubts)
     .map(patches => { thinned(patches, rest => trials.glance(rest) is :gathers) })
 
   // Once there's a repair, it's only worth looking for a single patch in place of several.
-  for patches in choices_for(trials.puzzle.tray) {
+  choices = choices_among(trials.puzzle.tray, trials.puzzle.tray.open_cells())
+  for patches in choices.listed {
+    if patches.is_empty() { continue }
     if built is some(known) and (known.size == 1 or patches.size > 1) { break }
     if look(edit trials, patches, edit doubts) is :gathers { return patches }
   }
@@ -38,36 +37,6 @@ pub fn propose(edit trials: Trials) -> List<Cell>? {
   }
 
   none
-}
-
-// Ruling out each choice for a small room spares the tables of pairs for all the rest of the tray.
-fn has_doomed_room(edit trials: Trials) -> Bool {
-  for room in copy trials.rooms {
-    if room.cells.size > max_small_cells { break }
-    floor = room.cells.filter(cell => trials.puzzle.tray.tiles[cell] is :floor)
-    if floor.size <= max_few_floor and trials.rules_out(room, every_choice(floor)) { return true }
-  }
-
-  false
-}
-
-// The choices that are tried one by one, the smallest first.
-fn choices_for(tray: Tray) -> List<List<Cell>> {
-  if not is_small(tray) { return [] }
-  var floor = List<Cell>()
-  for cell, tile in tray.tiles {
-    if tile is :floor { floor.push(cell) }
-  }
-
-  if floor.size > max_few_floor { return floor.map(cell => [cell]) }
-  every_choice(floor).filter(patches => not patches.is_empty())
-}
-
-// Lists the subsets of some floor, the smallest first.
-fn every_choice(floor: [Cell]) -> List<List<Cell>> {
-  var choices: List<List<Cell>> = [[]]
-  for cell in floor { choices += choices.map(patches => patches + [cell]) }
-  choices.sorted_by(patches => patches.size)
 }
 
 fn look(edit trials: Trials, patches: [Cell], edit doubts: Doubts) -> Glance {

@@ -45,17 +45,3 @@ test "droplets are kept from falling through gaps" {
 test "a single patch is preferred to several" {
   expect counts("o...#\n^^.<^\no#.o^\no#.o.\n#.o.o\n.<o~#") == (none, 1)
 }
-
-fn is_doomed(drawing: Str) -> Bool {
-  puzzle = Puzzle.parse(drawing)
-  var trials = Trials.new(puzzle, roomy)
-  has_doomed_room(edit trials)
-}
-
-test "a small room is doomed only if no choice of patches gathers its droplets" {
-  expect is_doomed(samples.with_hall(samples.doomed_rooms[each(0, 1)], 8, 8, 0))
-  expect is_doomed(samples.with_hall("###v###\n<o>.<o>", 8, 8, 0))
-
-  // No single patch gathers this room's droplets, but two do.
-  expect not is_doomed(samples.with_hall("##v#\n{samples.awkward[1]}", 8, 8, 0))
-}

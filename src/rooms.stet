@@ -1,14 +1,50 @@
-// Finds the parts of a tray that droplets can't leave, wherever the patches are. If the droplets of
-// one can't be gathered, nor can the tray's, and that takes far fewer boards to show.
-import graph { Graph }
-import ./parting
-import ./tray { Cell, Puzzle }
+// A room is a part of a tray that droplets can't leave, wherever the patches are. If its droplets
+// can't be gathered, nor can the tray's. The rest of the tray can multiply a room's boards by
+// millions, so its droplets are tried alone first.
+//
+// A room is stuck if they can't be gathered with one choice of patches, and doomed if they can't
+// with any.
+part of trials
 
 // Some of a puzzle's droplets, and the cells that they could walk to.
-pub data Room { droplets: Set<Cell>, cells: List<Cell> }
+type Room { droplets: Set<Cell>, cells: List<Cell> }
+
+// This only finds a room that's small enough to try every choice in, but that spares the tables of
+// pairs for all the rest of the tray.
+pub fn Trials.has_doomed_room(edit self) -> Bool {
+  for room in @rooms {
+    choices = choices_among(@puzzle.tray, room.cells)
+    if not choices.is_complete { continue }
+    puzzle = @puzzle.with_only(room.droplets)
+    var alone = Trials.new(puzzle, @limits)
+    is_doomed = choices.listed.all(patches => {
+      alone.glance(patches) is :pair_apart(_, _) | :impossible | :stuck_in_room
+    })
+
+    @boards_stepped += alone.boards_stepped
+    if is_doomed { return true }
+  }
+
+  false
+}
+
+// Tries each room's droplets alone, on the patched tray that the spots and the table describe.
+fn Trials.has_stuck_room(edit self, spots: Spots, pairs: PairTable) -> Bool {
+  for at in 0..@rooms.size {
+    match @run_greedy(spots.starting_from(@rooms[at].droplets), pairs, @brief_bytes) {
+      :sequence(_) => {}
+      :no_sequence => return true
+
+      // Each later room has all these droplets and more, so it would most likely run out too.
+      :out_of_memory => break
+    }
+  }
+
+  false
+}
 
 // Lists the rooms that have two or more of the droplets, but not all. Each is inside the next.
-pub fn rooms_of(puzzle: Puzzle) -> List<Room> {
+fn rooms_of(puzzle: Puzzle) -> List<Room> {
   require not puzzle.droplets.is_empty()
 
   (walks, droplets) = (parting.walks_on(puzzle.tray), puzzle.droplets.keys().sorted())

@@ -1,5 +1,5 @@
 import ./model
-import ./samples { Mix }
+import ./samples { Mix, roomy }
 
 fn droplets_by_room(drawing: Str) -> List<List<Cell>> {
   rooms_of(Puzzle.parse(drawing)).map(room => room.droplets.keys())
@@ -35,4 +35,18 @@ test "a room has every droplet that its own can walk to" (mix: Mix, seed: u64) {
       }
     }
   })
+}
+
+fn is_doomed(drawing: Str) -> Bool {
+  puzzle = Puzzle.parse(drawing)
+  var trials = Trials.new(puzzle, roomy)
+  trials.has_doomed_room()
+}
+
+test "a small room is doomed only if no choice of patches gathers its droplets" {
+  expect is_doomed(samples.with_hall(samples.doomed_rooms[each(0, 1)], 8, 8, 0))
+  expect is_doomed(samples.with_hall("###v###\n<o>.<o>", 8, 8, 0))
+
+  // No single patch gathers this room's droplets, but two do.
+  expect not is_doomed(samples.with_hall("##v#\n{samples.awkward[1]}", 8, 8, 0))
 }

@@ -125,6 +125,16 @@ pub spec fn Tray.adds_only_patches_to(self, other: Tray) -> Bool {
   }
 }
 
+// Lists the cells that aren't walls, in reading order.
+pub fn Tray.open_cells(self) -> List<Cell> {
+  var cells = List<Cell>()
+  for cell, tile in @tiles {
+    if tile != :wall { cells.push(cell) }
+  }
+
+  cells
+}
+
 pub fn Tray.draw(self, droplets: Set<Cell>) -> Text {
   var drawing = ""
   for cell, tile in @tiles {

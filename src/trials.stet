@@ -1,9 +1,12 @@
 // Tries a puzzle with patches added, and counts the boards that this takes.
+part rooms
+
+import graph { Graph }
+import ./choices { choices_among, is_small, max_small_cells }
 import ./greedy
 import ./measures { Measures }
 import ./pairs { PairTable, TableTooLarge, pair_up }
 import ./parting
-import ./rooms { Room, rooms_of }
 import ./solver { Answer, Limits }
 import ./spots { Spots }
 import ./tray { Cell, Puzzle, Tray }
@@ -11,9 +14,6 @@ import ./tray { Cell, Puzzle, Tray }
 // Where a merge can strand a droplet, the greedy search may back up until the memory is full. A
 // glance only gives it this much for each cell.
 const glance_bytes_per_cell = 4096
-
-// A small tray has no more cells than this, apart from its walls.
-pub const max_small_cells = 16 * 16
 
 pub type Glance =
   | gathers
@@ -28,13 +28,16 @@ pub type Trials {
   pub readonly puzzle: read Puzzle,
   pub readonly limits: Limits,
   pub readonly boards_stepped: Int,
-  pub readonly rooms: List<Room>,
+  brief_bytes: Int,  // This is the memory of a brief search.
+  rooms: List<Room>,
 }
 
-pub fn is_small(tray: Tray) -> Bool { tray.tiles.count(tile => tile != :wall) <= max_small_cells }
-
 pub fn Trials.new(puzzle: Puzzle, limits: Limits) -> Trials {
-  Trials { puzzle, limits, boards_stepped: 0, rooms: rooms_of(puzzle) }
+  // A small tray gets hundreds of glances, so more walls around it mustn't make each one longer.
+  size = puzzle.tray.tiles.size
+  cells = if is_small(puzzle.tray.open_cells().size) { min(size, max_small_cells) } else { size }
+  brief_bytes = min(limits.max_bytes, glance_bytes_per_cell * cells)
+  Trials { puzzle, limits, boards_stepped: 0, brief_bytes, rooms: rooms_of(puzzle) }
 }
 
 // Gives the answer that the command would give for the patched drawing, or none if it would refuse.
@@ -77,8 +80,8 @@ pub fn Trials.glance(edit self, patches: [Cell]) -> Glance {
 
 fn Trials.search_greedily(edit self, spots: Spots, pairs: PairTable) -> Glance {
   can_strand = not pairs.all_meet
-  max_bytes = if can_strand { @brief_bytes() } else { @limits.max_bytes }
-  if can_strand and @has_stuck_room(spots, pairs, max_bytes) { return :stuck_in_room }
+  if can_strand and @has_stuck_room(spots, pairs) { return :stuck_in_room }
+  max_bytes = if can_strand { @brief_bytes } else { @limits.max_bytes }
   match @run_greedy(spots, pairs, max_bytes) {
     :sequence(_) => :gathers
     :no_sequence => :impossible
@@ -90,38 +93,4 @@ fn Trials.run_greedy(edit self, spots: Spots, pairs: PairTable, max_bytes: Int) 
   report = greedy.search(spots, pairs, Measures.new(@puzzle.tray), max_bytes)
   @boards_stepped += report.boards_stepped
   report.finding
-}
-
-// A small tray gets hundreds of glances, so more walls around it mustn't make each one longer.
-fn Trials.brief_bytes(self) -> Int {
-  size = @puzzle.tray.tiles.size
-  cells = if is_small(@puzzle.tray) { min(size, max_small_cells) } else { size }
-  min(@limits.max_bytes, glance_bytes_per_cell * cells)
-}
-
-// Tries each room's droplets alone, on the patched tray that the spots and the table describe.
-fn Trials.has_stuck_room(edit self, spots: Spots, pairs: PairTable, max_bytes: Int) -> Bool {
-  for at in 0..@rooms.size {
-    match @run_greedy(spots.starting_from(@rooms[at].droplets), pairs, max_bytes) {
-      :sequence(_) => {}
-      :no_sequence => return true
-
-      // Each later room has all these droplets and more, so it would most likely run out too.
-      :out_of_memory => break
-    }
-  }
-
-  false
-}
-
-// Says whether a glance shows that none of these choices gathers the droplets of a room.
-pub fn Trials.rules_out(edit self, room: Room, choices: [List<Cell>]) -> Bool {
-  puzzle = @puzzle.with_only(room.droplets)
-  var alone = Trials.new(puzzle, @limits)
-  is_ruled_out = choices.all(patches => {
-    alone.glance(patches) is :pair_apart(_, _) | :impossible | :stuck_in_room
-  })
-
-  @boards_stepped += alone.boards_stepped
-  is_ruled_out
 }
