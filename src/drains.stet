@@ -4,7 +4,7 @@
 // A trap is a set of cells that a droplet can slide around but never leave. Each trap is tried as
 // home, and the others are drained into it by the routes that need the fewest patches.
 import graph { Graph }
-import ./parting
+import ./moves { Walks, slides_of }
 import ./rules { step }
 import ./spots { Landings, slide_ends }
 import ./tray { Cell, Puzzle, Tile, Tilt, Tray }
@@ -27,18 +27,18 @@ type Basin {
 
 // Drains the droplets, and those of the other cells that can be drained to the same home. Returns
 // none if there's no cell that every droplet could walk to, since no patches can help then.
-pub fn patches_for(puzzle: Puzzle, others: [Cell]) -> List<Cell>? {
+pub fn patches_for(puzzle: Puzzle, walks: Walks, others: [Cell]) -> List<Cell>? {
   floor = Floor.new(puzzle.tray)
-  slides = parting.slides_on(floor.ends)
+  slides = slides_of(floor.ends)
 
   // Draining a cell also drains all that can slide to it, so those downstream go first.
   parts = slides.strongly_connected_components()
-  droplets = puzzle.droplets.keys().sorted()
+  droplets = puzzle.sorted_droplets()
   sources = (droplets + others).sorted_by(cell => parts.labels[cell])
 
   // A trap that no droplet can slide to is a last resort, as a large tray can have thousands.
   is_wet = slides.reached(droplets)  // allow(slow-guard): it runs once
-  is_near = parting.region_of(parting.walks_on(puzzle.tray), droplets[0])
+  is_near = walks.region_of(droplets[0])
   homes = traps_in(slides, parts).filter(home => is_near[home]).sorted_by(home => not is_wet[home])
   var best: List<Cell>? = none
   for home in homes {

@@ -1,8 +1,13 @@
 import ./model
 import ./samples { Mix }
 
+fn pair_parted(drawing: Str) -> (Cell, Cell)? {
+  puzzle = Puzzle.parse(drawing)
+  first_pair_parted(puzzle, Walks.new(puzzle.tray))
+}
+
 fn check_against_model(drawing: Str) {
-  found = first_pair_parted(Puzzle.parse(drawing))
+  found = pair_parted(drawing)
   expect found.map(((a, b)) => (model.place_of(drawing, a), model.place_of(drawing, b)))
     == model.first_pair_parted(drawing)
 }
@@ -18,9 +23,9 @@ test "the pair is the model's in a tray that's full of gaps" (seed: u64) {
 }
 
 test "a droplet that can join either of two others isn't parted from them" {
-  expect first_pair_parted(Puzzle.parse("o<o>o")) == (0, 4)
-  expect first_pair_parted(Puzzle.parse("##o##\no<.>o")) == (5, 9)
-  expect first_pair_parted(Puzzle.parse("o>.<o")) is none
+  expect pair_parted("o<o>o") == (0, 4)
+  expect pair_parted("##o##\no<.>o") == (5, 9)
+  expect pair_parted("o>.<o") is none
 }
 
 test "the check refuses regions that leak, overlap or miss their droplet" {

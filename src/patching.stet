@@ -1,8 +1,6 @@
 // Proposes a few patches with which a tray gets a sequence.
-import graph { Graph }
 import ./choices { choices_among }
 import ./drains
-import ./parting
 import ./tray { Cell, Tray }
 import ./trials { Glance, Trials }
 
@@ -15,7 +13,7 @@ type Doubts = List<List<Cell>>
 
 pub fn propose(edit trials: Trials) -> List<Cell>? {
   if trials.has_doomed_room() { return none }
-  drained = try drains.patches_for(trials.puzzle, [])
+  drained = try drains.patches_for(trials.puzzle, trials.walks, [])
   var doubts = Doubts()
   built = built_up(edit trials, drained, edit doubts)
     .map(patches => { thinned(patches, rest => trials.glance(rest) is :gathers) })
@@ -53,8 +51,9 @@ fn built_up(edit trials: Trials, take drained: List<Cell>, edit doubts: Doubts) 
 
   // Steering one droplet home can push another into a trap, so next drain all of those.
   puzzle = copy trials.puzzle
-  (walks, droplets) = (parting.walks_on(puzzle.tray), puzzle.droplets.keys().sorted())
-  patches += drains.patches_for(puzzle.with_patches(patches), nearest_first(walks, droplets))
+  droplets = puzzle.sorted_droplets()
+  reachable = trials.walks.nearest_first(droplets)
+  patches += drains.patches_for(puzzle.with_patches(patches), trials.walks, reachable)
     else panic("patches don't change where a droplet can walk")
 
   // What's left is droplets that move in step, or fall through a gap for good. So patch more and
@@ -71,15 +70,11 @@ fn built_up(edit trials: Trials, take drained: List<Cell>, edit doubts: Doubts) 
     }
 
     tiles = puzzle.with_patches(patches).tray.tiles
-    floor = nearest_first(walks, stuck).filter(cell => tiles[cell] is :floor)
+    floor = trials.walks.nearest_first(stuck).filter(cell => tiles[cell] is :floor)
     if floor.is_empty() or (has_gaps and batch > max_batch_with_gaps) { return none }
     patches += floor.first_items(batch)
     batch *= 2
   }
-}
-
-fn nearest_first(walks: Graph, droplets: [Cell]) -> List<Cell> {
-  walks.reachable(droplets).map(cell => Cell(cell))  // allow(slow-guard): the search is longer
 }
 
 // Drops needless patches in shorter and shorter runs, since there may be thousands, and the check

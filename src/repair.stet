@@ -1,5 +1,6 @@
 // Looks for sticky patches that let a tray be gathered. The search only proposes: patches become a
 // repair once the solver has gathered the tray with all of them, and failed to without each.
+import ./moves { Walks }
 import ./parting { no_patches_help }
 import ./patching
 import ./rules { gathers_at }
@@ -63,16 +64,17 @@ fn search(puzzle: Puzzle, limits: Limits) -> Report {
       and no_patches_help(puzzle.tray, first, second)
   }
 
-  if parting.first_pair_parted(puzzle) is some((first, second)) {
+  walks = Walks.new(puzzle.tray)
+  if parting.first_pair_parted(puzzle, walks) is some((first, second)) {
     return Report { remedy: :parted(first, second), boards_stepped: 0 }
   }
 
-  var trials = Trials.new(puzzle, limits)
+  var trials = Trials.new(puzzle, walks, limits)
   proposed = patching.propose(edit trials)
     else return Report { remedy: :not_found, boards_stepped: trials.boards_stepped }
 
   // The checks start afresh, so that no proof rests on the search.
-  var checks = Trials.new(puzzle, limits)
+  var checks = Trials.new(puzzle, walks, limits)
   patches = only_needed(edit checks, proposed.sorted())
   some(:gathered(tilts, end, standing)) =
     checks.solve(patches) else panic("a repair has no sequence")

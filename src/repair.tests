@@ -90,7 +90,8 @@ test "a single patch is found among 256 cells that aren't walls" {
 
 test "needless patches are dropped" {
   puzzle = Puzzle.parse(samples.crossing)
-  var trials = Trials.new(puzzle, roomy)
+  walks = Walks.new(puzzle.tray)
+  var trials = Trials.new(puzzle, walks, roomy)
   expect only_needed(edit trials, [0, 2, 4, 7, 8, 10]) == [7]
 }
 

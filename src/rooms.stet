@@ -16,7 +16,7 @@ pub fn Trials.has_doomed_room(edit self) -> Bool {
     choices = choices_among(@puzzle.tray, room.cells)
     if not choices.is_complete { continue }
     puzzle = @puzzle.with_only(room.droplets)
-    var alone = Trials.new(puzzle, @limits)
+    var alone = Trials.new(puzzle, @walks, @limits)
     is_doomed = choices.listed.all(patches => {
       alone.glance(patches) is :pair_apart(_, _) | :impossible | :stuck_in_room
     })
@@ -44,13 +44,11 @@ fn Trials.has_stuck_room(edit self, spots: Spots, pairs: PairTable) -> Bool {
 }
 
 // Lists the rooms that have two or more of the droplets, but not all. Each is inside the next.
-fn rooms_of(puzzle: Puzzle) -> List<Room> {
+fn rooms_of(puzzle: Puzzle, walks: Walks) -> List<Room> {
   require not puzzle.droplets.is_empty()
 
-  (walks, droplets) = (parting.walks_on(puzzle.tray), puzzle.droplets.keys().sorted())
-  heights = heights_of(walks)
-  reached = walks.reachable(droplets)  // allow(slow-guard): the search is longer
-  of_cells = reached.map(cell => heights[cell]).sorted()
+  (heights, droplets) = (heights_of(walks), puzzle.sorted_droplets())
+  of_cells = walks.nearest_first(droplets).map(cell => heights[cell]).sorted()
   of_droplets = droplets.map(cell => heights[cell]).sorted()
 
   // A chain may have thousands of rooms. So this skips those that are nearly the same as one that's
@@ -61,8 +59,7 @@ fn rooms_of(puzzle: Puzzle) -> List<Room> {
     inside = droplets.filter(cell => heights[cell] < ceiling)
     if inside.size < 2 { return rooms.reversed() }
     if inside.size < (rooms.last()?.droplets.size else droplets.size) {
-      cells = walks.reachable(inside).map(cell => Cell(cell))
-      rooms.push(Room { droplets: Set.of(inside), cells })
+      rooms.push(Room { droplets: Set.of(inside), cells: walks.nearest_first(inside) })
     }
   }
 }
@@ -74,14 +71,14 @@ fn lowered(ceiling: Size, heights: [Size]) -> Size {
 
 // A cell's height is the most cells that one walk from it can visit. No step leads higher, so a
 // droplet that's below some height stays there.
-fn heights_of(walks: Graph) -> List<Size> {
-  parts = walks.strongly_connected_components()
-  var heights = List<Size>.filled(walks.node_count, 0)
+fn heights_of(walks: Walks) -> List<Size> {
+  parts = walks.steps.strongly_connected_components()
+  var heights = List<Size>.filled(walks.steps.node_count, 0)
   for part in 0..parts.count {
     var below: Size = 0
     cells = parts.members(part)
     for cell in cells {
-      for next in walks.successors(cell) { below = max(below, heights[next]) }
+      for next in walks.steps.successors(cell) { below = max(below, heights[next]) }
     }
 
     for cell in cells { heights[cell] = below + cells.size }

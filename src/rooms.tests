@@ -1,8 +1,13 @@
 import ./model
 import ./samples { Mix, roomy }
 
+fn rooms_in(drawing: Str) -> List<Room> {
+  puzzle = Puzzle.parse(drawing)
+  rooms_of(puzzle, Walks.new(puzzle.tray))
+}
+
 fn droplets_by_room(drawing: Str) -> List<List<Cell>> {
-  rooms_of(Puzzle.parse(drawing)).map(room => room.droplets.keys())
+  rooms_in(drawing).map(room => room.droplets.keys())
 }
 
 test "a room lies behind a gap" {
@@ -24,9 +29,9 @@ test "a long chain has few rooms" { expect 10 < droplets_by_room("o>".repeat(100
 
 test "a room has every droplet that its own can walk to" (mix: Mix, seed: u64) {
   samples.each_small_drawing(mix, seed, drawing => {
-    (puzzle, sticky) = (Puzzle.parse(drawing), model.patched(drawing, model.floor_in(drawing)))
+    sticky = model.patched(drawing, model.floor_in(drawing))
     droplets = Set.of(model.droplets_in(drawing))
-    for room in rooms_of(puzzle) {
+    for room in rooms_in(drawing) {
       inside = Set.of(room.droplets.map(cell => model.place_of(drawing, cell)))
       for droplet in inside {
         for place in model.range_of(sticky, droplet) {
@@ -39,7 +44,8 @@ test "a room has every droplet that its own can walk to" (mix: Mix, seed: u64) {
 
 fn is_doomed(drawing: Str) -> Bool {
   puzzle = Puzzle.parse(drawing)
-  var trials = Trials.new(puzzle, roomy)
+  walks = Walks.new(puzzle.tray)
+  var trials = Trials.new(puzzle, walks, roomy)
   trials.has_doomed_room()
 }
 

@@ -48,8 +48,7 @@ pub fn Spots.new(puzzle: Puzzle) -> Spots {
 
   tray = puzzle.tray
   ends = slide_ends(tray)
-  var droplets = puzzle.droplets.keys()
-  droplets.sort_by_int(cell => cell)
+  droplets = puzzle.sorted_droplets()
   (cells, is_twin, journey) = arrange(tray, ends, droplets)
   spot_at = numbers_of(cells, ends.size)
   landings = cells.map(cell => landings_of(ends[cell], cells, spot_at))

@@ -90,6 +90,13 @@ pub fn Puzzle.fill(edit self) {
   }
 }
 
+// Lists the droplets in reading order.
+pub fn Puzzle.sorted_droplets(self) -> List<Cell> {
+  var cells = @droplets.keys()
+  cells.sort_by_int(cell => cell)
+  cells
+}
+
 // The same tray, with just those of its droplets that are on these cells.
 pub fn Puzzle.with_only(self, cells: Set<Cell>) -> Puzzle {
   Puzzle { tray: @tray, droplets: @droplets.intersection(cells) }

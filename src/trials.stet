@@ -1,12 +1,11 @@
 // Tries a puzzle with patches added, and counts the boards that this takes.
 part rooms
 
-import graph { Graph }
 import ./choices { choices_among, is_small, max_small_cells }
 import ./greedy
 import ./measures { Measures }
+import ./moves { Walks, first_pair_sharing_no_spot }
 import ./pairs { PairTable, TableTooLarge, pair_up }
-import ./parting
 import ./solver { Answer, Limits }
 import ./spots { Spots }
 import ./tray { Cell, Puzzle, Tray }
@@ -26,18 +25,19 @@ pub type Glance =
 
 pub type Trials {
   pub readonly puzzle: read Puzzle,
+  pub readonly walks: read Walks,
   pub readonly limits: Limits,
   pub readonly boards_stepped: Int,
   brief_bytes: Int,  // This is the memory of a brief search.
   rooms: List<Room>,
 }
 
-pub fn Trials.new(puzzle: Puzzle, limits: Limits) -> Trials {
+pub fn Trials.new(puzzle: Puzzle, walks: Walks, limits: Limits) -> Trials {
   // A small tray gets hundreds of glances, so more walls around it mustn't make each one longer.
   size = puzzle.tray.tiles.size
   cells = if is_small(puzzle.tray.open_cells().size) { min(size, max_small_cells) } else { size }
   brief_bytes = min(limits.max_bytes, glance_bytes_per_cell * cells)
-  Trials { puzzle, limits, boards_stepped: 0, brief_bytes, rooms: rooms_of(puzzle) }
+  Trials { puzzle, walks, limits, boards_stepped: 0, brief_bytes, rooms: rooms_of(puzzle, walks) }
 }
 
 // Gives the answer that the command would give for the patched drawing, or none if it would refuse.
@@ -59,12 +59,10 @@ pub fn Trials.solve(edit self, patches: [Cell]) -> Answer? {
 // Takes only the solver's first steps, and so doesn't look for a short sequence or confirm a pair.
 // If this gathers the droplets, the solver does too, as its greedy search has at least this room.
 pub fn Trials.glance(edit self, patches: [Cell]) -> Glance {
-  patched = @puzzle.with_patches(patches)
-  spots = Spots.new(patched)
+  spots = Spots.new(@puzzle.with_patches(patches))
 
   // Any pair will do here, so one with no spot in common nearly always saves making the table.
-  slides = parting.slides_on(spots.landings)
-  if parting.first_pair_on(slides, spots.start.map(spot => Size(spot))) is some((a, b)) {
+  if first_pair_sharing_no_spot(spots) is some((a, b)) {
     return :pair_apart(spots.cells[a], spots.cells[b])
   }
 

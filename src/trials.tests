@@ -3,7 +3,8 @@ import ./model
 import ./samples { Mix, roomy }
 
 fn check_glance(puzzle: Puzzle, patches: [Cell], limits: Limits) {
-  var trials = Trials.new(puzzle, limits)
+  walks = Walks.new(puzzle.tray)
+  var trials = Trials.new(puzzle, walks, limits)
   glance = trials.glance(patches)
   answer = trials.solve(patches) else {
     expect glance is :table_too_large
@@ -45,7 +46,8 @@ test "nor does it on the dilemma, whichever search runs out of memory" {
 
 test "nor does it where a room is stuck, whichever cell is patched" {
   puzzle = Puzzle.parse(samples.with_hall(samples.doomed_rooms[0], 6, 2, 0))
-  var trials = Trials.new(puzzle, roomy)
+  walks = Walks.new(puzzle.tray)
+  var trials = Trials.new(puzzle, walks, roomy)
   expect trials.glance([]) is :stuck_in_room
   for cell, tile in puzzle.tray.tiles {
     if tile is :floor { check_glance(puzzle, [cell], roomy) }
@@ -55,7 +57,8 @@ test "nor does it where a room is stuck, whichever cell is patched" {
 test "the boards of every trial are counted" {
   (puzzle, limits) =
     (Puzzle.parse(samples.tangle), Limits { ..roomy, max_work: 10_000, max_bytes: 1 << 20 })
-  var trials = Trials.new(puzzle, limits)
+  walks = Walks.new(puzzle.tray)
+  var trials = Trials.new(puzzle, walks, limits)
   expect trials.glance([]) is :gathers
   glanced = trials.boards_stepped
   expect glanced > 0
@@ -65,7 +68,8 @@ test "the boards of every trial are counted" {
 
 test "a choice whose table is too large gets no sequence" {
   (puzzle, limits) = (Puzzle.parse(samples.crossing), Limits { ..roomy, max_table_mebibytes: 0 })
-  var trials = Trials.new(puzzle, limits)
+  walks = Walks.new(puzzle.tray)
+  var trials = Trials.new(puzzle, walks, limits)
   expect trials.glance([7]) is :table_too_large
   expect trials.solve([7]) is none
   check_glance(puzzle, [7], limits)
