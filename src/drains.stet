@@ -6,11 +6,11 @@
 import graph { Graph }
 import ./moves { Walks, slides_of }
 import ./rules { step }
-import ./spots { Landings, slide_ends }
+import ./spots { SlideEnds, slide_ends }
 import ./tray { Cell, Puzzle, Tile, Tilt, Tray }
 
 // Each list has an item for each cell. `behind` has the cell that each tilt steps to it from.
-type Floor { tiles: [Tile], ends: List<Landings>, behind: List<[u32?; 4]> }
+type Floor { tiles: [Tile], ends: List<SlideEnds>, behind: List<[u32?; 4]> }
 
 // The next cell where a droplet stops on its way home.
 type Route { next: u32, needs_patch: Bool }

@@ -4,10 +4,10 @@
 // share a row. A row's distance from itself is then that between two of its twins.
 import parallel
 import sorted/numbers { sort_u32s }
-import ./spots { Landings, Spot, Spots, is_winding, renumbered }
+import ./spots { Spot, Spots, is_winding, renumbered }
 import ./spreads { Distance, Few, PairKey, Spread, cannot_meet, few_limit, min_pairs_per_job }
 import ./tray { Cell }
-import ./triangle { Entry, Triangle }
+import ./triangle { Entry, NextStates, Triangle }
 
 // The table has a byte for each distance if they all fit. That isn't worth trying if one droplet
 // can need this many tilts to get somewhere.
@@ -111,7 +111,7 @@ fn most_few(entries: Size) -> Size {
 
 fn with_twins<T: Entry + Plain>(
   take measured: Triangle<T>,
-  landings: [Landings],
+  landings: [NextStates],
   shared_rows: [u32],
 ) -> Triangle<T> {
   var table = measured

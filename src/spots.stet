@@ -7,8 +7,11 @@ import ./tray { Cell, Puzzle, Tilt, Tray }
 // for speed.
 pub type Spot = u32
 
-// Each tilt's landing, in the order of Tilt.all.
+// The spot that each tilt takes a droplet to, in the order of Tilt.all.
 pub type Landings = [Spot; 4]
+
+// The same as cells, which is how they're known before the spots are numbered.
+pub type SlideEnds = [u32; 4]
 
 pub type Spots {
   pub readonly cells: List<Cell>,
@@ -63,7 +66,7 @@ pub fn Spots.starting_from(self, droplets: Set<Cell>) -> Spots {
 }
 
 // Puts the open cells in order, and gives `is_twin` and `journey`. No proof relies on this.
-fn arrange(tray: Tray, ends: [Landings], droplets: [Cell]) -> (List<Cell>, List<Bool>, Size) {
+fn arrange(tray: Tray, ends: [SlideEnds], droplets: [Cell]) -> (List<Cell>, List<Bool>, Size) {
   is_stop = find_stops(ends, droplets)
 
   var cells = List<Cell>(), has_source = List.filled(ends.size, false)
@@ -109,7 +112,7 @@ inline fn spot_of(cell: Cell, cells: [Cell], spot_at: [Spot]) -> Spot {
   spot
 }
 
-inline fn landings_of(ends: Landings, cells: [Cell], spot_at: [Spot]) -> Landings {
+inline fn landings_of(ends: SlideEnds, cells: [Cell], spot_at: [Spot]) -> Landings {
   claim every way in 0..4 { cells.get(result[way]) == Int(ends[way]) }
 
   var landings = ends
@@ -117,7 +120,8 @@ inline fn landings_of(ends: Landings, cells: [Cell], spot_at: [Spot]) -> Landing
   landings
 }
 
-pub fn renumbered(landings: Landings, numbers: [u32]) -> Landings {
+// Gives each landing by the caller's own number for its spot, such as a row of the table of pairs.
+pub fn renumbered(landings: Landings, numbers: [u32]) -> [u32; 4] {
   [numbers[landings[0]], numbers[landings[1]], numbers[landings[2]], numbers[landings[3]]]
 }
 
@@ -125,7 +129,7 @@ pub fn renumbered(landings: Landings, numbers: [u32]) -> Landings {
 pub fn is_winding(journey: Size, stop_count: Size) -> Bool { journey > (2 * stop_count).isqrt() }
 
 // Works back from the far side of the tray, so that each slide is a step and then a known slide.
-pub fn slide_ends(tray: Tray) -> List<Landings> {
+pub fn slide_ends(tray: Tray) -> List<SlideEnds> {
   claim result.size == tray.tiles.size
   claim every cell in 0..result.size, way in 0..4 {
     result[cell][way] == slide(tray, cell, Tilt.all[way])
@@ -155,7 +159,7 @@ pub fn slide_ends(tray: Tray) -> List<Landings> {
   ends
 }
 
-fn find_stops(ends: [Landings], take droplets: List<Cell>) -> List<Bool> {
+fn find_stops(ends: [SlideEnds], take droplets: List<Cell>) -> List<Bool> {
   var is_stop = List.filled(ends.size, false), waiting = droplets
   while waiting.pop() is some(cell) {
     for end in ends[cell] {
@@ -167,8 +171,8 @@ fn find_stops(ends: [Landings], take droplets: List<Cell>) -> List<Bool> {
 }
 
 // Gives each stop's first twin in reading order, which may be itself.
-fn find_twins(ends: [Landings], stops: [Cell], has_source: [Bool]) -> List<u32> {
-  var eldest = List.filled_by(ends.size, cell => u32(cell)), firsts = Map<Landings, u32>()
+fn find_twins(ends: [SlideEnds], stops: [Cell], has_source: [Bool]) -> List<u32> {
+  var eldest = List.filled_by(ends.size, cell => u32(cell)), firsts = Map<SlideEnds, u32>()
   for cell in stops {
     if has_source[cell] { continue }
     var moves = ends[cell]
@@ -205,7 +209,7 @@ fn curve_places(tray: Tray, stops: [Cell]) -> List<Int> {
 // parent, and the roots' parent is one past the tray's last cell.
 type Forest { cells: List<Cell>, parents: List<Cell?>, depth: Size }
 
-fn Forest.new(ends: [Landings], stops: [Cell], has_source: [Bool]) -> Forest {
+fn Forest.new(ends: [SlideEnds], stops: [Cell], has_source: [Bool]) -> Forest {
   var cells = List<Cell>(), parents = List<Cell?>.filled(ends.size, none), depth: Size = 0
   for root in stops {
     if not has_source[root] or parents[root] is not none { continue }
@@ -233,7 +237,7 @@ fn Forest.new(ends: [Landings], stops: [Cell], has_source: [Bool]) -> Forest {
 
 // Gives each stop's place in a walk that follows the corridors, and does each small side branch as
 // it passes. A stop outside the forest goes beside one of its landings.
-fn Forest.places(self, ends: [Landings], stops: [Cell], has_source: [Bool]) -> List<Int> {
+fn Forest.places(self, ends: [SlideEnds], stops: [Cell], has_source: [Bool]) -> List<Int> {
   top = ends.size
   var sizes = List.filled(top + 1, 1), room_ends = List.filled(top + 1, 0)
   for cell in reverse @cells { sizes[@parents[cell] else top] += sizes[cell] }

@@ -6,7 +6,9 @@
 // that read what did change. Any order of visits ends in the same table, and doing the nearest
 // pairs first just saves visits. So does numbering the states so that most tilts stay in a tile.
 import parallel
-import ./spots { Landings }
+
+// A state is a row of the table. These are the states that the tilts take one to.
+pub type NextStates = [u32; 4]
 
 // The jobs of a batch run side by side, and don't see each other's results.
 const max_jobs = 8
@@ -119,7 +121,7 @@ type Search<T, n> {
 
 // A row of a block has n entries. A round visits the blocks whose news is within `reach` tilts of
 // the best.
-pub fn measure<T: Entry + Plain + Ordered, n>(landings: [Landings], reach: Int) -> Triangle<T> {
+pub fn measure<T: Entry + Plain + Ordered, n>(landings: [NextStates], reach: Int) -> Triangle<T> {
   var search = new_search<T, n>(landings)
   while search.awake.map(block => search.news[block.number()].best).max() is some(best) {
     due = search.awake.filter(block => search.news[block.number()].best > Int(best) - reach)
@@ -141,7 +143,7 @@ pub fn measure<T: Entry + Plain + Ordered, n>(landings: [Landings], reach: Int) 
   }
 }
 
-fn new_search<T: Entry + Plain, n>(landings: [Landings]) -> Search<T, n> {
+fn new_search<T: Entry + Plain, n>(landings: [NextStates]) -> Search<T, n> {
   tiles = make_tiles<T, n>(landings)
   block_count = block_of(tiles.size, 0).number()
   var entries = List.filled(block_count * n * n, T.of_number(0))
@@ -221,7 +223,7 @@ fn share_out(blocks: [Block], band_tiles: Int) -> List<[Block]> {
   shares
 }
 
-fn make_tiles<T: Entry + Plain, n>(landings: [Landings]) -> List<Tile<T, n>> {
+fn make_tiles<T: Entry + Plain, n>(landings: [NextStates]) -> List<Tile<T, n>> {
   nothing = [T.of_number(0); n]
   unused = Link {
     shuffle: Shuffle { lanes: nothing, keep: nothing },

@@ -1,7 +1,7 @@
 import random
 
 // A plain breadth-first search, backward from the pairs that have met.
-fn plain_distances(landings: [Landings]) -> List<List<Int?>> {
+fn plain_distances(landings: [NextStates]) -> List<List<Int?>> {
   size = landings.size
   var sources = List.filled(4 * size, List<Int>())
   for state, to in landings {
