@@ -7,6 +7,17 @@ import ./spots { Spots }
 // This tray has just one shortest sequence, so the answer doesn't depend on how ties are broken.
 const chute = "o.\n#v\n#o\n"
 
+const rockery: Str = embed "../examples/rockery.txt"
+
+// A row of patches takes a tilt for each cell, and a mebibyte doesn't hold all the boards on the
+// way.
+const long_row: Text = "@{"~".repeat(19)}".repeat(125)
+
+// A droplet can rest on every cell of this tray.
+fn sticky_square(side: Int, droplets: Str) -> Text {
+  "{droplets.pad_end(side, '~')}\n{"{"~".repeat(side)}\n".repeat(side - 1)}"
+}
+
 fn with_tool(scene: fn()) {
   scenarios.run(main, autostart: false, files: [("chute", chute)], scene)
 }
@@ -15,12 +26,24 @@ fn refusal(message: Str) -> CommandResult {
   CommandResult { exit_code: 2, stderr: "tilt: {message}\n" }
 }
 
+fn boards_stepped(options: Str, drawing: Str) -> Int {
+  stats = run_command("--stats {options}", input: drawing).stderr
+  stats.cut(' ').0.replace(",", "").to_int() else panic("there's no count")
+}
+
+fn help_for(option: Str) -> Text {
+  help = run_command("--help").stdout
+  "{help.lines().first_where(line => line.trim_start().starts_with(option)) else panic("no help")}"
+}
+
 const chute_answer = """
   Gathered 2 droplets at row 3, column 2 in 2 tilts:
   RD
   This is a shortest sequence, as an unpruned search confirmed.
 
   """
+
+// The usual answers
 
 test "the tray comes from a file or from standard input" with scenarios {
   with_tool(() => {
@@ -120,37 +143,35 @@ test "a tray can be impossible although every pair can meet" with scenarios {
   })
 }
 
-const not_tried = "No repair was tried, since the tray may not need one.\n"
-
-// A row of patches takes a tilt for each cell, and a mebibyte doesn't hold all the boards on the
-// way.
-test "it says when a search reached its limit" with scenarios {
-  set_time_limit(120s)
-  long_row = "@{"~".repeat(19)}".repeat(125)
+fn bound_for_long_row() -> Text {
   :out_of_memory(ruled_out) = plain.unpruned_search(Puzzle.parse(long_row), none, 1 << 20).finding
     else panic("the plain search finished")
-  bound =
-    "An unpruned search ruled out up to {ruled_out.with_commas()} tilts before it reached --memory."
+  "An unpruned search ruled out up to {ruled_out.with_commas()} tilts before it reached --memory."
+}
+
+test "it says when a search reached its limit" with scenarios {
+  set_time_limit(120s)
+  stdout = """
+    Undecided: any two droplets can meet, but no sequence was found that gathers them all.
+    {bound_for_long_row()}
+
+    """
   with_tool(() => {
-    undecided = run_command("--memory 1 --effort 0", input: long_row)
-    expect undecided == CommandResult {
-      exit_code: 3,
-      stdout: "Undecided: any two droplets can meet, but no sequence was found that gathers them all.\n{bound}\n",
-    }
+    expect run_command("--memory 1 --effort 0", input: long_row)
+      == CommandResult { exit_code: 3, stdout }
+  })
+}
 
-    expect run_command("--memory 1 --effort 0 --repair", input: long_row)
-      == CommandResult { ..undecided, stdout: "{undecided.stdout}{not_tried}" }
-    expect run_command("--memory 1 --effort 0 --within 0", input: long_row) == undecided
-
-    // The beam keeps far less of each board, so it gets there.
+test "the beam gets past that limit, since it keeps far less of each board" with scenarios {
+  set_time_limit(120s)
+  bound = bound_for_long_row()
+  with_tool(() => {
     gathered = run_command("--memory 1 --effort 1", input: long_row)
     expect gathered.exit_code == 0
     expect gathered.stdout.lines()[1].size == 2480
     expect gathered.stdout.lines()[2] == "A shorter one may exist. {bound}"
   })
 }
-
-const rockery: Str = embed "../examples/rockery.txt"
 
 test "with no effort and little memory, it gives the first sequence that it found" with scenarios {
   stdout = """
@@ -179,6 +200,8 @@ test "bad input is refused" with scenarios {
       == refusal("there are no droplets: draw some as o, or use --fill")
   })
 }
+
+// --repair
 
 test "--repair leaves a tray that can be gathered alone" with scenarios {
   with_tool(() => {
@@ -328,9 +351,67 @@ test "--repair lists several patches in reading order" with scenarios {
   })
 }
 
-fn boards_stepped(options: Str, drawing: Str) -> Int {
-  stats = run_command("--stats {options}", input: drawing).stderr
-  stats.cut(' ').0.replace(",", "").to_int() else panic("there's no count")
+test "--repair finds a single patch however many walls there are" with scenarios {
+  words = """
+    Gathered 4 droplets at row 4, column 3 in 8 tilts, after adding 1 patch:
+    DRLRDLDR
+    This is a shortest sequence, as an unpruned search confirmed.
+    Add a patch at row 2, column 2.
+    """
+  width = each(16, 17)
+  repaired = samples.walled("<o>^\n<~o<\no<.~\n.o>v", width, 16)
+  with_tool(() => {
+    expect run_command("--repair", input: samples.walled(samples.awkward[0], width, 16))
+      == CommandResult { exit_code: 4, stdout: "{words}\n\n{repaired}\n" }
+  })
+}
+
+test "--repair finds two patches that only work while other floor is bare" with scenarios {
+  stdout = """
+    Gathered 4 droplets at row 2, column 4 in 5 tilts, after adding 2 patches:
+    RLDRU
+    This is a shortest sequence, as an unpruned search confirmed.
+    Add a patch at row 1, column 2.
+    Add a patch at row 1, column 3.
+
+    <@~>
+    oo>o
+    v#~.
+    ~#^^
+
+    """
+  with_tool(() => {
+    expect run_command("--repair", input: samples.awkward[1])
+      == CommandResult { exit_code: 4, stdout }
+  })
+}
+
+// The droplet in the pocket slides past its door, which shows without a table.
+test "--repair finds nothing if the repaired tray's table is too large" with scenarios {
+  pocket = [".......", ".##.##.", ".#o..#.", ".#####.", "......."].map(row => row.pad_end(40, '~'))
+  drawing = "{pocket.join("\n")}\n{sticky_square(40, "@")}"
+  with_tool(() => {
+    usual = run_command("--table-memory 1", input: drawing)
+    expect usual.exit_code == 1
+    expect run_command("--repair --table-memory 1", input: drawing) == CommandResult {
+      ..usual,
+      stdout: "{usual.stdout}No repair was found, but one may exist.\n",
+    }
+
+    expect run_command("--repair --table-memory 4 --memory 1 --effort 0", input: drawing).exit_code
+      == 4
+  })
+}
+
+test "--repair says that it tried nothing for an undecided tray" with scenarios {
+  set_time_limit(120s)
+  with_tool(() => {
+    usual = run_command("--memory 1 --effort 0", input: long_row).stdout
+    expect run_command("--memory 1 --effort 0 --repair", input: long_row) == CommandResult {
+      exit_code: 3,
+      stdout: "{usual}No repair was tried, since the tray may not need one.\n",
+    }
+  })
 }
 
 test "--stats counts the boards of every tray that a repair tried" with scenarios {
@@ -341,6 +422,8 @@ test "--stats counts the boards of every tray that a repair tried" with scenario
       > boards_stepped("", samples.dilemma) + boards_stepped("", repaired)
   })
 }
+
+// --within
 
 const courtyard = """
   ###########
@@ -413,6 +496,14 @@ test "--within leaves the answer for a tray that can't be gathered at all" with 
   })
 }
 
+test "--within leaves the answer for a tray that got no sequence" with scenarios {
+  set_time_limit(120s)
+  with_tool(() => {
+    expect run_command("--memory 1 --effort 0 --within 0", input: long_row)
+      == run_command("--memory 1 --effort 0", input: long_row)
+  })
+}
+
 test "--within is undecided if the sequence is too long, but a shorter one may do" with scenarios {
   stdout = """
     Undecided: no sequence was found within 40 tilts, but one may exist.
@@ -456,10 +547,7 @@ test "--within is refused with --repair, whatever the tray" with scenarios {
   })
 }
 
-// A droplet can rest on every cell of this tray.
-fn sticky_square(side: Int, droplets: Str) -> Text {
-  "{droplets.pad_end(side, '~')}\n{"{"~".repeat(side)}\n".repeat(side - 1)}"
-}
+// --table-memory
 
 fn table_refusal(mebibytes: Int) -> CommandResult {
   refusal("the table of pairs needs {mebibytes} MiB, which is more than --table-memory allows")
@@ -524,62 +612,7 @@ test "the default is just enough for the largest table of a tray of 256 by 256" 
   })
 }
 
-// The droplet in the pocket slides past its door, which shows without a table.
-test "--repair finds nothing if the repaired tray's table is too large" with scenarios {
-  pocket = [".......", ".##.##.", ".#o..#.", ".#####.", "......."].map(row => row.pad_end(40, '~'))
-  drawing = "{pocket.join("\n")}\n{sticky_square(40, "@")}"
-  with_tool(() => {
-    usual = run_command("--table-memory 1", input: drawing)
-    expect usual.exit_code == 1
-    expect run_command("--repair --table-memory 1", input: drawing) == CommandResult {
-      ..usual,
-      stdout: "{usual.stdout}No repair was found, but one may exist.\n",
-    }
-
-    expect run_command("--repair --table-memory 4 --memory 1 --effort 0", input: drawing).exit_code
-      == 4
-  })
-}
-
-test "--repair finds a single patch however many walls there are" with scenarios {
-  words = """
-    Gathered 4 droplets at row 4, column 3 in 8 tilts, after adding 1 patch:
-    DRLRDLDR
-    This is a shortest sequence, as an unpruned search confirmed.
-    Add a patch at row 2, column 2.
-    """
-  width = each(16, 17)
-  repaired = samples.walled("<o>^\n<~o<\no<.~\n.o>v", width, 16)
-  with_tool(() => {
-    expect run_command("--repair", input: samples.walled(samples.awkward[0], width, 16))
-      == CommandResult { exit_code: 4, stdout: "{words}\n\n{repaired}\n" }
-  })
-}
-
-test "--repair finds two patches that only work while other floor is bare" with scenarios {
-  stdout = """
-    Gathered 4 droplets at row 2, column 4 in 5 tilts, after adding 2 patches:
-    RLDRU
-    This is a shortest sequence, as an unpruned search confirmed.
-    Add a patch at row 1, column 2.
-    Add a patch at row 1, column 3.
-
-    <@~>
-    oo>o
-    v#~.
-    ~#^^
-
-    """
-  with_tool(() => {
-    expect run_command("--repair", input: samples.awkward[1])
-      == CommandResult { exit_code: 4, stdout }
-  })
-}
-
-fn help_for(option: Str) -> Text {
-  help = run_command("--help").stdout
-  "{help.lines().first_where(line => line.trim_start().starts_with(option)) else panic("no help")}"
-}
+// --help
 
 test "--help says what 0, 1 and 3 mean with --within" with scenarios {
   with_tool(() => {
