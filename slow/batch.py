@@ -15,7 +15,10 @@ import sys
 import tempfile
 import time
 
-MOVES = [("^", -1, 0), ("v", 1, 0), ("<", 0, -1), (">", 0, 1)]
+sys.path.insert(0, str(pathlib.Path(__file__).resolve().parent.parent / "test"))
+import helpers
+
+MOVES = list(helpers.MOVES.values())
 
 
 def open_tray(side, rng):
@@ -28,27 +31,9 @@ def open_tray(side, rng):
     return tiles
 
 
-def maze(side, rng):
-    cells, path = {(0, 0)}, [(0, 0)]
-    while path:
-        y, x = path[-1]
-        ways = [
-            (a, b) for _, a, b in MOVES
-            if 0 <= y + 2 * a < side and 0 <= x + 2 * b < side and (y + 2 * a, x + 2 * b) not in cells
-        ]
-        if not ways:
-            path.pop()
-            continue
-        a, b = rng.choice(ways)
-        path.append((y + 2 * a, x + 2 * b))
-        cells |= {(y + a, x + b), path[-1]}
-
-    def symbol(y, x):
-        if (y, x) not in cells:
-            return "#"
-        return "~" if sum((y + a, x + b) in cells for _, a, b in MOVES) > 2 else "."
-
-    return {(y, x): symbol(y, x) for y in range(side) for x in range(side)}
+def dry_maze(side, rng):
+    rows = [row.replace("o", ".").replace("@", "~") for row in helpers.maze(side, rng)]
+    return {(y, x): symbol for y, row in enumerate(rows) for x, symbol in enumerate(row)}
 
 
 def slide(tiles, here, move):
@@ -96,9 +81,9 @@ KINDS = {
     "open-few": (open_tray, 36),
     "open-traps": (open_tray, None),
     "open-cut": (lambda side, rng: cut_in_two(open_tray(side, rng), side), None),
-    "maze": (maze, None),
-    "maze-few": (maze, 36),
-    "maze-cut": (lambda side, rng: cut_in_two(maze(side, rng), side), None),
+    "maze": (dry_maze, None),
+    "maze-few": (dry_maze, 36),
+    "maze-cut": (lambda side, rng: cut_in_two(dry_maze(side, rng), side), None),
 }
 
 

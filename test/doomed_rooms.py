@@ -1,6 +1,6 @@
 #!/usr/bin/env python3
 """Checks that the built program soon gives up on a tray whose room no patches can gather."""
-from large_trays import run
+from helpers import run
 
 HALL = """
 ooo@oooooooo@oo@

@@ -1,10 +1,9 @@
 #!/usr/bin/env python3
 """Has the built program repair large trays, and checks each repair by running its drawing."""
-import os
 import random
 import re
 
-from large_trays import gathering_length, maze, run
+from helpers import gathering_length, maze, run, run_on_one_core_too
 
 
 def patched(rows, places):
@@ -54,14 +53,9 @@ def an_open_tray_is_repaired():
 
 
 def a_repair_is_the_same_on_one_core():
-    if not hasattr(os, "sched_setaffinity"):
-        return
-    rows, options = bare_maze(41), "--repair --fill --effort 1 --memory 32 --stats".split()
-    core = min(os.sched_getaffinity(0))
-    alone = run(rows, *options, preexec_fn=lambda: os.sched_setaffinity(0, {core}))
-    together = run(rows, *options)
-    assert together.returncode == 4, together
-    assert (alone.stdout, alone.stderr) == (together.stdout, together.stderr)
+    options = "--repair --fill --effort 1 --memory 32 --stats".split()
+    result = run_on_one_core_too(bare_maze(41), *options)
+    assert result.returncode == 4, result
 
 
 def a_repair_is_given_up_at_the_limits():

@@ -1,73 +1,10 @@
 #!/usr/bin/env python3
 """Runs the built program on large trays, and replays its answers by a separate copy of the rules."""
-import os
-import random
 import re
-import subprocess
 
-MOVES = {"U": ("^", -1, 0), "D": ("v", 1, 0), "L": ("<", 0, -1), "R": (">", 0, 1)}
+from helpers import MOVES, gathering_length, maze, run, run_on_one_core_too
+
 CLOCKWISE = str.maketrans("^>v<", ">v<^")
-
-
-def run(rows, *options, **settings):
-    return subprocess.run(
-        [os.environ["PROGRAM"], *options],
-        input="\n".join(rows), capture_output=True, text=True, **settings,
-    )
-
-
-def replay(rows, letters):
-    tiles = {(y, x): symbol for y, row in enumerate(rows, 1) for x, symbol in enumerate(row, 1)}
-
-    def roll(here, letter):
-        arrow, down, right = MOVES[letter]
-        while True:
-            ahead = (here[0] + down, here[1] + right)
-            if any(tiles.get(place, "#") not in ".o~@" + arrow for place in (here, ahead)):
-                return here
-            here = ahead
-            if tiles[here] in "~@":
-                return here
-
-    droplets = {place for place, symbol in tiles.items() if symbol in "o@"}
-    for letter in letters:
-        droplets = {roll(place, letter) for place in droplets}
-    return droplets
-
-
-def gathering_length(rows, result):
-    assert result.returncode == 0, result
-    heading, letters, _ = result.stdout.splitlines()
-    _, row, column, length = re.findall(r"\d+", heading.replace(",", ""))
-    assert replay(rows, letters) == {(int(row), int(column))}, heading
-    assert len(letters) == int(length), heading
-    return len(letters)
-
-
-def maze(side):
-    """Draws a maze with no loops, a droplet on every cell, and a patch at every junction."""
-    rng = random.Random(side)
-    cells, path = {(0, 0)}, [(0, 0)]
-    steps = [move[1:] for move in MOVES.values()]
-    while path:
-        y, x = path[-1]
-        ways = [
-            (a, b) for a, b in steps
-            if 0 <= y + 2 * a < side and 0 <= x + 2 * b < side and (y + 2 * a, x + 2 * b) not in cells
-        ]
-        if not ways:
-            path.pop()
-            continue
-        a, b = rng.choice(ways)
-        path.append((y + 2 * a, x + 2 * b))
-        cells |= {(y + a, x + b), path[-1]}
-
-    def symbol(y, x):
-        if (y, x) not in cells:
-            return "#"
-        return "@" if sum((y + a, x + b) in cells for a, b in steps) > 2 else "o"
-
-    return ["".join(symbol(y, x) for x in range(side)) for y in range(side)]
 
 
 def the_beam_steps_millions_of_boards_and_shortens_the_sequence():
@@ -80,14 +17,8 @@ def the_beam_steps_millions_of_boards_and_shortens_the_sequence():
 
 
 def one_core_gives_the_same_answer():
-    if not hasattr(os, "sched_setaffinity"):
-        return
-    rows, options = maze(41), ["--effort", "1", "--memory", "32", "--stats"]
-    core = min(os.sched_getaffinity(0))
-    alone = run(rows, *options, preexec_fn=lambda: os.sched_setaffinity(0, {core}))
-    together = run(rows, *options)
-    gathering_length(rows, together)
-    assert (alone.stdout, alone.stderr) == (together.stdout, together.stderr)
+    rows = maze(41)
+    gathering_length(rows, run_on_one_core_too(rows, "--effort", "1", "--memory", "32", "--stats"))
 
 
 def thousands_of_droplets_are_gathered():
@@ -163,15 +94,14 @@ def a_limit_on_tilts_only_fails_a_tray_as_far_as_lengths_were_ruled_out():
             assert letters not in result.stdout, result
 
 
-if __name__ == "__main__":
-    the_beam_steps_millions_of_boards_and_shortens_the_sequence()
-    one_core_gives_the_same_answer()
-    thousands_of_droplets_are_gathered()
-    a_pair_is_checked_over_millions_of_placements()
-    a_large_table_is_audited_before_the_answer_is_undecided()
-    one_droplet_needs_no_tilts_however_large_the_tray()
-    a_table_of_pairs_that_would_take_all_the_memory_is_refused()
-    a_blocked_gap_does_not_slow_down_an_open_tray()
-    nor_do_traps_that_catch_droplets_on_any_tilt()
-    a_long_sequence_is_found_if_its_boards_fit_in_memory()
-    a_limit_on_tilts_only_fails_a_tray_as_far_as_lengths_were_ruled_out()
+the_beam_steps_millions_of_boards_and_shortens_the_sequence()
+one_core_gives_the_same_answer()
+thousands_of_droplets_are_gathered()
+a_pair_is_checked_over_millions_of_placements()
+a_large_table_is_audited_before_the_answer_is_undecided()
+one_droplet_needs_no_tilts_however_large_the_tray()
+a_table_of_pairs_that_would_take_all_the_memory_is_refused()
+a_blocked_gap_does_not_slow_down_an_open_tray()
+nor_do_traps_that_catch_droplets_on_any_tilt()
+a_long_sequence_is_found_if_its_boards_fit_in_memory()
+a_limit_on_tilts_only_fails_a_tray_as_far_as_lengths_were_ruled_out()
