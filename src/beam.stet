@@ -155,7 +155,7 @@ fn Beam.new(field: Field, workers: Size) -> Beam {
   var droplets = List.filled(workers, List<Bit>()), seen = Fingerprints.new<1>(0), sum = u64(0)
   droplets[0].extend(field.start)
   for bit in field.start { sum = sum +% field.keys[bit] }
-  seen.add_all([[fingerprint_of(sum)]], _ => {})
+  seen.add_all([fingerprint_of(sum)], _ => {})
   Beam { level: [Origin { size: u32(field.start.size) }], droplets, last_share: 1, links: [], seen }
 }
 
@@ -194,7 +194,7 @@ fn Beam.keep_best(edit self, workers: [Worker], width: Size) -> Bool {
       done += next.size
       is_new.clear()
       is_new.grow_to(next.size, true)
-      @seen.add_all(next.map(child => [child.fingerprint]), repeat => {
+      @seen.add_all(next.map(child => child.fingerprint), repeat => {
         is_new[repeat.position] = false
       })
 

@@ -6,9 +6,27 @@ const min_parallel_count = 2048
 
 const prefetch_distance = 16
 
-// A bucket fills one line of the cache with slots. A slot is an item of n words: a fingerprint, and
-// if n is 2, a note that goes with it. An empty slot starts with 0.
+// What can be added to a set.
+pub trait Item {
+  key(self) -> u64   // This is its fingerprint.
+  note(self) -> u64  // A later item with the same fingerprint is told this.
+}
+
+// A bare fingerprint is its own note, so it fits in a slot of one word.
+pub u64 is Item {
+  fn key(self) -> u64 { self }
+  fn note(self) -> u64 { self }
+}
+
+// A bucket fills one line of the cache with slots. A slot has n words: a fingerprint, and if n is
+// 2, its note. An empty slot starts with 0.
 type Bucket = [u64; 8]
+
+const buckets_per_page = 64
+
+// These have a bit for each word of a bucket that starts a slot, if n is 1 and if it's 2.
+const every_word: u8 = 0b1111_1111
+const every_other_word: u8 = 0b0101_0101
 
 type Shard<n> {
   buckets: List<Bucket> = [[0; 8]],
@@ -17,7 +35,7 @@ type Shard<n> {
   repeats: List<Repeat> = [],
 }
 
-// An item that wasn't added, and the last word of the earlier one that has its fingerprint.
+// An item that wasn't added, and the note of the earlier one that has its fingerprint.
 pub data Repeat { position: Int, note: u64 }
 
 pub type Fingerprints<n> { shards: List<Shard<n>>, expected: Size }
@@ -47,7 +65,8 @@ inline fn find_slot<n>(buckets: [Bucket], fingerprint: u64) -> (Int, Int) {
       ends |= if (bucket[k] == fingerprint) | (bucket[k] == 0) { u8(1) << k } else { 0 }
     }
 
-    ends &= if n == 1 { 0xff } else { 0x55 }
+    // All eight words are compared at once, for speed, so now leave out the notes.
+    ends &= if n == 1 { every_word } else { every_other_word }
     if ends != 0 { return (at, ends.trailing_zeros()) }
     at = if at + 1 == buckets.size { 0 } else { at + 1 }
   }
@@ -66,7 +85,11 @@ pub inline fn Fingerprints.has(self, fingerprint: u64) -> Bool {
 
 // Adds the items as if in order. `repeated` gets those whose fingerprint was already there, in no
 // particular order.
-pub inline fn Fingerprints.add_all(edit self, items: [[u64; n]], repeated: fn(Repeat)) {
+pub inline fn Fingerprints.add_all<n, T: Item + Plain>(
+  edit self,
+  items: [T],
+  repeated: fn(Repeat),
+) {
   expected = @expected / shard_count
   if items.size < min_parallel_count {
     for number, edit shard in @shards { shard.add_own(number, items, expected) }
@@ -79,12 +102,12 @@ pub inline fn Fingerprints.add_all(edit self, items: [[u64; n]], repeated: fn(Re
   }
 }
 
-simd fn Shard.add_own(edit self, number: Int, items: [[u64; n]], expected: Size) {
+simd fn Shard.add_own<n, T: Item + Plain>(edit self, number: Int, items: [T], expected: Size) {
   @positions.grow_to(items.size, 0)
   var count = 0
   for position, item in items {
     @positions[count] = u32(position)
-    count += Int(shard_of(item[0]) == number)
+    count += Int(shard_of(item.key()) == number)
   }
 
   @make_room(@size + count, expected)
@@ -93,13 +116,14 @@ simd fn Shard.add_own(edit self, number: Int, items: [[u64; n]], expected: Size)
   edit buckets = @buckets[..]
   for done, position in positions {
     if positions.get(done + prefetch_distance) is some(later) {
-      buckets.prefetch(home_of(items[later][0], buckets.size))
+      buckets.prefetch(home_of(items[later].key(), buckets.size))
     }
 
-    (at, word) = find_slot<n>(buckets, items[position][0])
+    (at, word) = find_slot<n>(buckets, items[position].key())
     edit bucket = buckets[at]
     if bucket[word] == 0 {
-      for k in 0..n { bucket[word + k] = items[position][k] }
+      bucket[word] = items[position].key()
+      if n == 2 { bucket[word + 1] = items[position].note() }
     } else {
       @repeats.push(Repeat { position, note: bucket[word + n - 1] })
     }
@@ -127,7 +151,7 @@ simd fn Shard.make_room(edit self, size: Size, expected: Size) {
   var buckets = List.filled((wanted * n).ceil_div(8), [u64(0); 8])
 
   // A page that's read before it's written is mapped twice.
-  for at in 0..buckets.size by 64 { buckets[at][0] = 0 }
+  for at in 0..buckets.size by buckets_per_page { buckets[at][0] = 0 }
   for bucket in @buckets {
     for first in 0..8 by n {
       if bucket[first] == 0 { break }

@@ -6,6 +6,7 @@ part proofs/replay_tree
 
 import parallel
 import ./boards { Lanes, Stepper, board_in, group_size }
+import ./fingerprints
 import ./tray { Tilt }
 
 const levels_not_kept = 2
@@ -20,6 +21,14 @@ const words_per_copy = 1 << 18
 
 // A link is 1 + 4 times a parent's number + a tilt. The start's link is 0.
 pub type Link = u64
+
+// A board that a search has just made, before it's known whether that's new.
+pub data Child { fingerprint: u64, link: Link }
+
+pub Child is fingerprints.Item {
+  fn key(self) -> u64 { @fingerprint }
+  fn note(self) -> u64 { @link }
+}
 
 // Every level is kept up to the first number of words, and the older ones up to the second.
 pub data Budget { free_words: Int, dense_words: Int }
@@ -88,19 +97,21 @@ inline fn Tree.words(self) -> Size { @stepper.layout.words }
 
 pub fn Tree.size(self) -> Size { @links.size }
 
-// Each child's second word is its link. `is_new` has an item for each link from `first_link` on.
-pub fn Tree.add_links(edit self, children: [[u64; 2]], is_new: [Bool], first_link: Link) {
-  proved require every child in children { 0 < child[1] <= 4 * @reached.size }
+// `is_new` has an item for each link from `first_link` on.
+pub fn Tree.add_links(edit self, children: [Child], is_new: [Bool], first_link: Link) {
+  proved require every child in children { 0 < child.link <= 4 * @reached.size }
   claim identical(@stepper, old @stepper) and @level_starts == old @level_starts
   claim (old @reached).is_prefix_of(@reached)
   claim every child in children {
-    if is_new.get(child[1] - first_link) == true {
-      @reached.has(linked(@stepper, old @reached, child[1]))
+    if is_new.get(child.link - first_link) == true {
+      @reached.has(linked(@stepper, old @reached, child.link))
     }
   }
 
   claim every number in old @reached.size..@reached.size {
-    any child in children { @reached[number] == linked(@stepper, old @reached, child[1]) }
+    any child in children {
+      @reached[number] == linked(@stepper, old @reached, child.link)
+    }
   }
 
   push_new(edit @links, children, is_new, first_link)
@@ -108,14 +119,14 @@ pub fn Tree.add_links(edit self, children: [[u64; 2]], is_new: [Bool], first_lin
   proof stays_linked(@stepper, old @reached, old @links, @links)
 }
 
-inline fn push_new(edit links: List<Link>, children: [[u64; 2]], is_new: [Bool], first_link: Link) {
+inline fn push_new(edit links: List<Link>, children: [Child], is_new: [Bool], first_link: Link) {
   claim has_pushed(old links, links, links.size, children, children.size, is_new, first_link)
 
   var size = links.size
   links.grow_by(children.size, 0)
   for child in children {
-    links[size] = child[1]
-    size += Int(is_new[child[1] - first_link])
+    links[size] = child.link
+    size += Int(is_new[child.link - first_link])
   }
 
   links.truncate(size)

@@ -13,7 +13,7 @@ import ./boards { Lanes, Stepper, board_in, group_size }
 import ./fingerprints { Fingerprints, fingerprint_of }
 import ./measures { Measures }
 import ./replay_tree {
-  Budget, Link, Node, Recipe, Tree, are_same, link_of, linked, links_stay, node_at,
+  Budget, Child, Link, Node, Recipe, Tree, are_same, link_of, linked, links_stay, node_at,
 }
 import ./rules { Sequence, cannot_be_gathered, destination, gathers_at, needs_at_least }
 import ./tray { Cell, Puzzle, Tilt }
@@ -42,9 +42,9 @@ type Search {
   measures: Measures,
   hasher: Hasher,
   max_boards: Int,
-  seen: Fingerprints<2>,
+  seen: Fingerprints<2>,  // Each has the link of the first board that had it, as its note.
   boards_stepped: Int = 0,
-  children: List<[u64; 2]> = [],
+  children: List<Child> = [],
   is_new: List<Bool> = [],
   repeats: List<(Link, Link)> = [],
 }
@@ -140,7 +140,8 @@ fn try_search(
 fn seen_at_first(tree: Tree, hasher: Hasher, max_boards: Size) -> Fingerprints<2> {
   var seen = Fingerprints.new<2>(max_boards), bench = tree.bench()
   tree.load(tree.recipes(0, 1), 0, edit bench)
-  seen.add_all([[hasher.of_group(bench.group)[0], 0]], _ => {})
+  start = Child { fingerprint: hasher.of_group(bench.group)[0], link: 0 }
+  seen.add_all([start], _ => {})
   seen
 }
 
@@ -177,12 +178,12 @@ fn Search.tilt_level(edit self, level_start: Size, is_last_level: Bool) -> Level
     }
 
     count = min(jobs * parents_per_job, level_end - first)
-    @children.grow_to(4 * count, [0, 0])
+    @children.grow_to(4 * count, Child { fingerprint: 0, link: 0 })
     edit wave = @children[..4 * count]
     proof links_stay(stepper, known, @tree.reached)
     if expand(@tree, @measures, @hasher, first, edit wave) is some(position) {
       @boards_stepped += min((position + 1).round_up(4 * parents_per_job), wave.size)
-      return :gathered(wave[position][1])
+      return :gathered(wave[position].link)
     }
 
     @boards_stepped += wave.size
@@ -205,7 +206,7 @@ fn Search.tilt_level(edit self, level_start: Size, is_last_level: Bool) -> Level
 // Finds which of a wave's links lead to new fingerprints, and pairs each of the others with a link
 // that's kept. The proofs take nothing on trust from the set of fingerprints.
 fn sift(
-  wave: [[u64; 2]],
+  wave: [Child],
   first_link: Link,
   edit seen: Fingerprints<2>,
   edit is_new: List<Bool>,
@@ -214,7 +215,7 @@ fn sift(
   claim is_new.size == wave.size and has_stand_ins(old repeats, repeats, is_new, first_link)
 
   earlier = repeats.size
-  seen.add_all(wave, repeat => repeats.push((wave[repeat.position][1], repeat.note)))
+  seen.add_all(wave, repeat => repeats.push((wave[repeat.position].link, repeat.note)))
 
   is_new.clear()
   is_new.grow_to(wave.size, true)
@@ -239,7 +240,7 @@ fn expand(
   measures: Measures,
   hasher: Hasher,
   first: Size,
-  edit children: [[u64; 2]],
+  edit children: [Child],
 ) -> Int? {
   require children.size % 4 == 0
   claim lists_links(children, children.size, first)
@@ -281,7 +282,7 @@ fn expand_job(
   measures: Measures,
   hasher: Hasher,
   first: Size,
-  edit children: [[u64; 2]],
+  edit children: [Child],
 ) -> Int? {
   require children.size % 4 == 0
   claim lists_links(children, children.size, first)
@@ -347,7 +348,7 @@ fn expand_job(
 // Returns the child's position.
 inline fn list_child(
   measures: Measures,
-  edit children: [[u64; 2]],
+  edit children: [Child],
   first: Size,
   parent: Recipe,
   way: Size,
@@ -362,7 +363,7 @@ inline fn list_child(
   }
 
   position = measures.position(parent.offset, way, children.size / 4)
-  children[position] = [fingerprint, link_of(first + parent.offset, way)]
+  children[position] = Child { fingerprint, link: link_of(first + parent.offset, way) }
   position
 }
 

@@ -26,7 +26,7 @@ spec fn has_pushed(
   before: [Link],
   links: [Link],
   size: Int,
-  children: [[u64; 2]],
+  children: [Child],
   done: Int,
   is_new: [Bool],
   first_link: Link,
@@ -35,12 +35,12 @@ spec fn has_pushed(
     and done <= children.size
     and before.is_prefix_of(links)
     and (every at in 0..done {
-      if is_new.get(children[at][1] - first_link) == true {
-        any number in before.size..size { links[number] == children[at][1] }
+      if is_new.get(children[at].link - first_link) == true {
+        any number in before.size..size { links[number] == children[at].link }
       }
     })
     and every number in before.size..size {
-      any child in children { links[number] == child[1] }
+      any child in children { links[number] == child.link }
     }
 }
 

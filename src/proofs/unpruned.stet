@@ -261,15 +261,15 @@ proof fn stays_known(stepper: Stepper, start: [u64], known: [Node], tilts: [Tilt
 // The waves
 
 // The first children have the links of the parents from `first` on, in some order.
-spec fn lists_links(children: [[u64; 2]], count: Int, first: Int) -> Bool {
+spec fn lists_links(children: [Child], count: Int, first: Int) -> Bool {
   count <= children.size
-    and (every at in 0..count { 4 * first < children[at][1] <= 4 * first + count })
+    and (every at in 0..count { 4 * first < children[at].link <= 4 * first + count })
     and every link in 4 * first + 1..4 * first + count + 1 {
-      any at in 0..count { children[at][1] == link }
+      any at in 0..count { children[at].link == link }
     }
 }
 
-proof fn joins_links(before: [[u64; 2]], after: [[u64; 2]], first: Int, middle: Int, end: Int) {
+proof fn joins_links(before: [Child], after: [Child], first: Int, middle: Int, end: Int) {
   require 0 <= middle <= end <= after.size,
     before.size == after.size,
     middle % 4 == 0,
@@ -287,21 +287,21 @@ spec fn child_of(parent: Recipe, way: Int) -> Int {
   4 * parent.offset + way
 }
 
-spec fn is_listed(measures: Measures, children: [[u64; 2]], first: Int, child: Int) -> Bool {
+spec fn is_listed(measures: Measures, children: [Child], first: Int, child: Int) -> Bool {
   opaque
 
   any at in 0..children.size {
-    measures.child_at(at, children.size / 4) == child and children[at][1] == 1 + 4 * first + child
+    measures.child_at(at, children.size / 4) == child and children[at].link == 1 + 4 * first + child
   }
 }
 
 // There are as many links as positions, so no position has any other link.
-proof fn lists_all(measures: Measures, children: [[u64; 2]], first: Int) {
+proof fn lists_all(measures: Measures, children: [Child], first: Int) {
   require every child in 0..children.size { is_listed(measures, children, first, child) }
   claim lists_links(children, children.size, first)
 
   links = range_list(4 * first + 1, 4 * first + children.size + 1)
-  listed = children.map(child => Int(child[1]))
+  listed = children.map(child => Int(child.link))
 
   pigeonhole(links, link => link, listed)
 }
@@ -344,7 +344,7 @@ proof fn sifts_wave(
   after: [Node],
   earlier: [(Link, Link)],
   repeats: [(Link, Link)],
-  wave: [[u64; 2]],
+  wave: [Child],
   is_new: [Bool],
   first: Size,
   count: Size,
@@ -359,11 +359,13 @@ proof fn sifts_wave(
   require is_sifted(stepper, known, before, earlier, first),
     has_stand_ins(earlier, repeats, is_new, first_link)
   require every child in wave {
-    if is_new.get(child[1] - first_link) == true { after.has(linked(stepper, before, child[1])) }
+    if is_new.get(child.link - first_link) == true {
+      after.has(linked(stepper, before, child.link))
+    }
   }
 
   require every number in before.size..after.size {
-    any child in wave { after[number] == linked(stepper, before, child[1]) }
+    any child in wave { after[number] == linked(stepper, before, child.link) }
   }
 
   claim has_grown(stepper, known, after)
