@@ -11,6 +11,10 @@ import ./tray { Tilt }
 
 const levels_not_kept = 2
 
+// A child's path usually has a tilt for each of those levels, and one of its own. That's two bits
+// each, so there are this many such paths.
+const usual_path_count = 1 << (2 * (levels_not_kept + 1))
+
 // Once memory is short, only one level in this many is kept.
 const sparse_level_step = 8
 
@@ -400,13 +404,15 @@ pub spec fn are_same(stepper: Stepper, reached: [Node], pairs: [(Link, Link)]) -
   }
 }
 
-// Says whether each pair of links leads to one and the same board.
-pub fn Tree.are_all_equal(self, pairs: [(Link, Link)]) -> Bool {
+// Says whether each pair of links leads to one and the same board, using all cores.
+pub fn Tree.links_match(self, pairs: [(Link, Link)]) -> Bool {
   claim if result { are_same(@stepper, @reached, pairs) }
 
   share = pairs.size.ceil_div(max_jobs).clamp(4 * group_size, max_pairs_per_job)
-  verdicts =
-    parallel.filled_by(pairs.size.ceil_div(share), job => @are_equal(pairs.chunk_up_to(job, share)))
+  verdicts = parallel.filled_by(
+    pairs.size.ceil_div(share),
+    job => @links_match_in_job(pairs.chunk_up_to(job, share)),
+  )
   if verdicts.has(false) { return false }
   prove every at in 0..pairs.size {
     linked(@stepper, @reached, pairs[at].0).board == linked(@stepper, @reached, pairs[at].1).board
@@ -417,17 +423,20 @@ pub fn Tree.are_all_equal(self, pairs: [(Link, Link)]) -> Bool {
   true
 }
 
-fn Tree.are_equal(self, pairs: [(Link, Link)]) -> Bool {
+// Does one core's share of that.
+fn Tree.links_match_in_job(self, pairs: [(Link, Link)]) -> Bool {
   claim if result { are_same(@stepper, @reached, pairs) }
 
   var recipes = pairs.map(((a, b)) => (@recipe(a), @recipe(b)))
-  recipes.sort_by_int(((a, b)) => 64 * Int(a.path) + b.path)
-  if not @make_the_same(recipes) { return false }
 
-  true
+  // A group is quickest to make if its boards have the same path, so sort by the first path and
+  // then by the second. Paths of an unusual length may be out of order, which only costs time.
+  recipes.sort_by_int(((a, b)) => usual_path_count * Int(a.path) + b.path)
+  @recipes_match(recipes)
 }
 
-fn Tree.make_the_same(self, recipes: [(Recipe, Recipe)]) -> Bool {
+// Makes the two boards of each pair, a group at a time, and compares all their words.
+fn Tree.recipes_match(self, recipes: [(Recipe, Recipe)]) -> Bool {
   claim if result {
     every both in recipes { @made(both.0) == @made(both.1) }
   }

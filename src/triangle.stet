@@ -4,7 +4,10 @@
 // table is cut into square blocks whose rows are one vector long, so applying that rule to a row
 // takes a few shuffles. A visit to a block applies it until nothing changes, and wakes the blocks
 // that read what did change. Any order of visits ends in the same table, and doing the nearest
-// pairs first just saves visits. So does numbering the states so that most tilts stay in a tile.
+// pairs first just saves visits.
+//
+// A strip is the run of states along one side of a block. Numbering the states so that most tilts
+// stay in a strip saves visits too.
 import parallel
 
 // A state is a row of the table. These are the states that the tilts take one to.
@@ -16,7 +19,7 @@ const blocks_per_job = 96
 const min_blocks_per_job = 4
 
 // Blocks are visited a few rows of them at a time, since neighbors read the same blocks.
-const max_band_tiles = 8
+const max_band_strips = 8
 
 // An entry is its type's largest number minus a distance. So the table starts as zeros, and a pair
 // that never meets stays 0.
@@ -49,35 +52,35 @@ pub u16 is Entry {
 // The entry for a and b, where b <= a, is at row_starts[a] + b.
 pub data Triangle<T> { row_starts: List<Int>, entries: List<T>, all_meet: Bool, is_saturated: Bool }
 
-// A tile is a run of n states. A shuffle says which of them one tilt takes into one tile, and
-// where.
+// A shuffle says which of a strip's n states one tilt takes into one strip, and where.
 type Shuffle<T, n> {
-  lanes: [T; n],  // For each state that lands there, this is its landing's place in that tile.
+  lanes: [T; n],  // For each state that lands there, this is its landing's place in that strip.
   keep: [T; n],   // This is the largest entry for those states, and 0 for the others.
 }
 
-type Link<T, n> {
+// A bridge is all that one tilt takes from a strip into `strip`, which may be the same one.
+type Bridge<T, n> {
   shuffle: Shuffle<T, n>,
   movers: u64,       // This has a bit for each state that the shuffle keeps.
   places: List<u8>,  // These are their landings, with no repeats.
-  tile: Int,
+  strip: Int,
 }
 
-// The same link, as its other tile sees it. `places` has a bit for each landing, and `slot` is the
-// link's position among its tilt's links.
-type BackLink { tile: Int, places: u64, slot: Int }
+// The same bridge, as its other strip sees it. `places` has a bit for each landing, and `slot` is
+// the bridge's position among its tilt's bridges.
+type BackBridge { strip: Int, places: u64, slot: Int }
 
 // The lists have an item for each tilt.
-type Tile<T, n> {
-  inner: [Shuffle<T, n>; 4],  // These are the links to the tile itself.
-  // These are the same by state, with n for a state that leaves the tile.
+type Strip<T, n> {
+  inner: [Shuffle<T, n>; 4],  // These are the bridges to the strip itself.
+  // These are the same by state, with n for a state that leaves the strip.
   inner_rows: [[u8; 4]; n],
-  readers: [u64; n],  // For each state, this has a bit for each of the tile's that lands on it.
-  links: List<List<Link<T, n>>>,
-  back_links: List<List<BackLink>>,
+  readers: [u64; n],  // For each state, this has a bit for each of the strip's that lands on it.
+  bridges: List<List<Bridge<T, n>>>,
+  back_bridges: List<List<BackBridge>>,
 }
 
-// The pairs of two tiles, where columns <= rows. A block on the diagonal has both its halves.
+// The pairs of two strips, where columns <= rows. A block on the diagonal has both its halves.
 type Block { rows: u32, columns: u32 }
 
 inline fn Block.number(self) -> Int { Int(@rows) * (Int(@rows) + 1) / 2 + @columns }
@@ -89,15 +92,15 @@ inline fn block_of(a: Int, b: Int) -> Block {
 // What has changed around a block since its last visit.
 type News {
   best: u16 = 0,    // This is the best of the changed entries, or 0 if the block is asleep.
-  routes: u64 = 0,  // This has the `route_bit` of each pair of links that leads to a change.
+  routes: u64 = 0,  // This has the `route_bit` of each pair of bridges that leads to a change.
 }
 
-// Pairs of links may share a bit, which only costs a needless read.
+// Pairs of bridges may share a bit, which only costs a needless read.
 inline fn route_bit(way: Int, row_slot: Int, column_slot: Int) -> u64 {
   u64(1) << (16 * (way & 3) + 4 * (row_slot & 3) + (column_slot & 3))
 }
 
-// A tilt, and the positions of one of its links for a block's rows and for its columns.
+// A tilt, and the positions of one of its bridges for a block's rows and for its columns.
 type Route { way: Int, row_slot: Int, column_slot: Int }
 
 // Each job has its own rows of the table.
@@ -112,7 +115,7 @@ type Job<T> {
 
 // The table, a block at a time, and the blocks that have news.
 type Search<T, n> {
-  tiles: List<Tile<T, n>>,
+  strips: List<Strip<T, n>>,
   entries: List<T>,
   news: List<News>,
   awake: List<Block>,
@@ -130,9 +133,9 @@ pub fn measure<T: Entry + Plain + Ordered, n>(landings: [NextStates], reach: Int
   }
 
   var entries = take search.entries
-  bounds = List.filled_by(search.tiles.size + 1, tile => block_of(tile, 0).number() * n * n)
-  extremes = parallel.map_parts(edit entries, bounds, (tile, edit part) => {
-    lay_out_rows<T, n>(edit part, tile * n, landings.size)
+  bounds = List.filled_by(search.strips.size + 1, strip => block_of(strip, 0).number() * n * n)
+  extremes = parallel.map_parts(edit entries, bounds, (strip, edit part) => {
+    lay_out_rows<T, n>(edit part, strip * n, landings.size)
   })
 
   Triangle {
@@ -144,8 +147,8 @@ pub fn measure<T: Entry + Plain + Ordered, n>(landings: [NextStates], reach: Int
 }
 
 fn new_search<T: Entry + Plain, n>(landings: [NextStates]) -> Search<T, n> {
-  tiles = make_tiles<T, n>(landings)
-  block_count = block_of(tiles.size, 0).number()
+  strips = make_strips<T, n>(landings)
+  block_count = block_of(strips.size, 0).number()
   var entries = List.filled(block_count * n * n, T.of_number(0))
 
   // A page that's read before it's written is mapped twice.
@@ -154,23 +157,24 @@ fn new_search<T: Entry + Plain, n>(landings: [NextStates]) -> Search<T, n> {
   })
 
   var news = List.filled(block_count, News {})
-  awake = List.filled_by(tiles.size, tile => block_of(tile, tile))
+  awake = List.filled_by(strips.size, strip => block_of(strip, strip))
   for block in awake { news[block.number()].best = T.most() }
-  Search { tiles, entries, news, awake, jobs: List.filled(max_jobs, Job<T> {}) }
+  Search { strips, entries, news, awake, jobs: List.filled(max_jobs, Job<T> {}) }
 }
 
 fn visit_round<T: Entry + Plain + Ordered, n>(edit search: Search<T, n>, take blocks: List<Block>) {
-  tile_count = search.tiles.size
-  band_tiles = (tile_count / (4 * max_jobs)).clamp(1, max_band_tiles)
+  strip_count = search.strips.size
+  band_strips = (strip_count / (4 * max_jobs)).clamp(1, max_band_strips)
   var due = blocks
   due.sort_by_int(block => {
-    (Int(block.rows) / band_tiles * tile_count + block.columns) * band_tiles
-      + Int(block.rows) % band_tiles
+    (Int(block.rows) / band_strips * strip_count + block.columns) * band_strips
+      + Int(block.rows) % band_strips
   })
 
-  shares = share_out(due, band_tiles)
-  var bounds =
-    shares.map(share => block_of(Int(share[0].rows) / band_tiles * band_tiles, 0).number() * n * n)
+  shares = share_out(due, band_strips)
+  var bounds = shares.map(
+    share => block_of(Int(share[0].rows) / band_strips * band_strips, 0).number() * n * n
+  )
   bounds.push(search.entries.size)
   batches = due.size.ceil_div(shares.size * blocks_per_job)
   for batch in 0..batches {
@@ -182,7 +186,7 @@ fn visit_round<T: Entry + Plain + Ordered, n>(edit search: Search<T, n>, take bl
       }
     }
 
-    run_batch<T, n>(search.tiles, edit search.entries, bounds, edit search.jobs[..shares.size])
+    run_batch<T, n>(search.strips, edit search.entries, bounds, edit search.jobs[..shares.size])
     for job in search.jobs[..shares.size] {
       for (block, latest) in job.woken {
         edit known = search.news[block.number()]
@@ -195,12 +199,12 @@ fn visit_round<T: Entry + Plain + Ordered, n>(edit search: Search<T, n>, take bl
 
 // Each job reads the whole table, and then writes to its own part, between two of the bounds.
 fn run_batch<T: Entry + Plain + Ordered, n>(
-  tiles: [Tile<T, n>],
+  strips: [Strip<T, n>],
   edit entries: [T],
   bounds: [Int],
   edit jobs: [Job<T>],
 ) {
-  jobs.parallel_each((_, edit job) => job.run<n>(tiles, entries))
+  jobs.parallel_each((_, edit job) => job.run<n>(strips, entries))
   parallel.parts(edit entries, bounds, (at, edit part) => {
     for done, block in jobs[at].changed {
       start = block.number() * n * n - bounds[at]
@@ -210,12 +214,12 @@ fn run_batch<T: Entry + Plain + Ordered, n>(
 }
 
 // Cuts sorted blocks into about equal shares, each of whole bands.
-fn share_out(blocks: [Block], band_tiles: Int) -> List<[Block]> {
+fn share_out(blocks: [Block], band_strips: Int) -> List<[Block]> {
   var shares = List<[Block]>(), start = 0
   while start < blocks.size {
     wanted = max((blocks.size - start).ceil_div(max_jobs - shares.size), min_blocks_per_job)
-    last_band = Int(blocks[min(start + wanted, blocks.size) - 1].rows) / band_tiles
-    end = blocks.partition_point(block => Int(block.rows) / band_tiles <= last_band)
+    last_band = Int(blocks[min(start + wanted, blocks.size) - 1].rows) / band_strips
+    end = blocks.partition_point(block => Int(block.rows) / band_strips <= last_band)
     shares.push(blocks[start..end])
     start = end
   }
@@ -223,79 +227,79 @@ fn share_out(blocks: [Block], band_tiles: Int) -> List<[Block]> {
   shares
 }
 
-fn make_tiles<T: Entry + Plain, n>(landings: [NextStates]) -> List<Tile<T, n>> {
+fn make_strips<T: Entry + Plain, n>(landings: [NextStates]) -> List<Strip<T, n>> {
   nothing = [T.of_number(0); n]
-  unused = Link {
+  unused = Bridge {
     shuffle: Shuffle { lanes: nothing, keep: nothing },
     movers: 0,
     places: [],
-    tile: 0,
+    strip: 0,
   }
 
-  var tiles = List.filled(landings.size.ceil_div(n), Tile<T, n> {
+  var strips = List.filled(landings.size.ceil_div(n), Strip<T, n> {
     inner: [unused.shuffle; 4],
     inner_rows: [[u8(n); 4]; n],
     readers: [0; n],
-    links: List.filled(4, List<Link<T, n>>()),
-    back_links: List.filled(4, List<BackLink>()),
+    bridges: List.filled(4, List<Bridge<T, n>>()),
+    back_bridges: List.filled(4, List<BackBridge>()),
   })
 
-  for number in 0..tiles.size {
+  for number in 0..strips.size {
     for way in 0..4 {
-      var links = List<Link<T, n>>()
+      var bridges = List<Bridge<T, n>>()
       for from, landing in landings.chunk_up_to(number, n) {
-        (tile, to) = (Int(landing[way]) / n, Int(landing[way]) % n)
-        slot = links.find_where(link => link.tile == tile) else links.size
-        if slot == links.size { links.push(Link { ..unused, tile }) }
-        edit link = links[slot]
-        link.shuffle.lanes[from] = T.of_number(u16(to))
-        link.shuffle.keep[from] = T.of_number(T.most())
-        link.movers |= u64(1) << from
-        link.places.push_unique(u8(to))
-        if tile == number {
-          tiles[number].inner_rows[from][way] = u8(to)
-          tiles[number].readers[to] |= u64(1) << from
+        (strip, to) = (Int(landing[way]) / n, Int(landing[way]) % n)
+        slot = bridges.find_where(bridge => bridge.strip == strip) else bridges.size
+        if slot == bridges.size { bridges.push(Bridge { ..unused, strip }) }
+        edit bridge = bridges[slot]
+        bridge.shuffle.lanes[from] = T.of_number(u16(to))
+        bridge.shuffle.keep[from] = T.of_number(T.most())
+        bridge.movers |= u64(1) << from
+        bridge.places.push_unique(u8(to))
+        if strip == number {
+          strips[number].inner_rows[from][way] = u8(to)
+          strips[number].readers[to] |= u64(1) << from
         }
       }
 
-      for slot, link in links {
-        if link.tile == number { tiles[number].inner[way] = link.shuffle }
-        places = link.places.sum(place => u64(1) << place)
-        tiles[link.tile].back_links[way].push(BackLink { tile: number, places, slot })
+      for slot, bridge in bridges {
+        if bridge.strip == number { strips[number].inner[way] = bridge.shuffle }
+        places = bridge.places.sum(place => u64(1) << place)
+        strips[bridge.strip].back_bridges[way].push(BackBridge { strip: number, places, slot })
       }
 
-      tiles[number].links[way] = links
+      strips[number].bridges[way] = bridges
     }
   }
 
-  tiles
+  strips
 }
 
-fn Job.run<T: Entry + Plain + Ordered, n>(edit self, tiles: [Tile<T, n>], entries: [T]) {
+fn Job.run<T: Entry + Plain + Ordered, n>(edit self, strips: [Strip<T, n>], entries: [T]) {
   zero = T.of_number(0)
   @changed.clear()
   @woken.clear()
   @entries.grow_to(@visits.size * n * n, zero)
 
-  // The last row stays 0, for the states that leave their tile.
+  // The last row stays 0, for the states that leave their strip.
   var work = [[zero; n]; n + 1], offers = [[zero; n]; n], flipped = [zero; n * n]
-  if @visits.first() is some(first) { look_ahead<T, n>(tiles, entries, first, edit @next_routes) }
+  if @visits.first() is some(first) { look_ahead<T, n>(strips, entries, first, edit @next_routes) }
   for at, (block, _) in @visits {
     swap(edit @routes, edit @next_routes)
     if @visits.get(at + 1) is some(next) {
-      look_ahead<T, n>(tiles, entries, next, edit @next_routes)
+      look_ahead<T, n>(strips, entries, next, edit @next_routes)
     }
 
-    (rows, columns) = (tiles[block.rows], tiles[block.columns])
+    (rows, columns) = (strips[block.rows], strips[block.columns])
     for route in @routes {
-      (row_link, link) =
-        (rows.links[route.way][route.row_slot], columns.links[route.way][route.column_slot])
-      other = entries.chunk(block_of(row_link.tile, link.tile).number(), n * n)
-      if row_link.tile >= link.tile {
-        pull_rows<T, n>(edit offers, other, row_link, link)
+      (row_bridge, bridge) =
+        (rows.bridges[route.way][route.row_slot], columns.bridges[route.way][route.column_slot])
+      other = entries.chunk(block_of(row_bridge.strip, bridge.strip).number(), n * n)
+      if row_bridge.strip >= bridge.strip {
+        pull_rows<T, n>(edit offers, other, row_bridge, bridge)
       } else {
-        flip<T, n>(other, row_link.places, link.places, edit flipped)
-        pull_rows<T, n>(edit offers, flipped, row_link, link)
+        flip<T, n>(other, row_bridge.places, bridge.places, edit flipped)
+        pull_rows<T, n>(edit offers, flipped, row_bridge, bridge)
       }
     }
 
@@ -311,12 +315,12 @@ fn Job.run<T: Entry + Plain + Ordered, n>(edit self, tiles: [Tile<T, n>], entrie
       save<T, n>(work, before, edit @entries.chunk(@changed.size, n * n))
     if changed_rows == 0 { continue }
     @changed.push(block)
-    wake_readers<T, n>(tiles, block, changed_rows, changed_columns, best, edit @woken)
+    wake_readers<T, n>(strips, block, changed_rows, changed_columns, best, edit @woken)
   }
 }
 
 fn wake_readers<T, n>(
-  tiles: [Tile<T, n>],
+  strips: [Strip<T, n>],
   block: Block,
   changed_rows: u64,
   changed_columns: u64,
@@ -324,17 +328,17 @@ fn wake_readers<T, n>(
   edit woken: List<(Block, News)>,
 ) {
   for way in 0..4 {
-    for a in tiles[block.rows].back_links[way] {
+    for a in strips[block.rows].back_bridges[way] {
       if a.places & changed_rows == 0 { continue }
-      for b in tiles[block.columns].back_links[way] {
-        if b.places & changed_columns == 0 or (a.tile == block.rows and b.tile == block.columns) {
+      for b in strips[block.columns].back_bridges[way] {
+        if b.places & changed_columns == 0 or (a.strip == block.rows and b.strip == block.columns) {
           continue
         }
 
         var routes = u64(0)
-        if a.tile >= b.tile { routes |= route_bit(way, a.slot, b.slot) }
-        if a.tile <= b.tile { routes |= route_bit(way, b.slot, a.slot) }
-        woken.push((block_of(a.tile, b.tile), News { best, routes }))
+        if a.strip >= b.strip { routes |= route_bit(way, a.slot, b.slot) }
+        if a.strip <= b.strip { routes |= route_bit(way, b.slot, a.slot) }
+        woken.push((block_of(a.strip, b.strip), News { best, routes }))
       }
     }
   }
@@ -342,7 +346,7 @@ fn wake_readers<T, n>(
 
 // Lists the routes that a visit has to read, and starts to fetch their rows.
 fn look_ahead<T: Plain, n>(
-  tiles: [Tile<T, n>],
+  strips: [Strip<T, n>],
   entries: [T],
   visit: (Block, u64),
   edit routes: List<Route>,
@@ -350,12 +354,17 @@ fn look_ahead<T: Plain, n>(
   (block, wanted) = visit
   routes.clear()
   for way in 0..4 {
-    for row_slot, row_link in tiles[block.rows].links[way] {
-      for column_slot, link in tiles[block.columns].links[way] {
+    for row_slot, row_bridge in strips[block.rows].bridges[way] {
+      for column_slot, bridge in strips[block.columns].bridges[way] {
         if wanted & route_bit(way, row_slot, column_slot) == 0 { continue }
         routes.push(Route { way, row_slot, column_slot })
-        start = block_of(row_link.tile, link.tile).number() * n * n
-        rows = if row_link.tile >= link.tile { row_link.places[..] } else { link.places[..] }
+        start = block_of(row_bridge.strip, bridge.strip).number() * n * n
+        rows = if row_bridge.strip >= bridge.strip {
+          row_bridge.places[..]
+        } else {
+          bridge.places[..]
+        }
+
         for row in rows { entries.prefetch(start + Int(row) * n) }
       }
     }
@@ -405,14 +414,18 @@ inline fn pull<T: Entry + Plain + Ordered, n>(
 simd fn pull_rows<T: Entry + Plain + Ordered, n>(
   edit offers: [[T; n]; n],
   other: [T],
-  row_link: Link<T, n>,
-  link: Link<T, n>,
+  row_bridge: Bridge<T, n>,
+  bridge: Bridge<T, n>,
 ) {
   require other.size == n * n
 
-  each_bit(row_link.movers, from => {
+  each_bit(row_bridge.movers, from => {
     var best = offers[from]
-    pull<T, n>(edit best, row_at<T, n>(other, row_link.shuffle.lanes[from].place()), link.shuffle)
+    pull<T, n>(
+      edit best,
+      row_at<T, n>(other, row_bridge.shuffle.lanes[from].place()),
+      bridge.shuffle,
+    )
     offers[from] = best
   })
 }
@@ -431,7 +444,7 @@ inline fn differences<T: Plain + Ordered, n>(a: [T; n], b: [T; n]) -> u64 {
 simd fn take_offers<T: Entry + Plain + Ordered, n>(
   edit offers: [[T; n]; n],
   before: [T],
-  rows: Tile<T, n>,
+  rows: Strip<T, n>,
   edit work: [[T; n]; n + 1],
 ) -> u64 {
   require before.size == n * n
@@ -453,8 +466,8 @@ simd fn take_offers<T: Entry + Plain + Ordered, n>(
 simd fn settle<T: Entry + Plain + Ordered, n>(
   edit work: [[T; n]; n + 1],
   first_stale: u64,
-  rows: Tile<T, n>,
-  columns: Tile<T, n>,
+  rows: Strip<T, n>,
+  columns: Strip<T, n>,
 ) {
   var stale = first_stale
   while stale != 0 {

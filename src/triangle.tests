@@ -41,8 +41,8 @@ fn check_table<T: Entry + Plain>(table: Triangle<T>, plain: [List<Int?>]) {
 type States = Int where 1 <= it <= 140
 type Reach = Int where 1 <= it <= 20
 
-// These machines aren't trays: a move goes to any state up to `jump` away, so tiles have many
-// links.
+// These machines aren't trays: a move goes to any state up to `jump` away, so strips have many
+// bridges.
 test "it agrees with a plain search on any machine" (
   size: States,
   jump: u8,

@@ -200,7 +200,7 @@ fn Search.tilt_level(edit self, level_start: Size, is_last_level: Bool) -> Level
   }
 
   proof links_stay(stepper, known, @tree.reached)
-  if @tree.are_all_equal(@repeats) { :finished } else { :collision }
+  if @tree.links_match(@repeats) { :finished } else { :collision }
 }
 
 // Finds which of a wave's links lead to new fingerprints, and pairs each of the others with a link
