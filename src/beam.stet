@@ -9,18 +9,14 @@ import random
 import ./boards { Lane, Lanes, Lister, Stepper, group_size }
 import ./fingerprints { Fingerprints, fingerprint_of }
 import ./layout { Bit }
-import ./measures { Measures }
+import ./measures { Measures, work_to_score }
 import ./pairs { Gauge, PairTable }
 import ./spots { Spot, Spots, renumbered }
 import ./spreads { PairKey, Spread, cannot_meet }
 import ./tray { Tilt, Tray }
 
-// Work is counted and not timed, so that the answer is the same on every machine. It's counted in
-// pairs, and a board costs this many more.
-const work_per_board = 200
-const work_per_word = 4
-
 // A level is split the same way on any number of cores, which keeps ties in the same order.
+// Changing these changes answers.
 const max_workers = 32
 const min_parents_per_worker = 8
 
@@ -112,10 +108,6 @@ inline fn score(spread: Spread, droplets: Size, tilts_left: Int) -> Int {
   if droplets == 1 { 0 } else { Int(spread.sum_of_squares / (droplets - 1)) }
 }
 
-// Returns the memory that a beam is charged for each unit of its width, after so many tilts. That's
-// for a board, its four children and their ranks, and the fingerprints that it leaves behind.
-pub fn bytes_per_width(words: Size, length: Size) -> Int { 5 * 8 * words + 4 * 96 + 48 * length }
-
 pub fn search(field: Field, limits: Limits) -> Report {
   require limits.width > 0, field.start.size > 1
 
@@ -127,7 +119,7 @@ pub fn search(field: Field, limits: Limits) -> Report {
   for length in 1..too_long {
     count = beam.level.size
     if count == 0 or report.work >= limits.max_work { break }
-    if count * bytes_per_width(field.measures.words, length) > limits.max_bytes { break }
+    if count * field.measures.bytes_per_width(length) > limits.max_bytes { break }
 
     share = max(min_parents_per_worker, count.ceil_div(workers.size))
     tilts_left = too_long - 1 - length
@@ -282,7 +274,7 @@ simd fn Worker.expand(
   tilts_left: Int,
 ) {
   parents = beam.level.chunk_up_to(number, share)
-  @work = 4 * parents.size * (work_per_board + work_per_word * field.measures.words)
+  @work = 4 * parents.size * field.measures.work_to_step()
   @children.clear()
   @children.grow_to(4 * parents.size, Child {})
   @crowded.clear()
@@ -321,7 +313,7 @@ simd fn Worker.expand(
       (way, lane, draft) = (Int(at) / group_size, Int(at) % group_size, drafts[at])
       position = field.measures.position(first + lane, way, parents.size)
       droplets = @listed[draft.start..draft.end]
-      @work += droplets.size * droplets.size / 2
+      @work += work_to_score(droplets.size)
       edit child = @children[position]
       child.fingerprint = fingerprint_of(draft.sum)
       child.origin = Origin { ..runs[lane], link: u32(4 * (number * share + first + lane) + way) }

@@ -9,7 +9,7 @@ part proofs/greedy
 
 import ./audit
 import ./board_tree { BoardTree, hash_of }
-import ./measures { Measures }
+import ./measures { Measures, untried_bytes }
 import ./packer { Packer, holds }
 import ./pairs { Gauge, PairTable }
 import ./rules { Sequence, cannot_be_gathered, destination, gathers_at }
@@ -24,8 +24,6 @@ pub data Report { finding: Finding, boards_stepped: Int }
 // A board's pairs are only measured if that decides which board is next. Until then, its `nearest`
 // is 0, so it comes before the measured boards with as many droplets.
 type Untried { droplets: Int, nearest: Distance = 0, sum_of_squares: i128 = 0, number: Int }
-
-const untried_bytes = 4 * 8
 
 fn is_better(a: Untried, b: Untried) -> Bool {
   (a.droplets, a.nearest, a.sum_of_squares, a.number)

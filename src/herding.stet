@@ -9,7 +9,8 @@ import ./spots { Landings, Spot, Spots }
 const max_vain_tries = 16
 
 // It also gives up once it has made a move for every so many pairs of stops, which costs a small
-// part of what the table will.
+// part of what the table will. Changing either number changes which trays need a table, and so
+// which are refused.
 const pairs_per_move = 16
 
 const unreachable = u32.max_value()

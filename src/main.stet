@@ -3,6 +3,7 @@
 // Reads the drawing of a tray, and prints tilts that gather its droplets, or why there are none.
 import cli
 import io
+import ./measures { work_per_effort }
 import ./pairs { PairTable, table_mebibytes }
 import ./repair
 import ./solver { Answer, Limits }
@@ -38,8 +39,6 @@ type Effort = Int where 0 <= it <= 1_000_000_000
 type Mebibytes = Int where 1 <= it <= 1_000_000_000
 
 type TiltLimit = Int where 0 <= it <= 1_000_000_000
-
-const work_per_effort = 500_000_000
 
 // Finds one sequence of tilts that gathers every droplet in a maze. In the drawing, # is a wall,
 // . is floor, o is a droplet, ~ is a sticky patch, @ is a droplet on one, and ^ v < > are one-way

@@ -5,7 +5,7 @@ import ./tray { Cell, Tray }
 import ./trials { Glance, Trials }
 
 // With gaps there may be no repair at all, and patching the whole of a large tray would make a
-// table of pairs that's too large for the machine.
+// table of pairs that's too large for the machine. Changing this changes answers.
 const max_batch_with_gaps = 1024
 
 // The choices of patches that a glance couldn't decide.

@@ -11,7 +11,7 @@ import ./spots { Spots }
 import ./tray { Cell, Puzzle, Tray }
 
 // Where a merge can strand a droplet, the greedy search may back up until the memory is full. A
-// glance only gives it this much for each cell.
+// glance only gives it this much for each cell. Changing it changes answers.
 const glance_bytes_per_cell = 4096
 
 pub type Glance =

@@ -27,8 +27,10 @@ pub data Report { finding: Finding, boards_stepped: Int }
 
 data Limits { shorter_than: Size?, max_bytes: Int, budget: Budget }
 
-// The search looks at its memory before each job, and a wave of jobs runs on all cores.
+// The search looks at its memory before each job, so changing this changes answers.
 const parents_per_job = 256
+
+// A wave of jobs runs on all cores.
 const max_jobs_per_wave = 128
 
 const free_bytes = 8 << 20

@@ -3,6 +3,7 @@
 import ./beam { Field }
 import ./tray { Tilt }
 
+// Changing either of these two numbers changes answers.
 const growth = 8
 
 // With no sequence to beat, a beam may wander for ever, so it gets only a part of the allowance.
@@ -24,7 +25,7 @@ pub fn improve(field: Field, take known: List<Tilt>?, max_work: Int, max_bytes: 
     width = match best {
       some(tilts) => {
         affordable = work_left / run.work.ceil_div(width)
-        fitting = max_bytes / beam.bytes_per_width(field.measures.words, tilts.size)
+        fitting = max_bytes / field.measures.bytes_per_width(tilts.size)
         next_width(width, min(affordable, fitting)) else break
       }
       none => width * growth
