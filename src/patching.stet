@@ -1,7 +1,7 @@
 // Proposes a few patches with which a tray gets a sequence.
 import ./choices { choices_among }
 import ./drains
-import ./tray { Cell, Tray }
+import ./tray { Cell }
 import ./trials { Glance, Trials }
 
 // With gaps there may be no repair at all, and patching the whole of a large tray would make a

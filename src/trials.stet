@@ -8,7 +8,7 @@ import ./moves { Walks, first_pair_sharing_no_spot }
 import ./pairs { PairTable, TableTooLarge, pair_up }
 import ./solver { Answer, Limits }
 import ./spots { Spots }
-import ./tray { Cell, Puzzle, Tray }
+import ./tray { Cell, Puzzle }
 
 // Where a merge can strand a droplet, the greedy search may back up until the memory is full. A
 // glance only gives it this much for each cell. Changing it changes answers.
@@ -57,7 +57,7 @@ pub fn Trials.solve(edit self, patches: [Cell]) -> Answer? {
 }
 
 // Takes only the solver's first steps, and so doesn't look for a short sequence or confirm a pair.
-// If this gathers the droplets, the solver does too, as its greedy search has at least this room.
+// If this gathers the droplets, the solver does too, as its greedy search has as much memory.
 pub fn Trials.glance(edit self, patches: [Cell]) -> Glance {
   spots = Spots.new(@puzzle.with_patches(patches))
 
